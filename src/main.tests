@@ -1,0 +1,48 @@
+// These tests run the real server on a simulated network, disk and clock.
+import json
+import server/scenarios { Reply, TestClient, anonymous, as_user, day, kill, start, wait }
+
+fn with_server(scene: fn()) {
+  scenarios.run(main, settings: ["ADMIN_NAME=chief", "ADMIN_PASSWORD=chief password"], scene)
+}
+
+fn sign_up(name: Str) -> TestClient {
+  as_user(name).with_login(anonymous().post("/join", "name={name}&password={name}+password", :form))
+}
+
+fn log_in(name: Str) -> TestClient {
+  as_user(name)
+    .with_login(anonymous().post("/login", "name={name}&password={name}+password", :form))
+}
+
+fn dwelling_form(street: Str, unit: Str? = none, size: Int = 2, district: Str = "north") -> Text {
+  var address = json.object().put("street", street).put("town", "Elmford").put("postcode", "40100")
+  if unit is some(name) { address = address.put("unit", name) }
+  districts: List<Text> = [district]
+  json.object().object("address", address).put("size", size).put("districts", districts).finish()
+}
+
+// ## Accounts and dwellings
+
+test "only staff add a dwelling, and it has to be well formed" with scenarios {
+  with_server(() => {
+    (staff, form) = (log_in("chief"), dwelling_form("12 Oak Street", "2B"))
+    expect anonymous().post("/dwellings", form).status() == 401
+    expect sign_up("ann").post("/dwellings", form).status() == 403
+    expect staff.post("/dwellings", form).text_at("address.unit") == "2B"
+
+    expect staff.post("/dwellings", dwelling_form("1 Elm Road", size: 0)).status() == 400
+    expect staff.post("/dwellings", dwelling_form("1 Elm Road", district: "North")).status() == 400
+    expect staff.post("/dwellings", dwelling_form("1 Elm\nRoad")).status() == 400
+    expect staff.post("/dwellings", dwelling_form(" - ")).status() == 400
+  })
+}
+
+test "an old session needs the password to delete the account" with scenarios {
+  with_server(() => {
+    ann = sign_up("ann")
+    wait(day)
+    expect ann.delete("/me").status() == 403
+    expect ann.call("DELETE", "/me", `{"password":"ann password"}`).status() == 204
+  })
+}

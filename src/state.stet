@@ -1,0 +1,42 @@
+// The stored data, and the rules that every change to it has to follow.
+import server/saved_state { Tx }
+import server/store
+import ./access
+import ./address { Address }
+
+// How many people a dwelling is meant to house.
+pub type DwellingSize = Int where it >= 1
+
+// The name of an area that a service covers, such as "ward-3". Districts may overlap.
+pub type District = Text
+  where is_district(it), "must be 1 to 64 lower-case letters, digits and hyphens"
+
+fn is_district(name: Str) -> Bool {
+  1 <= name.size <= 64 and name.bytes.all(c => c is 'a'..='z' | '0'..='9' | '-')
+}
+
+pub data Dwelling { address: Address, size: DwellingSize, districts: List<District> }
+
+pub type State { pub dwellings: store.Table<Text, Dwelling> = store.Table() }
+pub State is store.Tables
+
+pub const database = saved_state.Database<State>.new()
+
+// Deletes a removed member's rows. The library calls it as that member.
+pub fn State.remove_member(edit self, edit _tx: Tx, _member_id: Str) {
+  State { dwellings: _ } = self  // A new table won't compile until it's listed here.
+}
+
+pub State is saved_state.Stored {
+  keeps_members = true
+
+  fn rules(before: State, after: State, edit tx: Tx) {
+    // A new table won't compile until it's listed here.
+    State { dwellings } = after
+
+    is_staff = tx.role >= access.staff_role
+    register_is_kept =
+      dwellings.all_changes(before.dwellings, (_, _, dwelling) => is_staff and dwelling is not none)
+    tx.guard_rule("only staff change the register, and no dwelling is removed", register_is_kept)
+  }
+}
