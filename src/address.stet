@@ -1,4 +1,4 @@
-// Postal addresses.
+// Postal addresses, and whether what someone typed could mean one.
 import json { Json }
 import unicode
 
@@ -16,3 +16,92 @@ fn is_word_char(c: Char) -> Bool { unicode.is_letter(c) or unicode.is_digit(c) }
 // `street` has the house number too, as in "12 Oak Street". `unit` is an apartment, such as "2B".
 pub data Address { street: Line, unit: Line? = none, town: Line, postcode: Line }
 pub Address is Json
+
+// A whole address as a person types it. There's room for four lines of the longest kind.
+pub type Typed = Text where it.char_count() <= 500, "must be at most 500 characters"
+
+// Two words that share a short form can't be told apart, as with "Saint" and "Street".
+table short_form(word: Str) -> Str? {
+  "street" or "saint" => "st"
+  "road"              => "rd"
+  "avenue" or "av"    => "ave"
+  "boulevard"         => "blvd"
+  "drive"             => "dr"
+  "lane"              => "ln"
+  "court"             => "ct"
+  "place"             => "pl"
+  "square"            => "sq"
+  "terrace"           => "ter"
+  "highway"           => "hwy"
+  "north"             => "n"
+  "south"             => "s"
+  "east"              => "e"
+  "west"              => "w"
+  "apartment" or "flat" or "unit" or "suite" or "ste" => "apt"
+  else                => none
+}
+
+// Returns the form in which texts are compared. Case, accents and punctuation are dropped, digits
+// are parted from letters, and common words are shortened. Every word is followed by a space, so
+// that "12 " isn't the start of "123 ".
+pub fn key(text: Str) -> Text {
+  var spaced = "", was_digit = false
+  for c in unicode.fold_full(unicode.nfkd(text)).chars {
+    if c is '\u{300}'..='\u{36f}' | '\'' | '’' { continue }
+    is_digit = unicode.is_digit(c)
+    if is_digit != was_digit { spaced.push(' ') }
+    was_digit = is_digit
+
+    if c == '#' {
+      spaced.add(" apt ")
+    } else if is_word_char(c) or unicode.category(c).label.starts_with("M") {
+      spaced.push_char(c)  // In many scripts, a vowel is a mark.
+    } else {
+      spaced.push(' ')
+    }
+  }
+
+  var words = ""
+  for word in spaced.words() { words.add("{short_form(word) else word} ") }
+  words
+}
+
+// This is empty if the dwelling is a whole house.
+fn Address.unit_key(self) -> Text {
+  var unit = key(@unit else return "")
+  while unit.strip_prefix("apt ") is some(rest) and rest != "" { unit = rest }
+  unit
+}
+
+// Two addresses have the same identity if they're only spelled differently.
+pub fn Address.identity(self) -> Text {
+  "{key(@street)}/{@unit_key()}/{key(@town)}/{key(@postcode).replace(" ", "")}"
+}
+
+// `building` means that the text leaves out the apartment, and is right otherwise.
+pub type Fit = exact | building
+
+// Returns none if the text can't mean this address. The text has to have the street, and may have
+// the apartment on either side of it, and then the town and the postcode in either order. A word
+// that's left over rules the address out, since a guess could send a letter to the wrong door.
+pub fn Address.fit(self, typed_key: Str) -> Fit? {
+  (street, unit, town, postcode) = (key(@street), @unit_key(), key(@town), key(@postcode))
+  endings: List<Text> = ["", town, postcode, town + postcode, postcode + town]
+
+  if unit != "" {
+    // "Apt #2" says "apt" twice.
+    for named in [unit, "apt {unit}", "apt apt {unit}", key(@unit else "")] {
+      if is_spelled(typed_key, street + named, endings) { return :exact }
+      if is_spelled(typed_key, named + street, endings) { return :exact }
+    }
+  }
+
+  if not is_spelled(typed_key, street, endings) { return none }
+  if unit == "" { :exact } else { :building }
+}
+
+// Spaces don't count in the ending, since people leave them out of postcodes.
+fn is_spelled(typed_key: Str, start: Str, endings: [Text]) -> Bool {
+  rest = typed_key.strip_prefix(start) else return false
+  endings.any(ending => ending.replace(" ", "") == rest.replace(" ", ""))
+}

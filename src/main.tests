@@ -22,6 +22,14 @@ fn dwelling_form(street: Str, unit: Str? = none, size: Int = 2, district: Str = 
   json.object().object("address", address).put("size", size).put("districts", districts).finish()
 }
 
+// Returns the dwelling's id.
+fn add_dwelling(street: Str, unit: Str? = none, size: Int = 2, district: Str = "north") -> Text {
+  log_in("chief").post("/dwellings", dwelling_form(street, unit, size, district)).text_at("id")
+}
+
+// Returns a refusal's status and code, as in "409 duplicate_address".
+fn refusal(reply: Reply) -> Text { "{reply.status()} {reply.text_at("error")}" }
+
 // ## Accounts and dwellings
 
 test "only staff add a dwelling, and it has to be well formed" with scenarios {
@@ -35,6 +43,24 @@ test "only staff add a dwelling, and it has to be well formed" with scenarios {
     expect staff.post("/dwellings", dwelling_form("1 Elm Road", district: "North")).status() == 400
     expect staff.post("/dwellings", dwelling_form("1 Elm\nRoad")).status() == 400
     expect staff.post("/dwellings", dwelling_form(" - ")).status() == 400
+  })
+}
+
+test "a dwelling is found by a typed address, is registered once, and can be corrected"
+    with scenarios {
+  with_server(() => {
+    (staff, ann) = (log_in("chief"), sign_up("ann"))
+    (first, second) = (add_dwelling("12 Oak Street", "1"), add_dwelling("12 Oak Street", "2"))
+    expect ann.get("/dwellings?address=12+oak+st").int_at("dwellings.size") == 2
+    expect ann.get("/dwellings?address=12+oak+st+apt+2").text_at("dwellings.0.id") == second
+
+    respelled = dwelling_form("12 OAK ST.", "Apt 2")
+    expect refusal(staff.post("/dwellings", respelled)) == "409 duplicate_address"
+    expect refusal(staff.put("/dwellings/{first}", respelled)) == "409 duplicate_address"
+
+    expect staff.put("/dwellings/{first}", dwelling_form("12 Ash Street", size: 5)).status() == 200
+    expect staff.get("/dwellings/{first}").int_at("size") == 5
+    expect ann.get("/dwellings?address=12+oak+st").int_at("dwellings.size") == 1
   })
 }
 

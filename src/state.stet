@@ -1,4 +1,5 @@
 // The stored data, and the rules that every change to it has to follow.
+import sha256
 import server/saved_state { Tx }
 import server/store
 import ./access
@@ -17,7 +18,19 @@ fn is_district(name: Str) -> Bool {
 
 pub data Dwelling { address: Address, size: DwellingSize, districts: List<District> }
 
-pub type State { pub dwellings: store.Table<Text, Dwelling> = store.Table() }
+pub data DwellingIndexes { street: store.Index<Text>, identity: store.Index<[u8; 32]> }
+
+pub DwellingIndexes is store.Indexes<Text, Dwelling> {
+  fn add_keys(edit self, _id: Text, dwelling: Dwelling) {
+    @street.add(address.key(dwelling.address.street))
+    @identity.add_unique(sha256.sha256(dwelling.address.identity()))
+  }
+}
+
+pub type State {
+  pub dwellings: store.Table<Text, Dwelling, store.InMemory, DwellingIndexes> = store.Table(),
+}
+
 pub State is store.Tables
 
 pub const database = saved_state.Database<State>.new()
