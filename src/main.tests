@@ -27,6 +27,12 @@ fn add_dwelling(street: Str, unit: Str? = none, size: Int = 2, district: Str = "
   log_in("chief").post("/dwellings", dwelling_form(street, unit, size, district)).text_at("id")
 }
 
+fn claim_address(resident: TestClient, typed: Str, chosen: Str? = none) -> Reply {
+  var form = json.object().put("name", "Resident {resident.name}").put("address", typed)
+  if chosen is some(id) { form = form.put("dwelling", id) }
+  resident.post("/claims", form.finish())
+}
+
 // Returns a refusal's status and code, as in "409 duplicate_address".
 fn refusal(reply: Reply) -> Text { "{reply.status()} {reply.text_at("error")}" }
 
@@ -70,5 +76,55 @@ test "an old session needs the password to delete the account" with scenarios {
     wait(day)
     expect ann.delete("/me").status() == 403
     expect ann.call("DELETE", "/me", `{"password":"ann password"}`).status() == 204
+  })
+}
+
+// ## Claims
+
+test "an address that could mean several apartments gets no letter until one is chosen"
+    with scenarios {
+  with_server(() => {
+    (_, second) = (add_dwelling("12 Oak Street", "1"), add_dwelling("12 Oak Street", "2"))
+    (elsewhere, ann) = (add_dwelling("9 Elm Road"), sign_up("ann"))
+
+    unclear = claim_address(ann, "12 Oak St")
+    expect refusal(unclear) == "409 choose_dwelling" and unclear.int_at("choices.size") == 2
+    expect refusal(claim_address(ann, "12 Oak St", elsewhere)) == "409 choose_dwelling"
+    expect refusal(claim_address(ann, "12 Oak St Apt 1", second)) == "409 choose_dwelling"
+    expect refusal(claim_address(ann, "12 Oak St Apt 3")) == "422 unknown_address"
+    expect ann.get("/claims").int_at("claims.size") == 0
+
+    expect claim_address(ann, "12 Oak St", second).text_at("address.unit") == "2"
+    expect claim_address(ann, "12 Oak St #1").text_at("address.unit") == "1"
+    expect ann.get("/claims").int_at("claims.size") == 2
+  })
+}
+
+test "a house with an annex and a building's only known apartment both need a choice"
+    with scenarios {
+  with_server(() => {
+    (house, _) = (add_dwelling("3 Mill Lane"), add_dwelling("3 Mill Lane", "Annex"))
+    (_, ann) = (add_dwelling("5 Mill Lane", "7"), sign_up("ann"))
+    expect refusal(claim_address(ann, "3 Mill Lane")) == "409 choose_dwelling"
+    expect refusal(claim_address(ann, "5 Mill Lane")) == "409 choose_dwelling"
+    expect claim_address(ann, "3 Mill Lane", house).status() == 201
+  })
+}
+
+test "a resident gets one waiting letter for each dwelling, and ten letters in 30 days"
+    with scenarios {
+  with_server(() => {
+    for number in 0..=10 { _ = add_dwelling("{number} Elm Road") }
+    ann = sign_up("ann")
+    for number in 0..10 {
+      expect claim_address(ann, "{number} Elm Road").status() == 201
+    }
+
+    expect refusal(claim_address(ann, "0 Elm Road")) == "409 letter_waiting"
+
+    wait(day * 29)
+    expect refusal(claim_address(ann, "10 Elm Road")) == "429 too_many_letters"
+    wait(day)
+    expect claim_address(log_in("ann"), "10 Elm Road").status() == 201
   })
 }

@@ -22,3 +22,32 @@ pub fn candidates(state: State, typed: Str) -> List<Candidate> {
     Candidate { id, address: dwelling.address, fit: try dwelling.address.fit(typed_key) }
   })
 }
+
+// A dwelling that a claim's letter may go to. Only `destination` makes one.
+pub check Destination { pub readonly dwelling: Text }
+
+// Returns none until the resident has chosen, unless the address can only mean one dwelling. An
+// apartment that wasn't typed has to be chosen even if it's the only one in the register, since
+// its building is likely to have others.
+pub fn destination(candidates: [Candidate], chosen: Text?) -> Destination? {
+  claim if result is some(to) { candidates.any(found => found.id == to.dwelling) }
+
+  // Nothing is guessed.
+  claim if result is some(to) and chosen != some(to.dwelling) {
+    chosen is none and candidates.size == 1 and candidates[0].fit is :exact
+  }
+
+  // A clear address or a fair choice is never turned away.
+  claim if chosen is none and candidates.size == 1 and candidates[0].fit is :exact {
+    result is not none
+  }
+
+  claim if candidates.any(found => chosen == some(found.id)) { result is not none }
+
+  if chosen is some(id) {
+    return if candidates.any(found => found.id == id) { Destination { dwelling: id } } else { none }
+  }
+
+  [only] = candidates else return none
+  if only.fit is :exact { Destination { dwelling: only.id } } else { none }
+}

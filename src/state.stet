@@ -4,6 +4,7 @@ import server/saved_state { Tx }
 import server/store
 import ./access
 import ./address { Address }
+import ./letter { Letter }
 
 // How many people a dwelling is meant to house.
 pub type DwellingSize = Int where it >= 1
@@ -27,17 +28,30 @@ pub DwellingIndexes is store.Indexes<Text, Dwelling> {
   }
 }
 
+pub data LetterIndexes { person: store.Index<Text> }
+
+pub LetterIndexes is store.Indexes<Text, Letter> {
+  fn add_keys(edit self, _id: Text, letter: Letter) { @person.add(letter.person) }
+}
+
 pub type State {
   pub dwellings: store.Table<Text, Dwelling, store.InMemory, DwellingIndexes> = store.Table(),
+  pub letters: store.Table<Text, Letter, store.InMemory, LetterIndexes> = store.Table(),
 }
 
 pub State is store.Tables
 
 pub const database = saved_state.Database<State>.new()
 
+// Looks up an id that another row holds.
+pub fn State.dwelling(self, id: Str) -> Dwelling {
+  @dwellings.get(id) else panic("a dwelling is never removed")
+}
+
 // Deletes a removed member's rows. The library calls it as that member.
-pub fn State.remove_member(edit self, edit _tx: Tx, _member_id: Str) {
-  State { dwellings: _ } = self  // A new table won't compile until it's listed here.
+pub fn State.remove_member(edit self, edit tx: Tx, _member_id: Str) {
+  State { dwellings: _, letters: _ } = self  // A new table won't compile until it's listed here.
+  for id in @letters.all_with_key(it => it.person, tx.user_id).keys() { @letters.remove(id) }
 }
 
 pub State is saved_state.Stored {
@@ -45,7 +59,7 @@ pub State is saved_state.Stored {
 
   fn rules(before: State, after: State, edit tx: Tx) {
     // A new table won't compile until it's listed here.
-    State { dwellings } = after
+    State { dwellings, letters: _ } = after
 
     is_staff = tx.role >= access.staff_role
     register_is_kept =

@@ -1,0 +1,67 @@
+// The routes by which a resident claims an address.
+import error
+import json { Json }
+import server/http { Created, Reply, Request, Response, SignedIn }
+import server/verbs { Verbs }
+import ./address { Address, Line }
+import ./dwellings
+import ./letter { Letter }
+import ./matching
+import ./registry
+import ./state { database, State }
+
+pub fn add_routes(edit router: http.Router<Text>) {
+  router.write("POST /claims", create)
+  router.read("GET /claims", list)
+}
+
+// `name` goes on the envelope, and `dwelling` is one of the choices that an earlier try was given.
+data NewClaim is Json { name: Line, address: address.Typed, dwelling: Text? }
+
+data ChoiceNeeded is Json { error: Text, message: Text, choices: List<dwellings.Choice> }
+
+// A claim is known by its letter's id.
+data ClaimView is Json { id: Text, name: Text, address: Address, status: Text, made_at: Moment }
+
+fn view(state: State, id: Str, letter: Letter) -> ClaimView {
+  ClaimView {
+    id,
+    name: letter.addressee,
+    address: state.dwelling(letter.dwelling).address,
+    status: letter.status.name,
+    made_at: letter.prepared_at,
+  }
+}
+
+fn create(caller: SignedIn<Text>, request: Request, form: NewClaim) -> Response {
+  database.write(request, caller, (state, tx) => {
+    candidates = matching.candidates(state, form.address)
+    if candidates.is_empty() {
+      fail error.new(422, "no dwelling in the register has that address", code: "unknown_address")
+    }
+
+    destination =
+      matching.destination(candidates, form.dwelling) else return ask_to_choose(candidates)
+    id = registry.claim_address(edit state, edit tx, destination, form.name)
+    Created(view(state, id, error.found(state.letters.get(id)))).respond()
+  })
+}
+
+fn ask_to_choose(candidates: [matching.Candidate]) -> Response {
+  body = ChoiceNeeded {
+    error: "choose_dwelling",
+    message: "send the claim again, with the id of one of these choices as its dwelling",
+    choices: dwellings.choices(candidates),
+  }
+
+  http.json(409, json.encode(body))
+}
+
+data Claims is Json { claims: List<ClaimView> }
+
+fn list(caller: SignedIn<Text>, request: Request) -> Claims {
+  database.read(request, state => {
+    letters = state.letters.all_with_key(it => it.person, caller.id).to_list()
+    Claims { claims: letters.map(((id, letter)) => view(state, id, letter)) }
+  })
+}
