@@ -17,6 +17,15 @@ fn is_word_char(c: Char) -> Bool { unicode.is_letter(c) or unicode.is_digit(c) }
 pub data Address { street: Line, unit: Line? = none, town: Line, postcode: Line }
 pub Address is Json
 
+pub fn Address.lines(self) -> List<Text> {
+  var lines: List<Text> = [@street]
+  if @unit is some(unit) {
+    lines.push(if key(unit).words().has("apt") { unit } else { "Apt {unit}" })
+  }
+
+  lines + ["{@town} {@postcode}"]
+}
+
 // A whole address as a person types it. There's room for four lines of the longest kind.
 pub type Typed = Text where it.char_count() <= 500, "must be at most 500 characters"
 

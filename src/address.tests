@@ -44,3 +44,7 @@ test "a word for an apartment may end one line and begin the next" {
   address = Address { street: "a", unit: none, town: "a#", postcode: "#a" }
   expect address.fit(key("a, a#, #a")) == some(:exact)
 }
+
+expect oak_street("2B").lines() == ["12 Oak Street", "Apt 2B", "Elmford EF1 4AB"]
+expect oak_street("Garden Flat").lines()[1] == "Garden Flat"
+expect oak_street(none).lines().size == 2

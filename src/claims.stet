@@ -4,6 +4,7 @@ import json { Json }
 import server/http { Created, Reply, Request, Response, SignedIn }
 import server/verbs { Verbs }
 import ./address { Address, Line }
+import ./days
 import ./dwellings
 import ./letter { Letter }
 import ./matching
@@ -23,12 +24,12 @@ data ChoiceNeeded is Json { error: Text, message: Text, choices: List<dwellings.
 // A claim is known by its letter's id.
 data ClaimView is Json { id: Text, name: Text, address: Address, status: Text, made_at: Moment }
 
-fn view(state: State, id: Str, letter: Letter) -> ClaimView {
+fn view(state: State, id: Str, letter: Letter, now: Moment) -> ClaimView {
   ClaimView {
     id,
     name: letter.addressee,
     address: state.dwelling(letter.dwelling).address,
-    status: letter.status.name,
+    status: letter.status_name(days.day_of(now)),
     made_at: letter.prepared_at,
   }
 }
@@ -43,7 +44,7 @@ fn create(caller: SignedIn<Text>, request: Request, form: NewClaim) -> Response 
     destination =
       matching.destination(candidates, form.dwelling) else return ask_to_choose(candidates)
     id = registry.claim_address(edit state, edit tx, destination, form.name)
-    Created(view(state, id, error.found(state.letters.get(id)))).respond()
+    Created(view(state, id, error.found(state.letters.get(id)), tx.now)).respond()
   })
 }
 
@@ -60,8 +61,9 @@ fn ask_to_choose(candidates: [matching.Candidate]) -> Response {
 data Claims is Json { claims: List<ClaimView> }
 
 fn list(caller: SignedIn<Text>, request: Request) -> Claims {
+  now = Clock.now()
   database.read(request, state => {
     letters = state.letters.all_with_key(it => it.person, caller.id).to_list()
-    Claims { claims: letters.map(((id, letter)) => view(state, id, letter)) }
+    Claims { claims: letters.map(((id, letter)) => view(state, id, letter, now)) }
   })
 }

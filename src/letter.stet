@@ -1,8 +1,18 @@
-// A letter to one person at one dwelling.
+// A letter to one person at one dwelling, from when it's prepared until its code is spent.
+import error
 import server/store
 import ./address { Line }
+import ./codes
+import ./days { Day }
 
-pub type Status = waiting
+// How long a code works after the day that it's mailed.
+pub const days_to_answer = 30
+
+pub data Mailing { code: codes.Hash, at: Moment }
+
+pub fn Mailing.last_day(self) -> Day { days.day_of(@at) + days_to_answer }
+
+pub type Status = waiting | printed(codes.Hash) | mailed(Mailing) | withdrawn
 
 pub type Letter {
   pub readonly person: Text,
@@ -10,12 +20,61 @@ pub type Letter {
   pub readonly addressee: Line,
   pub readonly prepared_at: Moment,
   pub readonly status: Status = :waiting,
+  pub readonly times_printed: Int = 0,
 }
 
 pub Letter is store.Row
+pub Letter is Equal
 
 pub fn Letter.new(person: Str, dwelling: Str, take addressee: Line, now: Moment) -> Letter {
   Letter { person, dwelling, addressee, prepared_at: now }
 }
 
-pub fn Letter.is_unmailed(self) -> Bool { @status is :waiting }
+pub fn Letter.is_unmailed(self) -> Bool { @status is :waiting | :printed(_) }
+
+pub fn Letter.check_is_unmailed(self) {
+  if not @is_unmailed() {
+    fail error.conflict("that letter is no longer waiting to be mailed", code: "not_waiting")
+  }
+}
+
+// Each printing has a new code, and spoils the one before.
+pub fn Letter.print(edit self, code: codes.Hash) {
+  @check_is_unmailed()
+  @status = :printed(code)
+  @times_printed += 1
+}
+
+// Staff say which printing they mailed. If two of them have printed the letter, that keeps a page
+// with a spoiled code from counting as someone's chance to answer.
+pub fn Letter.mail(edit self, printing: Int, now: Moment) -> Mailing {
+  claim succeeds == (old @status is :printed(_) and printing == old @times_printed)
+  claim if succeeds {
+    old @status == :printed(result.code) and @status == :mailed(result)
+  }
+
+  claim if succeeds { result.at == now }
+
+  @check_is_unmailed()
+  if @status is :printed(code) and printing == @times_printed {
+    mailing = Mailing { code, at: now }
+    @status = :mailed(mailing)
+    return mailing
+  }
+
+  fail error.conflict("that isn't the letter's latest printing", code: "wrong_printing")
+}
+
+// The letter leaves the queue, and its code stops working.
+pub fn Letter.withdraw(edit self) {
+  if @status is :waiting | :printed(_) | :mailed(_) { @status = :withdrawn }
+}
+
+pub fn Letter.status_name(self, today: Day) -> Str {
+  match @status {
+    :waiting => "waiting"
+    :printed(_) => "printed"
+    :mailed(mailing) => if today <= mailing.last_day() { "mailed" } else { "expired" }
+    :withdrawn => "withdrawn"
+  }
+}

@@ -13,12 +13,14 @@ import ./access
 import ./accounts
 import ./claims
 import ./dwellings
+import ./mailroom
 import ./state { database }
 
 fn add_routes(edit router: http.Router<Text>) {
   accounts.add_routes(edit router)
   dwellings.add_routes(edit router)
   claims.add_routes(edit router)
+  mailroom.add_routes(edit router)
   router.health("/healthz", () => true)
 }
 

@@ -128,3 +128,56 @@ test "a resident gets one waiting letter for each dwelling, and ten letters in 3
     expect claim_address(log_in("ann"), "10 Elm Road").status() == 201
   })
 }
+
+// ## The mailroom
+
+test "staff print a letter and mail its latest printing, and its code is never saved"
+    with scenarios {
+  with_server(() => {
+    (_, staff, ann) = (add_dwelling("12 Oak Street", "2"), log_in("chief"), sign_up("ann"))
+    id = claim_address(ann, "12 Oak St #2").text_at("id")
+    expect staff.get("/letters").text_at("letters.0.id") == id
+    expect ann.post("/letters/{id}/print", "").status() == 403
+    expect refusal(staff.post("/letters/{id}/mailed", `{"printing":0}`)) == "409 wrong_printing"
+
+    first = staff.post("/letters/{id}/print", "")
+    second = staff.with_header("idempotency-key", "k").post("/letters/{id}/print", "")
+    code = second.text_at("code")
+    expect code != first.text_at("code") and second.text_at("text").contains(code)
+    expect second.json_at("envelope") == `["Resident ann","12 Oak Street","Apt 2","Elmford 40100"]`
+    expect scenarios.count_writes_containing(code) == 0
+
+    expect refusal(staff.post("/letters/{id}/mailed", `{"printing":1}`)) == "409 wrong_printing"
+    expect staff.post("/letters/{id}/mailed", `{"printing":2}`).status() == 204
+    expect staff.get("/letters").int_at("letters.size") == 0
+    expect ann.get("/claims").text_at("claims.0.status") == "mailed"
+    expect refusal(staff.post("/letters/{id}/print", "")) == "409 not_waiting"
+    expect refusal(staff.delete("/letters/{id}")) == "409 not_waiting"
+  })
+}
+
+test "the queue comes in pages, and loses a letter that's discarded or whose resident leaves"
+    with scenarios {
+  with_server(() => {
+    (_, staff) = (add_dwelling("9 Elm Road"), log_in("chief"))
+    (ann, bo) = (sign_up("ann"), sign_up("bo"))
+    for resident in [ann, bo] { expect claim_address(resident, "9 Elm Road").status() == 201 }
+    page = staff.get("/letters?limit=1")
+    expect page.text_at("letters.0.name") == "Resident ann"
+    expect staff.get("/letters?from={page.text_at("next")}").text_at("letters.0.name")
+      == "Resident bo"
+
+    expect staff.delete("/letters/{page.text_at("letters.0.id")}").status() == 204
+    expect ann.get("/claims").text_at("claims.0.status") == "withdrawn"
+    expect bo.delete("/me").status() == 204
+    expect scenarios.becomes_true(1m, () => staff.get("/letters").int_at("letters.size") == 0)
+  })
+}
+
+test "staff can't print their own letters" with scenarios {
+  with_server(() => {
+    (_, staff) = (add_dwelling("9 Elm Road"), log_in("chief"))
+    id = claim_address(staff, "9 Elm Road").text_at("id")
+    expect refusal(staff.post("/letters/{id}/print", "")) == "403 own_letter"
+  })
+}

@@ -27,3 +27,17 @@ pub fn claim_address(edit state: State, edit tx: Tx, to: Destination, name: Line
   state.letters.insert(id, Letter(tx.user_id, to.dwelling, name, tx.now))
   id
 }
+
+pub fn mark_mailed(edit state: State, id: Str, printing: Int, now: Moment) {
+  var letter = error.found(state.letters.get(id))
+  _ = letter.mail(printing, now)
+  state.letters.put(id, letter)
+}
+
+// Takes a prank or a mistake out of the queue.
+pub fn discard(edit state: State, id: Str) {
+  var letter = error.found(state.letters.get(id))
+  letter.check_is_unmailed()
+  letter.withdraw()
+  state.letters.put(id, letter)
+}

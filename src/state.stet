@@ -28,10 +28,13 @@ pub DwellingIndexes is store.Indexes<Text, Dwelling> {
   }
 }
 
-pub data LetterIndexes { person: store.Index<Text> }
+pub data LetterIndexes { person: store.Index<Text>, unmailed: store.Index<Moment> }
 
 pub LetterIndexes is store.Indexes<Text, Letter> {
-  fn add_keys(edit self, _id: Text, letter: Letter) { @person.add(letter.person) }
+  fn add_keys(edit self, _id: Text, letter: Letter) {
+    @person.add(letter.person)
+    if letter.is_unmailed() { @unmailed.add(letter.prepared_at) }
+  }
 }
 
 pub type State {

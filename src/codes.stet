@@ -1,0 +1,41 @@
+// The codes that letters carry. Only a code's hash is ever saved.
+import sha256
+
+// This is Crockford's alphabet, which leaves out letters that are easily misread.
+const alphabet = "0123456789ABCDEFGHJKMNPQRSTVWXYZ"
+
+pub type Hash = [u8; 32]
+
+// Returns a code such as 7KQ2-M9XD-04TB-HW5E. It has 80 random bits, which is too many to guess, so
+// wrong tries needn't lock anyone out.
+pub fn generate() -> Text {
+  var code = ""
+  for at in 0..16 {
+    if at > 0 and at % 4 == 0 { code.push('-') }
+    code.push_char(Char(alphabet[Random.below(alphabet.size)]))
+  }
+
+  code
+}
+
+// Ignores case, spaces and hyphens, and takes O for 0, and I or L for 1.
+pub fn hash(typed: Str) -> Hash {
+  var plain = List<u8>()
+  for c in typed.upper_ascii().bytes {
+    match c {
+      'O' => plain.push('0')
+      'I' | 'L' => plain.push('1')
+      else => if c != '-' and not c.is_space() { plain.push(c) }
+    }
+  }
+
+  sha256.sha256(plain)
+}
+
+expect hash("7KQ2-M9XD-04TB-HW1E") == hash(" 7kq2 m9xd o4tb hwle\n")
+expect hash("7KQ2-M9XD-04TB-HW1E") != hash("7KQ2-M9XD-04TB-HW1F")
+
+test "a code is four groups of four, and differs each time" {
+  code = generate()
+  expect code.split('-').map(group => group.size) == [4, 4, 4, 4] and code != generate()
+}

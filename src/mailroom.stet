@@ -1,0 +1,95 @@
+// The routes by which staff print and mail letters.
+import error
+import json { Json }
+import server/http { Request, Response, Staff }
+import server/verbs { Verbs }
+import ./address { Address }
+import ./codes
+import ./letter { days_to_answer, Letter }
+import ./registry
+import ./state { database, State }
+
+pub fn add_routes(edit router: http.Router<Text>) {
+  router.read("GET /letters", queue)
+  router.write("POST /letters/:id/print", print)
+  router.write("POST /letters/:id/mailed", mark_mailed)
+  router.write("DELETE /letters/:id", discard)
+}
+
+type PageSize = Int where 1 <= it <= 200
+data Wanted is http.Query { from: Text = "", limit: PageSize = 50 }
+
+data Queued is Json { id: Text, name: Text, address: Address, prepared_at: Moment, printings: Int }
+data Queue is Json { letters: List<Queued>, next: Text? }
+
+// Lists the letters that haven't been mailed, oldest first.
+fn queue(_: Staff<Text>, request: Request, wanted: Wanted) -> Queue {
+  database.read(request, state => {
+    page = state.letters.all_by(it => it.unmailed).page(wanted.from, wanted.limit, (id, letter) => {
+      Queued {
+        id,
+        name: letter.addressee,
+        address: state.dwelling(letter.dwelling).address,
+        prepared_at: letter.prepared_at,
+        printings: letter.times_printed,
+      }
+    })
+
+    Queue { letters: page.items, next: page.next }
+  })
+}
+
+data Printed is Json { printing: Int, envelope: List<Text>, text: Text, code: Text }
+
+// This is the only time that the code is shown.
+fn print(caller: Staff<Text>, request: Request, id: Str) -> Response {
+  database.write(request, caller, (state, tx) => {
+    var letter = error.found(state.letters.get(id))
+    if letter.person == tx.user_id {
+      fail error.forbidden("someone else has to print your own letter", code: "own_letter")
+    }
+
+    code = codes.generate()
+    letter.print(codes.hash(code))
+    state.letters.put(id, letter)
+    tx.mark_response_secret()
+    http.json_of(200, Printed {
+      printing: letter.times_printed,
+      envelope: [letter.addressee] + state.dwelling(letter.dwelling).address.lines(),
+      text: wording(id, letter, code),
+      code,
+    })
+  })
+}
+
+// The reference lets staff find a letter that comes back.
+fn wording(id: Str, letter: Letter, code: Str) -> Text {
+  """
+    Dear {letter.addressee},
+
+    To confirm that you live at this address, sign in to the address registry and
+    enter this code within {days_to_answer} days of the postmark. It works once, and only for you.
+
+        {code}
+
+    If the person named here doesn't live at this address, please return the letter.
+
+    Reference {id}, printing {letter.times_printed}
+    """
+}
+
+data Mailed is Json { printing: Int }
+
+fn mark_mailed(caller: Staff<Text>, request: Request, id: Str, form: Mailed) -> Response {
+  database.write(request, caller, (state, tx) => {
+    registry.mark_mailed(edit state, id, form.printing, tx.now)
+    http.empty(204)
+  })
+}
+
+fn discard(caller: Staff<Text>, request: Request, id: Str) -> Response {
+  database.write(request, caller, (state, _) => {
+    registry.discard(edit state, id)
+    http.empty(204)
+  })
+}
