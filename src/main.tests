@@ -15,6 +15,10 @@ fn log_in(name: Str) -> TestClient {
     .with_login(anonymous().post("/login", "name={name}&password={name}+password", :form))
 }
 
+fn account_id(name: Str) -> Text {
+  anonymous().post("/login", "name={name}&password={name}+password", :form).text_at("id")
+}
+
 fn dwelling_form(street: Str, unit: Str? = none, size: Int = 2, district: Str = "north") -> Text {
   var address = json.object().put("street", street).put("town", "Elmford").put("postcode", "40100")
   if unit is some(name) { address = address.put("unit", name) }
@@ -67,6 +71,19 @@ test "a dwelling is found by a typed address, is registered once, and can be cor
     expect staff.put("/dwellings/{first}", dwelling_form("12 Ash Street", size: 5)).status() == 200
     expect staff.get("/dwellings/{first}").int_at("size") == 5
     expect ann.get("/dwellings?address=12+oak+st").int_at("dwellings.size") == 1
+  })
+}
+
+test "only an admin appoints and dismisses staff" with scenarios {
+  with_server(() => {
+    (admin, sam, _) = (log_in("chief"), sign_up("sam"), sign_up("bo"))
+    expect sam.put("/staff/{account_id("sam")}", "").status() == 403
+    expect admin.put("/staff/nobody", "").status() == 404
+    expect admin.put("/staff/{account_id("sam")}", "").status() == 204
+    expect sam.get("/letters").status() == 200
+    expect sam.put("/staff/{account_id("bo")}", "").status() == 403
+    expect admin.delete("/staff/{account_id("sam")}").status() == 204
+    expect sam.get("/letters").status() == 403
   })
 }
 
