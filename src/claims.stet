@@ -63,7 +63,8 @@ data Claims is Json { claims: List<ClaimView> }
 fn list(caller: SignedIn<Text>, request: Request) -> Claims {
   now = Clock.now()
   database.read(request, state => {
-    letters = state.letters.all_with_key(it => it.person, caller.id).to_list()
-    Claims { claims: letters.map(((id, letter)) => view(state, id, letter, now)) }
+    Claims {
+      claims: state.letters_to(caller.id).map(((id, letter)) => view(state, id, letter, now)),
+    }
   })
 }

@@ -12,7 +12,7 @@ pub data Mailing { code: codes.Hash, at: Moment }
 
 pub fn Mailing.last_day(self) -> Day { days.day_of(@at) + days_to_answer }
 
-pub type Status = waiting | printed(codes.Hash) | mailed(Mailing) | withdrawn
+pub type Status = waiting | printed(codes.Hash) | mailed(Mailing) | used | withdrawn
 
 pub type Letter {
   pub readonly person: Text,
@@ -31,6 +31,8 @@ pub fn Letter.new(person: Str, dwelling: Str, take addressee: Line, now: Moment)
 }
 
 pub fn Letter.is_unmailed(self) -> Bool { @status is :waiting | :printed(_) }
+
+pub fn Letter.is_open(self) -> Bool { @is_unmailed() or @status is :mailed(_) }
 
 pub fn Letter.check_is_unmailed(self) {
   if not @is_unmailed() {
@@ -65,9 +67,23 @@ pub fn Letter.mail(edit self, printing: Int, now: Moment) -> Mailing {
   fail error.conflict("that isn't the letter's latest printing", code: "wrong_printing")
 }
 
+// Spends the letter's code, and returns true, if that's `code` and it works today.
+pub fn Letter.redeem(edit self, code: codes.Hash, today: Day) -> Bool {
+  claim result
+    == (old @status is :mailed(mailing)
+      and mailing.code == code
+      and today <= days.day_of(mailing.at) + 30)
+  claim if result { @status is :used } else { identical(self, old self) }
+
+  :mailed(mailing) = @status else return false
+  if mailing.code != code or today > mailing.last_day() { return false }
+  @status = :used
+  true
+}
+
 // The letter leaves the queue, and its code stops working.
 pub fn Letter.withdraw(edit self) {
-  if @status is :waiting | :printed(_) | :mailed(_) { @status = :withdrawn }
+  if @is_open() { @status = :withdrawn }
 }
 
 pub fn Letter.status_name(self, today: Day) -> Str {
@@ -75,6 +91,7 @@ pub fn Letter.status_name(self, today: Day) -> Str {
     :waiting => "waiting"
     :printed(_) => "printed"
     :mailed(mailing) => if today <= mailing.last_day() { "mailed" } else { "expired" }
+    :used => "used"
     :withdrawn => "withdrawn"
   }
 }

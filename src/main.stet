@@ -13,6 +13,7 @@ import ./access
 import ./accounts
 import ./claims
 import ./dwellings
+import ./homes
 import ./mailroom
 import ./state { database }
 
@@ -21,6 +22,7 @@ fn add_routes(edit router: http.Router<Text>) {
   dwellings.add_routes(edit router)
   claims.add_routes(edit router)
   mailroom.add_routes(edit router)
+  homes.add_routes(edit router)
   router.health("/healthz", () => true)
 }
 

@@ -1,5 +1,6 @@
 // These tests run the real server on a simulated network, disk and clock.
 import json
+import tasks
 import server/scenarios { Reply, TestClient, anonymous, as_user, day, kill, start, wait }
 
 fn with_server(scene: fn()) {
@@ -35,6 +36,35 @@ fn claim_address(resident: TestClient, typed: Str, chosen: Str? = none) -> Reply
   var form = json.object().put("name", "Resident {resident.name}").put("address", typed)
   if chosen is some(id) { form = form.put("dwelling", id) }
   resident.post("/claims", form.finish())
+}
+
+// Has staff print and mail a letter, and returns its code.
+fn mail(id: Str) -> Text {
+  staff = log_in("chief")
+  printed = staff.post("/letters/{id}/print", "")
+  form = json.object().put("printing", printed.int_at("printing")).finish()
+  expect staff.post("/letters/{id}/mailed", form).status() == 204
+  printed.text_at("code")
+}
+
+fn get_code(resident: TestClient, typed: Str) -> Text {
+  mail(claim_address(resident, typed).text_at("id"))
+}
+
+fn enter(resident: TestClient, code: Str, kind: Str? = "main") -> Reply {
+  var form = json.object().put("code", code)
+  if kind is some(name) { form = form.put("kind", name) }
+  resident.post("/codes", form.finish())
+}
+
+fn move_in(resident: TestClient, typed: Str, kind: Str = "main") {
+  expect enter(resident, get_code(resident, typed), kind).status() == 200
+}
+
+// Returns the status of each of the resident's credentials, oldest first.
+fn statuses(resident: TestClient) -> List<Text> {
+  homes = resident.get("/homes")
+  List.filled_by(homes.int_at("homes.size"), at => homes.text_at("homes.{at}.status"))
 }
 
 // Returns a refusal's status and code, as in "409 duplicate_address".
@@ -196,5 +226,68 @@ test "staff can't print their own letters" with scenarios {
     (_, staff) = (add_dwelling("9 Elm Road"), log_in("chief"))
     id = claim_address(staff, "9 Elm Road").text_at("id")
     expect refusal(staff.post("/letters/{id}/print", "")) == "403 own_letter"
+  })
+}
+
+// ## Codes and credentials
+
+test "a mailed code starts a credential, once, and only for the resident that it was sent to"
+    with scenarios {
+  with_server(() => {
+    (oak, ann, bo) = (add_dwelling("12 Oak Street"), sign_up("ann"), sign_up("bo"))
+    id = claim_address(ann, "12 Oak St").text_at("id")
+    spoiled = log_in("chief").post("/letters/{id}/print", "").text_at("code")
+    expect refusal(enter(ann, spoiled)) == "422 wrong_code"
+
+    code = mail(id)
+    expect refusal(enter(ann, spoiled)) == "422 wrong_code"
+    expect refusal(enter(bo, code)) == "422 wrong_code"
+    expect refusal(enter(ann, code, none)) == "400 kind_needed"
+    expect statuses(ann).is_empty()
+
+    home = enter(ann, code.lower_ascii())
+    expect home.text_at("dwelling") == oak and home.text_at("first_day") == "2027-03-01"
+    expect refusal(enter(ann, code)) == "422 wrong_code"
+    expect statuses(ann) == ["good"] and statuses(bo).is_empty()
+  })
+}
+
+test "a code works through the 30th day after it's mailed" with scenarios {
+  with_server(() => {
+    _ = add_dwelling("12 Oak Street")
+    (early, late) = (get_code(sign_up("ann"), "12 Oak St"), get_code(sign_up("bo"), "12 Oak St"))
+    wait(day * 30 + 14h)
+    expect enter(log_in("ann"), early).text_at("first_day") == "2027-03-31"
+    wait(1h)
+    expect refusal(enter(log_in("bo"), late)) == "422 wrong_code"
+    expect log_in("bo").get("/claims").text_at("claims.0.status") == "expired"
+  })
+}
+
+test "a new main home takes over tomorrow, and a spare code can't undo a move" with scenarios {
+  with_server(() => {
+    (_, elm, ann) = (add_dwelling("12 Oak Street"), add_dwelling("9 Elm Road"), sign_up("ann"))
+    move_in(ann, "12 Oak St")
+    spare_for_oak = get_code(ann, "12 Oak St")
+    move_in(ann, "9 Elm Rd")
+    homes = ann.get("/homes")
+    expect homes.text_at("homes.0.last_day") == "2027-03-01"
+    expect homes.text_at("homes.1.first_day") == "2027-03-02"
+    expect refusal(enter(ann, spare_for_oak)) == "422 wrong_code"
+
+    spare_for_elm = get_code(ann, "9 Elm Rd")
+    expect ann.delete("/homes/{elm}").status() == 204 and ann.delete("/homes/{elm}").status() == 404
+    expect refusal(enter(ann, spare_for_elm)) == "422 wrong_code"
+    expect statuses(ann) == ["replaced", "moved_out"]
+  })
+}
+
+test "codes that are entered at the same time are each used once, and leave one main home"
+    with scenarios {
+  with_server(() => {
+    (_, _, ann) = (add_dwelling("12 Oak Street"), add_dwelling("9 Elm Road"), sign_up("ann"))
+    mailed = [get_code(ann, "12 Oak St"), get_code(ann, "9 Elm Rd")]
+    results = simulate(only: [], () => tasks.map_index(4, i => enter(ann, mailed[i % 2]).status()))
+    expect results.sorted() == [200, 200, 422, 422] and statuses(ann) == ["replaced", "good"]
   })
 }

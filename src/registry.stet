@@ -2,8 +2,11 @@
 import error
 import server/saved_state { Tx }
 import ./address { Line }
+import ./codes
+import ./days
 import ./letter { Letter }
 import ./matching { Destination }
+import ./resident { Kind }
 import ./state { State }
 
 // Postage costs money, and a letter can be a nuisance to whoever gets it.
@@ -40,4 +43,59 @@ pub fn discard(edit state: State, id: Str) {
   letter.check_is_unmailed()
   letter.withdraw()
   state.letters.put(id, letter)
+}
+
+// Starts or renews the caller's credential, and returns its dwelling. `kind` may be left out to
+// renew one.
+pub fn enter_code(edit state: State, tx: Tx, code: Str, kind: Kind?) -> Text {
+  letter = redeem(edit state, tx, codes.hash(code))
+  var resident = state.resident(tx.user_id)
+  held = resident.at(letter.dwelling)
+  wanted = kind
+    else held?.kind
+    else fail error.bad_request(
+      "say whether this is your main or a second home",
+      code: "kind_needed",
+    )
+
+  resident.confirm(letter.dwelling, wanted, letter.addressee, tx.now)
+
+  // A spare code mustn't bring back a home that this one has just replaced.
+  for earlier in state.resident(tx.user_id).credentials {
+    if earlier.is_open() and resident.at(earlier.dwelling) is none {
+      withdraw_letters(edit state, tx.user_id, earlier.dwelling)
+    }
+  }
+
+  withdraw_letters(edit state, tx.user_id, letter.dwelling)
+  state.residents.put(tx.user_id, resident)
+  letter.dwelling
+}
+
+// Only the caller's own letters are tried, so a code is of no use to someone who finds it.
+fn redeem(edit state: State, tx: Tx, code: codes.Hash) -> Letter {
+  for (id, stored) in state.letters_to(tx.user_id) {
+    var letter = stored
+    if letter.redeem(code, days.day_of(tx.now)) {
+      state.letters.put(id, letter)
+      return letter
+    }
+  }
+
+  fail error.new(422, "that code is wrong, or no longer works", code: "wrong_code")
+}
+
+pub fn move_out(edit state: State, tx: Tx, dwelling: Str) {
+  var resident = state.resident(tx.user_id)
+  if not resident.move_out(dwelling, days.day_of(tx.now)) { fail error.not_found() }
+  state.residents.put(tx.user_id, resident)
+  withdraw_letters(edit state, tx.user_id, dwelling)
+}
+
+fn withdraw_letters(edit state: State, person: Str, dwelling: Str) {
+  for (id, letter) in state.letters_to(person) {
+    if letter.dwelling == dwelling and letter.is_open() {
+      _ = state.letters.update(id, stored => stored.withdraw())
+    }
+  }
 }

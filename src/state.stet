@@ -5,6 +5,7 @@ import server/store
 import ./access
 import ./address { Address }
 import ./letter { Letter }
+import ./resident { Resident }
 
 // How many people a dwelling is meant to house.
 pub type DwellingSize = Int where it >= 1
@@ -40,6 +41,7 @@ pub LetterIndexes is store.Indexes<Text, Letter> {
 pub type State {
   pub dwellings: store.Table<Text, Dwelling, store.InMemory, DwellingIndexes> = store.Table(),
   pub letters: store.Table<Text, Letter, store.InMemory, LetterIndexes> = store.Table(),
+  pub residents: store.Table<Text, Resident> = store.Table(),  // by account id
 }
 
 pub State is store.Tables
@@ -51,10 +53,18 @@ pub fn State.dwelling(self, id: Str) -> Dwelling {
   @dwellings.get(id) else panic("a dwelling is never removed")
 }
 
+pub fn State.resident(self, person: Str) -> Resident { @residents.get(person) else Resident() }
+
+pub fn State.letters_to(self, person: Str) -> List<(Text, Letter)> {
+  @letters.all_with_key(it => it.person, person).to_list()
+}
+
 // Deletes a removed member's rows. The library calls it as that member.
 pub fn State.remove_member(edit self, edit tx: Tx, _member_id: Str) {
-  State { dwellings: _, letters: _ } = self  // A new table won't compile until it's listed here.
+  // A new table won't compile until it's listed here.
+  State { dwellings: _, letters: _, residents: _ } = self
   for id in @letters.all_with_key(it => it.person, tx.user_id).keys() { @letters.remove(id) }
+  @residents.remove(tx.user_id)
 }
 
 pub State is saved_state.Stored {
@@ -62,7 +72,7 @@ pub State is saved_state.Stored {
 
   fn rules(before: State, after: State, edit tx: Tx) {
     // A new table won't compile until it's listed here.
-    State { dwellings, letters: _ } = after
+    State { dwellings, letters: _, residents: _ } = after
 
     is_staff = tx.role >= access.staff_role
     register_is_kept =

@@ -1,0 +1,68 @@
+// The routes for a resident's own credentials.
+import json { Json }
+import time
+import server/http { Request, Response, SignedIn }
+import server/verbs { Verbs }
+import ./address { Address }
+import ./days { Day }
+import ./registry
+import ./resident { Credential, Kind }
+import ./state { database, State }
+
+pub fn add_routes(edit router: http.Router<Text>) {
+  router.write("POST /codes", enter_code)
+  router.read("GET /homes", list)
+  router.write("DELETE /homes/:id", move_out)
+}
+
+data HomeView is Json {
+  dwelling: Text,
+  address: Address,
+  kind: Kind,
+  status: Text,
+  holds_today: Bool,
+  first_day: time.Date,
+  last_day: time.Date?,
+}
+
+fn view(state: State, credential: Credential, today: Day) -> HomeView {
+  HomeView {
+    dwelling: credential.dwelling,
+    address: state.dwelling(credential.dwelling).address,
+    kind: credential.kind,
+    status: match credential.standing {
+      :good => "good"
+      :ended(ending) => ending.reason.name
+    },
+    holds_today: credential.holds_on(today),
+    first_day: days.date(credential.first_day),
+    last_day: credential.last_day().map(days.date),
+  }
+}
+
+data Entry is Json { code: Text, kind: Kind? }
+
+fn enter_code(caller: SignedIn<Text>, request: Request, entry: Entry) -> Response {
+  database.write(request, caller, (state, tx) => {
+    dwelling = registry.enter_code(edit state, tx, entry.code, entry.kind)
+    credential = state.resident(tx.user_id).at(dwelling) else panic("it has just been confirmed")
+    http.json_of(200, view(state, credential, days.day_of(tx.now)))
+  })
+}
+
+data Homes is Json { homes: List<HomeView> }
+
+fn list(caller: SignedIn<Text>, request: Request) -> Homes {
+  today = days.day_of(Clock.now())
+  database.read(request, state => {
+    Homes { homes: state.resident(caller.id).credentials.map(home => view(state, home, today)) }
+  })
+}
+
+// `id` is the dwelling's.
+fn move_out(caller: SignedIn<Text>, request: Request, id: Str) -> Response {
+  database.write(request, caller, (state, tx) => {
+    registry.move_out(edit state, tx, id)
+    http.empty(204)
+  })
+}

@@ -1,0 +1,116 @@
+// One person's credentials, past and present. They're kept in one row, so that its type can say
+// that no two main homes share a day.
+import server/store
+import ./address { Line }
+import ./days { Day }
+
+pub type Kind = main | second
+
+pub type Reason = moved_out | replaced
+pub data Ending { reason: Reason, last_day: Day }
+pub type Standing = good | ended(Ending)
+
+pub data Credential {
+  dwelling: Text,
+  kind: Kind,
+  name: Line,  // as it goes on an envelope
+  first_day: Day,
+  confirmed_at: Moment,  // when they last entered a code
+  standing: Standing = :good,
+}
+
+pub fn Credential.last_day(self) -> Day? {
+  match @standing {
+    :good => none
+    :ended(ending) => ending.last_day
+  }
+}
+
+// A credential holds for whole days, so one that's ended today holds until midnight.
+pub fn Credential.holds_on(self, day: Day) -> Bool {
+  @first_day <= day and not (@last_day() is some(last) and last < day)
+}
+
+pub fn Credential.is_open(self) -> Bool { @standing is not :ended(_) }
+
+fn Credential.ended(self, reason: Reason, last_day: Day) -> Credential {
+  Credential { ..self, standing: :ended(Ending { reason, last_day }) }
+}
+
+pub type Resident { pub readonly credentials: List<Credential> = [] }
+  // Each main home has ended before the next one's first day.
+  // allow(slow-guard): each credential takes a letter, and a person can only ask for ten a month.
+  claim every later in 0..@credentials.size {
+    every earlier in 0..later {
+      if @credentials[earlier].kind is :main and @credentials[later].kind is :main {
+        @credentials[earlier].standing is :ended(ending)
+          and ending.last_day < @credentials[later].first_day
+      }
+    }
+  }
+
+pub Resident is store.Row
+pub Resident is Equal
+
+pub fn Resident.new() -> Resident { Resident {} }
+
+pub proof fn at_most_one_main_home(resident: Resident, day: Day, one: Size, other: Size) {
+  require one < resident.credentials.size, other < resident.credentials.size
+  claim if is_main_on(resident.credentials[one], day)
+      and is_main_on(resident.credentials[other], day) {
+    one == other
+  }
+}
+
+spec fn is_main_on(credential: Credential, day: Day) -> Bool {
+  credential.kind is :main and credential.holds_on(day)
+}
+
+fn Resident.find_open(self, dwelling: Str) -> Size? {
+  @credentials.find_where(credential => credential.dwelling == dwelling and credential.is_open())
+}
+
+// Returns their credential for this dwelling, unless it has ended.
+pub fn Resident.at(self, dwelling: Str) -> Credential? { @credentials[try @find_open(dwelling)] }
+
+// Records a code that they've entered. It renews their credential there if that's of the same kind,
+// and otherwise starts one.
+pub fn Resident.confirm(edit self, dwelling: Str, kind: Kind, name: Line, now: Moment) {
+  if @find_open(dwelling) is some(at) and @credentials[at].kind == kind {
+    @credentials[at] = Credential { ..@credentials[at], name, confirmed_at: now, standing: :good }
+    return
+  }
+
+  today = days.day_of(now)
+  @credentials = @credentials.map(earlier => {
+    is_replaced = earlier.dwelling == dwelling or (kind is :main and earlier.kind is :main)
+    if is_replaced and earlier.is_open() { earlier.ended(:replaced, today) } else { earlier }
+  })
+
+  first_day = if kind is :main { first_free_day(@credentials, today) } else { today }
+  @credentials.push(Credential { dwelling, kind, name, first_day, confirmed_at: now })
+}
+
+// A service may already have been told about today's main home, so a new one waits for tomorrow.
+fn first_free_day(credentials: [Credential], today: Day) -> Day {
+  claim result >= today
+  claim every credential in credentials {
+    if credential.kind is :main and credential.last_day() is some(last) { last < result }
+  }
+
+  var free = today
+  for credential in credentials {
+    if credential.kind is :main and credential.last_day() is some(last) {
+      free = max(free, last + 1)
+    }
+  }
+
+  free
+}
+
+// Returns false if they have no credential there.
+pub fn Resident.move_out(edit self, dwelling: Str, today: Day) -> Bool {
+  at = @find_open(dwelling) else return false
+  @credentials[at] = @credentials[at].ended(:moved_out, today)
+  true
+}
