@@ -6,7 +6,7 @@ import server/verbs { Verbs }
 import ./address { Address, Line }
 import ./days
 import ./dwellings
-import ./letter { Letter }
+import ./letter { Letter, Purpose }
 import ./matching
 import ./registry
 import ./state { database, State }
@@ -22,13 +22,21 @@ data NewClaim is Json { name: Line, address: address.Typed, dwelling: Text? }
 data ChoiceNeeded is Json { error: Text, message: Text, choices: List<dwellings.Choice> }
 
 // A claim is known by its letter's id.
-data ClaimView is Json { id: Text, name: Text, address: Address, status: Text, made_at: Moment }
+data ClaimView is Json {
+  id: Text,
+  name: Text,
+  address: Address,
+  purpose: Purpose,
+  status: Text,
+  made_at: Moment,
+}
 
 fn view(state: State, id: Str, letter: Letter, now: Moment) -> ClaimView {
   ClaimView {
     id,
     name: letter.addressee,
     address: state.dwelling(letter.dwelling).address,
+    purpose: letter.purpose,
     status: letter.status_name(days.day_of(now)),
     made_at: letter.prepared_at,
   }

@@ -2,17 +2,21 @@
 import json { Json }
 import time
 import server/http { Request, Response, SignedIn }
+import server/jobs
 import server/verbs { Verbs }
 import ./address { Address }
 import ./days { Day }
 import ./registry
-import ./resident { Credential, Kind }
+import ./resident { Cause, Credential, Kind }
 import ./state { database, State }
 
 pub fn add_routes(edit router: http.Router<Text>) {
   router.write("POST /codes", enter_code)
   router.read("GET /homes", list)
   router.write("DELETE /homes/:id", move_out)
+  router.background(() => {
+    jobs.when_due(database, state => state.residents.times(it => it.overdue), registry.end_overdue)
+  })
 }
 
 data HomeView is Json {
@@ -20,6 +24,7 @@ data HomeView is Json {
   address: Address,
   kind: Kind,
   status: Text,
+  doubted_for: Cause?,
   holds_today: Bool,
   first_day: time.Date,
   last_day: time.Date?,
@@ -32,8 +37,10 @@ fn view(state: State, credential: Credential, today: Day) -> HomeView {
     kind: credential.kind,
     status: match credential.standing {
       :good => "good"
+      :doubted(_) => "in_doubt"
       :ended(ending) => ending.reason.name
     },
+    doubted_for: if credential.standing is :doubted(doubt) { doubt.cause } else { none },
     holds_today: credential.holds_on(today),
     first_day: days.date(credential.first_day),
     last_day: credential.last_day().map(days.date),
@@ -44,8 +51,9 @@ data Entry is Json { code: Text, kind: Kind? }
 
 fn enter_code(caller: SignedIn<Text>, request: Request, entry: Entry) -> Response {
   database.write(request, caller, (state, tx) => {
-    dwelling = registry.enter_code(edit state, tx, entry.code, entry.kind)
-    credential = state.resident(tx.user_id).at(dwelling) else panic("it has just been confirmed")
+    dwelling = registry.enter_code(edit state, edit tx, entry.code, entry.kind)
+    credential =
+      state.resident(tx.user_id, tx.now).at(dwelling) else panic("it has just been confirmed")
     http.json_of(200, view(state, credential, days.day_of(tx.now)))
   })
 }
@@ -53,9 +61,10 @@ fn enter_code(caller: SignedIn<Text>, request: Request, entry: Entry) -> Respons
 data Homes is Json { homes: List<HomeView> }
 
 fn list(caller: SignedIn<Text>, request: Request) -> Homes {
-  today = days.day_of(Clock.now())
+  now = Clock.now()
   database.read(request, state => {
-    Homes { homes: state.resident(caller.id).credentials.map(home => view(state, home, today)) }
+    credentials = state.resident(caller.id, now).credentials
+    Homes { homes: credentials.map(credential => view(state, credential, days.day_of(now))) }
   })
 }
 

@@ -14,10 +14,14 @@ pub fn Mailing.last_day(self) -> Day { days.day_of(@at) + days_to_answer }
 
 pub type Status = waiting | printed(codes.Hash) | mailed(Mailing) | used | withdrawn
 
+// The resident asks for a letter by a claim. The registry sends one when it's in doubt.
+pub type Purpose = requested | reconfirmation
+
 pub type Letter {
   pub readonly person: Text,
   pub readonly dwelling: Text,
   pub readonly addressee: Line,
+  pub readonly purpose: Purpose,
   pub readonly prepared_at: Moment,
   pub readonly status: Status = :waiting,
   pub readonly times_printed: Int = 0,
@@ -26,8 +30,14 @@ pub type Letter {
 pub Letter is store.Row
 pub Letter is Equal
 
-pub fn Letter.new(person: Str, dwelling: Str, take addressee: Line, now: Moment) -> Letter {
-  Letter { person, dwelling, addressee, prepared_at: now }
+pub fn Letter.new(
+  person: Str,
+  dwelling: Str,
+  take addressee: Line,
+  purpose: Purpose,
+  now: Moment,
+) -> Letter {
+  Letter { person, dwelling, addressee, purpose, prepared_at: now }
 }
 
 pub fn Letter.is_unmailed(self) -> Bool { @status is :waiting | :printed(_) }

@@ -88,8 +88,8 @@ fn mark_mailed(caller: Staff<Text>, request: Request, id: Str, form: Mailed) -> 
 }
 
 fn discard(caller: Staff<Text>, request: Request, id: Str) -> Response {
-  database.write(request, caller, (state, _) => {
-    registry.discard(edit state, id)
+  database.write(request, caller, (state, tx) => {
+    registry.discard(edit state, id, tx.now)
     http.empty(204)
   })
 }

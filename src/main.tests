@@ -61,6 +61,12 @@ fn move_in(resident: TestClient, typed: Str, kind: Str = "main") {
   expect enter(resident, get_code(resident, typed), kind).status() == 200
 }
 
+// Returns the id of the newest letter to this resident.
+fn last_letter(resident: TestClient) -> Text {
+  letters = resident.get("/claims")
+  letters.text_at("claims.{letters.int_at("claims.size") - 1}.id")
+}
+
 // Returns the status of each of the resident's credentials, oldest first.
 fn statuses(resident: TestClient) -> List<Text> {
   homes = resident.get("/homes")
@@ -289,5 +295,89 @@ test "codes that are entered at the same time are each used once, and leave one 
     mailed = [get_code(ann, "12 Oak St"), get_code(ann, "9 Elm Rd")]
     results = simulate(only: [], () => tasks.map_index(4, i => enter(ann, mailed[i % 2]).status()))
     expect results.sorted() == [200, 200, 422, 422] and statuses(ann) == ["replaced", "good"]
+  })
+}
+
+// ## Doubts
+
+// Ann lives in a studio, and then Bo enters a code for it. Returns the studio's id.
+fn put_ann_in_doubt() -> Text {
+  studio = add_dwelling("12 Oak Street", size: 1)
+  move_in(sign_up("ann"), "12 Oak St")
+  code = get_code(sign_up("bo"), "12 Oak St")
+  expect statuses(log_in("ann")) == ["good"]  // A claim counts once its code is entered.
+  expect enter(log_in("bo"), code).text_at("status") == "good"
+  expect log_in("ann").get("/homes").text_at("homes.0.doubted_for") == "newcomer"
+  studio
+}
+
+test "someone in doubt keeps their credential for as long as their letter isn't mailed"
+    with scenarios {
+  with_server(() => {
+    _ = put_ann_in_doubt()
+    wait(day * 400)
+    ann = log_in("ann")
+    expect ann.get("/homes").json_at("homes.0.holds_today") == "true"
+    expect refusal(log_in("chief").delete("/letters/{last_letter(ann)}")) == "409 letter_needed"
+  })
+}
+
+test "reconfirming on the last day keeps the credential, and doubts nobody else" with scenarios {
+  with_server(() => {
+    _ = put_ann_in_doubt()
+    wait(day * 5)
+    code = mail(last_letter(log_in("ann")))
+    expect log_in("ann").get("/homes").text_at("homes.0.last_day") == "2027-04-05"
+
+    wait(day * 30 + 14h)
+    expect enter(log_in("ann"), code, none).text_at("first_day") == "2027-03-01"
+    wait(day * 60)
+    expect statuses(log_in("ann")) == ["good"] and statuses(log_in("bo")) == ["good"]
+  })
+}
+
+test "a missed deadline ends a credential for good, and asking for more letters doesn't delay it"
+    with scenarios {
+  with_server(() => {
+    _ = put_ann_in_doubt()
+    first = mail(last_letter(log_in("ann")))
+    wait(day * 20)
+    second = get_code(log_in("ann"), "12 Oak St")
+    wait(day * 10 + 15h)
+    expect statuses(log_in("ann")) == ["not_reconfirmed"]
+    expect refusal(enter(log_in("ann"), first)) == "422 wrong_code"
+
+    scenarios.move_clock(0s - day)
+    expect statuses(log_in("ann")) == ["not_reconfirmed"]
+    scenarios.move_clock(day)
+
+    // The later code still works, but now she's the newcomer.
+    expect enter(log_in("ann"), second).text_at("first_day") == "2027-04-01"
+    expect statuses(log_in("bo")) == ["in_doubt"]
+  })
+}
+
+test "a code that was put by before the newcomer came doesn't settle the doubt" with scenarios {
+  with_server(() => {
+    (_, ann, bo) = (add_dwelling("12 Oak Street", size: 1), sign_up("ann"), sign_up("bo"))
+    move_in(ann, "12 Oak St")
+    spare = get_code(ann, "12 Oak St")
+    move_in(bo, "12 Oak St")
+    expect refusal(enter(ann, spare)) == "422 wrong_code"
+    expect enter(ann, mail(last_letter(ann))).text_at("status") == "good"
+  })
+}
+
+test "newcomers who arrive at the same time cause one letter to the earlier resident"
+    with scenarios {
+  with_server(() => {
+    (_, ann) = (add_dwelling("12 Oak Street", size: 1), sign_up("ann"))
+    move_in(ann, "12 Oak St")
+    newcomers = [sign_up("bo"), sign_up("cy")]
+    mailed = newcomers.map(newcomer => get_code(newcomer, "12 Oak St"))
+    results =
+      simulate(only: [], () => tasks.map_index(2, i => enter(newcomers[i], mailed[i]).status()))
+    expect results == [200, 200]
+    expect statuses(ann) == ["in_doubt"] and ann.get("/claims").int_at("claims.size") == 2
   })
 }

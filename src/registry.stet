@@ -6,8 +6,9 @@ import ./codes
 import ./days
 import ./letter { Letter }
 import ./matching { Destination }
-import ./resident { Kind }
+import ./resident { Cause, Credential, Kind }
 import ./state { State }
+import ./weighing { Occupant }
 
 // Postage costs money, and a letter can be a nuisance to whoever gets it.
 const max_claims_per_period = 10
@@ -16,40 +17,55 @@ const claim_period = 720h
 // Prepares a letter for the caller, and returns its id. A claim alone affects nobody else, since
 // anyone can type any address.
 pub fn claim_address(edit state: State, edit tx: Tx, to: Destination, name: Line) -> Text {
-  earlier = state.letters.all_with_key(it => it.person, tx.user_id).values()
-  if earlier.any(letter => letter.dwelling == to.dwelling and letter.is_unmailed()) {
+  if has_unmailed_letter(state, tx.user_id, to.dwelling) {
     fail error.conflict("a letter to that address is waiting to be mailed", code: "letter_waiting")
   }
 
-  recent = earlier.count(letter => tx.now - letter.prepared_at < claim_period)
+  recent = state.letters_to(tx.user_id).count(((_, letter)) => {
+    letter.purpose is :requested and tx.now - letter.prepared_at < claim_period
+  })
+
   if recent >= max_claims_per_period {
     fail error.new(429, "you've asked for too many letters in 30 days", code: "too_many_letters")
   }
 
   id = tx.new_id()
-  state.letters.insert(id, Letter(tx.user_id, to.dwelling, name, tx.now))
+  state.letters.insert(id, Letter(tx.user_id, to.dwelling, name, :requested, tx.now))
   id
+}
+
+fn has_unmailed_letter(state: State, person: Str, dwelling: Str) -> Bool {
+  state.letters_to(person)
+    .any(((_, letter)) => letter.dwelling == dwelling and letter.is_unmailed())
 }
 
 pub fn mark_mailed(edit state: State, id: Str, printing: Int, now: Moment) {
   var letter = error.found(state.letters.get(id))
-  _ = letter.mail(printing, now)
+  mailing = letter.mail(printing, now)
   state.letters.put(id, letter)
+  _ = state.residents.update(
+    letter.person,
+    resident => resident.start_countdown(letter.dwelling, mailing),
+  )
 }
 
 // Takes a prank or a mistake out of the queue.
-pub fn discard(edit state: State, id: Str) {
+pub fn discard(edit state: State, id: Str, now: Moment) {
   var letter = error.found(state.letters.get(id))
   letter.check_is_unmailed()
+  if state.resident(letter.person, now).at(letter.dwelling)?.standing is some(:doubted(_)) {
+    fail error.conflict("the resident needs that letter to reconfirm", code: "letter_needed")
+  }
+
   letter.withdraw()
   state.letters.put(id, letter)
 }
 
 // Starts or renews the caller's credential, and returns its dwelling. `kind` may be left out to
 // renew one.
-pub fn enter_code(edit state: State, tx: Tx, code: Str, kind: Kind?) -> Text {
+pub fn enter_code(edit state: State, edit tx: Tx, code: Str, kind: Kind?) -> Text {
   letter = redeem(edit state, tx, codes.hash(code))
-  var resident = state.resident(tx.user_id)
+  var resident = state.resident(tx.user_id, tx.now)
   held = resident.at(letter.dwelling)
   wanted = kind
     else held?.kind
@@ -61,15 +77,51 @@ pub fn enter_code(edit state: State, tx: Tx, code: Str, kind: Kind?) -> Text {
   resident.confirm(letter.dwelling, wanted, letter.addressee, tx.now)
 
   // A spare code mustn't bring back a home that this one has just replaced.
-  for earlier in state.resident(tx.user_id).credentials {
+  for earlier in state.resident(tx.user_id, tx.now).credentials {
     if earlier.is_open() and resident.at(earlier.dwelling) is none {
-      withdraw_letters(edit state, tx.user_id, earlier.dwelling)
+      withdraw_letters(edit state, tx.user_id, earlier.dwelling, _ => true)
     }
   }
 
-  withdraw_letters(edit state, tx.user_id, letter.dwelling)
+  withdraw_letters(edit state, tx.user_id, letter.dwelling, _ => true)
   state.residents.put(tx.user_id, resident)
+  if held is none { weigh_newcomer(edit state, edit tx, letter.dwelling) }
   letter.dwelling
+}
+
+// Only an arrival is weighed, so housemates who reconfirm don't keep putting each other in doubt.
+fn weigh_newcomer(edit state: State, edit tx: Tx, dwelling: Str) {
+  household = state.household(dwelling, tx.now)
+  occupants = household.map(((_, credential)) => {
+    Occupant { arrived_at: credential.arrived_at, seen_at: credential.confirmed_at }
+  })
+
+  size = state.dwelling(dwelling).size
+  for at, (person, credential) in household {
+    if person == tx.user_id or credential.standing is not :good { continue }
+    if weighing.must_reconfirm(occupants[at], occupants, size) {
+      ask_to_reconfirm(edit state, edit tx, person, credential, :newcomer)
+    }
+  }
+}
+
+fn ask_to_reconfirm(edit state: State, edit tx: Tx, person: Str, held: Credential, cause: Cause) {
+  _ = state.residents.update(
+    person,
+    resident => resident.put_in_doubt(held.dwelling, cause, tx.now),
+  )
+
+  // A code that was mailed before the doubt arose says nothing about where they live now.
+  withdraw_letters(edit state, person, held.dwelling, letter => not letter.is_unmailed())
+  if not has_unmailed_letter(state, person, held.dwelling) {
+    letter = Letter(person, held.dwelling, held.name, :reconfirmation, tx.now)
+    state.letters.insert(tx.new_id(), letter)
+  }
+}
+
+// The job that calls this makes an ending final, even if the clock is later set back.
+pub fn end_overdue(edit state: State, edit tx: Tx, person: Str) {
+  state.residents.put(person, state.resident(person, tx.now))
 }
 
 // Only the caller's own letters are tried, so a code is of no use to someone who finds it.
@@ -86,15 +138,15 @@ fn redeem(edit state: State, tx: Tx, code: codes.Hash) -> Letter {
 }
 
 pub fn move_out(edit state: State, tx: Tx, dwelling: Str) {
-  var resident = state.resident(tx.user_id)
+  var resident = state.resident(tx.user_id, tx.now)
   if not resident.move_out(dwelling, days.day_of(tx.now)) { fail error.not_found() }
   state.residents.put(tx.user_id, resident)
-  withdraw_letters(edit state, tx.user_id, dwelling)
+  withdraw_letters(edit state, tx.user_id, dwelling, _ => true)
 }
 
-fn withdraw_letters(edit state: State, person: Str, dwelling: Str) {
+fn withdraw_letters(edit state: State, person: Str, dwelling: Str, which: fn(Letter) -> Bool) {
   for (id, letter) in state.letters_to(person) {
-    if letter.dwelling == dwelling and letter.is_open() {
+    if letter.dwelling == dwelling and letter.is_open() and which(letter) {
       _ = state.letters.update(id, stored => stored.withdraw())
     }
   }

@@ -3,25 +3,33 @@
 import server/store
 import ./address { Line }
 import ./days { Day }
+import ./letter { Mailing }
 
 pub type Kind = main | second
 
-pub type Reason = moved_out | replaced
+pub type Cause = newcomer
+
+// There's no deadline until a letter has been mailed. The credential holds through that day.
+pub data Doubt { cause: Cause, since: Moment, deadline: Day? = none }
+
+pub type Reason = moved_out | replaced | not_reconfirmed
 pub data Ending { reason: Reason, last_day: Day }
-pub type Standing = good | ended(Ending)
+pub type Standing = good | doubted(Doubt) | ended(Ending)
 
 pub data Credential {
   dwelling: Text,
   kind: Kind,
   name: Line,  // as it goes on an envelope
   first_day: Day,
-  confirmed_at: Moment,  // when they last entered a code
+  arrived_at: Moment,    // when they first entered a code there
+  confirmed_at: Moment,  // when they last did
   standing: Standing = :good,
 }
 
 pub fn Credential.last_day(self) -> Day? {
   match @standing {
     :good => none
+    :doubted(doubt) => doubt.deadline
     :ended(ending) => ending.last_day
   }
 }
@@ -76,6 +84,7 @@ pub fn Resident.at(self, dwelling: Str) -> Credential? { @credentials[try @find_
 // Records a code that they've entered. It renews their credential there if that's of the same kind,
 // and otherwise starts one.
 pub fn Resident.confirm(edit self, dwelling: Str, kind: Kind, name: Line, now: Moment) {
+  arrived_at = @at(dwelling)?.arrived_at else now
   if @find_open(dwelling) is some(at) and @credentials[at].kind == kind {
     @credentials[at] = Credential { ..@credentials[at], name, confirmed_at: now, standing: :good }
     return
@@ -88,7 +97,7 @@ pub fn Resident.confirm(edit self, dwelling: Str, kind: Kind, name: Line, now: M
   })
 
   first_day = if kind is :main { first_free_day(@credentials, today) } else { today }
-  @credentials.push(Credential { dwelling, kind, name, first_day, confirmed_at: now })
+  @credentials.push(Credential { dwelling, kind, name, first_day, arrived_at, confirmed_at: now })
 }
 
 // A service may already have been told about today's main home, so a new one waits for tomorrow.
@@ -113,4 +122,32 @@ pub fn Resident.move_out(edit self, dwelling: Str, today: Day) -> Bool {
   at = @find_open(dwelling) else return false
   @credentials[at] = @credentials[at].ended(:moved_out, today)
   true
+}
+
+// ## What other people's actions can do to a credential
+
+// Asks them to reconfirm. The credential holds meanwhile.
+pub fn Resident.put_in_doubt(edit self, dwelling: Str, cause: Cause, now: Moment) {
+  at = @find_open(dwelling) else return
+  @credentials[at].standing = :doubted(Doubt { cause, since: now })
+}
+
+// The first letter that's mailed to someone in doubt sets their deadline, and later ones don't
+// extend it.
+pub fn Resident.start_countdown(edit self, dwelling: Str, mailing: Mailing) {
+  at = @find_open(dwelling) else return
+  if @credentials[at].standing is :doubted(doubt) and doubt.deadline is none {
+    @credentials[at].standing = :doubted(Doubt { ..doubt, deadline: mailing.last_day() })
+  }
+}
+
+// Ends the credentials whose deadlines have passed, as of those deadlines.
+pub fn Resident.end_overdue(edit self, today: Day) {
+  @credentials = @credentials.map(credential => {
+    if credential.is_open() and credential.last_day() is some(deadline) and deadline < today {
+      credential.ended(:not_reconfirmed, deadline)
+    } else {
+      credential
+    }
+  })
 }

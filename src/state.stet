@@ -4,8 +4,9 @@ import server/saved_state { Tx }
 import server/store
 import ./access
 import ./address { Address }
+import ./days
 import ./letter { Letter }
-import ./resident { Resident }
+import ./resident { Credential, Resident }
 
 // How many people a dwelling is meant to house.
 pub type DwellingSize = Int where it >= 1
@@ -38,10 +39,22 @@ pub LetterIndexes is store.Indexes<Text, Letter> {
   }
 }
 
+pub data ResidentIndexes { dwelling: store.Index<Text>, overdue: store.Due }
+
+pub ResidentIndexes is store.Indexes<Text, Resident> {
+  fn add_keys(edit self, _id: Text, resident: Resident) {
+    open = resident.credentials.filter(credential => credential.is_open())
+    for credential in open { @dwelling.add(credential.dwelling) }
+    deadline = open.filter_map(credential => credential.last_day()).min()
+    @overdue.add(deadline.map(day => days.start(day + 1)))
+  }
+}
+
 pub type State {
   pub dwellings: store.Table<Text, Dwelling, store.InMemory, DwellingIndexes> = store.Table(),
   pub letters: store.Table<Text, Letter, store.InMemory, LetterIndexes> = store.Table(),
-  pub residents: store.Table<Text, Resident> = store.Table(),  // by account id
+  // by account id
+  pub residents: store.Table<Text, Resident, store.InMemory, ResidentIndexes> = store.Table(),
 }
 
 pub State is store.Tables
@@ -53,7 +66,20 @@ pub fn State.dwelling(self, id: Str) -> Dwelling {
   @dwellings.get(id) else panic("a dwelling is never removed")
 }
 
-pub fn State.resident(self, person: Str) -> Resident { @residents.get(person) else Resident() }
+// Read a resident through this, so that a deadline counts even if the job that saves it is late.
+pub fn State.resident(self, person: Str, now: Moment) -> Resident {
+  var resident = @residents.get(person) else Resident()
+  resident.end_overdue(days.day_of(now))
+  resident
+}
+
+// Returns each person who holds a credential for the dwelling that hasn't ended.
+pub fn State.household(self, dwelling: Str, now: Moment) -> List<(Text, Credential)> {
+  @residents
+    .all_with_key(it => it.dwelling, dwelling)
+    .keys()
+    .filter_map(person => { (person, try @resident(person, now).at(dwelling)) })
+}
 
 pub fn State.letters_to(self, person: Str) -> List<(Text, Letter)> {
   @letters.all_with_key(it => it.person, person).to_list()
