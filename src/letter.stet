@@ -12,7 +12,7 @@ pub data Mailing { code: codes.Hash, at: Moment }
 
 pub fn Mailing.last_day(self) -> Day { days.day_of(@at) + days_to_answer }
 
-pub type Status = waiting | printed(codes.Hash) | mailed(Mailing) | used | withdrawn
+pub type Status = waiting | printed(codes.Hash) | mailed(Mailing) | used | returned | withdrawn
 
 // The resident asks for a letter by a claim. The registry sends one when it's in doubt.
 pub type Purpose = requested | reconfirmation
@@ -91,6 +91,15 @@ pub fn Letter.redeem(edit self, code: codes.Hash, today: Day) -> Bool {
   true
 }
 
+// Its code stops working, since anyone may have seen it on the way back.
+pub fn Letter.mark_returned(edit self) -> Mailing {
+  :mailed(mailing) =
+    @status else fail error.conflict("that letter isn't out in the mail", code: "not_in_mail")
+
+  @status = :returned
+  mailing
+}
+
 // The letter leaves the queue, and its code stops working.
 pub fn Letter.withdraw(edit self) {
   if @is_open() { @status = :withdrawn }
@@ -102,6 +111,7 @@ pub fn Letter.status_name(self, today: Day) -> Str {
     :printed(_) => "printed"
     :mailed(mailing) => if today <= mailing.last_day() { "mailed" } else { "expired" }
     :used => "used"
+    :returned => "returned"
     :withdrawn => "withdrawn"
   }
 }

@@ -13,6 +13,7 @@ pub fn add_routes(edit router: http.Router<Text>) {
   router.read("GET /letters", queue)
   router.write("POST /letters/:id/print", print)
   router.write("POST /letters/:id/mailed", mark_mailed)
+  router.write("POST /letters/:id/returned", mark_returned)
   router.write("DELETE /letters/:id", discard)
 }
 
@@ -83,6 +84,15 @@ data Mailed is Json { printing: Int }
 fn mark_mailed(caller: Staff<Text>, request: Request, id: Str, form: Mailed) -> Response {
   database.write(request, caller, (state, tx) => {
     registry.mark_mailed(edit state, id, form.printing, tx.now)
+    http.empty(204)
+  })
+}
+
+data Returned is Json { reason: registry.ReturnReason }
+
+fn mark_returned(caller: Staff<Text>, request: Request, id: Str, form: Returned) -> Response {
+  database.write(request, caller, (state, tx) => {
+    registry.mark_returned(edit state, edit tx, id, form.reason)
     http.empty(204)
   })
 }

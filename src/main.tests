@@ -381,3 +381,59 @@ test "newcomers who arrive at the same time cause one letter to the earlier resi
     expect statuses(ann) == ["in_doubt"] and ann.get("/claims").int_at("claims.size") == 2
   })
 }
+
+// ## Returned letters
+
+fn send_back(id: Str, reason: Str = "addressee_gone") -> Reply {
+  log_in("chief").post("/letters/{id}/returned", json.object().put("reason", reason).finish())
+}
+
+test "a returned letter's code is dead, and a stranger's doubts nobody" with scenarios {
+  with_server(() => {
+    (_, ann, bo) = (add_dwelling("12 Oak Street"), sign_up("ann"), sign_up("bo"))
+    move_in(ann, "12 Oak St")
+    expect refusal(send_back(last_letter(ann))) == "409 not_in_mail"
+
+    code = get_code(bo, "12 Oak St")
+    expect send_back(last_letter(bo)).status() == 204
+    expect refusal(enter(bo, code)) == "422 wrong_code"
+    expect statuses(ann) == ["good"]
+  })
+}
+
+test "a vacant dwelling doubts those who haven't confirmed since the letter was mailed"
+    with scenarios {
+  with_server(() => {
+    _ = add_dwelling("12 Oak Street", size: 4)
+    (ann, bo, cy) = (sign_up("ann"), sign_up("bo"), sign_up("cy"))
+    move_in(ann, "12 Oak St")
+    _ = get_code(bo, "12 Oak St")
+    wait(day)
+    move_in(cy, "12 Oak St")
+    expect send_back(last_letter(bo), "dwelling_vacant").status() == 204
+    expect ann.get("/homes").text_at("homes.0.doubted_for") == "returned_letter"
+    expect statuses(cy) == ["good"]
+  })
+}
+
+test "a newcomer who sends a resident's letter back doesn't shorten their time to answer"
+    with scenarios {
+  with_server(() => {
+    _ = put_ann_in_doubt()
+    _ = mail(last_letter(log_in("ann")))
+    wait(day * 25)
+    expect send_back(last_letter(log_in("ann"))).status() == 204
+
+    wait(day * 10)
+    _ = mail(last_letter(log_in("ann")))
+    expect log_in("ann").get("/homes").text_at("homes.0.last_day") == "2027-05-05"
+
+    // There's no third letter, unless she asks for one.
+    expect send_back(last_letter(log_in("ann"))).status() == 204
+    expect log_in("chief").get("/letters").int_at("letters.size") == 0
+    wait(day * 30)
+    expect statuses(log_in("ann")) == ["in_doubt"]
+    wait(day)
+    expect statuses(log_in("ann")) == ["not_reconfirmed"]
+  })
+}

@@ -105,6 +105,22 @@ fn weigh_newcomer(edit state: State, edit tx: Tx, dwelling: Str) {
   }
 }
 
+// What the post office wrote on the envelope.
+pub type ReturnReason = addressee_gone | dwelling_vacant
+
+pub fn mark_returned(edit state: State, edit tx: Tx, id: Str, reason: ReturnReason) {
+  var letter = error.found(state.letters.get(id))
+  mailing = letter.mark_returned()
+  state.letters.put(id, letter)
+
+  for (person, held) in state.household(letter.dwelling, tx.now) {
+    is_about_them = person == letter.person or reason is :dwelling_vacant
+    if is_about_them and weighing.return_counts(held, mailing.at) {
+      ask_to_reconfirm(edit state, edit tx, person, held, :returned_letter)
+    }
+  }
+}
+
 fn ask_to_reconfirm(edit state: State, edit tx: Tx, person: Str, held: Credential, cause: Cause) {
   _ = state.residents.update(
     person,
@@ -112,7 +128,10 @@ fn ask_to_reconfirm(edit state: State, edit tx: Tx, person: Str, held: Credentia
   )
 
   // A code that was mailed before the doubt arose says nothing about where they live now.
-  withdraw_letters(edit state, person, held.dwelling, letter => not letter.is_unmailed())
+  if held.standing is :good {
+    withdraw_letters(edit state, person, held.dwelling, letter => not letter.is_unmailed())
+  }
+
   if not has_unmailed_letter(state, person, held.dwelling) {
     letter = Letter(person, held.dwelling, held.name, :reconfirmation, tx.now)
     state.letters.insert(tx.new_id(), letter)

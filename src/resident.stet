@@ -7,7 +7,7 @@ import ./letter { Mailing }
 
 pub type Kind = main | second
 
-pub type Cause = newcomer
+pub type Cause = newcomer | returned_letter
 
 // There's no deadline until a letter has been mailed. The credential holds through that day.
 pub data Doubt { cause: Cause, since: Moment, deadline: Day? = none }

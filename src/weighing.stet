@@ -1,4 +1,5 @@
-// Decides whom a newcomer puts in doubt.
+// Decides who has to confirm again.
+import ./resident { Credential }
 
 // Someone who holds a credential for the dwelling. `seen_at` is the latest time for which there's
 // evidence that they live there.
@@ -41,4 +42,15 @@ pub fn must_reconfirm(occupant: Occupant, household: [Occupant], size: Int) -> B
   is_turned_over = later_arrivals * 2 >= size
   is_stale = household.any(other => other.arrived_at > occupant.seen_at + evidence_lifetime)
   is_crowded_out or is_turned_over or is_stale
+}
+
+// Whether a letter that came back calls for a new letter to this resident, and a new deadline.
+pub fn return_counts(held: Credential, mailed_at: Moment) -> Bool {
+  match held.standing {
+    :good => held.confirmed_at <= mailed_at
+
+    // The newcomer may be the one who sent it back, so there's a second try, but not a third.
+    :doubted(doubt) => doubt.cause is :newcomer and held.confirmed_at <= mailed_at
+    :ended(_) => false
+  }
 }
