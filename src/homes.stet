@@ -14,6 +14,7 @@ pub fn add_routes(edit router: http.Router<Text>) {
   router.write("POST /codes", enter_code)
   router.read("GET /homes", list)
   router.write("DELETE /homes/:id", move_out)
+  router.write("POST /homes/:id/housemates", confirm_housemate)
   router.background(() => {
     jobs.when_due(database, state => state.residents.times(it => it.overdue), registry.end_overdue)
   })
@@ -72,6 +73,21 @@ fn list(caller: SignedIn<Text>, request: Request) -> Homes {
 fn move_out(caller: SignedIn<Text>, request: Request, id: Str) -> Response {
   database.write(request, caller, (state, tx) => {
     registry.move_out(edit state, tx, id)
+    http.empty(204)
+  })
+}
+
+// `name` is the one that the housemate logs in with.
+data Housemate is Json { name: Text }
+
+fn confirm_housemate(
+  caller: SignedIn<Text>,
+  request: Request,
+  id: Str,
+  form: Housemate,
+) -> Response {
+  database.write(request, caller, (state, tx) => {
+    registry.confirm_housemate(edit state, tx, id, tx.members.by_name(form.name)?.id)
     http.empty(204)
   })
 }

@@ -437,3 +437,59 @@ test "a newcomer who sends a resident's letter back doesn't shorten their time t
     expect statuses(log_in("ann")) == ["not_reconfirmed"]
   })
 }
+
+// ## Housemates
+
+fn vouch(resident: TestClient, dwelling: Str, name: Str) -> Reply {
+  resident.post("/homes/{dwelling}/housemates", json.object().put("name", name).finish())
+}
+
+test "a newcomer's word settles the doubt that they caused, and saves the letter" with scenarios {
+  with_server(() => {
+    studio = put_ann_in_doubt()
+    (ann, bo, cy) = (log_in("ann"), log_in("bo"), sign_up("cy"))
+    expect refusal(vouch(ann, studio, "bo")) == "409 in_doubt"
+    expect vouch(cy, studio, "ann").status() == 404
+    for name in ["bo", "cy", "nobody"] {
+      expect refusal(vouch(bo, studio, name)) == "422 no_such_housemate"
+    }
+
+    expect vouch(bo, studio, "ann").status() == 204
+    expect statuses(ann) == ["good"] and log_in("chief").get("/letters").int_at("letters.size") == 0
+  })
+}
+
+test "a housemate's word doesn't outweigh a returned letter, or bring back an ended credential"
+    with scenarios {
+  with_server(() => {
+    studio = put_ann_in_doubt()
+    (ann, bo) = (log_in("ann"), log_in("bo"))
+    _ = mail(last_letter(ann))
+    expect send_back(last_letter(ann)).status() == 204
+    move_in(bo, "12 Oak St")
+    expect vouch(bo, studio, "ann").status() == 204 and statuses(ann) == ["in_doubt"]
+
+    _ = mail(last_letter(ann))
+    wait(day * 31)
+    expect refusal(vouch(log_in("bo"), studio, "ann")) == "422 no_such_housemate"
+  })
+}
+
+test "a housemate's word is as fresh as their own code, and no fresher" with scenarios {
+  with_server(() => {
+    house = add_dwelling("12 Oak Street", size: 6)
+    for name in ["ann", "bo", "cy"] { move_in(sign_up(name), "12 Oak St") }
+    wait(day * 300)
+    move_in(sign_up("di"), "12 Oak St")
+    expect vouch(log_in("di"), house, "ann").status() == 204
+    expect vouch(log_in("bo"), house, "cy").status() == 204
+
+    wait(day * 100)
+    move_in(sign_up("ed"), "12 Oak St")
+    expect statuses(log_in("ann")) == ["good"] and statuses(log_in("cy")) == ["in_doubt"]
+
+    // Di hasn't entered a code since Ed came.
+    expect vouch(log_in("di"), house, "cy").status() == 204
+    expect statuses(log_in("cy")) == ["in_doubt"]
+  })
+}

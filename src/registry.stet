@@ -93,7 +93,7 @@ pub fn enter_code(edit state: State, edit tx: Tx, code: Str, kind: Kind?) -> Tex
 fn weigh_newcomer(edit state: State, edit tx: Tx, dwelling: Str) {
   household = state.household(dwelling, tx.now)
   occupants = household.map(((_, credential)) => {
-    Occupant { arrived_at: credential.arrived_at, seen_at: credential.confirmed_at }
+    Occupant { arrived_at: credential.arrived_at, seen_at: credential.seen_at() }
   })
 
   size = state.dwelling(dwelling).size
@@ -103,6 +103,31 @@ fn weigh_newcomer(edit state: State, edit tx: Tx, dwelling: Str) {
       ask_to_reconfirm(edit state, edit tx, person, credential, :newcomer)
     }
   }
+}
+
+// The caller says that `person` lives with them. `person` is none for a name that nobody has, which
+// gets the same answer as one that lives elsewhere.
+pub fn confirm_housemate(edit state: State, tx: Tx, dwelling: Str, person: Text?) {
+  own = error.found(state.resident(tx.user_id, tx.now).at(dwelling))
+  if own.standing is not :good {
+    fail error.conflict("reconfirm your own address first", code: "in_doubt")
+  }
+
+  housemate = person else fail no_such_housemate()
+  var resident = state.resident(housemate, tx.now)
+  if housemate == tx.user_id or resident.at(dwelling) is none { fail no_such_housemate() }
+
+  if resident.accept_housemate(dwelling, own.confirmed_at) {
+    withdraw_letters(edit state, housemate, dwelling, letter => {
+      letter.purpose is :reconfirmation and letter.is_unmailed()
+    })
+  }
+
+  state.residents.put(housemate, resident)
+}
+
+fn no_such_housemate() -> error.Error {
+  error.new(422, "nobody else of that name holds a credential there", code: "no_such_housemate")
 }
 
 // What the post office wrote on the envelope.

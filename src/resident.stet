@@ -21,8 +21,9 @@ pub data Credential {
   kind: Kind,
   name: Line,  // as it goes on an envelope
   first_day: Day,
-  arrived_at: Moment,    // when they first entered a code there
-  confirmed_at: Moment,  // when they last did
+  arrived_at: Moment,          // when they first entered a code there
+  confirmed_at: Moment,        // when they last did
+  vouched_at: Moment? = none,  // the latest `confirmed_at` of a housemate who has confirmed them
   standing: Standing = :good,
 }
 
@@ -40,6 +41,9 @@ pub fn Credential.holds_on(self, day: Day) -> Bool {
 }
 
 pub fn Credential.is_open(self) -> Bool { @standing is not :ended(_) }
+
+// The latest time for which there's evidence that they live there.
+pub fn Credential.seen_at(self) -> Moment { max(@confirmed_at, @vouched_at else @confirmed_at) }
 
 fn Credential.ended(self, reason: Reason, last_day: Day) -> Credential {
   Credential { ..self, standing: :ended(Ending { reason, last_day }) }
@@ -139,6 +143,23 @@ pub fn Resident.start_countdown(edit self, dwelling: Str, mailing: Mailing) {
   if @credentials[at].standing is :doubted(doubt) and doubt.deadline is none {
     @credentials[at].standing = :doubted(Doubt { ..doubt, deadline: mailing.last_day() })
   }
+}
+
+// Records a housemate's word that they live there, and returns whether that settled a doubt. The
+// word is only as fresh as the housemate's own last code, or two people who have both left could
+// keep each other's credentials alive.
+pub fn Resident.accept_housemate(edit self, dwelling: Str, their_code_at: Moment) -> Bool {
+  at = @find_open(dwelling) else return false
+  held = @credentials[at]
+  settles =
+    held.standing is :doubted(doubt) and doubt.cause is :newcomer and doubt.since <= their_code_at
+  @credentials[at] = Credential {
+    ..held,
+    vouched_at: max(their_code_at, held.vouched_at else their_code_at),
+    standing: if settles { :good } else { held.standing },
+  }
+
+  settles
 }
 
 // Ends the credentials whose deadlines have passed, as of those deadlines.
