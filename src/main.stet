@@ -15,6 +15,7 @@ import ./claims
 import ./dwellings
 import ./homes
 import ./mailroom
+import ./services
 import ./state { database }
 
 fn add_routes(edit router: http.Router<Text>) {
@@ -23,11 +24,12 @@ fn add_routes(edit router: http.Router<Text>) {
   claims.add_routes(edit router)
   mailroom.add_routes(edit router)
   homes.add_routes(edit router)
+  services.add_routes(edit router)
   router.health("/healthz", () => true)
 }
 
 fn sign_in(request: http.SignInRequest) -> auth.SignIn<Text> {
-  members.identify_caller(request, database.members())
+  services.identify_caller(request) else members.identify_caller(request, database.members())
 }
 
 fn main() {
@@ -37,6 +39,7 @@ fn main() {
   http_config = http.Config {
     max_body: 65_536,
     staff_role: access.staff_role,
+    credential_headers: [services.key_header],
     logged_params: ["id"],
   }
 

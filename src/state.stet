@@ -3,7 +3,8 @@ import sha256
 import server/saved_state { Tx }
 import server/store
 import ./access
-import ./address { Address }
+import ./address { Address, Line }
+import ./codes
 import ./days
 import ./letter { Letter }
 import ./resident { Credential, Resident }
@@ -50,11 +51,40 @@ pub ResidentIndexes is store.Indexes<Text, Resident> {
   }
 }
 
+// Which homes a service counts as living in its district.
+pub type Counts = main_home | any_home
+
+// A service's district never changes, since residents agreed to that question and no other.
+pub data Service { name: Line, district: District, counts: Counts, key_hash: [u8; 32]? }
+
+// Revoking a service takes its key away for good.
+pub fn Service.is_approved(self) -> Bool { @key_hash is not none }
+
+pub data ServiceIndexes { key: store.Index<[u8; 32]> }
+
+pub ServiceIndexes is store.Indexes<Text, Service> {
+  fn add_keys(edit self, _id: Text, service: Service) {
+    if service.key_hash is some(hash) { @key.add_unique(hash) }
+  }
+}
+
+// A resident's consent for one service to ask about them.
+pub data Pass { hash: codes.Hash }
+
+pub data PassIndexes { hash: store.Index<codes.Hash> }
+
+pub PassIndexes is store.Indexes<(Text, Text), Pass> {
+  fn add_keys(edit self, _key: (Text, Text), pass: Pass) { @hash.add_unique(pass.hash) }
+}
+
 pub type State {
   pub dwellings: store.Table<Text, Dwelling, store.InMemory, DwellingIndexes> = store.Table(),
   pub letters: store.Table<Text, Letter, store.InMemory, LetterIndexes> = store.Table(),
   // by account id
   pub residents: store.Table<Text, Resident, store.InMemory, ResidentIndexes> = store.Table(),
+  pub services: store.Table<Text, Service, store.InMemory, ServiceIndexes> = store.Table(),
+  // by account id and service id
+  pub passes: store.Table<(Text, Text), Pass, store.InMemory, PassIndexes> = store.Table(),
 }
 
 pub State is store.Tables
@@ -88,9 +118,10 @@ pub fn State.letters_to(self, person: Str) -> List<(Text, Letter)> {
 // Deletes a removed member's rows. The library calls it as that member.
 pub fn State.remove_member(edit self, edit tx: Tx, _member_id: Str) {
   // A new table won't compile until it's listed here.
-  State { dwellings: _, letters: _, residents: _ } = self
+  State { dwellings: _, letters: _, residents: _, services: _, passes: _ } = self
   for id in @letters.all_with_key(it => it.person, tx.user_id).keys() { @letters.remove(id) }
   @residents.remove(tx.user_id)
+  _ = @passes.remove_range(:under(tx.user_id))
 }
 
 pub State is saved_state.Stored {
@@ -98,11 +129,18 @@ pub State is saved_state.Stored {
 
   fn rules(before: State, after: State, edit tx: Tx) {
     // A new table won't compile until it's listed here.
-    State { dwellings, letters: _, residents: _ } = after
+    State { dwellings, letters: _, residents: _, services, passes } = after
 
     is_staff = tx.role >= access.staff_role
     register_is_kept =
       dwellings.all_changes(before.dwellings, (_, _, dwelling) => is_staff and dwelling is not none)
     tx.guard_rule("only staff change the register, and no dwelling is removed", register_is_kept)
+
+    admins_approve =
+      services.all_changes(before.services, (_, _, _) => tx.role >= access.admin_role)
+    tx.guard_rule("only an admin approves a service", admins_approve)
+
+    own_passes = passes.all_changes(before.passes, ((person, _), _, _) => person == tx.user_id)
+    tx.guard_rule("only a resident can give or take back their pass", own_passes)
   }
 }
