@@ -8,6 +8,7 @@ import ./codes
 import ./days
 import ./letter { Letter }
 import ./resident { Credential, Resident }
+import ./safeguards
 
 // How many people a dwelling is meant to house.
 pub type DwellingSize = Int where it >= 1
@@ -129,7 +130,35 @@ pub State is saved_state.Stored {
 
   fn rules(before: State, after: State, edit tx: Tx) {
     // A new table won't compile until it's listed here.
-    State { dwellings, letters: _, residents: _, services, passes } = after
+    State { dwellings, letters, residents, services, passes } = after
+    change = safeguards.Change { before, after, now: tx.now }
+
+    letters_move_forward = letters.all_changes(before.letters, (_, was, letter) => {
+      if letter is some(kept) {
+        safeguards.letter_moves_forward(was, kept)
+      } else {
+        was?.person == some(tx.user_id)
+      }
+    })
+
+    tx.guard_rule("a letter only moves forward", letters_move_forward)
+
+    has_codes =
+      residents.all_changes(before.residents, (person, _, _) => change.is_backed_by_codes(person))
+    tx.guard_rule("a credential is started or renewed only by its own code", has_codes)
+
+    has_chance = residents.all_changes(before.residents, (person, _, _) => {
+      person == tx.user_id or change.leaves_a_chance(person)
+    })
+
+    tx.guard_rule("nobody loses a credential without a chance to reconfirm", has_chance)
+
+    // A resident who closes their account takes their history with them.
+    past_is_kept = residents.all_changes(before.residents, (person, _, resident) => {
+      resident is none or change.keeps_the_past(person)
+    })
+
+    tx.guard_rule("past days never change", past_is_kept)
 
     is_staff = tx.role >= access.staff_role
     register_is_kept =

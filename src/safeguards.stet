@@ -1,0 +1,85 @@
+// The tests that `State.rules` makes of each changed resident and letter. They're worded from
+// NOTES.md, and leave the registry's own helpers alone so as not to share its mistakes.
+import ./days { Day }
+import ./letter { Letter }
+import ./resident { Credential, Kind }
+import ./state { State }
+
+// One change to the store, and the time that it's made.
+pub data Change { before: read State, after: read State, now: Moment }
+
+// A letter only moves forward, so its code is spent once, and it never gets another address.
+pub fn letter_moves_forward(was: Letter?, letter: Letter) -> Bool {
+  earlier = was else return letter.status is :waiting
+  is_next_step = match (earlier.status, letter.status) {
+    (:waiting | :printed(_), :printed(_) | :withdrawn) => true
+    (:printed(code), :mailed(mailing)) => mailing.code == code
+    (:mailed(_), :used | :returned | :withdrawn) => true
+    else => earlier.status == letter.status
+  }
+
+  is_next_step and letter.person == earlier.person and letter.dwelling == earlier.dwelling
+}
+
+// Each credential that the change adds or renews is backed by a letter that it uses up.
+pub fn Change.is_backed_by_codes(self, person: Str) -> Bool {
+  (earlier, current) = @credentials(person)
+  every at, credential in current {
+    earlier.get(at)?.confirmed_at == some(credential.confirmed_at)
+      or @moves_letter(person, credential.dwelling, (was, letter) => {
+        was.status is :mailed(_) and letter.status is :used
+      })
+  }
+}
+
+// A credential loses days only to a deadline that leaves 30 of them, as its letter is mailed.
+pub fn Change.leaves_a_chance(self, person: Str) -> Bool {
+  (earlier, current) = @credentials(person)
+  current.size >= earlier.size and every at, was in earlier {
+    match (was.last_day(), current[at].last_day()) {
+      (_, none) => true
+      (some(old_last), some(last)) => last >= old_last
+      (none, some(last)) => last >= days.day_of(@now) + 30
+        and @moves_letter(person, was.dwelling, (unmailed, letter) => {
+          unmailed.status is :printed(_) and letter.status is :mailed(_)
+        })
+    }
+  }
+}
+
+// No change alters where someone has lived up to today, apart from adding a home from today on.
+// Without this, two main homes could each have been the only one, at different hours of one day.
+pub fn Change.keeps_the_past(self, person: Str) -> Bool {
+  (earlier, current) = @credentials(person)
+  today = days.day_of(@now)
+  current.size >= earlier.size and every at, credential in current {
+    if earlier.get(at) is some(was) {
+      history(was, today) == history(credential, today)
+    } else {
+      credential.first_day >= today
+    }
+  }
+}
+
+fn history(credential: Credential, today: Day) -> (Text, Kind, Day, Day) {
+  last_so_far = min(credential.last_day() else today, today)
+  (credential.dwelling, credential.kind, credential.first_day, last_so_far)
+}
+
+fn Change.credentials(self, person: Str) -> (List<Credential>, List<Credential>) {
+  (
+    @before.residents.get(person)?.credentials else [],
+    @after.residents.get(person)?.credentials else [],
+  )
+}
+
+fn Change.moves_letter(
+  self,
+  person: Str,
+  dwelling: Str,
+  is_step: fn(Letter, Letter) -> Bool,
+) -> Bool {
+  @after.letters_to(person).any(((id, letter)) => {
+    letter.dwelling == dwelling and @before.letters.get(id) is some(was) and is_step(was, letter)
+  })
+}
