@@ -26,6 +26,10 @@ pub type Letter {
   pub readonly status: Status = :waiting,
   pub readonly times_printed: Int = 0,
 }
+  // Once a letter is used, returned or withdrawn, nothing brings its code back.
+  claim every method {
+    if old @status is :used | :returned | :withdrawn { @status == old @status }
+  }
 
 pub Letter is store.Row
 pub Letter is Equal

@@ -37,6 +37,13 @@ pub fn Credential.last_day(self) -> Day? {
 
 // A credential holds for whole days, so one that's ended today holds until midnight.
 pub fn Credential.holds_on(self, day: Day) -> Bool {
+  claim result
+    == (day >= @first_day and match @standing {
+      :good => true
+      :doubted(doubt) => day <= (doubt.deadline else day)
+      :ended(ending) => day <= ending.last_day
+    })
+
   @first_day <= day and not (@last_day() is some(last) and last < day)
 }
 
@@ -60,6 +67,10 @@ pub type Resident { pub readonly credentials: List<Credential> = [] }
       }
     }
   }
+  // Only the person's own actions, or the mailing of a letter, can cost a credential any days.
+  claim every method except [confirm, move_out, start_countdown] {
+    every day: Day { still_holds(old @credentials, @credentials, day) }
+  }
 
 pub Resident is store.Row
 pub Resident is Equal
@@ -78,6 +89,15 @@ spec fn is_main_on(credential: Credential, day: Day) -> Bool {
   credential.kind is :main and credential.holds_on(day)
 }
 
+// Each credential that held on this day before a change does so afterward.
+spec fn still_holds(before: [Credential], after: [Credential], day: Day) -> Bool {
+  after.size >= before.size and every at in 0..before.size {
+    after[at].dwelling == before[at].dwelling
+      and after[at].kind == before[at].kind
+      and if before[at].holds_on(day) { after[at].holds_on(day) }
+  }
+}
+
 fn Resident.find_open(self, dwelling: Str) -> Size? {
   @credentials.find_where(credential => credential.dwelling == dwelling and credential.is_open())
 }
@@ -88,6 +108,11 @@ pub fn Resident.at(self, dwelling: Str) -> Credential? { @credentials[try @find_
 // Records a code that they've entered. It renews their credential there if that's of the same kind,
 // and otherwise starts one.
 pub fn Resident.confirm(edit self, dwelling: Str, kind: Kind, name: Line, now: Moment) {
+  // A code always leaves them a credential there with no doubt and no end.
+  claim any credential in @credentials {
+    credential.dwelling == dwelling and credential.kind == kind and credential.standing is :good
+  }
+
   arrived_at = @at(dwelling)?.arrived_at else now
   if @find_open(dwelling) is some(at) and @credentials[at].kind == kind {
     @credentials[at] = Credential { ..@credentials[at], name, confirmed_at: now, standing: :good }
@@ -139,6 +164,10 @@ pub fn Resident.put_in_doubt(edit self, dwelling: Str, cause: Cause, now: Moment
 // The first letter that's mailed to someone in doubt sets their deadline, and later ones don't
 // extend it.
 pub fn Resident.start_countdown(edit self, dwelling: Str, mailing: Mailing) {
+  claim every day: Day {
+    if day <= days.day_of(mailing.at) + 30 { still_holds(old @credentials, @credentials, day) }
+  }
+
   at = @find_open(dwelling) else return
   if @credentials[at].standing is :doubted(doubt) and doubt.deadline is none {
     @credentials[at].standing = :doubted(Doubt { ..doubt, deadline: mailing.last_day() })
