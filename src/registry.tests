@@ -1,0 +1,321 @@
+// Runs generated histories through the registry and through a plain model of README.md's rules, and
+// compares the two after every step. Each change also has to pass `State.rules`.
+import random
+import ./address { Address }
+import ./answers
+import ./state { Counts, Dwelling, Pass, Service }
+
+const people: List<Text> = ["ann", "bo", "cy", "di"]
+
+// Each dwelling's id is also its street and its district.
+const sizes: Map<Text, Int> = Map.of_pairs([("studio", 1), ("flat", 2), ("house", 4)])
+
+// ## The model, whose times are in minutes
+
+const per_day = 1440
+
+data Stay {
+  person: Text,
+  place: Text,
+  is_main: Bool,
+  first_day: Int,
+  arrived: Int,
+  confirmed: Int,
+  seen: Int,
+  last_day: Int? = none,
+  is_over: Bool = false,
+  doubted_at: Int? = none,
+  was_returned: Bool = false,
+}
+
+data Sent { id: Text, code: Text, person: Text, place: Text, at: Int, is_live: Bool = true }
+
+data Model {
+  now: Int = 0,
+  stays: List<Stay> = [],
+  queue: Map<(Text, Text), Bool> = Map(),  // whether the person asked for the letter
+  sent: List<Sent> = [],
+  claims: List<(Text, Int)> = [],
+}
+
+fn Model.today(self) -> Int { @now / per_day }
+
+fn Model.find(self, person: Str, place: Str) -> Int? {
+  @stays.find_where(stay => stay.person == person and stay.place == place and not stay.is_over)
+}
+
+fn Model.pass_time(edit self, minutes: Int) {
+  @now += minutes
+  today = @today()
+  for edit stay in @stays {
+    if stay.last_day is some(last) and last < today { stay.is_over = true }
+  }
+}
+
+fn Model.ask(edit self, person: Str, place: Str) -> Bool {
+  recent = @claims.count(((who, at)) => who == person and @now - at < 30 * per_day)
+  if recent >= 10 or @queue.has((person, place)) { return false }
+  @claims.push((person, @now))
+  @queue[(person, place)] = true
+  true
+}
+
+fn Model.mail(edit self, letter: Sent) {
+  _ = @queue.swap_remove((letter.person, letter.place))
+  @sent.push(letter)
+  at = @find(letter.person, letter.place) else return
+  if @stays[at].doubted_at is not none {
+    @stays[at].last_day = @stays[at].last_day else (@today() + 30)
+  }
+}
+
+fn Model.spoil_codes(edit self, person: Str, place: Str) {
+  for edit one in @sent {
+    if one.person == person and one.place == place { one.is_live = false }
+  }
+}
+
+fn Model.drop_letters(edit self, person: Str, place: Str) {
+  @spoil_codes(person, place)
+  _ = @queue.swap_remove((person, place))
+}
+
+fn Model.leave(edit self, person: Str, place: Str) -> Bool {
+  at = @find(person, place) else return false
+  @stays[at] = Stay { ..@stays[at], is_over: true, last_day: @today() }
+  @drop_letters(person, place)
+  true
+}
+
+fn Model.doubt(edit self, at: Int, was_returned: Bool) {
+  stay = copy @stays[at]
+  if stay.doubted_at is none { @spoil_codes(stay.person, stay.place) }
+  @stays[at] = Stay { ..stay, doubted_at: @now, was_returned, last_day: none }
+  _ = @queue.get_or_insert((stay.person, stay.place), false)
+}
+
+fn Model.enter(edit self, letter: Sent, is_main: Bool) -> Bool {
+  if not letter.is_live or @today() > letter.at / per_day + 30 { return false }
+  (person, place, now) = (letter.person, letter.place, @now)
+  @drop_letters(person, place)
+  var stay = Stay {
+    person,
+    place,
+    is_main,
+    first_day: @today(),
+    arrived: now,
+    confirmed: now,
+    seen: now,
+  }
+
+  if @find(person, place) is some(at) {
+    stay.arrived = @stays[at].arrived
+    if @stays[at].is_main == is_main {
+      @stays[at] = Stay { ..stay, first_day: @stays[at].first_day }
+      return true
+    }
+
+    _ = @leave(person, place)
+  }
+
+  for main in copy @stays {
+    if not (is_main and main.is_main and main.person == person) { continue }
+    if not main.is_over { _ = @leave(person, main.place) }
+    if not main.is_over or main.last_day == some(@today()) { stay.first_day = @today() + 1 }
+  }
+
+  @stays.push(stay)
+  if stay.arrived == now { @weigh(place) }
+  true
+}
+
+fn Model.weigh(edit self, place: Str) {
+  size = sizes.get(place) else panic("it's one of the three")
+  here = @stays.filter(stay => stay.place == place and not stay.is_over)
+  for stay in here {
+    is_due = here.count(other => other.seen > stay.seen) >= size
+      or 2 * here.count(other => other.arrived - stay.seen > 30 * per_day) >= size
+      or @now - stay.seen > 365 * per_day
+    if is_due and stay.doubted_at is none and @find(stay.person, place) is some(at) {
+      @doubt(at, false)
+    }
+  }
+}
+
+fn Model.send_back(edit self, index: Int, is_vacant: Bool) -> Bool {
+  letter = copy @sent[index]
+  if not letter.is_live { return false }
+  @sent[index].is_live = false
+  for at, stay in copy @stays {
+    if stay.is_over or stay.place != letter.place or stay.was_returned { continue }
+    if (is_vacant or stay.person == letter.person) and stay.confirmed < letter.at {
+      @doubt(at, true)
+    }
+  }
+
+  true
+}
+
+fn Model.vouch(edit self, person: Str, other: Str, place: Str) -> Bool {
+  own = copy @stays[@find(person, place) else return false]
+  at = @find(other, place) else return false
+  if person == other or own.doubted_at is not none { return false }
+  @stays[at].seen = max(@stays[at].seen, own.confirmed)
+  if @stays[at].doubted_at is some(since)
+      and since <= own.confirmed
+      and not @stays[at].was_returned {
+    @stays[at] = Stay { ..@stays[at], doubted_at: none, last_day: none }
+    if @queue.get((other, place)) == some(false) { _ = @queue.swap_remove((other, place)) }
+  }
+
+  true
+}
+
+fn Model.lives_at(self, person: Str, place: Str, needs_main: Bool) -> Bool {
+  @stays.any(stay => {
+    stay.person == person
+      and stay.place == place
+      and (stay.is_main or not needs_main)
+      and stay.first_day <= @today() <= (stay.last_day else @today())
+  })
+}
+
+// ## Both together
+
+data World { state: State = State {}, model: Model = Model {} }
+
+// There's a service for each district and each way of counting, and everyone has given it a pass.
+fn World.new() -> World {
+  var world = World {}
+  for place, size in sizes {
+    address = Address { street: place, town: "Elmford", postcode: "40100" }
+    world.state.dwellings.insert(place, Dwelling { address, size, districts: [place] })
+    for counts in Counts.all {
+      id = "{place} {counts.name}"
+      world.state.services.insert(id, Service {
+        name: id,
+        district: place,
+        counts,
+        key_hash: codes.hash(id),
+      })
+
+      for person in people {
+        world.state.passes.insert((person, id), Pass { hash: codes.hash("{person} {id}") })
+      }
+    }
+  }
+
+  world
+}
+
+fn World.now(self) -> Moment { Moment.from_seconds(@model.now * 60) }
+
+// Makes one change a minute from now, as the store would, and returns whether it was accepted.
+fn World.change(edit self, person: Str, f: fn(edit State, edit Tx) fails error.Error) -> Bool {
+  @model.pass_time(1)
+  var after = copy @state, tx = saved_state.fake_tx(person, @now())
+  f(edit after, edit tx) catch _ { return false }
+  saved_state.run_rules(@state, after, edit tx)
+  expect tx.broken_rule is none
+  @state = after
+  true
+}
+
+fn World.ask(edit self, person: Str, place: Str) {
+  is_accepted = @change(person, (state, tx) => {
+    to = error.found(matching.destination(matching.candidates(state, place), none))
+    _ = claim_address(edit state, edit tx, to, "Resident")
+  })
+
+  expect is_accepted == @model.ask(person, place)
+}
+
+fn World.mail(edit self, person: Str, place: Str) {
+  letters = @state.letters_to(person)
+  (id, _) = letters.first_where(((_, it)) => it.dwelling == place and it.is_unmailed()) else return
+  code = "code {@model.sent.size}"
+  expect @change("staff", (state, _) => {
+    _ = state.letters.update(id, it => it.print(codes.hash(code)))
+  })
+
+  expect @change("staff", (state, tx) => mark_mailed(edit state, id, 1, tx.now))
+  @model.mail(Sent { id, code, person, place, at: @model.now })
+}
+
+fn World.enter(edit self, letter: Sent, kind: Kind) {
+  is_accepted = @change(letter.person, (state, tx) => {
+    _ = enter_code(edit state, edit tx, letter.code, kind)
+  })
+
+  expect is_accepted == @model.enter(letter, kind is :main)
+}
+
+fn World.take_step(edit self, edit rng: random.Rng) {
+  (person, other) = (people[rng.below(people.size)], people[rng.below(people.size)])
+  (place, kind) = (sizes.keys()[rng.below(sizes.size)], Kind.all[rng.below(2)])
+  recent = @model.sent.size - 1 - rng.below(4)
+  match rng.below(14) {
+    0..=2 => {
+      @ask(person, place)
+      @mail(person, place)
+      if @model.sent.last() is some(letter) { @enter(letter, kind) }
+    }
+    3 => @ask(person, place)
+    4..=5 => for one in people { @mail(one, place) }
+    6 => if recent >= 0 { @enter(@model.sent[recent], kind) }
+    7 => if recent >= 0 {
+      (id, reason) = (copy @model.sent[recent].id, ReturnReason.all[rng.below(2)])
+      is_accepted = @change("staff", (state, tx) => mark_returned(edit state, edit tx, id, reason))
+      expect is_accepted == @model.send_back(recent, reason is :dwelling_vacant)
+    }
+    8..=10 => {
+      is_accepted = @change(person, (state, tx) => confirm_housemate(edit state, tx, place, other))
+      expect is_accepted == @model.vouch(person, other, place)
+    }
+    11 => {
+      is_accepted = @change(person, (state, tx) => move_out(edit state, tx, place))
+      expect is_accepted == @model.leave(person, place)
+    }
+    12 => @model.pass_time([1, 1, 29, 30, 31, 365][rng.below(6)] * per_day)
+    else => expect @change("", (state, tx) => end_overdue(edit state, edit tx, person))
+  }
+}
+
+fn World.is_told_yes(self, person: Str, place: Str, counts: Counts) -> Bool {
+  id = "{place} {counts.name}"
+  answers.ask(@state, id, codes.hash("{person} {id}"), @now()) else panic("the pass is good")
+}
+
+fn World.compare(self, person: Str, place: Str) {
+  for counts in Counts.all {
+    expect @is_told_yes(person, place, counts)
+      == @model.lives_at(person, place, counts is :main_home)
+  }
+
+  held = @state.resident(person, @now()).at(place)
+  stay = @model.find(person, place).map(at => @model.stays[at])
+  is_doubted = held?.standing is some(:doubted(_))
+  expect held.map(it => it.last_day()) == stay.map(it => it.last_day)
+  expect is_doubted == (stay?.doubted_at is not none)
+
+  // A doubt can't hang for ever. It has a deadline, or else a letter that will set one.
+  is_queued = has_unmailed_letter(@state, person, place)
+  expect is_queued == @model.queue.has((person, place))
+  if is_doubted { expect is_queued or held?.last_day() is not none }
+}
+
+test "the registry agrees with the model, and no day has two main homes" (seed: u64) {
+  set_time_limit(120s)
+  var world = World(), rng = random.new(seed), main_homes = Map<(Text, Int), Text>()
+  for _ in 0..120 {
+    world.take_step(edit rng)
+    for person in people {
+      for place, _ in sizes {
+        world.compare(person, place)
+        if world.is_told_yes(person, place, :main_home) {
+          expect main_homes.get_or_insert((person, world.model.today()), place) == place
+        }
+      }
+    }
+  }
+}
