@@ -1,7 +1,10 @@
 // These tests run the real server on a simulated network, disk and clock.
 import json
 import tasks
+import server/access_test { Customer }
+import server/request_search
 import server/scenarios { Reply, TestClient, anonymous, as_user, day, kill, start, wait }
+import server/two_worlds
 
 fn with_server(scene: fn()) {
   scenarios.run(main, settings: ["ADMIN_NAME=chief", "ADMIN_PASSWORD=chief password"], scene)
@@ -599,5 +602,100 @@ test "staff who aren't admins can't approve, rekey or revoke a service" with sce
     expect sam.post("/services", `{"name":"A","district":"a","counts":"any_home"}`).status() == 403
     expect sam.post("/services/{library.id}/key", "").status() == 403
     expect sam.delete("/services/{library.id}").status() == 403
+  })
+}
+
+// ## Failures, and every route
+
+test "whatever fails, a newcomer's credential and the other resident's letter are saved together"
+    with scenarios {
+  with_server(() => {
+    (_, ann, bo) = (add_dwelling("12 Oak Street", size: 1), sign_up("ann"), sign_up("bo"))
+    move_in(ann, "12 Oak St")
+    (code, retrying) = (get_code(bo, "12 Oak St"), bo.with_header("idempotency-key", "k"))
+    reply = simulate(() => enter(retrying, code))
+    if reply.end is :status(200) { expect statuses(bo) == ["good"] }
+    expect statuses(ann) == if statuses(bo).is_empty() { ["good"] } else { ["in_doubt"] }
+
+    expect enter(retrying, code).status() == 200
+    scenarios.power_loss()
+    start([])
+    expect statuses(bo) == ["good"] and ann.get("/claims").int_at("claims.size") == 2
+  })
+}
+
+test "a deadline that passes while the server is down has ended the credential" with scenarios {
+  with_server(() => {
+    _ = put_ann_in_doubt()
+    _ = mail(last_letter(log_in("ann")))
+    kill()
+    wait(day * 40)
+    start([])
+    expect log_in("ann").get("/homes").text_at("homes.0.last_day") == "2027-03-31"
+    expect statuses(log_in("ann")) == ["not_reconfirmed"]
+  })
+}
+
+// A customer is one household. This takes them through a doubt, a returned letter and a pass, so
+// that the next two tests have a working request for each route.
+fn set_up_customer(name: Str) -> Customer {
+  street = "{access_test.names.find_where(it => it == name) else 9} Oak Street"
+  (studio, admin, library) = (add_dwelling(street, size: 1), log_in("chief"), approve("north"))
+  (owner, spare, housemate) = (sign_up(name), log_in(name), sign_up("{name}mate"))
+  expect admin.delete("/letters/{claim_address(owner, street).text_at("id")}").status() == 204
+  move_in(housemate, street)
+  move_in(owner, street)
+  expect vouch(owner, studio, "{name}mate").status() == 204
+  _ = get_code(owner, street)
+  expect send_back(last_letter(owner)).status() == 204
+  expect library.ask(library.pass_from(owner)).status() == 200
+
+  Customer {
+    people: [owner, housemate],
+    staff: [admin],
+    staff_only: [
+      "/staff/*", "/letters/*", "/dwellings/:id", "POST /dwellings", "POST /services",
+      "/services/:id", "/services/:id/key",
+    ],
+    leavers: [(spare, spare.new_request("POST", "/logout", ""))],
+  }
+}
+
+test "each route keeps households apart" with scenarios {
+  set_time_limit(5m)
+  access_test.run(with_server, set_up_customer, [
+    // A service's key and a pass for it work for whoever has both.
+    :shared_input("POST /checks", "x-api-key"),
+    :shared_input("POST /checks", "pass"),
+
+    // Every resident sees the same approved services, and may give any of them a pass.
+    :shared_reply("GET /services"),
+    :shared_input("POST /services/:id/pass", "id"),
+  ])
+}
+
+// This fails if a generated request breaks a rule in state.stet, causes a panic or gets a 500.
+test "no sequence of requests breaks a rule" (seed: request_search.Seed) with scenarios {
+  set_time_limit(120s)
+  request_search.run(with_server, seed, set_up_customer)
+}
+
+test "neither a service nor a stranger can tell which dwelling in the district is Ann's"
+    with scenarios {
+  two_worlds.run(with_server, worlds => {
+    (oak, _) = (add_dwelling("12 Oak Street"), add_dwelling("9 Elm Road"))
+    (ann, bo, library) = (sign_up("ann"), sign_up("bo"), approve("north"))
+    (oak_code, elm_code) = (get_code(ann, "12 Oak St"), get_code(ann, "9 Elm Rd"))
+    _ = worlds.secretly_either(
+      owner: ann,
+      outsiders: [library.client, bo, anonymous()],
+      () => enter(ann, oak_code),
+      () => enter(ann, elm_code),
+    )
+
+    _ = library.ask(library.pass_from(ann))
+    _ = claim_address(bo, "12 Oak St")
+    _ = vouch(bo, oak, "ann")
+    _ = bo.delete("/homes/{oak}")
   })
 }
