@@ -6,7 +6,13 @@ pub type Day = Int
 
 const seconds_per_day = 86_400
 
-pub fn day_of(moment: Moment) -> Day { moment.seconds().floor_div(seconds_per_day) }
+pub fn day_of(moment: Moment) -> Day {
+  // The claims about deadlines call this too, so only this one would notice a mistake in it.
+  claim result * 86_400 <= moment.seconds() < (result + 1) * 86_400
+
+  moment.seconds().floor_div(seconds_per_day)
+}
+
 pub fn start(day: Day) -> Moment { Moment.from_seconds(day * seconds_per_day) }
 pub fn date(day: Day) -> time.Date { time.date(start(day)) }
 
