@@ -7,7 +7,8 @@ SPEC.md is a brief, so these are decided for now, and the owner may want them ot
 - **When does a day end?** At midnight UTC. A region far from Greenwich may want its own time zone.
 - **How long is a fair chance to reconfirm?** 30 days from the day that the letter is mailed.
 - **Does a credential ever run out by itself?** No. Someone who leaves without saying so keeps it until a newcomer or a returned letter puts it in doubt.
-- **How far are staff trusted?** They see the codes that they print, so one of them could give a second account any address.
+- **How far are staff trusted?** They see the codes that they print, so one of them could give a second account any address. They can also correct a dwelling's address and districts, which changes what services are told about its residents.
+- **Is a pass enough to identify a caller?** A service is told about whoever made the pass, and not their name, so a resident could lend theirs to a friend.
 
 ## What must always hold
 1. If what I typed could mean several apartments, no letter is sent until I choose one.
@@ -16,3 +17,18 @@ SPEC.md is a brief, so these are decided for now, and the owner may want them ot
 4. I never have two main homes on the same day.
 5. A service learns only whether I live in its district, and only if it's approved and I let it ask.
 6. Other residents can't read or change my homes, my letters or my passes.
+
+## Other rules
+- A typed address needs its street line, and may add the apartment, the town and the postcode. Case, accents, punctuation and common English abbreviations don't matter. A misspelled or extra word, such as a state, matches nothing.
+- An apartment that wasn't typed has to be chosen, even if it's the building's only one in the register. A house with an annex has to be chosen too.
+- No two dwellings have the same address, and none is ever removed. A new size is first used when the next newcomer arrives.
+- A line of an address or a name has at most 100 characters, and a typed address 500.
+- A resident may ask for ten letters in any 30 days, and have one waiting for each dwelling. Letters that the registry sends by itself don't count toward the ten.
+- Printing a letter again spoils its earlier code. Staff can't print their own letters, or discard one to someone who's in doubt there.
+- A code ignores case, spaces and hyphens, and works only for the account that it was sent to.
+- Entering a code for a dwelling, moving out of it or replacing it as a main home withdraws that person's other letters there. A new doubt withdraws the ones that are already mailed.
+- Changing a home between main and second takes a new letter, and doesn't make its holder a newcomer. Second homes count toward a dwelling's size.
+- Asking for another letter doesn't extend a deadline. After the deadline, its code starts a new credential, as a newcomer's does.
+- Someone in doubt can't confirm a housemate, and a housemate's word doesn't settle a doubt from a returned letter. Trying to confirm a name shows a resident whether that account holds a credential for their own dwelling.
+- Someone in doubt is told whether a newcomer or a returned letter caused it, but not who. Services are still told yes about them.
+- A resident has one pass for each service. It works until they replace it or take it back, or the service is revoked, which is final.

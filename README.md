@@ -1,3 +1,89 @@
 # Proof of Address Letters
 
-An HTTP service that grants residents a credential for their address through mailed codes. SPEC.md is the brief, and NOTES.md has the rules.
+An HTTP service that grants residents a credential for their address. A resident types an address, staff mail a letter with a single-use code, and entering the code starts the credential. Newcomers and returned letters can put a credential in doubt, and then its holder has to confirm again. Approved services learn only whether someone lives in their district.
+
+## Running it
+
+    stet build
+    ADMIN_NAME=chief ADMIN_PASSWORD='a long password' tmp/main
+
+It listens on `HOST`:`PORT` (127.0.0.1:8080), and saves its data in the folder `DATA` (data). This takes one resident from a claim to a service's answer:
+
+```sh
+post() { curl -s "127.0.0.1:8080$1" -H "$2" --json "$3"; }
+field() { python3 -c "import json, sys; print(json.load(sys.stdin)['$1'])"; }
+
+chief="Authorization: Bearer $(post /login '' '{"name":"chief","password":"a long password"}' | field token)"
+ann="Authorization: Bearer $(post /join '' '{"name":"ann","password":"another password"}' | field token)"
+
+post /dwellings "$chief" '{"size":2,"districts":["north"],
+  "address":{"street":"12 Oak Street","unit":"2B","town":"Elmford","postcode":"40100"}}'
+letter=$(post /claims "$ann" '{"name":"Ann Lee","address":"12 oak st, apt 2b"}' | field id)
+code=$(post "/letters/$letter/print" "$chief" '' | field code)
+post "/letters/$letter/mailed" "$chief" '{"printing":1}'
+post /codes "$ann" "{\"code\":\"$code\",\"kind\":\"main\"}"
+
+library=$(post /services "$chief" '{"name":"Library","district":"north","counts":"main_home"}')
+pass=$(post "/services/$(echo "$library" | field id)/pass" "$ann" '' | field pass)
+post /checks "x-api-key: $(echo "$library" | field key)" "{\"pass\":\"$pass\"}"  # {"lives_in_district":true}
+```
+
+## Routes
+
+Bodies are JSON, and a refusal is `{"error": CODE, "message": …}`. A write may carry an `idempotency-key` header.
+
+| Who | Route | What it does |
+|-|-|-|
+| Anyone | `POST /join`, `POST /login` `{name, password}` | Returns the account's `id` and a bearer `token` |
+| | `GET /healthz` | Says that the server is up |
+| Resident | `POST /logout`, `DELETE /me` `{password}` | Ends the session, or deletes the account and its records |
+| | `GET /dwellings?address=` | Lists the dwellings that an address could mean |
+| | `POST /claims` `{name, address, dwelling?}` | Prepares a letter. If the address is unclear, it's a 409 with `choices`, and one's id goes in `dwelling` |
+| | `GET /claims` | Lists the letters to them |
+| | `POST /codes` `{code, kind?}` | Starts or renews a credential. `kind` is `main` or `second`, and a renewal needs none |
+| | `GET /homes` | Lists their credentials. For one that's `in_doubt`, `last_day` is the deadline, once its letter is mailed |
+| | `DELETE /homes/:dwelling` | Moves out |
+| | `POST /homes/:dwelling/housemates` `{name}` | Confirms that the account of this name lives there too |
+| | `GET /services` | Lists the approved services |
+| | `POST`, `DELETE /services/:id/pass` | Makes a pass to hand to that service, or takes it back |
+| Staff | `POST /dwellings`, `GET`, `PUT /dwellings/:id` `{address, size, districts}` | Keeps the register. `size` is how many people the dwelling is meant for |
+| | `GET /letters?from=&limit=` | Lists the letters to mail, oldest first |
+| | `POST /letters/:id/print` | Returns the envelope, the text, the code and the number of this `printing` |
+| | `POST /letters/:id/mailed` `{printing}` | Records that it's in the mail. Its code works from then through the 30th day after |
+| | `POST /letters/:id/returned` `{reason}` | Records that it came back, as `addressee_gone` or `dwelling_vacant` |
+| | `DELETE /letters/:id` | Discards a letter that hasn't been mailed |
+| Admin | `PUT`, `DELETE /staff/:account` | Appoints or dismisses staff |
+| | `POST /services` `{name, district, counts}` | Approves a service, and returns its `key`. `counts` is `main_home` or `any_home` |
+| | `POST /services/:id/key`, `DELETE /services/:id` | Replaces its key, or revokes it |
+| Service | `POST /checks` `{pass}`, with `x-api-key` | Returns `{lives_in_district}` |
+
+## Who has to confirm again
+
+A resident was last *seen* when they last entered a code. A housemate's confirmation moves that up to the time of the housemate's own last code. When a newcomer enters a code, an earlier resident is put in doubt if any of these is true:
+
+- The residents who were seen after them already fill the dwelling.
+- Those who arrived over 30 days after they were seen fill half of it.
+- They haven't been seen for over 365 days.
+
+A returned letter puts its addressee in doubt, or everyone there if the dwelling is vacant, apart from those who have entered a code since it was mailed.
+
+Someone in doubt is sent a letter, and keeps their credential through the 30th day after it's mailed. Entering its code settles the doubt. A newcomer's doubt is also settled by the word of the newcomer, or of any housemate who has entered a code since. If the letter about a newcomer's doubt comes back, a second one is sent, with a new deadline.
+
+A credential holds for whole days. So after a move, the old main home counts until midnight, and the new one from then on.
+
+## What's proved, checked and tested
+
+| Rule in NOTES.md | Proved | Checked on every change | Only tested |
+|-|-|-|-|
+| 1. No guessed apartment | Of the dwellings that were found, a claim gets the one that was chosen, or the only one if it fits exactly, and otherwise none | | Finding them, and what fits |
+| 2. Codes | A letter accepts only its own code, once, from its mailing through the 30th day after | A credential starts or is renewed only as a letter to that person and dwelling is used up | Making and reading codes |
+| 3. A chance to reconfirm | Recording a doubt, a housemate's word or a passed deadline costs a credential no day. Starting a deadline leaves it 30 days from the mailing. Confirming leaves one in good standing | Nobody else's change costs a credential any day, unless it mails its holder a letter there and leaves them 30 days | That a doubt gets its letter, and that a late credential ends |
+| 4. One main home | No two of an account's main homes share a day | No change alters the days up to today, except to add a home from today on | |
+| 5. Services | Only an approved service gets an answer, and only for a pass that was made for it | Only an admin changes a service, and only a resident their passes | That the answer is right, and that nothing else is shown |
+| 6. Other residents | | Others can't change a resident's passes, or shorten their credentials except as in rule 3 | The rest, by trying each route as another household |
+
+Of the weighing, it's proved that it spares whoever was seen last, and a household that fits and moved in within 30 days. It's also proved that it picks out anyone who wasn't seen in the year before a newcomer came, or in the 30 days before if the dwelling is for one or two. The rest of it, and what it's fed, is tested against a plain model over generated histories. Crashes, disk faults and simultaneous requests are tested in simulation. The proofs trust the server library's store.
+
+## Where things are
+
+In src/, address, matching, letter, resident and weighing have the rules, and registry applies them to the tables in state. safeguards has the checks on every change, and answers has all that a service can learn. accounts, dwellings, claims, mailroom, homes and services have the routes. test/largest.py runs the built server with large inputs.
