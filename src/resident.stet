@@ -67,6 +67,15 @@ pub type Resident { pub readonly credentials: List<Credential> = [] }
       }
     }
   }
+  // Only the latest credential for a dwelling can be open, so moving out leaves no other behind.
+  // allow(slow-guard): as above.
+  claim every later in 0..@credentials.size {
+    every earlier in 0..later {
+      if @credentials[earlier].dwelling == @credentials[later].dwelling {
+        @credentials[earlier].standing is :ended(_)
+      }
+    }
+  }
   // Only the person's own actions, or the mailing of a letter, can cost a credential any days.
   claim every method except [confirm, move_out, start_countdown] {
     every day: Day { still_holds(old @credentials, @credentials, day) }
@@ -103,14 +112,61 @@ fn Resident.find_open(self, dwelling: Str) -> Size? {
 }
 
 // Returns their credential for this dwelling, unless it has ended.
-pub fn Resident.at(self, dwelling: Str) -> Credential? { @credentials[try @find_open(dwelling)] }
+pub fn Resident.at(self, dwelling: Str) -> Credential? {
+  claim every credential in @credentials {
+    (result == some(credential))
+      == (credential.dwelling == dwelling and credential.standing is not :ended(_))
+  }
+
+  claim if result is some(held) { @credentials.has(held) }
+
+  @credentials[try @find_open(dwelling)]
+}
 
 // Records a code that they've entered. It renews their credential there if that's of the same kind,
 // and otherwise starts one.
 pub fn Resident.confirm(edit self, dwelling: Str, kind: Kind, name: Line, now: Moment) {
   // A code always leaves them a credential there with no doubt and no end.
   claim any credential in @credentials {
-    credential.dwelling == dwelling and credential.kind == kind and credential.standing is :good
+    credential.dwelling == dwelling
+      and credential.kind == kind
+      and credential.standing is :good
+      and credential.confirmed_at == now
+  }
+
+  // It adds one credential, unless it renews one.
+  claim @credentials.size
+    == old @credentials.size + if (old self).at(dwelling)?.kind == some(kind) { 0 } else { 1 }
+
+  // A renewal keeps its first day, a home that's replaced lasts until midnight, and their other
+  // homes are left exactly as they were.
+  claim every at, was in old @credentials {
+    @credentials[at]
+      == if was.standing is :ended(_) {
+        was
+      } else if was.dwelling == dwelling and was.kind == kind {
+        Credential { ..was, name, confirmed_at: now, standing: :good }
+      } else if was.dwelling == dwelling or (was.kind is :main and kind is :main) {
+        with_ending(was, :replaced, days.day_of(now))
+      } else {
+        was
+      }
+  }
+
+  // A new home starts today, or else on the day after another main home's last.
+  claim if @credentials.get(old @credentials.size) is some(added) {
+    added.dwelling == dwelling
+      and added.first_day >= days.day_of(now)
+      and (added.first_day == days.day_of(now)
+        or (kind is :main and ends_main_home(@credentials, added.first_day - 1)))
+  }
+
+  // So nobody waits past tomorrow, unless the clock was set back after a home had ended.
+  claim if @credentials.get(old @credentials.size) is some(added)
+      and (old @credentials).all(
+        was => not (was.standing is :ended(ending) and ending.last_day > days.day_of(now))
+      ) {
+    added.holds_on(days.day_of(now) + 1)
   }
 
   arrived_at = @at(dwelling)?.arrived_at else now
@@ -129,9 +185,20 @@ pub fn Resident.confirm(edit self, dwelling: Str, kind: Kind, name: Line, now: M
   @credentials.push(Credential { dwelling, kind, name, first_day, arrived_at, confirmed_at: now })
 }
 
+spec fn with_ending(credential: Credential, reason: Reason, last_day: Day) -> Credential {
+  Credential { ..credential, standing: :ended(Ending { reason, last_day }) }
+}
+
+spec fn ends_main_home(credentials: [Credential], day: Int) -> Bool {
+  any credential in credentials {
+    credential.kind is :main and credential.last_day() is some(last) and last == day
+  }
+}
+
 // A service may already have been told about today's main home, so a new one waits for tomorrow.
 fn first_free_day(credentials: [Credential], today: Day) -> Day {
   claim result >= today
+  claim result == today or ends_main_home(credentials, result - 1)
   claim every credential in credentials {
     if credential.kind is :main and credential.last_day() is some(last) { last < result }
   }
@@ -148,6 +215,15 @@ fn first_free_day(credentials: [Credential], today: Day) -> Day {
 
 // Returns false if they have no credential there.
 pub fn Resident.move_out(edit self, dwelling: Str, today: Day) -> Bool {
+  claim result == ((old self).at(dwelling) is not none) and @at(dwelling) is none
+
+  // That home lasts until midnight, and their others are left exactly as they were.
+  claim @credentials.size == old @credentials.size
+  claim every at, was in old @credentials {
+    is_left = was.dwelling == dwelling and was.standing is not :ended(_)
+    @credentials[at] == if is_left { with_ending(was, :moved_out, today) } else { was }
+  }
+
   at = @find_open(dwelling) else return false
   @credentials[at] = @credentials[at].ended(:moved_out, today)
   true
