@@ -269,6 +269,15 @@ pub fn Resident.accept_housemate(edit self, dwelling: Str, their_code_at: Moment
 
 // Ends the credentials whose deadlines have passed, as of those deadlines.
 pub fn Resident.end_overdue(edit self, today: Day) {
+  claim @credentials.size == old @credentials.size
+  claim every at, was in old @credentials {
+    @credentials[at] == match was.standing {
+      :doubted(Doubt { deadline: some(last), .. }) if last < today =>
+        with_ending(was, :not_reconfirmed, last)
+      else => was
+    }
+  }
+
   @credentials = @credentials.map(credential => {
     if credential.is_open() and credential.last_day() is some(deadline) and deadline < today {
       credential.ended(:not_reconfirmed, deadline)

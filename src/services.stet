@@ -155,6 +155,16 @@ data Question is Json { pass: Text }
 data Answer is Json { lives_in_district: Bool }
 
 fn check(caller: SignedIn<Text>, question: Question) -> Answer {
+  // The reply is the answer for this service, this pass and this moment.
+  claim if succeeds {
+    any answers.ask(_, service_id, pass, now) returned answer {
+      caller.id == "service:{service_id}"
+        and pass == codes.hash(question.pass)
+        and Clock.now returned now
+        and answer == some(result.lives_in_district)
+    }
+  }
+
   id = caller.id.strip_prefix(caller_prefix) else panic("only a service can call this route")
   answer = answers.ask(database.state(), id, codes.hash(question.pass), Clock.now())
     else fail error.new(422, "that pass is wrong, or has been taken back", code: "unknown_pass")
