@@ -54,6 +54,8 @@ table short_form(word: Str) -> Str? {
 // are parted from letters, and common words are shortened. Every word is followed by a space, so
 // that "12 " isn't the start of "123 ".
 pub fn key(text: Str) -> Text {
+  claim is_word_break(result, result.size)
+
   var spaced = "", was_digit = false
   for c in unicode.fold_full(unicode.nfkd(text)).chars {
     if c is '\u{300}'..='\u{36f}' | '\'' | '’' { continue }
@@ -75,8 +77,16 @@ pub fn key(text: Str) -> Text {
   words
 }
 
+// Whether this position in a key is at its start, or just after a word's space.
+pub fn is_word_break(key_text: Str, at: Int) -> Bool {
+  at == 0 or key_text.get(at - 1) == some(' ')
+}
+
 // This is empty if the dwelling is a whole house.
 fn Address.unit_key(self) -> Text {
+  claim is_word_break(result, result.size)
+  claim if @unit is none { result == "" }
+
   var unit = key(@unit else return "")
   while unit.strip_prefix("apt ") is some(rest) and rest != "" { unit = rest }
   unit
@@ -94,9 +104,17 @@ pub type Fit = exact | building
 // the apartment on either side of it, and then the town and the postcode in either order. A word
 // that's left over rules the address out, since a guess could send a letter to the wrong door.
 pub fn Address.fit(self, typed_key: Str) -> Fit? {
-  (street, unit, town, postcode) = (key(@street), @unit_key(), key(@town), key(@postcode))
-  endings: List<Text> = ["", town, postcode, town + postcode, postcode + town]
+  // The search for dwellings relies on this.
+  claim if result is not none {
+    key(@street) returns _ and has_words(typed_key, key(@street))
+  }
 
+  // The street without an apartment always fits, and nothing else fits a house or a building.
+  spec is_bare = is_spelled(typed_key, key(@street), place_endings(@town, @postcode))
+  claim if is_bare { result is not none }
+  claim if result is some(fit) and (fit is :building or @unit is none) { is_bare }
+
+  (street, unit, endings) = (key(@street), @unit_key(), place_endings(@town, @postcode))
   if unit != "" {
     // "Apt #2" says "apt" twice.
     for named in [unit, "apt {unit}", "apt apt {unit}", key(@unit else "")] {
@@ -109,8 +127,34 @@ pub fn Address.fit(self, typed_key: Str) -> Fit? {
   if unit == "" { :exact } else { :building }
 }
 
+// A text that leaves out the apartment could mean any dwelling in the building.
+pub proof fn whole_building_fits(one: Address, neighbor: Address, typed_key: Str) {
+  require one.street == neighbor.street,
+    one.town == neighbor.town,
+    one.postcode == neighbor.postcode
+  claim if one.fit(typed_key) is some(fit) and (fit is :building or one.unit is none) {
+    neighbor.fit(typed_key) is not none
+  }
+}
+
+// Whether `part` is a run of whole words in a key.
+pub spec fn has_words(key_text: Str, part: Str) -> Bool {
+  any at in 0..=key_text.size {
+    appears_at(key_text, part, at)
+      and is_word_break(key_text, at)
+      and is_word_break(key_text, at + part.size)
+  }
+}
+
+fn place_endings(town: Str, postcode: Str) -> List<Text> {
+  (town_key, code_key) = (key(town), key(postcode))
+  ["", town_key, code_key, town_key + code_key, code_key + town_key]
+}
+
 // Spaces don't count in the ending, since people leave them out of postcodes.
 fn is_spelled(typed_key: Str, start: Str, endings: [Text]) -> Bool {
+  claim if result { typed_key.starts_with(start) }
+
   rest = typed_key.strip_prefix(start) else return false
   endings.any(ending => ending.replace(" ", "") == rest.replace(" ", ""))
 }

@@ -4,23 +4,135 @@ import ./state { State }
 
 pub data Candidate { id: Text, address: Address, fit: Fit }
 
-// An apartment may come before the street, so this looks each run of words up as a street.
+// Returns each dwelling in the register that the text fits, once.
 pub fn candidates(state: State, typed: Str) -> List<Candidate> {
-  typed_key = address.key(typed)
-  words = typed_key.words().list()
-  var ids = Set<Text>()
-  for first in 0..words.size {
-    var street = ""
-    for word in words[first..] {
-      street.add("{word} ")
-      if state.dwellings.all_by(it => it.street).with_prefix(street).limit(1).count() == 0 { break }
-      ids.extend(state.dwellings.all_with_key(it => it.street, street).keys())
+  claim every found in result {
+    state.dwellings.row(found.id)?.address == some(found.address)
+      and found.address.fit(address.key(typed)) == some(found.fit)
+  }
+
+  claim every id: Text {
+    if state.dwellings.row(id) is some(dwelling) {
+      if dwelling.address.fit(address.key(typed)) returns fit {
+        fit is none or result.any(found => found.id == id)
+      }
     }
   }
 
-  state.dwellings.get_all(ids.keys()).filter_map(((id, dwelling)) => {
-    Candidate { id, address: dwelling.address, fit: try dwelling.address.fit(typed_key) }
-  })
+  claim every later in 0..result.size {
+    every earlier in 0..later { result[earlier].id != result[later].id }
+  }
+
+  typed_key = address.key(typed)
+  ids = on_named_streets(state, typed_key).keys()
+  prove every id: Text {
+    if state.dwellings.row(id) is some(dwelling)
+        and dwelling.address.fit(typed_key) returns some(_) {
+      ids.has(id)
+    }
+  }
+
+  var found = List<Candidate>()
+  for done, id in ids {
+    invariant every one in found { ids[..done].has(one.id) }
+    invariant every later in 0..found.size {
+      every earlier in 0..later { found[earlier].id != found[later].id }
+    }
+
+    invariant every one in found {
+      state.dwellings.row(one.id)?.address == some(one.address)
+        and one.address.fit(typed_key) == some(one.fit)
+    }
+
+    invariant every at in 0..done {
+      if state.dwellings.row(ids[at]) is some(dwelling)
+          and dwelling.address.fit(typed_key) returns some(_) {
+        found.any(one => one.id == ids[at])
+      }
+    }
+
+    dwelling = state.dwelling(id)
+    fit = dwelling.address.fit(typed_key) else continue
+    found.push(Candidate { id, address: dwelling.address, fit })
+  }
+
+  found
+}
+
+// An apartment may come before the street, so this looks each run of words up as a street.
+fn on_named_streets(state: State, typed_key: Str) -> Set<Text> {
+  claim every id: Text {
+    if state.dwellings.row(id) is some(dwelling)
+        and address.has_words(typed_key, address.key(dwelling.address.street)) {
+      result.has(id)
+    }
+  }
+
+  var ids = Set<Text>()
+  for from in 0..typed_key.size + 1 {
+    invariant every id: Text {
+      every at in 0..from {
+        if state.dwellings.row(id) is some(dwelling)
+            and address.is_word_break(typed_key, at)
+            and appears_at(typed_key, address.key(dwelling.address.street), at) {
+          ids.has(id)
+        }
+      }
+    }
+
+    if address.is_word_break(typed_key, from) { add_streets_at(state, typed_key[from..], edit ids) }
+  }
+
+  ids
+}
+
+// Adds the dwellings whose street is the first words of the text.
+fn add_streets_at(state: State, text: Str, edit ids: Set<Text>) {
+  claim every id in old ids { ids.has(id) }
+  claim every id: Text {
+    if state.dwellings.row(id) is some(dwelling)
+        and text.starts_with(address.key(dwelling.address.street)) {
+      ids.has(id)
+    }
+  }
+
+  for end in 0..text.size + 1 {
+    invariant every id in old ids { ids.has(id) }
+    invariant every id: Text {
+      if state.dwellings.row(id) is some(dwelling)
+          and text.starts_with(address.key(dwelling.address.street))
+          and address.key(dwelling.address.street).size < end {
+        ids.has(id)
+      }
+    }
+
+    if not address.is_word_break(text, end) { continue }
+    street = text[..end]
+    if not begins_a_street(state, street) { break }
+    ids.extend(on_street(state, street))
+  }
+}
+
+fn begins_a_street(state: State, words: Str) -> Bool {
+  claim every id: Text {
+    if state.dwellings.row(id) is some(dwelling)
+        and address.key(dwelling.address.street).starts_with(words) {
+      result
+    }
+  }
+
+  not state.dwellings.all_by(it => it.street).with_prefix(words).limit(1).keys().is_empty()
+}
+
+fn on_street(state: State, street: Str) -> List<Text> {
+  claim every id: Text {
+    if state.dwellings.row(id) is some(dwelling)
+        and address.key(dwelling.address.street) == street {
+      result.has(id)
+    }
+  }
+
+  state.dwellings.all_with_key(it => it.street, street).keys()
 }
 
 // A dwelling that a claim's letter may go to. Only `destination` makes one.
