@@ -44,19 +44,27 @@ fn view(state: State, id: Str, letter: Letter, now: Moment) -> ClaimView {
 
 fn create(caller: SignedIn<Text>, request: Request, form: NewClaim) -> Response {
   database.write(request, caller, (state, tx) => {
-    candidates = matching.candidates(state, form.address)
-    if candidates.is_empty() {
-      fail error.new(422, "no dwelling in the register has that address", code: "unknown_address")
+    // The letter goes where the resident's own words and choice lead.
+    claim before registry.claim_address(_, _, to, _) {
+      any matching.destination(_, typed, chosen) returned found {
+        typed == form.address and chosen == form.dwelling and found.dwelling == to.dwelling
+      }
     }
 
-    destination =
-      matching.destination(candidates, form.dwelling) else return ask_to_choose(candidates)
+    destination = matching.destination(state, form.address, form.dwelling) catch unclear {
+      return ask_to_choose(unclear.candidates)
+    }
+
     id = registry.claim_address(edit state, edit tx, destination, form.name)
     Created(view(state, id, error.found(state.letters.get(id)), tx.now)).respond()
   })
 }
 
 fn ask_to_choose(candidates: [matching.Candidate]) -> Response {
+  if candidates.is_empty() {
+    fail error.new(422, "no dwelling in the register has that address", code: "unknown_address")
+  }
+
   body = ChoiceNeeded {
     error: "choose_dwelling",
     message: "send the claim again, with the id of one of these choices as its dwelling",

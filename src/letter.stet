@@ -4,6 +4,7 @@ import server/store
 import ./address { Line }
 import ./codes
 import ./days { Day }
+import ./matching { Destination }
 
 // How long a code works after the day that it's mailed.
 pub const days_to_answer = 30
@@ -34,14 +35,23 @@ pub type Letter {
 pub Letter is store.Row
 pub Letter is Equal
 
-pub fn Letter.new(
+// This is the only way to make a requested letter, so each one's address has been matched.
+pub fn Letter.requested(person: Str, to: Destination, take addressee: Line, now: Moment) -> Letter {
+  claim result.person == person and result.dwelling == to.dwelling
+
+  Letter { person, dwelling: to.dwelling, addressee, purpose: :requested, prepared_at: now }
+}
+
+// `State.rules` only lets this be saved for a dwelling where the person is in doubt.
+pub fn Letter.reconfirmation(
   person: Str,
   dwelling: Str,
   take addressee: Line,
-  purpose: Purpose,
   now: Moment,
 ) -> Letter {
-  Letter { person, dwelling, addressee, purpose, prepared_at: now }
+  claim result.purpose is :reconfirmation
+
+  Letter { person, dwelling, addressee, purpose: :reconfirmation, prepared_at: now }
 }
 
 pub fn Letter.is_unmailed(self) -> Bool { @status is :waiting | :printed(_) }

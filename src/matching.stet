@@ -138,14 +138,43 @@ fn on_street(state: State, street: Str) -> List<Text> {
 // A dwelling that a claim's letter may go to. Only `destination` makes one.
 pub check Destination { pub readonly dwelling: Text }
 
-// Returns none until the resident has chosen, unless the address can only mean one dwelling. An
-// apartment that wasn't typed has to be chosen even if it's the only one in the register, since
+// The address isn't in the register if there are no candidates. Otherwise one has to be chosen.
+pub data Unclear { candidates: List<Candidate> }
+
+// Fails until the resident has chosen, unless the address can only mean one dwelling.
+pub fn destination(state: State, typed: Str, chosen: Text?) -> Destination {
+  // The letter goes to a dwelling that the text fits, and that's the chosen one if there is one.
+  claim if succeeds {
+    state.dwellings.row(result.dwelling) is some(dwelling)
+      and dwelling.address.fit(address.key(typed)) is some(fit)
+      and (chosen == some(result.dwelling) or (chosen is none and fit is :exact))
+  }
+
+  // Without a choice, the text fits no other dwelling in the whole register.
+  claim every id: Text {
+    if succeeds and chosen is none and state.dwellings.row(id) is some(other) {
+      if other.address.fit(address.key(typed)) returns some(_) { id == result.dwelling }
+    }
+  }
+
+  // A fair choice is never turned away, and nor is an exact address that fits nothing else.
+  claim if chosen is some(id) and state.dwellings.row(id) is some(dwelling) {
+    if dwelling.address.fit(address.key(typed)) returns some(_) { succeeds }
+  }
+
+  claim if chosen is none and candidates(state, typed) is [only] and only.fit is :exact { succeeds }
+
+  found = candidates(state, typed)
+  Destination { dwelling: choose(found, chosen) else fail Unclear { candidates: found } }
+}
+
+// An apartment that wasn't typed has to be chosen even if it's the only one in the register, since
 // its building is likely to have others.
-pub fn destination(candidates: [Candidate], chosen: Text?) -> Destination? {
-  claim if result is some(to) { candidates.any(found => found.id == to.dwelling) }
+fn choose(candidates: [Candidate], chosen: Text?) -> Text? {
+  claim if result is some(to) { candidates.any(found => found.id == to) }
 
   // Nothing is guessed.
-  claim if result is some(to) and chosen != some(to.dwelling) {
+  claim if result is some(to) and chosen != some(to) {
     chosen is none and candidates.size == 1 and candidates[0].fit is :exact
   }
 
@@ -157,9 +186,9 @@ pub fn destination(candidates: [Candidate], chosen: Text?) -> Destination? {
   claim if candidates.any(found => chosen == some(found.id)) { result is not none }
 
   if chosen is some(id) {
-    return if candidates.any(found => found.id == id) { Destination { dwelling: id } } else { none }
+    return if candidates.any(found => found.id == id) { id } else { none }
   }
 
   [only] = candidates else return none
-  if only.fit is :exact { Destination { dwelling: only.id } } else { none }
+  if only.fit is :exact { only.id } else { none }
 }

@@ -17,6 +17,13 @@ const claim_period = 720h
 // Prepares a letter for the caller, and returns its id. A claim alone affects nobody else, since
 // anyone can type any address.
 pub fn claim_address(edit state: State, edit tx: Tx, to: Destination, name: Line) -> Text {
+  claim if succeeds {
+    state.letters.differs_only_at(old state.letters, result)
+      and state.letters.row(result) is some(letter)
+      and letter.person == tx.user_id
+      and letter.dwelling == to.dwelling
+  }
+
   if has_unmailed_letter(state, tx.user_id, to.dwelling) {
     fail error.conflict("a letter to that address is waiting to be mailed", code: "letter_waiting")
   }
@@ -30,7 +37,7 @@ pub fn claim_address(edit state: State, edit tx: Tx, to: Destination, name: Line
   }
 
   id = tx.new_id()
-  state.letters.insert(id, Letter(tx.user_id, to.dwelling, name, :requested, tx.now))
+  state.letters.insert(id, Letter.requested(tx.user_id, to, name, tx.now))
   id
 }
 
@@ -158,7 +165,7 @@ fn ask_to_reconfirm(edit state: State, edit tx: Tx, person: Str, held: Credentia
   }
 
   if not has_unmailed_letter(state, person, held.dwelling) {
-    letter = Letter(person, held.dwelling, held.name, :reconfirmation, tx.now)
+    letter = Letter.reconfirmation(person, held.dwelling, held.name, tx.now)
     state.letters.insert(tx.new_id(), letter)
   }
 }

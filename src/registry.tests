@@ -223,7 +223,7 @@ fn World.change(edit self, person: Str, f: fn(edit State, edit Tx) fails error.E
 
 fn World.ask(edit self, person: Str, place: Str) {
   is_accepted = @change(person, (state, tx) => {
-    to = error.found(matching.destination(matching.candidates(state, place), none))
+    to = matching.destination(state, place, none) catch _ { panic("each street has one dwelling") }
     _ = claim_address(edit state, edit tx, to, "Resident")
   })
 

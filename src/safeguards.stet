@@ -5,8 +5,8 @@ import ./letter { Letter }
 import ./resident { Credential, Kind }
 import ./state { State }
 
-// One change to the store, and the time that it's made.
-pub data Change { before: read State, after: read State, now: Moment }
+// One change to the store, with who it's made for, and when.
+pub data Change { before: read State, after: read State, user_id: Text, now: Moment }
 
 // A letter only moves forward, so its code is spent once, and it never gets another address.
 pub fn letter_moves_forward(was: Letter?, letter: Letter) -> Bool {
@@ -18,7 +18,21 @@ pub fn letter_moves_forward(was: Letter?, letter: Letter) -> Bool {
     else => earlier.status == letter.status
   }
 
-  is_next_step and letter.person == earlier.person and letter.dwelling == earlier.dwelling
+  is_next_step
+    and letter.person == earlier.person
+    and letter.dwelling == earlier.dwelling
+    and letter.purpose == earlier.purpose
+}
+
+// A new letter is one that the caller asks for, or one to someone who's in doubt at that dwelling.
+pub fn Change.calls_for(self, letter: Letter) -> Bool {
+  match letter.purpose {
+    :requested => letter.person == @user_id
+    :reconfirmation => @after.residents.get(letter.person) is some(resident)
+      and resident.credentials.any(
+        held => held.dwelling == letter.dwelling and held.standing is :doubted(_)
+      )
+  }
 }
 
 // Each credential that the change adds or renews is backed by a letter that it uses up.

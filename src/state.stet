@@ -131,7 +131,7 @@ pub State is saved_state.Stored {
   fn rules(before: State, after: State, edit tx: Tx) {
     // A new table won't compile until it's listed here.
     State { dwellings, letters, residents, services, passes } = after
-    change = safeguards.Change { before, after, now: tx.now }
+    change = safeguards.Change { before, after, user_id: tx.user_id, now: tx.now }
 
     letters_move_forward = letters.all_changes(before.letters, (_, was, letter) => {
       if letter is some(kept) {
@@ -142,6 +142,12 @@ pub State is saved_state.Stored {
     })
 
     tx.guard_rule("a letter only moves forward", letters_move_forward)
+
+    are_called_for = letters.all_changes(before.letters, (_, was, letter) => {
+      if was is none and letter is some(added) { change.calls_for(added) } else { true }
+    })
+
+    tx.guard_rule("a new letter is for the caller's claim, or for a doubt", are_called_for)
 
     has_codes =
       residents.all_changes(before.residents, (person, _, _) => change.is_backed_by_codes(person))

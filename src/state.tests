@@ -2,6 +2,7 @@
 // would notice if a rule were weakened or removed.
 import error
 import ./letter { Mailing }
+import ./matching
 
 const today = 100
 const now = days.start(today)
@@ -22,7 +23,7 @@ fn starting_state() -> State {
   state.residents.put("ann", ann)
 
   for (id, dwelling) in [("printed", "oak"), ("mailed", "elm")] {
-    var letter = Letter("ann", dwelling, "Ann", :requested, now)
+    var letter = Letter.reconfirmation("ann", dwelling, "Ann", now)
     letter.print(code)
     if id == "mailed" { _ = letter.mail(1, now) }
     state.letters.put(id, letter)
@@ -73,13 +74,29 @@ test "a letter can't be taken back a step, or added with a code" {
   expect broken(
     "ann",
     0,
-    state => state.letters.put("mailed", Letter("ann", "elm", "Ann", :requested, now)),
+    state => state.letters.put("mailed", Letter.reconfirmation("ann", "elm", "Ann", now)),
   ) == rule
   expect broken(
     "ann",
     0,
     state => state.letters.put("new", error.found(state.letters.get("mailed"))),
   ) == rule
+}
+
+fn State.request_letter(edit self, id: Str, person: Str) {
+  to = matching.destination(self, "12 Oak St", none) catch _ { panic("it's in the register") }
+  @letters.put(id, Letter.requested(person, to, "Ann", now))
+}
+
+test "a new letter is one that the caller asked for, or goes where someone is in doubt" {
+  rule = "a new letter is for the caller's claim, or for a doubt"
+  expect broken("ann", 0, state => state.request_letter("new", "ann")) == ""
+  expect broken("bo", 2, state => state.request_letter("new", "ann")) == rule
+
+  (person, dwelling) = (each("ann", "bo"), each("oak", "elm"))
+  letter = Letter.reconfirmation(person, dwelling, "Ann", now)
+  expect broken("sam", 1, state => state.letters.put("new", letter))
+    == if person == "ann" and dwelling == "oak" { "" } else { rule }
 }
 
 test "only a letter that's mailed, with 30 days to answer, can limit someone else's credential" {
