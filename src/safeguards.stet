@@ -2,7 +2,7 @@
 // NOTES.md, and leave the registry's own helpers alone so as not to share its mistakes.
 import ./days { Day }
 import ./letter { Letter }
-import ./resident { Credential, Kind }
+import ./resident { Credential, Doubt, Kind }
 import ./state { State }
 
 // One change to the store, with who it's made for, and when.
@@ -28,10 +28,8 @@ pub fn letter_moves_forward(was: Letter?, letter: Letter) -> Bool {
 pub fn Change.calls_for(self, letter: Letter) -> Bool {
   match letter.purpose {
     :requested => letter.person == @user_id
-    :reconfirmation => @after.residents.get(letter.person) is some(resident)
-      and resident.credentials.any(
-        held => held.dwelling == letter.dwelling and held.standing is :doubted(_)
-      )
+    :reconfirmation =>
+      holds(@after, letter.person, letter.dwelling, held => held.standing is :doubted(_))
   }
 }
 
@@ -40,9 +38,7 @@ pub fn Change.is_backed_by_codes(self, person: Str) -> Bool {
   (earlier, current) = @credentials(person)
   every at, credential in current {
     earlier.get(at)?.confirmed_at == some(credential.confirmed_at)
-      or @moves_letter(person, credential.dwelling, (was, letter) => {
-        was.status is :mailed(_) and letter.status is :used
-      })
+      or @uses_letter(person, credential.dwelling)
   }
 }
 
@@ -59,6 +55,63 @@ pub fn Change.leaves_a_chance(self, person: Str) -> Bool {
         })
     }
   }
+}
+
+// Without a deadline, or a letter that will set one, a former resident would keep a credential for
+// ever.
+pub fn Change.keeps_doubt_moving(self, person: Str, dwelling: Str) -> Bool {
+  not is_stuck(@after, person, dwelling) or is_stuck(@before, person, dwelling)
+}
+
+fn is_stuck(state: State, person: Str, dwelling: Str) -> Bool {
+  holds(state, person, dwelling, held => held.standing is :doubted(Doubt { deadline: none, .. }))
+    and not state.letters_to(person).any(((_, letter)) => {
+      letter.dwelling == dwelling and letter.status is :waiting | :printed(_)
+    })
+}
+
+// A doubt is settled only by a code or a housemate's word, and an ending is final.
+pub fn Change.settles_doubts_fairly(self, person: Str) -> Bool {
+  (earlier, current) = @credentials(person)
+  every at, credential in current {
+    earlier.get(at) is not some(was) or match (was.standing, credential.standing) {
+      (:ended(_), _) => credential == was
+      (_, :ended(ending)) => ending.last_day <= days.day_of(@now)
+      (:good, :good) => true
+      (:good, :doubted(doubt)) => doubt.since == @now and doubt.deadline is none
+      (:doubted(doubt), :doubted(next)) => @may_become(doubt, next)
+      (:doubted(doubt), :good) => (doubt.deadline is not some(last) or days.day_of(@now) <= last)
+        and (@uses_letter(person, was.dwelling) or @is_fresh_word(person, was.dwelling, doubt))
+    }
+  }
+}
+
+// A doubt gets one deadline, 30 days off. Only a newcomer's doubt can start again, and only once.
+fn Change.may_become(self, doubt: Doubt, next: Doubt) -> Bool {
+  next == doubt
+    or (doubt.deadline is none and next == Doubt { ..doubt, deadline: days.day_of(@now) + 30 })
+    or (doubt.cause is :newcomer and next == Doubt { cause: :returned_letter, since: @now })
+}
+
+// Whether the caller lives there too, is in no doubt, and has entered a code since a newcomer came.
+fn Change.is_fresh_word(self, person: Str, dwelling: Str, doubt: Doubt) -> Bool {
+  doubt.cause is :newcomer
+    and @user_id != person
+    and holds(
+      @before,
+      @user_id,
+      dwelling,
+      own => own.standing is :good and own.confirmed_at >= doubt.since,
+    )
+}
+
+// A deadline is no chance unless the code works. So nobody else withdraws one that's in the mail,
+// except as a new doubt begins.
+pub fn Change.spares_code(self, was: Letter, letter: Letter) -> Bool {
+  not (was.status is :mailed(_) and letter.status is :withdrawn)
+    or was.person == @user_id
+    or (holds(@before, was.person, was.dwelling, held => held.standing is :good)
+      and holds(@after, was.person, was.dwelling, held => held.standing is :doubted(_)))
 }
 
 // No change alters where someone has lived up to today, apart from adding a home from today on.
@@ -84,6 +137,19 @@ fn Change.credentials(self, person: Str) -> (List<Credential>, List<Credential>)
   (
     @before.residents.get(person)?.credentials else [],
     @after.residents.get(person)?.credentials else [],
+  )
+}
+
+fn holds(state: State, person: Str, dwelling: Str, which: fn(Credential) -> Bool) -> Bool {
+  state.residents.get(person) is some(resident)
+    and resident.credentials.any(held => held.dwelling == dwelling and which(held))
+}
+
+fn Change.uses_letter(self, person: Str, dwelling: Str) -> Bool {
+  @moves_letter(
+    person,
+    dwelling,
+    (was, letter) => was.status is :mailed(_) and letter.status is :used,
   )
 }
 

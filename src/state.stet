@@ -159,6 +159,37 @@ pub State is saved_state.Stored {
 
     tx.guard_rule("nobody loses a credential without a chance to reconfirm", has_chance)
 
+    codes_are_spared = letters.all_changes(before.letters, (_, was, letter) => {
+      if was is some(earlier) and letter is some(kept) {
+        change.spares_code(earlier, kept)
+      } else {
+        true
+      }
+    })
+
+    tx.guard_rule("nobody else withdraws a mailed code, except for a new doubt", codes_are_spared)
+
+    // This can be broken by starting a doubt, or by taking its letter out of the queue.
+    doubts_move = residents.all_changes(before.residents, (person, _, resident) => {
+      resident is not some(kept)
+        or kept.credentials.all(held => change.keeps_doubt_moving(person, held.dwelling))
+    })
+      and letters.all_old_rows(
+        before.letters,
+        was => change.keeps_doubt_moving(was.person, was.dwelling),
+      )
+
+    tx.guard_rule("every doubt has a deadline, or a letter waiting", doubts_move)
+
+    doubts_are_settled = residents.all_changes(
+      before.residents,
+      (person, _, _) => change.settles_doubts_fairly(person),
+    )
+    tx.guard_rule(
+      "only a code or a housemate settles a doubt, and an ending is final",
+      doubts_are_settled,
+    )
+
     // A resident who closes their account takes their history with them.
     past_is_kept = residents.all_changes(before.residents, (person, _, resident) => {
       resident is none or change.keeps_the_past(person)

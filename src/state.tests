@@ -3,6 +3,7 @@
 import error
 import ./letter { Mailing }
 import ./matching
+import ./resident { Cause }
 
 const today = 100
 const now = days.start(today)
@@ -34,10 +35,18 @@ fn starting_state() -> State {
 
 // Returns the name of the rule that this edit breaks, or "" if it's allowed.
 fn broken(user_id: Str, role: Int, make_edit: fn(edit State) fails error.Error) -> Text {
-  before = starting_state()
-  var after = copy before, tx = saved_state.fake_tx(user_id, now, role)
+  starting_state().broken(user_id, role, make_edit)
+}
+
+fn State.broken(
+  self,
+  user_id: Str,
+  role: Int,
+  make_edit: fn(edit State) fails error.Error,
+) -> Text {
+  var after = copy self, tx = saved_state.fake_tx(user_id, now, role)
   make_edit(edit after)
-  saved_state.run_rules(before, after, edit tx)
+  saved_state.run_rules(self, after, edit tx)
   tx.broken_rule?.text() else ""
 }
 
@@ -113,6 +122,106 @@ test "only a letter that's mailed, with 30 days to answer, can limit someone els
   })
 
   expect found == if mailed_on == today { "" } else { rule }
+}
+
+fn State.withdraw(edit self, id: Str) { expect @letters.update(id, it => it.withdraw()) }
+
+// Gives a person just one credential, whose code was entered on this day.
+fn State.add_resident(edit self, person: Str, dwelling: Str, day: Int) {
+  var resident = Resident()
+  resident.confirm(dwelling, :main, "Ann", days.start(day))
+  @residents.put(person, resident)
+}
+
+// Ann's letter for "oak" has been mailed today.
+fn state_with_deadline() -> State {
+  var state = starting_state()
+  state.mail_letter()
+  state.set_deadline(today)
+  state
+}
+
+test "a doubt can't be left with no letter and no deadline" {
+  rule = "every doubt has a deadline, or a letter waiting"
+  expect broken("sam", 1, state => state.withdraw("printed")) == rule
+  expect broken("sam", 1, state => state.mail_letter()) == rule
+  expect broken("ann", 0, state => state.letters.remove("printed")) == rule
+  expect broken("ann", 0, state => {
+    state.withdraw("printed")
+    state.request_letter("new", "ann")
+  }) == ""
+
+  var before = starting_state()
+  before.add_resident("bo", "oak", 2)
+  person = each("bo", "ann")
+  found = before.broken("sam", 1, state => {
+    expect state.residents.update("bo", bo => bo.put_in_doubt("oak", :returned_letter, now))
+    state.letters.put("new", Letter.reconfirmation(person, "oak", "Resident", now))
+  })
+
+  expect found == if person == "bo" { "" } else { rule }
+}
+
+test "nobody else can spoil the code that would meet a deadline" {
+  rule = "nobody else withdraws a mailed code, except for a new doubt"
+  expect state_with_deadline().broken("sam", 1, state => state.withdraw("printed")) == rule
+  expect state_with_deadline().broken("ann", 0, state => state.withdraw("printed")) == ""
+  expect broken("sam", 1, state => state.withdraw("mailed")) == rule
+}
+
+const settling_rule = "only a code or a housemate settles a doubt, and an ending is final"
+
+fn State.settle_doubt(edit self) {
+  @edit_ann(ann => { expect ann.accept_housemate("oak", now) })
+}
+
+test "only the fresh word of a housemate who isn't in doubt settles a newcomer's doubt" {
+  (dwelling, day, is_doubted) = (each("oak", "elm"), each(1, 2), each(false, true))
+  var before = starting_state()
+  before.add_resident("bo", dwelling, day)
+  if is_doubted {
+    expect before.residents.update("bo", bo => bo.put_in_doubt(dwelling, :newcomer, now))
+  }
+
+  is_fair = dwelling == "oak" and day == 2 and not is_doubted
+  expect (before.broken("bo", 1, state => state.settle_doubt()))
+    == if is_fair { "" } else { settling_rule }
+  expect before.broken(each("ann", "sam"), 2, state => state.settle_doubt()) == settling_rule
+}
+
+test "no word settles a returned letter's doubt, or one whose deadline has passed" {
+  var before = starting_state()
+  before.add_resident("bo", "oak", 50)
+  if each(true, false) {
+    before.edit_ann(ann => ann.put_in_doubt("oak", :returned_letter, days.start(2)))
+  } else {
+    before.set_deadline(today - 31)
+  }
+
+  expect before.broken("bo", 0, state => state.add_resident("ann", "oak", 1)) == settling_rule
+}
+
+test "a deadline can't be put off, apart from one second try, and an ending can't be undone" {
+  expect broken("sam", 1, state => {
+    state.mail_letter()
+    state.set_deadline(today + 1)
+  }) == settling_rule
+
+  expect broken("ann", 0, state => state.edit_ann(ann => { _ = ann.move_out("oak", today + 1) }))
+    == settling_rule
+
+  (first, second) = (each(Cause.all), each(Cause.all))
+  var before = starting_state()
+  before.edit_ann(ann => ann.put_in_doubt("oak", first, days.start(2)))
+  before.set_deadline(today)
+  expect before.broken(
+    "sam",
+    1,
+    state => state.edit_ann(ann => ann.put_in_doubt("oak", second, now)),
+  ) == if first is :newcomer and second is :returned_letter { "" } else { settling_rule }
+
+  before.edit_ann(ann => { _ = ann.move_out("oak", today) })
+  expect before.broken("ann", 0, state => state.add_resident("ann", "oak", 1)) == settling_rule
 }
 
 test "a credential can't be ended or started in the past" {
