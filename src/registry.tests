@@ -1,6 +1,7 @@
 // Runs generated histories through the registry and through a plain model of README.md's rules, and
 // compares the two after every step. Each change also has to pass `State.rules`.
 import random
+import ./access
 import ./address { Address }
 import ./answers
 import ./state { Counts, Dwelling, Pass, Service }
@@ -213,7 +214,8 @@ fn World.now(self) -> Moment { Moment.from_seconds(@model.now * 60) }
 // Makes one change a minute from now, as the store would, and returns whether it was accepted.
 fn World.change(edit self, person: Str, f: fn(edit State, edit Tx) fails error.Error) -> Bool {
   @model.pass_time(1)
-  var after = copy @state, tx = saved_state.fake_tx(person, @now())
+  role = if person == "staff" { access.staff_role } else { access.resident_role }
+  var after = copy @state, tx = saved_state.fake_tx(person, @now(), role)
   f(edit after, edit tx) catch _ { return false }
   saved_state.run_rules(@state, after, edit tx)
   expect tx.broken_rule is none

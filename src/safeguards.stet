@@ -2,11 +2,17 @@
 // NOTES.md, and leave the registry's own helpers alone so as not to share its mistakes.
 import ./days { Day }
 import ./letter { Letter }
-import ./resident { Credential, Doubt, Kind }
+import ./resident { Credential, Doubt, Ending, Kind }
 import ./state { State }
 
 // One change to the store, with who it's made for, and when.
-pub data Change { before: read State, after: read State, user_id: Text, now: Moment }
+pub data Change {
+  before: read State,
+  after: read State,
+  user_id: Text,
+  is_staff: Bool,
+  now: Moment,
+}
 
 // A letter only moves forward, so its code is spent once, and it never gets another address.
 pub fn letter_moves_forward(was: Letter?, letter: Letter) -> Bool {
@@ -22,6 +28,19 @@ pub fn letter_moves_forward(was: Letter?, letter: Letter) -> Bool {
     and letter.person == earlier.person
     and letter.dwelling == earlier.dwelling
     and letter.purpose == earlier.purpose
+}
+
+// A code goes from staff, through the mail, to its addressee, who has 30 days to use it.
+pub fn Change.is_in_right_hands(self, was: Letter, letter: Letter) -> Bool {
+  was.status == letter.status or match letter.status {
+    :printed(_) => @is_staff and @user_id != letter.person
+    :mailed(mailing) => @is_staff and mailing.at == @now
+    :returned => @is_staff
+    :used => @user_id == letter.person
+      and was.status is :mailed(mailing)
+      and days.day_of(@now) <= days.day_of(mailing.at) + 30
+    :waiting | :withdrawn => true
+  }
 }
 
 // A new letter is one that the caller asks for, or one to someone who's in doubt at that dwelling.
@@ -126,6 +145,27 @@ pub fn Change.keeps_the_past(self, person: Str) -> Bool {
       credential.first_day >= today
     }
   }
+}
+
+// A person's home, and their letters there, are the business of staff and of those who live there.
+pub fn Change.has_business_with(self, person: Str, dwelling: Str) -> Bool {
+  @user_id == person or @is_staff or holds(@after, @user_id, dwelling, own => own.standing is :good)
+}
+
+// Any change may also record that a deadline has passed, which alters no day.
+pub fn Change.leaves_other_homes(self, person: Str) -> Bool {
+  (earlier, current) = @credentials(person)
+  every at, credential in current {
+    @has_business_with(person, credential.dwelling)
+      or (earlier.get(at) is some(was) and (credential == was or @is_lapse(was, credential)))
+  }
+}
+
+fn Change.is_lapse(self, was: Credential, credential: Credential) -> Bool {
+  was.standing is :doubted(Doubt { deadline: some(last_day), .. })
+    and last_day < days.day_of(@now)
+    and credential
+      == Credential { ..was, standing: :ended(Ending { reason: :not_reconfirmed, last_day }) }
 }
 
 fn history(credential: Credential, today: Day) -> (Text, Kind, Day, Day) {

@@ -131,7 +131,8 @@ pub State is saved_state.Stored {
   fn rules(before: State, after: State, edit tx: Tx) {
     // A new table won't compile until it's listed here.
     State { dwellings, letters, residents, services, passes } = after
-    change = safeguards.Change { before, after, user_id: tx.user_id, now: tx.now }
+    is_staff = tx.role >= access.staff_role
+    change = safeguards.Change { before, after, user_id: tx.user_id, is_staff, now: tx.now }
 
     letters_move_forward = letters.all_changes(before.letters, (_, was, letter) => {
       if letter is some(kept) {
@@ -142,6 +143,16 @@ pub State is saved_state.Stored {
     })
 
     tx.guard_rule("a letter only moves forward", letters_move_forward)
+
+    in_right_hands = letters.all_changes(before.letters, (_, was, letter) => {
+      if was is some(earlier) and letter is some(kept) {
+        change.is_in_right_hands(earlier, kept)
+      } else {
+        true
+      }
+    })
+
+    tx.guard_rule("only staff mail a code, and only its addressee uses it", in_right_hands)
 
     are_called_for = letters.all_changes(before.letters, (_, was, letter) => {
       if was is none and letter is some(added) { change.calls_for(added) } else { true }
@@ -197,7 +208,16 @@ pub State is saved_state.Stored {
 
     tx.guard_rule("past days never change", past_is_kept)
 
-    is_staff = tx.role >= access.staff_role
+    strangers_keep_out = residents.all_changes(
+      before.residents,
+      (person, _, _) => change.leaves_other_homes(person),
+    )
+      and letters.all_changes(before.letters, (_, _, letter) => {
+        letter is not some(kept) or change.has_business_with(kept.person, kept.dwelling)
+      })
+
+    tx.guard_rule("a stranger can't change someone's home or their letters", strangers_keep_out)
+
     register_is_kept =
       dwellings.all_changes(before.dwellings, (_, _, dwelling) => is_staff and dwelling is not none)
     tx.guard_rule("only staff change the register, and no dwelling is removed", register_is_kept)

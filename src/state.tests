@@ -56,8 +56,8 @@ fn State.spend_code(edit self) {
   _ = @letters.update("mailed", it => { _ = it.redeem(code, today) })
 }
 
-fn State.mail_letter(edit self) {
-  _ = @letters.update("printed", it => { _ = it.mail(1, now) })
+fn State.mail_letter(edit self, day: Int = today) {
+  _ = @letters.update("printed", it => { _ = it.mail(1, days.start(day)) })
 }
 
 fn State.set_deadline(edit self, mailed_on: Int) {
@@ -90,6 +90,41 @@ test "a letter can't be taken back a step, or added with a code" {
     0,
     state => state.letters.put("new", error.found(state.letters.get("mailed"))),
   ) == rule
+}
+
+test "a code passes from staff to its addressee, and to nobody else" {
+  rule = "only staff mail a code, and only its addressee uses it"
+  (user_id, role) = each(("ann", 0), ("ann", 1), ("bo", 0), ("sam", 1))
+  printing =
+    broken(user_id, role, state => { _ = state.letters.update("printed", it => it.print([8; 32])) })
+  expect printing == if user_id == "sam" { "" } else { rule }
+
+  mailing = broken(user_id, role, state => {
+    state.mail_letter()
+    state.set_deadline(today)
+  })
+
+  returning = broken(user_id, role, state => {
+    _ = state.letters.update("mailed", it => { _ = it.mark_returned() })
+  })
+
+  expect mailing == returning and mailing == if role == 1 { "" } else { rule }
+  expect broken(user_id, role, state => state.spend_code())
+    == if user_id == "ann" { "" } else { rule }
+}
+
+test "a mailing can't be given another date, and a code can't be used late" {
+  rule = "only staff mail a code, and only its addressee uses it"
+  mailed_on = each(today - 31, today - 30)
+  var state = starting_state()
+  expect state.broken("sam", 1, after => after.mail_letter(mailed_on)) == rule
+
+  state.mail_letter(mailed_on)
+  found = state.broken("ann", 0, after => {
+    _ = after.letters.update("printed", it => { expect it.redeem(code, mailed_on) })
+  })
+
+  expect found == if mailed_on == today - 30 { "" } else { rule }
 }
 
 fn State.request_letter(edit self, id: Str, person: Str) {
@@ -234,6 +269,26 @@ test "a credential can't be ended or started in the past" {
   })
 
   expect found == rule
+}
+
+test "only a resident of the same dwelling can change someone's home or their letters" {
+  dwelling = each("oak", "elm")
+  verdict = if dwelling == "oak" {
+    ""
+  } else {
+    "a stranger can't change someone's home or their letters"
+  }
+
+  var before = starting_state()
+  before.add_resident("bo", dwelling, 50)
+  before.request_letter("spare", "ann")
+  expect before.broken("bo", 0, state => state.withdraw("spare")) == verdict
+  expect before.broken("bo", 0, state => {
+    state.edit_ann(ann => { _ = ann.accept_housemate("oak", days.start(1)) })
+  }) == verdict
+
+  before.set_deadline(today - 31)
+  expect before.broken("", 0, state => state.edit_ann(ann => ann.end_overdue(today))) == ""
 }
 
 test "dwellings, services and passes are changed only by those who may" {
