@@ -51,7 +51,7 @@ fn dismiss(caller: Staff<Text>, request: Request, id: Str) -> Response {
 }
 
 fn set_role(caller: Staff<Text>, request: Request, id: Str, role: Int) -> Response {
-  access.check_is_admin(caller)
+  access.check_is_admin(caller.role)
   database.write(request, caller, (_, tx) => {
     _ = error.found(tx.members.get(id))
     members.set_role(edit tx, id, role, members.as_staff(caller), database)

@@ -116,7 +116,15 @@ pub fn Letter.mark_returned(edit self) -> Mailing {
 
 // The letter leaves the queue, and its code stops working.
 pub fn Letter.withdraw(edit self) {
+  claim self == (old self).withdrawn()
+
   if @is_open() { @status = :withdrawn }
+}
+
+pub spec fn Letter.with_status(self, status: Status) -> Letter { Letter { ..self, status } }
+
+pub spec fn Letter.withdrawn(self) -> Letter {
+  if @status is :used | :returned { self } else { @with_status(:withdrawn) }
 }
 
 pub fn Letter.status_name(self, today: Day) -> Str {

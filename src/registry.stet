@@ -42,6 +42,8 @@ pub fn claim_address(edit state: State, edit tx: Tx, to: Destination, name: Line
 }
 
 fn has_unmailed_letter(state: State, person: Str, dwelling: Str) -> Bool {
+  claim result == state.awaits_letter(person, dwelling)
+
   state.letters_to(person)
     .any(((_, letter)) => letter.dwelling == dwelling and letter.is_unmailed())
 }
@@ -72,8 +74,7 @@ pub fn discard(edit state: State, id: Str, now: Moment) {
 // renew one.
 pub fn enter_code(edit state: State, edit tx: Tx, code: Str, kind: Kind?) -> Text {
   letter = redeem(edit state, tx, codes.hash(code))
-  var resident = state.resident(tx.user_id, tx.now)
-  held = resident.at(letter.dwelling)
+  held = state.resident(tx.user_id, tx.now).at(letter.dwelling)
   wanted = kind
     else held?.kind
     else fail error.bad_request(
@@ -81,23 +82,64 @@ pub fn enter_code(edit state: State, edit tx: Tx, code: Str, kind: Kind?) -> Tex
       code: "kind_needed",
     )
 
-  resident.confirm(letter.dwelling, wanted, letter.addressee, tx.now)
-
-  // A spare code mustn't bring back a home that this one has just replaced.
-  for earlier in state.resident(tx.user_id, tx.now).credentials {
-    if earlier.is_open() and resident.at(earlier.dwelling) is none {
-      withdraw_letters(edit state, tx.user_id, earlier.dwelling, _ => true)
-    }
-  }
-
-  withdraw_letters(edit state, tx.user_id, letter.dwelling, _ => true)
-  state.residents.put(tx.user_id, resident)
+  confirm_home(edit state, tx, letter, wanted)
   if held is none { weigh_newcomer(edit state, edit tx, letter.dwelling) }
   letter.dwelling
 }
 
+fn confirm_home(edit state: State, tx: Tx, letter: Letter, kind: Kind) {
+  spec today = days.day_of(tx.now)
+  spec earlier = (old state).saved_credentials(tx.user_id)
+  claim state.residents.differs_only_at(old state.residents, tx.user_id)
+  claim state.saved_credentials(tx.user_id).size >= earlier.size
+  claim every at, home in state.saved_credentials(tx.user_id) {
+    if earlier.get(at) is some(was) {
+      home == was.as_of(today).after_code(letter.dwelling, kind, letter.addressee, tx.now)
+    } else {
+      home.dwelling == letter.dwelling and home.standing is :good and home.first_day >= today
+    }
+  }
+
+  claim state.saved_credentials(tx.user_id).any(home => {
+    home.dwelling == letter.dwelling and home.kind == kind and home.standing is :good
+  })
+
+  claim withdraws_spares(old state, state, tx.user_id)
+
+  before = state.resident(tx.user_id, tx.now)
+  var resident = copy before
+  resident.confirm(letter.dwelling, kind, letter.addressee, tx.now)
+  state.residents.put(tx.user_id, resident)
+  withdraw_letters(edit state, tx.user_id, letter.dwelling, _ => true)
+
+  // A spare code mustn't bring back a home that this one has just replaced.
+  for home in before.credentials {
+    invariant withdraws_spares(old state, state, tx.user_id)
+
+    if home.is_open() and resident.at(home.dwelling) is none {
+      withdraw_letters(edit state, tx.user_id, home.dwelling, _ => true)
+    }
+  }
+}
+
+// No letter changes, except that some of this person's are withdrawn where they aren't in doubt.
+spec fn withdraws_spares(before: State, after: State, person: Str) -> Bool {
+  every id: Text {
+    after.letters.row(id) == before.letters.row(id)
+      or (before.letters.row(id) is some(was)
+        and was.person == person
+        and after.letters.row(id) == some(was.withdrawn())
+        and after.saved_credentials(person)
+          .all(home => home.dwelling != was.dwelling or home.standing is not :doubted(_)))
+  }
+}
+
 // Only an arrival is weighed, so housemates who reconfirm don't keep putting each other in doubt.
 fn weigh_newcomer(edit state: State, edit tx: Tx, dwelling: Str) {
+  claim tx.user_id == old tx.user_id and tx.now == old tx.now
+  claim raises_doubts(old state, state, dwelling, :newcomer, tx.now)
+  claim state.residents.row(tx.user_id) == (old state.residents).row(tx.user_id)
+
   household = state.household(dwelling, tx.now)
   occupants = household.map(((_, credential)) => {
     Occupant { arrived_at: credential.arrived_at, seen_at: credential.seen_at() }
@@ -105,6 +147,13 @@ fn weigh_newcomer(edit state: State, edit tx: Tx, dwelling: Str) {
 
   size = state.dwelling(dwelling).size
   for at, (person, credential) in household {
+    invariant tx.user_id == old tx.user_id and tx.now == old tx.now
+    invariant raises_doubts(old state, state, dwelling, :newcomer, tx.now)
+    invariant state.residents.row(tx.user_id) == (old state.residents).row(tx.user_id)
+    invariant every (later, _) in household[at..] {
+      state.residents.row(later) == (old state.residents).row(later)
+    }
+
     if person == tx.user_id or credential.standing is not :good { continue }
     if weighing.must_reconfirm(occupants[at], occupants, size) {
       ask_to_reconfirm(edit state, edit tx, person, credential, :newcomer)
@@ -144,16 +193,40 @@ pub fn mark_returned(edit state: State, edit tx: Tx, id: Str, reason: ReturnReas
   var letter = error.found(state.letters.get(id))
   mailing = letter.mark_returned()
   state.letters.put(id, letter)
+  weigh_return(edit state, edit tx, letter, mailing.at, reason)
+}
 
-  for (person, held) in state.household(letter.dwelling, tx.now) {
+fn weigh_return(
+  edit state: State,
+  edit tx: Tx,
+  letter: Letter,
+  mailed_at: Moment,
+  reason: ReturnReason,
+) {
+  claim tx.user_id == old tx.user_id and tx.now == old tx.now
+  claim raises_doubts(old state, state, letter.dwelling, :returned_letter, tx.now)
+
+  household = state.household(letter.dwelling, tx.now)
+  for at, (person, held) in household {
+    invariant tx.user_id == old tx.user_id and tx.now == old tx.now
+    invariant raises_doubts(old state, state, letter.dwelling, :returned_letter, tx.now)
+    invariant every (later, _) in household[at..] {
+      state.residents.row(later) == (old state.residents).row(later)
+    }
+
     is_about_them = person == letter.person or reason is :dwelling_vacant
-    if is_about_them and weighing.return_counts(held, mailing.at) {
+    if is_about_them and weighing.return_counts(held, mailed_at) {
       ask_to_reconfirm(edit state, edit tx, person, held, :returned_letter)
     }
   }
 }
 
 fn ask_to_reconfirm(edit state: State, edit tx: Tx, person: Str, held: Credential, cause: Cause) {
+  proved require state.is_held(person, held, tx.now) and may_doubt(held, cause)
+  claim tx.user_id == old tx.user_id and tx.now == old tx.now
+  claim state.residents.differs_only_at(old state.residents, person)
+  claim raises_doubts(old state, state, held.dwelling, cause, tx.now)
+
   _ = state.residents.update(
     person,
     resident => resident.put_in_doubt(held.dwelling, cause, tx.now),
@@ -170,6 +243,44 @@ fn ask_to_reconfirm(edit state: State, edit tx: Tx, person: Str, held: Credentia
   }
 }
 
+// Nothing changes, except that some of the dwelling's residents are put in doubt and sent a letter.
+spec fn raises_doubts(
+  before: State,
+  after: State,
+  dwelling: Str,
+  cause: Cause,
+  now: Moment,
+) -> Bool {
+  every person: Text {
+    after.residents.row(person) == before.residents.row(person)
+      or (before.residents.row(person) is some(was)
+        and after.residents.row(person) is some(doubted)
+        and resident.is_put_in_doubt(was, doubted, dwelling, cause, now)
+        and was.at(dwelling) is some(held)
+        and before.is_held(person, held, now)
+        and may_doubt(held, cause)
+        and after.awaits_letter(person, dwelling))
+  }
+    and every id: Text {
+      after.letters.row(id) == before.letters.row(id)
+        or (after.letters.row(id) is some(letter)
+          and letter.dwelling == dwelling
+          and after.residents.row(letter.person) != before.residents.row(letter.person)
+          and if before.letters.row(id) is some(was) {
+            was.status is :mailed(_)
+              and letter == was.withdrawn()
+              and before.residents.row(letter.person)?.at(dwelling)?.standing is some(:good)
+          } else {
+            letter.purpose is :reconfirmation and letter.status is :waiting
+          })
+    }
+}
+
+spec fn may_doubt(held: Credential, cause: Cause) -> Bool {
+  held.standing is :good
+    or (held.standing is :doubted(doubt) and doubt.cause is :newcomer and cause is :returned_letter)
+}
+
 // The job that calls this makes an ending final, even if the clock is later set back.
 pub fn end_overdue(edit state: State, edit tx: Tx, person: Str) {
   state.residents.put(person, state.resident(person, tx.now))
@@ -177,6 +288,19 @@ pub fn end_overdue(edit state: State, edit tx: Tx, person: Str) {
 
 // Only the caller's own letters are tried, so a code is of no use to someone who finds it.
 fn redeem(edit state: State, tx: Tx, code: codes.Hash) -> Letter {
+  claim if succeeds {
+    any id: Text {
+      state.letters.differs_only_at(old state.letters, id)
+        and state.letters.row(id) == some(result)
+        and (old state.letters).row(id) is some(was)
+        and was.person == tx.user_id
+        and was.status is :mailed(mailing)
+        and mailing.code == code
+        and days.day_of(tx.now) <= days.day_of(mailing.at) + 30
+        and result == was.with_status(:used)
+    }
+  }
+
   for (id, stored) in state.letters_to(tx.user_id) {
     var letter = stored
     if letter.redeem(code, days.day_of(tx.now)) {
@@ -196,7 +320,24 @@ pub fn move_out(edit state: State, tx: Tx, dwelling: Str) {
 }
 
 fn withdraw_letters(edit state: State, person: Str, dwelling: Str, which: fn(Letter) -> Bool) {
-  for (id, letter) in state.letters_to(person) {
+  claim every id: Text {
+    state.letters.row(id) == match (old state.letters).row(id) {
+      some(was) if was.person == person and was.dwelling == dwelling and which(was) =>
+        some(was.withdrawn())
+      other => other
+    }
+  }
+
+  letters = state.letters_to(person)
+  for done, (id, letter) in letters {
+    invariant every key: Text {
+      state.letters.row(key) == match (old state.letters).row(key) {
+        some(was) if letters[..done].has((key, was)) and was.dwelling == dwelling and which(was) =>
+          some(was.withdrawn())
+        other => other
+      }
+    }
+
     if letter.dwelling == dwelling and letter.is_open() and which(letter) {
       _ = state.letters.update(id, stored => stored.withdraw())
     }

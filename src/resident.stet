@@ -138,24 +138,14 @@ pub fn Resident.confirm(edit self, dwelling: Str, kind: Kind, name: Line, now: M
   claim @credentials.size
     == old @credentials.size + if (old self).at(dwelling)?.kind == some(kind) { 0 } else { 1 }
 
-  // A renewal keeps its first day, a home that's replaced lasts until midnight, and their other
-  // homes are left exactly as they were.
   claim every at, was in old @credentials {
-    @credentials[at]
-      == if was.standing is :ended(_) {
-        was
-      } else if was.dwelling == dwelling and was.kind == kind {
-        Credential { ..was, name, confirmed_at: now, standing: :good }
-      } else if was.dwelling == dwelling or (was.kind is :main and kind is :main) {
-        with_ending(was, :replaced, days.day_of(now))
-      } else {
-        was
-      }
+    @credentials[at] == was.after_code(dwelling, kind, name, now)
   }
 
   // A new home starts today, or else on the day after another main home's last.
   claim if @credentials.get(old @credentials.size) is some(added) {
     added.dwelling == dwelling
+      and added.standing is :good
       and added.first_day >= days.day_of(now)
       and (added.first_day == days.day_of(now)
         or (kind is :main and ends_main_home(@credentials, added.first_day - 1)))
@@ -183,6 +173,26 @@ pub fn Resident.confirm(edit self, dwelling: Str, kind: Kind, name: Line, now: M
 
   first_day = if kind is :main { first_free_day(@credentials, today) } else { today }
   @credentials.push(Credential { dwelling, kind, name, first_day, arrived_at, confirmed_at: now })
+}
+
+// A renewal keeps its first day, a home that's replaced lasts until midnight, and a person's other
+// homes are left exactly as they were.
+pub spec fn Credential.after_code(
+  self,
+  dwelling: Str,
+  kind: Kind,
+  name: Line,
+  now: Moment,
+) -> Credential {
+  if @standing is :ended(_) {
+    self
+  } else if @dwelling == dwelling and @kind == kind {
+    Credential { ..self, name, confirmed_at: now, standing: :good }
+  } else if @dwelling == dwelling or (@kind is :main and kind is :main) {
+    with_ending(self, :replaced, days.day_of(now))
+  } else {
+    self
+  }
 }
 
 spec fn with_ending(credential: Credential, reason: Reason, last_day: Day) -> Credential {
@@ -233,8 +243,27 @@ pub fn Resident.move_out(edit self, dwelling: Str, today: Day) -> Bool {
 
 // Asks them to reconfirm. The credential holds meanwhile.
 pub fn Resident.put_in_doubt(edit self, dwelling: Str, cause: Cause, now: Moment) {
+  claim is_put_in_doubt(old self, self, dwelling, cause, now)
+
   at = @find_open(dwelling) else return
   @credentials[at].standing = :doubted(Doubt { cause, since: now })
+}
+
+pub spec fn is_put_in_doubt(
+  before: Resident,
+  after: Resident,
+  dwelling: Str,
+  cause: Cause,
+  now: Moment,
+) -> Bool {
+  after.credentials.size == before.credentials.size and every at, was in before.credentials {
+    after.credentials[at]
+      == if was.dwelling == dwelling and was.standing is not :ended(_) {
+        Credential { ..was, standing: :doubted(Doubt { cause, since: now }) }
+      } else {
+        was
+      }
+  }
 }
 
 // The first letter that's mailed to someone in doubt sets their deadline, and later ones don't
@@ -267,16 +296,18 @@ pub fn Resident.accept_housemate(edit self, dwelling: Str, their_code_at: Moment
   settles
 }
 
+pub spec fn Credential.as_of(self, today: Day) -> Credential {
+  if @standing is :doubted(Doubt { deadline: some(last), .. }) and last < today {
+    with_ending(self, :not_reconfirmed, last)
+  } else {
+    self
+  }
+}
+
 // Ends the credentials whose deadlines have passed, as of those deadlines.
 pub fn Resident.end_overdue(edit self, today: Day) {
   claim @credentials.size == old @credentials.size
-  claim every at, was in old @credentials {
-    @credentials[at] == match was.standing {
-      :doubted(Doubt { deadline: some(last), .. }) if last < today =>
-        with_ending(was, :not_reconfirmed, last)
-      else => was
-    }
-  }
+  claim every at, was in old @credentials { @credentials[at] == was.as_of(today) }
 
   @credentials = @credentials.map(credential => {
     if credential.is_open() and credential.last_day() is some(deadline) and deadline < today {

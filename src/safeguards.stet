@@ -84,9 +84,15 @@ pub fn Change.keeps_doubt_moving(self, person: Str, dwelling: Str) -> Bool {
 
 fn is_stuck(state: State, person: Str, dwelling: Str) -> Bool {
   holds(state, person, dwelling, held => held.standing is :doubted(Doubt { deadline: none, .. }))
-    and not state.letters_to(person).any(((_, letter)) => {
-      letter.dwelling == dwelling and letter.status is :waiting | :printed(_)
-    })
+    and not has_letter_waiting(state, person, dwelling)
+}
+
+fn has_letter_waiting(state: State, person: Str, dwelling: Str) -> Bool {
+  claim result == state.awaits_letter(person, dwelling)
+
+  state.letters_to(person).any(((_, letter)) => {
+    letter.dwelling == dwelling and letter.status is :waiting | :printed(_)
+  })
 }
 
 // A doubt is settled only by a code or a housemate's word, and an ending is final.
@@ -199,6 +205,14 @@ fn Change.moves_letter(
   dwelling: Str,
   is_step: fn(Letter, Letter) -> Bool,
 ) -> Bool {
+  claim result == any id: Text {
+    @before.letters.row(id) is some(was)
+      and @after.letters.row(id) is some(letter)
+      and letter.person == person
+      and letter.dwelling == dwelling
+      and is_step(was, letter)
+  }
+
   @after.letters_to(person).any(((id, letter)) => {
     letter.dwelling == dwelling and @before.letters.get(id) is some(was) and is_step(was, letter)
   })

@@ -110,9 +110,10 @@ fn take_back_pass(caller: SignedIn<Text>, request: Request, id: Str) -> Response
 data NewService is Json { name: Line, district: District, counts: Counts }
 
 fn approve(caller: Staff<Text>, request: Request, form: NewService) -> Response {
-  access.check_is_admin(caller)
+  access.check_is_admin(caller.role)
   key = auth.new_token()
   response = database.write(request, caller, (state, tx) => {
+    access.check_is_admin(tx.role)
     id = tx.new_id()
     service = Service {
       name: form.name,
@@ -130,9 +131,10 @@ fn approve(caller: Staff<Text>, request: Request, form: NewService) -> Response 
 
 // The old key stops working, and residents' passes are kept.
 fn replace_key(caller: Staff<Text>, request: Request, id: Str) -> Response {
-  access.check_is_admin(caller)
+  access.check_is_admin(caller.role)
   key = auth.new_token()
-  response = database.write(request, caller, (state, _) => {
+  response = database.write(request, caller, (state, tx) => {
+    access.check_is_admin(tx.role)
     service = Service { ..approved(state, id), key_hash: key.hash }
     state.services.put(id, service)
     http.json_of(200, view(id, service))
@@ -142,8 +144,9 @@ fn replace_key(caller: Staff<Text>, request: Request, id: Str) -> Response {
 }
 
 fn revoke(caller: Staff<Text>, request: Request, id: Str) -> Response {
-  access.check_is_admin(caller)
-  database.write(request, caller, (state, _) => {
+  access.check_is_admin(caller.role)
+  database.write(request, caller, (state, tx) => {
+    access.check_is_admin(tx.role)
     state.services.put(id, Service { ..approved(state, id), key_hash: none })
     http.empty(204)
   })

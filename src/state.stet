@@ -45,6 +45,12 @@ pub data ResidentIndexes { dwelling: store.Index<Text>, overdue: store.Due }
 
 pub ResidentIndexes is store.Indexes<Text, Resident> {
   fn add_keys(edit self, _id: Text, resident: Resident) {
+    claim every id: Text {
+      @dwelling.has(id)
+        == ((old @dwelling).has(id)
+          or resident.credentials.any(held => held.dwelling == id and held.is_open()))
+    }
+
     open = resident.credentials.filter(credential => credential.is_open())
     for credential in open { @dwelling.add(credential.dwelling) }
     deadline = open.filter_map(credential => credential.last_day()).min()
@@ -99,13 +105,32 @@ pub fn State.dwelling(self, id: Str) -> Dwelling {
 
 // Read a resident through this, so that a deadline counts even if the job that saves it is late.
 pub fn State.resident(self, person: Str, now: Moment) -> Resident {
+  claim result.credentials.size == @saved_credentials(person).size
+  claim every at, saved in @saved_credentials(person) {
+    result.credentials[at] == saved.as_of(days.day_of(now))
+  }
+
   var resident = @residents.get(person) else Resident()
   resident.end_overdue(days.day_of(now))
   resident
 }
 
+pub spec fn State.saved_credentials(self, person: Str) -> [Credential] {
+  if @residents.row(person) is some(resident) { resident.credentials } else { [] }
+}
+
+// Whether this is the person's saved credential for a dwelling, and it hasn't ended by now.
+pub spec fn State.is_held(self, person: Str, held: Credential, now: Moment) -> Bool {
+  @saved_credentials(person).has(held) and held.as_of(days.day_of(now)).standing is not :ended(_)
+}
+
 // Returns each person who holds a credential for the dwelling that hasn't ended.
 pub fn State.household(self, dwelling: Str, now: Moment) -> List<(Text, Credential)> {
+  claim every (person, held) in result { held.dwelling == dwelling and @is_held(person, held, now) }
+  claim every later in 0..result.size {
+    every earlier in 0..later { result[earlier].0 != result[later].0 }
+  }
+
   @residents
     .all_with_key(it => it.dwelling, dwelling)
     .keys()
@@ -113,7 +138,24 @@ pub fn State.household(self, dwelling: Str, now: Moment) -> List<(Text, Credenti
 }
 
 pub fn State.letters_to(self, person: Str) -> List<(Text, Letter)> {
+  claim every (id, letter) in result {
+    @letters.row(id) == some(letter) and letter.person == person
+  }
+
+  claim every id: Text {
+    if @letters.row(id) is some(letter) and letter.person == person { result.has((id, letter)) }
+  }
+
   @letters.all_with_key(it => it.person, person).to_list()
+}
+
+pub spec fn State.awaits_letter(self, person: Str, dwelling: Str) -> Bool {
+  any id: Text {
+    @letters.row(id) is some(letter)
+      and letter.person == person
+      and letter.dwelling == dwelling
+      and letter.status is :waiting | :printed(_)
+  }
 }
 
 // Deletes a removed member's rows. The library calls it as that member.
@@ -142,7 +184,8 @@ pub State is saved_state.Stored {
       }
     })
 
-    tx.guard_rule("a letter only moves forward", letters_move_forward)
+    kept_letters_move_forward = tx.keeps_rule("a letter only moves forward", letters_move_forward)
+    proved require kept_letters_move_forward
 
     in_right_hands = letters.all_changes(before.letters, (_, was, letter) => {
       if was is some(earlier) and letter is some(kept) {
@@ -152,7 +195,9 @@ pub State is saved_state.Stored {
       }
     })
 
-    tx.guard_rule("only staff mail a code, and only its addressee uses it", in_right_hands)
+    kept_in_right_hands =
+      tx.keeps_rule("only staff mail a code, and only its addressee uses it", in_right_hands)
+    proved require kept_in_right_hands
 
     are_called_for = letters.all_changes(before.letters, (_, was, letter) => {
       if was is none and letter is some(added) { change.calls_for(added) } else { true }
@@ -220,13 +265,17 @@ pub State is saved_state.Stored {
 
     register_is_kept =
       dwellings.all_changes(before.dwellings, (_, _, dwelling) => is_staff and dwelling is not none)
-    tx.guard_rule("only staff change the register, and no dwelling is removed", register_is_kept)
+    kept_register_is_kept =
+      tx.keeps_rule("only staff change the register, and no dwelling is removed", register_is_kept)
+    proved require kept_register_is_kept
 
     admins_approve =
       services.all_changes(before.services, (_, _, _) => tx.role >= access.admin_role)
-    tx.guard_rule("only an admin approves a service", admins_approve)
+    kept_admins_approve = tx.keeps_rule("only an admin approves a service", admins_approve)
+    proved require kept_admins_approve
 
     own_passes = passes.all_changes(before.passes, ((person, _), _, _) => person == tx.user_id)
-    tx.guard_rule("only a resident can give or take back their pass", own_passes)
+    kept_own_passes = tx.keeps_rule("only a resident can give or take back their pass", own_passes)
+    proved require kept_own_passes
   }
 }
