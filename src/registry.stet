@@ -164,6 +164,8 @@ fn weigh_newcomer(edit state: State, edit tx: Tx, dwelling: Str) {
 // The caller says that `person` lives with them. `person` is none for a name that nobody has, which
 // gets the same answer as one that lives elsewhere.
 pub fn confirm_housemate(edit state: State, tx: Tx, dwelling: Str, person: Text?) {
+  claim if succeeds and person is some(housemate) { withdraws_spares(old state, state, housemate) }
+
   own = error.found(state.resident(tx.user_id, tx.now).at(dwelling))
   if own.standing is not :good {
     fail error.conflict("reconfirm your own address first", code: "in_doubt")

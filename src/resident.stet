@@ -283,6 +283,24 @@ pub fn Resident.start_countdown(edit self, dwelling: Str, mailing: Mailing) {
 // word is only as fresh as the housemate's own last code, or two people who have both left could
 // keep each other's credentials alive.
 pub fn Resident.accept_housemate(edit self, dwelling: Str, their_code_at: Moment) -> Bool {
+  claim result
+    == ((old self).at(dwelling)?.standing is some(:doubted(doubt))
+      and doubt.cause is :newcomer
+      and doubt.since <= their_code_at)
+  claim @credentials.size == old @credentials.size
+  claim every at, was in old @credentials {
+    @credentials[at]
+      == if was.dwelling == dwelling and was.standing is not :ended(_) {
+        Credential {
+          ..was,
+          vouched_at: max(their_code_at, was.vouched_at else their_code_at),
+          standing: if result { :good } else { was.standing },
+        }
+      } else {
+        was
+      }
+  }
+
   at = @find_open(dwelling) else return false
   held = @credentials[at]
   settles =

@@ -158,11 +158,43 @@ pub spec fn State.awaits_letter(self, person: Str, dwelling: Str) -> Bool {
   }
 }
 
+// Everyone who's in doubt has a deadline, or a letter waiting to be mailed.
+spec fn State.has_no_stuck_doubt(self) -> Bool {
+  every person: Text {
+    every held in @saved_credentials(person) {
+      if held.standing is :doubted(doubt) and doubt.deadline is none {
+        @awaits_letter(person, held.dwelling)
+      }
+    }
+  }
+}
+
+pub proof fn new_state_has_no_stuck_doubt() { claim State {}.has_no_stuck_doubt() }
+
 // Deletes a removed member's rows. The library calls it as that member.
 pub fn State.remove_member(edit self, edit tx: Tx, _member_id: Str) {
+  claim @residents.row(tx.user_id) is none
+    and @residents.differs_only_at(old @residents, tx.user_id)
+  claim every id: Text {
+    @letters.row(id)
+      == if (old @letters).row(id)?.person == some(tx.user_id) {
+        none
+      } else {
+        (old @letters).row(id)
+      }
+  }
+
   // A new table won't compile until it's listed here.
   State { dwellings: _, letters: _, residents: _, services: _, passes: _ } = self
-  for id in @letters.all_with_key(it => it.person, tx.user_id).keys() { @letters.remove(id) }
+  ids = @letters.all_with_key(it => it.person, tx.user_id).keys()
+  for done, id in ids {
+    invariant every key: Text {
+      @letters.row(key) == if ids[..done].has(key) { none } else { (old @letters).row(key) }
+    }
+
+    @letters.remove(id)
+  }
+
   @residents.remove(tx.user_id)
   _ = @passes.remove_range(:under(tx.user_id))
 }
@@ -203,17 +235,23 @@ pub State is saved_state.Stored {
       if was is none and letter is some(added) { change.calls_for(added) } else { true }
     })
 
-    tx.guard_rule("a new letter is for the caller's claim, or for a doubt", are_called_for)
+    kept_are_called_for =
+      tx.keeps_rule("a new letter is for the caller's claim, or for a doubt", are_called_for)
+    proved require kept_are_called_for
 
     has_codes =
       residents.all_changes(before.residents, (person, _, _) => change.is_backed_by_codes(person))
-    tx.guard_rule("a credential is started or renewed only by its own code", has_codes)
+    kept_has_codes =
+      tx.keeps_rule("a credential is started or renewed only by its own code", has_codes)
+    proved require kept_has_codes
 
     has_chance = residents.all_changes(before.residents, (person, _, _) => {
       person == tx.user_id or change.leaves_a_chance(person)
     })
 
-    tx.guard_rule("nobody loses a credential without a chance to reconfirm", has_chance)
+    kept_has_chance =
+      tx.keeps_rule("nobody loses a credential without a chance to reconfirm", has_chance)
+    proved require kept_has_chance
 
     codes_are_spared = letters.all_changes(before.letters, (_, was, letter) => {
       if was is some(earlier) and letter is some(kept) {
@@ -223,7 +261,9 @@ pub State is saved_state.Stored {
       }
     })
 
-    tx.guard_rule("nobody else withdraws a mailed code, except for a new doubt", codes_are_spared)
+    kept_codes_are_spared =
+      tx.keeps_rule("nobody else withdraws a mailed code, except for a new doubt", codes_are_spared)
+    proved require kept_codes_are_spared
 
     // This can be broken by starting a doubt, or by taking its letter out of the queue.
     doubts_move = residents.all_changes(before.residents, (person, _, resident) => {
@@ -235,23 +275,29 @@ pub State is saved_state.Stored {
         was => change.keeps_doubt_moving(was.person, was.dwelling),
       )
 
-    tx.guard_rule("every doubt has a deadline, or a letter waiting", doubts_move)
+    kept_doubts_move = tx.keeps_rule("every doubt has a deadline, or a letter waiting", doubts_move)
+    proved require kept_doubts_move
+    if not tx.skips_proof {
+      proved require if before.has_no_stuck_doubt() { after.has_no_stuck_doubt() }
+    }
 
     doubts_are_settled = residents.all_changes(
       before.residents,
       (person, _, _) => change.settles_doubts_fairly(person),
     )
-    tx.guard_rule(
+    kept_doubts_are_settled = tx.keeps_rule(
       "only a code or a housemate settles a doubt, and an ending is final",
       doubts_are_settled,
     )
+    proved require kept_doubts_are_settled
 
     // A resident who closes their account takes their history with them.
     past_is_kept = residents.all_changes(before.residents, (person, _, resident) => {
       resident is none or change.keeps_the_past(person)
     })
 
-    tx.guard_rule("past days never change", past_is_kept)
+    kept_past_is_kept = tx.keeps_rule("past days never change", past_is_kept)
+    proved require kept_past_is_kept
 
     strangers_keep_out = residents.all_changes(
       before.residents,
@@ -261,7 +307,9 @@ pub State is saved_state.Stored {
         letter is not some(kept) or change.has_business_with(kept.person, kept.dwelling)
       })
 
-    tx.guard_rule("a stranger can't change someone's home or their letters", strangers_keep_out)
+    kept_strangers_keep_out =
+      tx.keeps_rule("a stranger can't change someone's home or their letters", strangers_keep_out)
+    proved require kept_strangers_keep_out
 
     register_is_kept =
       dwellings.all_changes(before.dwellings, (_, _, dwelling) => is_staff and dwelling is not none)
