@@ -1,4 +1,6 @@
 // What the registry does to its data. Nothing here knows about routes or reads the clock.
+part registry_claims
+
 import error
 import server/saved_state { Tx }
 import ./address { Line }
@@ -71,7 +73,7 @@ pub fn discard(edit state: State, id: Str, now: Moment) {
 }
 
 // Starts or renews the caller's credential, and returns its dwelling. `kind` may be left out to
-// renew one.
+// renew one. Its claims are on `enter_code_with_claims`.
 pub fn enter_code(edit state: State, edit tx: Tx, code: Str, kind: Kind?) -> Text {
   letter = redeem(edit state, tx, codes.hash(code))
   held = state.resident(tx.user_id, tx.now).at(letter.dwelling)
@@ -119,18 +121,6 @@ fn confirm_home(edit state: State, tx: Tx, letter: Letter, kind: Kind) {
     if home.is_open() and resident.at(home.dwelling) is none {
       withdraw_letters(edit state, tx.user_id, home.dwelling, _ => true)
     }
-  }
-}
-
-// No letter changes, except that some of this person's are withdrawn where they aren't in doubt.
-spec fn withdraws_spares(before: State, after: State, person: Str) -> Bool {
-  every id: Text {
-    after.letters.row(id) == before.letters.row(id)
-      or (before.letters.row(id) is some(was)
-        and was.person == person
-        and after.letters.row(id) == some(was.withdrawn())
-        and after.saved_credentials(person)
-          .all(home => home.dwelling != was.dwelling or home.standing is not :doubted(_)))
   }
 }
 
@@ -245,44 +235,6 @@ fn ask_to_reconfirm(edit state: State, edit tx: Tx, person: Str, held: Credentia
   }
 }
 
-// Nothing changes, except that some of the dwelling's residents are put in doubt and sent a letter.
-spec fn raises_doubts(
-  before: State,
-  after: State,
-  dwelling: Str,
-  cause: Cause,
-  now: Moment,
-) -> Bool {
-  every person: Text {
-    after.residents.row(person) == before.residents.row(person)
-      or (before.residents.row(person) is some(was)
-        and after.residents.row(person) is some(doubted)
-        and resident.is_put_in_doubt(was, doubted, dwelling, cause, now)
-        and was.at(dwelling) is some(held)
-        and before.is_held(person, held, now)
-        and may_doubt(held, cause)
-        and after.awaits_letter(person, dwelling))
-  }
-    and every id: Text {
-      after.letters.row(id) == before.letters.row(id)
-        or (after.letters.row(id) is some(letter)
-          and letter.dwelling == dwelling
-          and after.residents.row(letter.person) != before.residents.row(letter.person)
-          and if before.letters.row(id) is some(was) {
-            was.status is :mailed(_)
-              and letter == was.withdrawn()
-              and before.residents.row(letter.person)?.at(dwelling)?.standing is some(:good)
-          } else {
-            letter.purpose is :reconfirmation and letter.status is :waiting
-          })
-    }
-}
-
-spec fn may_doubt(held: Credential, cause: Cause) -> Bool {
-  held.standing is :good
-    or (held.standing is :doubted(doubt) and doubt.cause is :newcomer and cause is :returned_letter)
-}
-
 // The job that calls this makes an ending final, even if the clock is later set back.
 pub fn end_overdue(edit state: State, edit tx: Tx, person: Str) {
   state.residents.put(person, state.resident(person, tx.now))
@@ -295,11 +247,14 @@ fn redeem(edit state: State, tx: Tx, code: codes.Hash) -> Letter {
       state.letters.differs_only_at(old state.letters, id)
         and state.letters.row(id) == some(result)
         and (old state.letters).row(id) is some(was)
-        and was.person == tx.user_id
-        and was.status is :mailed(mailing)
-        and mailing.code == code
-        and days.day_of(tx.now) <= days.day_of(mailing.at) + 30
+        and is_live_code(was, tx.user_id, code, tx.now)
         and result == was.with_status(:used)
+    }
+  }
+
+  claim every id: Text {
+    if (old state.letters).row(id) is some(was) and is_live_code(was, tx.user_id, code, tx.now) {
+      succeeds
     }
   }
 
@@ -315,6 +270,18 @@ fn redeem(edit state: State, tx: Tx, code: codes.Hash) -> Letter {
 }
 
 pub fn move_out(edit state: State, tx: Tx, dwelling: Str) {
+  claim if succeeds {
+    state.saved_credentials(tx.user_id)
+      .all(home => home.dwelling != dwelling or home.standing is :ended(_))
+  }
+
+  // Their other homes are left alone.
+  claim every at, was in (old state).saved_credentials(tx.user_id) {
+    if succeeds and was.dwelling != dwelling {
+      state.saved_credentials(tx.user_id).get(at) == some(was.as_of(days.day_of(tx.now)))
+    }
+  }
+
   var resident = state.resident(tx.user_id, tx.now)
   if not resident.move_out(dwelling, days.day_of(tx.now)) { fail error.not_found() }
   state.residents.put(tx.user_id, resident)

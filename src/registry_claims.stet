@@ -1,0 +1,104 @@
+// What's proved of entering a code, and the terms that the registry's claims use.
+part of registry
+
+// Nothing calls this. If these claims were on `enter_code`, they'd be all that the proofs of
+// `State.rules` knew of it.
+pub fn enter_code_with_claims(edit state: State, edit tx: Tx, code: Str, kind: Kind?) -> Text {
+  // A code is accepted just when it was mailed to the caller and still works, if `kind` is given.
+  claim if succeeds {
+    has_live_code(old state, tx.user_id, codes.hash(code), tx.now, result)
+  }
+
+  claim every dwelling: Text {
+    if has_live_code(old state, tx.user_id, codes.hash(code), tx.now, dwelling)
+        and kind is not none {
+      succeeds
+    }
+  }
+
+  // It leaves them in good standing there, and only a new main home can end one elsewhere.
+  claim if succeeds {
+    state.saved_credentials(tx.user_id).any(home => {
+      home.dwelling == result and home.standing is :good and home.kind == (kind else home.kind)
+    })
+  }
+
+  claim every at, was in (old state).saved_credentials(tx.user_id) {
+    if succeeds and was.dwelling != result and not (was.kind is :main and kind is some(:main)) {
+      state.saved_credentials(tx.user_id).get(at) == some(was.as_of(days.day_of(tx.now)))
+    }
+  }
+
+  enter_code(edit state, edit tx, code, kind)
+}
+
+spec fn has_live_code(
+  state: State,
+  person: Str,
+  code: codes.Hash,
+  now: Moment,
+  dwelling: Str,
+) -> Bool {
+  any id: Text {
+    state.letters.row(id) is some(letter)
+      and letter.dwelling == dwelling
+      and is_live_code(letter, person, code, now)
+  }
+}
+
+spec fn is_live_code(letter: Letter, person: Str, code: codes.Hash, now: Moment) -> Bool {
+  letter.person == person
+    and letter.status is :mailed(mailing)
+    and mailing.code == code
+    and days.day_of(now) <= days.day_of(mailing.at) + 30
+}
+
+// No letter changes, except that some of this person's are withdrawn where they aren't in doubt.
+spec fn withdraws_spares(before: State, after: State, person: Str) -> Bool {
+  every id: Text {
+    after.letters.row(id) == before.letters.row(id)
+      or (before.letters.row(id) is some(was)
+        and was.person == person
+        and after.letters.row(id) == some(was.withdrawn())
+        and after.saved_credentials(person)
+          .all(home => home.dwelling != was.dwelling or home.standing is not :doubted(_)))
+  }
+}
+
+// Nothing changes, except that some of the dwelling's residents are put in doubt and sent a letter.
+spec fn raises_doubts(
+  before: State,
+  after: State,
+  dwelling: Str,
+  cause: Cause,
+  now: Moment,
+) -> Bool {
+  every person: Text {
+    after.residents.row(person) == before.residents.row(person)
+      or (before.residents.row(person) is some(was)
+        and after.residents.row(person) is some(doubted)
+        and resident.is_put_in_doubt(was, doubted, dwelling, cause, now)
+        and was.at(dwelling) is some(held)
+        and before.is_held(person, held, now)
+        and may_doubt(held, cause)
+        and after.awaits_letter(person, dwelling))
+  }
+    and every id: Text {
+      after.letters.row(id) == before.letters.row(id)
+        or (after.letters.row(id) is some(letter)
+          and letter.dwelling == dwelling
+          and after.residents.row(letter.person) != before.residents.row(letter.person)
+          and if before.letters.row(id) is some(was) {
+            was.status is :mailed(_)
+              and letter == was.withdrawn()
+              and before.residents.row(letter.person)?.at(dwelling)?.standing is some(:good)
+          } else {
+            letter.purpose is :reconfirmation and letter.status is :waiting
+          })
+    }
+}
+
+spec fn may_doubt(held: Credential, cause: Cause) -> Bool {
+  held.standing is :good
+    or (held.standing is :doubted(doubt) and doubt.cause is :newcomer and cause is :returned_letter)
+}
