@@ -30,7 +30,7 @@ pub fn ask(state: State, service_id: Str, pass: codes.Hash, now: Moment) -> Bool
 }
 
 // What a yes means, in terms of the saved rows alone.
-spec fn is_saved_as_resident(state: State, service: Service, person: Str, day: Day) -> Bool {
+pub spec fn is_saved_as_resident(state: State, service: Service, person: Str, day: Day) -> Bool {
   state.residents.row(person) is some(resident) and any home in resident.credentials {
     home.holds_on(day)
       and not (home.kind is :second and service.counts is :main_home)

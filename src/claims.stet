@@ -22,7 +22,7 @@ data NewClaim is Json { name: Line, address: address.Typed, dwelling: Text? }
 data ChoiceNeeded is Json { error: Text, message: Text, choices: List<dwellings.Choice> }
 
 // A claim is known by its letter's id.
-data ClaimView is Json {
+pub data ClaimView is Json {
   id: Text,
   name: Text,
   address: Address,
@@ -74,13 +74,15 @@ fn ask_to_choose(candidates: [matching.Candidate]) -> Response {
   http.json(409, json.encode(body))
 }
 
-data Claims is Json { claims: List<ClaimView> }
+pub data Claims is Json { claims: List<ClaimView> }
 
 fn list(caller: SignedIn<Text>, request: Request) -> Claims {
+  claim before shown_to(_, viewer, _) { viewer == caller.id }
+
   now = Clock.now()
-  database.read(request, state => {
-    Claims {
-      claims: state.letters_to(caller.id).map(((id, letter)) => view(state, id, letter, now)),
-    }
-  })
+  database.read(request, state => shown_to(state, caller.id, now))
+}
+
+pub fn shown_to(state: State, viewer: Str, now: Moment) -> Claims {
+  Claims { claims: state.letters_to(viewer).map(((id, letter)) => view(state, id, letter, now)) }
 }

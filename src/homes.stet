@@ -20,7 +20,7 @@ pub fn add_routes(edit router: http.Router<Text>) {
   })
 }
 
-data HomeView is Json {
+pub data HomeView is Json {
   dwelling: Text,
   address: Address,
   kind: Kind,
@@ -59,14 +59,18 @@ fn enter_code(caller: SignedIn<Text>, request: Request, entry: Entry) -> Respons
   })
 }
 
-data Homes is Json { homes: List<HomeView> }
+pub data Homes is Json { homes: List<HomeView> }
 
 fn list(caller: SignedIn<Text>, request: Request) -> Homes {
+  claim before shown_to(_, viewer, _) { viewer == caller.id }
+
   now = Clock.now()
-  database.read(request, state => {
-    credentials = state.resident(caller.id, now).credentials
-    Homes { homes: credentials.map(credential => view(state, credential, days.day_of(now))) }
-  })
+  database.read(request, state => shown_to(state, caller.id, now))
+}
+
+pub fn shown_to(state: State, viewer: Str, now: Moment) -> Homes {
+  credentials = state.resident(viewer, now).credentials
+  Homes { homes: credentials.map(credential => view(state, credential, days.day_of(now))) }
 }
 
 // `id` is the dwelling's.

@@ -15,6 +15,7 @@ import ./claims
 import ./dwellings
 import ./homes
 import ./mailroom
+import ./privacy
 import ./services
 import ./state { database }
 

@@ -53,7 +53,7 @@ fn approved(state: State, id: Str) -> Service {
 
 // ## For everyone who's signed in
 
-data ServiceView is Json {
+pub data ServiceView is Json {
   id: Text,
   name: Text,
   district: Text,
@@ -61,7 +61,7 @@ data ServiceView is Json {
   has_my_pass: Bool?,
 }
 
-data Services is Json { services: List<ServiceView> }
+pub data Services is Json { services: List<ServiceView> }
 
 fn view(id: Str, service: Service, has_my_pass: Bool? = none) -> ServiceView {
   ServiceView {
@@ -74,14 +74,16 @@ fn view(id: Str, service: Service, has_my_pass: Bool? = none) -> ServiceView {
 }
 
 fn list(caller: SignedIn<Text>, request: Request) -> Services {
-  database.read(request, state => {
-    services = state.services.all().to_list().filter(((_, service)) => service.is_approved())
-    Services {
-      services: services.map(
-        ((id, service)) => view(id, service, state.passes.has((caller.id, id)))
-      ),
-    }
-  })
+  claim before shown_to(_, viewer) { viewer == caller.id }
+
+  database.read(request, state => shown_to(state, caller.id))
+}
+
+pub fn shown_to(state: State, viewer: Str) -> Services {
+  services = state.services.all().to_list().filter(((_, service)) => service.is_approved())
+  Services {
+    services: services.map(((id, service)) => view(id, service, state.passes.has((viewer, id)))),
+  }
 }
 
 data NewPass is Json { pass: Text }
@@ -155,7 +157,7 @@ fn revoke(caller: Staff<Text>, request: Request, id: Str) -> Response {
 // ## For services
 
 data Question is Json { pass: Text }
-data Answer is Json { lives_in_district: Bool }
+pub data Answer is Json { lives_in_district: Bool }
 
 fn check(caller: SignedIn<Text>, question: Question) -> Answer {
   // The reply is the answer for this service, this pass and this moment.
@@ -169,7 +171,11 @@ fn check(caller: SignedIn<Text>, question: Question) -> Answer {
   }
 
   id = caller.id.strip_prefix(caller_prefix) else panic("only a service can call this route")
-  answer = answers.ask(database.state(), id, codes.hash(question.pass), Clock.now())
+  answer_for(database.state(), id, question.pass, Clock.now())
+}
+
+pub fn answer_for(state: State, service_id: Str, pass: Str, now: Moment) -> Answer {
+  answer = answers.ask(state, service_id, codes.hash(pass), now)
     else fail error.new(422, "that pass is wrong, or has been taken back", code: "unknown_pass")
 
   Answer { lives_in_district: answer }

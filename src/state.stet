@@ -146,6 +146,8 @@ pub fn State.letters_to(self, person: Str) -> List<(Text, Letter)> {
     if @letters.row(id) is some(letter) and letter.person == person { result.has((id, letter)) }
   }
 
+  claim result.strictly_sorted((one, other) => one.0 < other.0)
+
   @letters.all_with_key(it => it.person, person).to_list()
 }
 
