@@ -385,6 +385,23 @@ test "newcomers who arrive at the same time cause one letter to the earlier resi
   })
 }
 
+test "a letter that's discarded just as a newcomer arrives still leaves one waiting"
+    with scenarios {
+  with_server(() => {
+    (_, ann, bo) = (add_dwelling("12 Oak Street", size: 1), sign_up("ann"), sign_up("bo"))
+    move_in(ann, "12 Oak St")
+    (code, staff) = (get_code(bo, "12 Oak St"), log_in("chief"))
+    spare = claim_address(ann, "12 Oak St").text_at("id")
+    results = simulate(only: [], () => tasks.map_index(2, i => {
+      if i == 0 { staff.delete("/letters/{spare}").status() } else { enter(bo, code).status() }
+    }))
+
+    queue = staff.get("/letters")
+    expect statuses(ann) == ["in_doubt"] and queue.int_at("letters.size") == 1
+    expect results == [if queue.text_at("letters.0.id") == spare { 409 } else { 204 }, 200]
+  })
+}
+
 // ## Returned letters
 
 fn send_back(id: Str, reason: Str = "addressee_gone") -> Reply {
