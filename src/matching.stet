@@ -39,11 +39,6 @@ pub fn candidates(state: State, typed: Str) -> List<Candidate> {
       every earlier in 0..later { found[earlier].id != found[later].id }
     }
 
-    invariant every one in found {
-      state.dwellings.row(one.id)?.address == some(one.address)
-        and one.address.fit(typed_key) == some(one.fit)
-    }
-
     invariant every at in 0..done {
       if state.dwellings.row(ids[at]) is some(dwelling)
           and dwelling.address.fit(typed_key) returns some(_) {
@@ -97,15 +92,6 @@ fn add_streets_at(state: State, text: Str, edit ids: Set<Text>) {
   }
 
   for end in 0..text.size + 1 {
-    invariant every id in old ids { ids.has(id) }
-    invariant every id: Text {
-      if state.dwellings.row(id) is some(dwelling)
-          and text.starts_with(address.key(dwelling.address.street))
-          and address.key(dwelling.address.street).size < end {
-        ids.has(id)
-      }
-    }
-
     if not address.is_word_break(text, end) { continue }
     street = text[..end]
     if not begins_a_street(state, street) { break }

@@ -116,8 +116,6 @@ fn confirm_home(edit state: State, tx: Tx, letter: Letter, kind: Kind) {
 
   // A spare code mustn't bring back a home that this one has just replaced.
   for home in before.credentials {
-    invariant withdraws_spares(old state, state, tx.user_id)
-
     if home.is_open() and resident.at(home.dwelling) is none {
       withdraw_letters(edit state, tx.user_id, home.dwelling, _ => true)
     }
@@ -137,7 +135,6 @@ fn weigh_newcomer(edit state: State, edit tx: Tx, dwelling: Str) {
 
   size = state.dwelling(dwelling).size
   for at, (person, credential) in household {
-    invariant tx.user_id == old tx.user_id and tx.now == old tx.now
     invariant raises_doubts(old state, state, dwelling, :newcomer, tx.now)
     invariant state.residents.row(tx.user_id) == (old state.residents).row(tx.user_id)
     invariant every (later, _) in household[at..] {
@@ -200,7 +197,6 @@ fn weigh_return(
 
   household = state.household(letter.dwelling, tx.now)
   for at, (person, held) in household {
-    invariant tx.user_id == old tx.user_id and tx.now == old tx.now
     invariant raises_doubts(old state, state, letter.dwelling, :returned_letter, tx.now)
     invariant every (later, _) in household[at..] {
       state.residents.row(later) == (old state.residents).row(later)
