@@ -98,7 +98,9 @@ fn confirm_home(edit state: State, tx: Tx, letter: Letter, kind: Kind) {
     if earlier.get(at) is some(was) {
       home == was.as_of(today).after_code(letter.dwelling, kind, letter.addressee, tx.now)
     } else {
-      home.dwelling == letter.dwelling and home.standing is :good and home.first_day >= today
+      home.dwelling == letter.dwelling
+        and home.standing is :good
+        and resident.starts_on_time(home, state.saved_credentials(tx.user_id), today)
     }
   }
 
@@ -109,14 +111,14 @@ fn confirm_home(edit state: State, tx: Tx, letter: Letter, kind: Kind) {
   claim withdraws_spares(old state, state, tx.user_id)
 
   before = state.resident(tx.user_id, tx.now)
-  var resident = copy before
-  resident.confirm(letter.dwelling, kind, letter.addressee, tx.now)
-  state.residents.put(tx.user_id, resident)
+  var after = copy before
+  after.confirm(letter.dwelling, kind, letter.addressee, tx.now)
+  state.residents.put(tx.user_id, after)
   withdraw_letters(edit state, tx.user_id, letter.dwelling, _ => true)
 
   // A spare code mustn't bring back a home that this one has just replaced.
   for home in before.credentials {
-    if home.is_open() and resident.at(home.dwelling) is none {
+    if home.is_open() and after.at(home.dwelling) is none {
       withdraw_letters(edit state, tx.user_id, home.dwelling, _ => true)
     }
   }

@@ -29,6 +29,12 @@ pub fn enter_code_with_claims(edit state: State, edit tx: Tx, code: Str, kind: K
     }
   }
 
+  claim every at, home in state.saved_credentials(tx.user_id) {
+    if succeeds and at >= (old state).saved_credentials(tx.user_id).size {
+      resident.starts_on_time(home, state.saved_credentials(tx.user_id), days.day_of(tx.now))
+    }
+  }
+
   enter_code(edit state, edit tx, code, kind)
 }
 

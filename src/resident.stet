@@ -142,16 +142,13 @@ pub fn Resident.confirm(edit self, dwelling: Str, kind: Kind, name: Line, now: M
     @credentials[at] == was.after_code(dwelling, kind, name, now)
   }
 
-  // A new home starts today, or else on the day after another main home's last.
   claim if @credentials.get(old @credentials.size) is some(added) {
     added.dwelling == dwelling
       and added.standing is :good
-      and added.first_day >= days.day_of(now)
-      and (added.first_day == days.day_of(now)
-        or (kind is :main and ends_main_home(@credentials, added.first_day - 1)))
+      and starts_on_time(added, @credentials, days.day_of(now))
   }
 
-  // So nobody waits past tomorrow, unless the clock was set back after a home had ended.
+  // Nobody waits past tomorrow, unless the clock was set back after a home had ended.
   claim if @credentials.get(old @credentials.size) is some(added)
       and (old @credentials).all(
         was => not (was.standing is :ended(ending) and ending.last_day > days.day_of(now))
@@ -197,6 +194,14 @@ pub spec fn Credential.after_code(
 
 spec fn with_ending(credential: Credential, reason: Reason, last_day: Day) -> Credential {
   Credential { ..credential, standing: :ended(Ending { reason, last_day }) }
+}
+
+// A new home starts today, or else it's a main home and starts on the day after another one's last.
+pub spec fn starts_on_time(added: Credential, credentials: [Credential], today: Day) -> Bool {
+  added.first_day == today
+    or (added.first_day > today
+      and added.kind is :main
+      and ends_main_home(credentials, added.first_day - 1))
 }
 
 spec fn ends_main_home(credentials: [Credential], day: Int) -> Bool {
