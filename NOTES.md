@@ -8,6 +8,7 @@ SPEC.md is a brief, so these are decided for now, and the owner may want them ot
 - **How long is a fair chance to reconfirm?** 30 days from the day that the letter is mailed.
 - **Does a credential ever run out by itself?** No. Someone who leaves without saying so keeps it until a newcomer or a returned letter puts it in doubt.
 - **How far are staff trusted?** They see the codes that they print, so one of them could give a second account any address. They can also correct a dwelling's address and districts, which changes what services are told about its residents.
+- **May a housemate affect my home?** Rule 6 says that other residents can't change it, but SPEC.md has newcomers raise doubts and housemates confirm each other. So someone in good standing at my dwelling can do those two things, along with what they do to my letters there.
 - **Is a pass enough to identify a caller?** A service is told about whoever made the pass, and not their name, so a resident could lend theirs to a friend.
 
 ## What must always hold
@@ -17,6 +18,7 @@ SPEC.md is a brief, so these are decided for now, and the owner may want them ot
 4. I never have two main homes on the same day.
 5. A service learns only whether I live in its district, and only if it's approved and I let it ask.
 6. Other residents can't read or change my homes, my letters or my passes.
+7. A doubt can't hang or vanish. I have a letter waiting or a deadline, and only my code or a housemate's word settles it.
 
 ## Other rules
 - A typed address needs its street line, and may add the apartment, the town and the postcode. Case, accents, punctuation and common English abbreviations don't matter. A misspelled or extra word, such as a state, matches nothing.

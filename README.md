@@ -73,17 +73,43 @@ A credential holds for whole days. So after a move, the old main home counts unt
 
 ## What's proved, checked and tested
 
-| Rule in NOTES.md | Proved | Checked on every change | Only tested |
-|-|-|-|-|
-| 1. No guessed apartment | Of the dwellings that were found, a claim gets the one that was chosen, or the only one if it fits exactly, and otherwise none | | Finding them, and what fits |
-| 2. Codes | A letter accepts only its own code, once, from its mailing through the 30th day after | A credential starts or is renewed only as a letter to that person and dwelling is used up | Making and reading codes |
-| 3. A chance to reconfirm | Recording a doubt, a housemate's word or a passed deadline costs a credential no day. Starting a deadline leaves it 30 days from the mailing. Confirming leaves one in good standing | Nobody else's change costs a credential any day, unless it mails its holder a letter there and leaves them 30 days | That a doubt gets its letter, and that a late credential ends |
-| 4. One main home | No two of an account's main homes share a day | No change alters the days up to today, except to add a home from today on | |
-| 5. Services | Only an approved service gets an answer, and only for a pass that was made for it | Only an admin changes a service, and only a resident their passes | That the answer is right, and that nothing else is shown |
-| 6. Other residents | | Others can't change a resident's passes, or shorten their credentials except as in rule 3 | The rest, by trying each route as another household |
+What's proved *for every change* is in `State.rules`. It covers each route and job, including any that's added later, and is also checked as each change is saved.
 
-Of the weighing, it's proved that it spares whoever was seen last, and a household that fits and moved in within 30 days. It's also proved that it picks out anyone who wasn't seen in the year before a newcomer came, or in the 30 days before if the dwelling is for one or two. The rest of it, and what it's fed, is tested against a plain model over generated histories. Crashes, disk faults and simultaneous requests are tested in simulation. The proofs trust the server library's store.
+**1. No guessed apartment**
+- Proved: the search finds just the dwellings in the register that the text fits. A claim's letter goes to the one that the resident chose, or else to the only one, if that fits exactly. A fair choice or a clear address is never called unclear. A street without an apartment fits every dwelling that has the same street, town and postcode lines.
+- A requested letter can only be made from such a match, which the types enforce. It's proved for every change that any other letter goes where its addressee is in doubt, and that no letter is moved to another dwelling.
+- Only tested: which spellings fit an address, and the printed envelope.
+
+**2. Codes**
+- Proved for every change: a credential starts or is renewed only as a letter to that person and dwelling is used up. Only staff print, mail or return a letter, and they never print their own. Only its addressee uses it, once, from its mailing through the 30th day after.
+- Proved of entering a code: it's accepted only if its hash is that of such a letter, and then it always is if `kind` is given.
+- Only tested: making codes, and reading what's typed.
+
+**3. A chance to reconfirm**
+- Proved for every change: nobody else costs a credential any day, except by mailing its holder a letter there and leaving them 30 days. Nobody else withdraws a mailed code, except as a new doubt begins. Staff can still record that it came back.
+
+**4. One main home**
+- Proved: no two of an account's main homes share a day. Entering a code starts a home today, or a main home on the day after another one's last. Only a new main home ends a home elsewhere, and only the old main one. Moving out leaves their other homes alone.
+- Proved for every change: the days up to today aren't altered, except by adding a home from today on, or by deleting the account.
+- Only tested: that these routes pass on the kind and the dwelling that were sent.
+
+**5. Services**
+- Proved: only an approved service gets an answer, and only for a pass that was made for it, which always gets one. It's yes just when whoever made the pass holds a credential today, of a kind that the service counts, for a dwelling in its district. Nothing else about anyone's homes, letters or other passes makes a difference to the answer or the refusal.
+- Proved for every change: only an admin changes a service, and only a resident their passes.
+- Only tested: finding the service from its key, and that the key opens no other route. That no two passes or keys are the same is checked as they're saved.
+
+**6. Other residents**
+- Proved: `GET /homes`, `GET /claims` and `GET /services` don't depend on anyone else's homes, letters or passes.
+- Proved for every change: besides its holder, only staff and those in good standing at the same dwelling can change a credential or a letter there, apart from recording that a deadline has passed. The other rules here limit what they can do.
+- Only tested: the other routes' replies. Each route is tried as another household. Strangers and services also try each one in two worlds that differ in one secret, such as a home, a doubt, a letter or a pass, and so does a housemate for what happens elsewhere.
+
+**7. Doubts**
+- Proved for every change: everyone in doubt has a letter waiting, or a deadline that was 30 days off when it was set. A deadline is lifted for a second try at most once in a doubt. Only the resident's own code settles a doubt, or for a newcomer's, the word of a housemate in good standing who has entered a code since. Neither does after the deadline, and an ended credential never changes.
+- Proved: a credential doesn't hold after its deadline, even if the job that saves the ending is late.
+- Only tested: that a new doubt spoils earlier codes, and that the queue shows staff each waiting letter. Nothing can make them mail it.
+
+Of the weighing, it's proved that it spares whoever was seen last, and a household that fits and moved in within 30 days. It's also proved that it picks out anyone who wasn't seen in the year before a newcomer came, or in the 30 days before if the dwelling is for one or two. The rest of it, and what it's fed, is tested against a plain model over generated histories. Crashes, disk faults and simultaneous requests are tested in simulation. The proofs trust the server library's store, its sign-in and the clock. They say nothing of a call that panics, or of how long a reply takes.
 
 ## Where things are
 
-In src/, address, matching, letter, resident and weighing have the rules, and registry applies them to the tables in state. safeguards has the checks on every change, and answers has all that a service can learn. accounts, dwellings, claims, mailroom, homes and services have the routes. test/largest.py runs the built server with large inputs.
+In src/, address, matching, letter, resident and weighing have the rules, and registry applies them to the tables in state. safeguards has the checks on every change, and answers has all that a service can learn. privacy and registry_claims are only for proofs. accounts, dwellings, claims, mailroom, homes and services have the routes. test/largest.py runs the built server with large inputs.
