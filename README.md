@@ -76,7 +76,7 @@ A credential holds for whole days. So after a move, the old main home counts unt
 What's proved *for every change* is in `State.rules`. It covers each route and job, including any that's added later, and is also checked as each change is saved.
 
 **1. No guessed apartment**
-- Proved: the search finds just the dwellings in the register that the text fits. A claim's letter goes to the one that the resident chose, or else to the only one, if that fits exactly. A fair choice or a clear address is never called unclear. A street without an apartment fits every dwelling that has the same street, town and postcode lines.
+- Proved: the search finds just the dwellings in the register that the text fits. A claim's letter goes to the one that the resident chose, or else to the only one, if that fits exactly. A fair choice or a clear address is never called unclear. A text that fits a house, or a building as a whole, fits every dwelling that has the same street, town and postcode lines.
 - A requested letter can only be made from such a match, which the types enforce. It's proved for every change that any other letter goes where its addressee is in doubt, and that no letter is moved to another dwelling.
 - Only tested: which spellings fit an address, and the printed envelope.
 
