@@ -436,6 +436,25 @@ test "a vacant dwelling doubts those who haven't confirmed since the letter was 
   })
 }
 
+test "a letter that comes back counts once, even if its addressee has moved out since"
+    with scenarios {
+  with_server(() => {
+    (oak, ann, bo) = (add_dwelling("12 Oak Street"), sign_up("ann"), sign_up("bo"))
+    for resident in [ann, bo] { move_in(resident, "12 Oak St") }
+    code = get_code(ann, "12 Oak St")
+    in_mail = last_letter(ann)
+    never_mailed = claim_address(ann, "12 Oak St").text_at("id")
+    expect ann.delete("/homes/{oak}").status() == 204
+    expect ann.get("/claims").text_at("claims.1.status") == "withdrawn"
+    expect refusal(send_back(never_mailed, "dwelling_vacant")) == "409 not_in_mail"
+
+    expect send_back(in_mail, "dwelling_vacant").status() == 204
+    expect statuses(bo) == ["in_doubt"] and statuses(ann) == ["moved_out"]
+    expect refusal(send_back(in_mail, "dwelling_vacant")) == "409 not_in_mail"
+    expect refusal(enter(ann, code)) == "422 wrong_code"
+  })
+}
+
 test "a newcomer who sends a resident's letter back doesn't shorten their time to answer"
     with scenarios {
   with_server(() => {
