@@ -36,6 +36,7 @@ data Model {
   stays: List<Stay> = [],
   queue: Map<(Text, Text), Bool> = Map(),  // whether the person asked for the letter
   sent: List<Sent> = [],
+  in_mail: Set<Text> = Set(),  // Whatever happens to its code, a letter that's out can come back.
   claims: List<(Text, Int)> = [],
 }
 
@@ -64,6 +65,7 @@ fn Model.ask(edit self, person: Str, place: Str) -> Bool {
 fn Model.mail(edit self, letter: Sent) {
   _ = @queue.swap_remove((letter.person, letter.place))
   @sent.push(letter)
+  @in_mail.add(letter.id)
   at = @find(letter.person, letter.place) else return
   if @stays[at].doubted_at is not none {
     @stays[at].last_day = @stays[at].last_day else (@today() + 30)
@@ -98,6 +100,7 @@ fn Model.doubt(edit self, at: Int, was_returned: Bool) {
 fn Model.enter(edit self, letter: Sent, is_main: Bool) -> Bool {
   if not letter.is_live or @today() > letter.at / per_day + 30 { return false }
   (person, place, now) = (letter.person, letter.place, @now)
+  _ = @in_mail.swap_remove(letter.id)
   @drop_letters(person, place)
   var stay = Stay {
     person,
@@ -145,7 +148,7 @@ fn Model.weigh(edit self, place: Str) {
 
 fn Model.send_back(edit self, index: Int, is_vacant: Bool) -> Bool {
   letter = copy @sent[index]
-  if not letter.is_live { return false }
+  if not @in_mail.swap_remove(letter.id) { return false }
   @sent[index].is_live = false
   for at, stay in copy @stays {
     if stay.is_over or stay.place != letter.place or stay.was_returned { continue }
@@ -256,7 +259,7 @@ fn World.take_step(edit self, edit rng: random.Rng) {
   (person, other) = (people[rng.below(people.size)], people[rng.below(people.size)])
   (place, kind) = (sizes.keys()[rng.below(sizes.size)], Kind.all[rng.below(2)])
   recent = @model.sent.size - 1 - rng.below(4)
-  match rng.below(14) {
+  match rng.below(16) {
     0..=2 => {
       @ask(person, place)
       @mail(person, place)
@@ -279,6 +282,11 @@ fn World.take_step(edit self, edit rng: random.Rng) {
       expect is_accepted == @model.leave(person, place)
     }
     12 => @model.pass_time([1, 1, 29, 30, 31, 365][rng.below(6)] * per_day)
+    13..=14 => {
+      // This leaves a letter in the mail, for later steps to overtake.
+      @ask(person, place)
+      @mail(person, place)
+    }
     else => expect @change("", (state, tx) => end_overdue(edit state, edit tx, person))
   }
 }
@@ -309,7 +317,7 @@ fn World.compare(self, person: Str, place: Str) {
 test "the registry agrees with the model, and no day has two main homes" (seed: u64) {
   set_time_limit(120s)
   var world = World(), rng = random.new(seed), main_homes = Map<(Text, Int), Text>()
-  for _ in 0..120 {
+  for _ in 0..140 {
     world.take_step(edit rng)
     for person in people {
       for place, _ in sizes {
