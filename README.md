@@ -50,7 +50,7 @@ Bodies are JSON, and a refusal is `{"error": CODE, "message": …}`. A write may
 | | `GET /letters?from=&limit=` | Lists the letters to mail, oldest first |
 | | `POST /letters/:id/print` | Returns the envelope, the text, the code and the number of this `printing` |
 | | `POST /letters/:id/mailed` `{printing}` | Records that it's in the mail. Its code works from then through the 30th day after |
-| | `POST /letters/:id/returned` `{reason}` | Records that it came back, as `addressee_gone` or `dwelling_vacant` |
+| | `POST /letters/:id/returned` `{reason}` | Records that it came back, as `addressee_gone` or `dwelling_vacant`, even if its code has been withdrawn |
 | | `DELETE /letters/:id` | Discards a letter that hasn't been mailed |
 | Admin | `PUT`, `DELETE /staff/:account` | Appoints or dismisses staff |
 | | `POST /services` `{name, district, counts}` | Approves a service, and returns its `key`. `counts` is `main_home` or `any_home` |

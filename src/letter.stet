@@ -13,7 +13,15 @@ pub data Mailing { code: codes.Hash, at: Moment }
 
 pub fn Mailing.last_day(self) -> Day { days.day_of(@at) + days_to_answer }
 
-pub type Status = waiting | printed(codes.Hash) | mailed(Mailing) | used | returned | withdrawn
+// A letter that's withdrawn after it's mailed is `spoiled`. Its code is dead, but it may come back.
+pub type Status =
+  | waiting
+  | printed(codes.Hash)
+  | mailed(Mailing)
+  | used
+  | returned
+  | withdrawn
+  | spoiled(mailed_at: Moment)
 
 // The resident asks for a letter by a claim. The registry sends one when it's in doubt.
 pub type Purpose = requested | reconfirmation
@@ -30,6 +38,9 @@ pub type Letter {
   // Once a letter is used, returned or withdrawn, nothing brings its code back.
   claim every method {
     if old @status is :used | :returned | :withdrawn { @status == old @status }
+  }
+  claim every method {
+    if old @status is :spoiled(_) { @status == old @status or @status is :returned }
   }
 
 pub Letter is store.Row
@@ -105,26 +116,35 @@ pub fn Letter.redeem(edit self, code: codes.Hash, today: Day) -> Bool {
   true
 }
 
-// Its code stops working, since anyone may have seen it on the way back.
-pub fn Letter.mark_returned(edit self) -> Mailing {
-  :mailed(mailing) =
-    @status else fail error.conflict("that letter isn't out in the mail", code: "not_in_mail")
+// Returns when it was mailed. Its code stops working, since anyone may have seen it on the way
+// back.
+pub fn Letter.mark_returned(edit self) -> Moment {
+  mailed_at = match @status {
+    :mailed(mailing) => mailing.at
+    :spoiled(at) => at
+    else => fail error.conflict("that letter isn't out in the mail", code: "not_in_mail")
+  }
 
   @status = :returned
-  mailing
+  mailed_at
 }
 
 // The letter leaves the queue, and its code stops working.
 pub fn Letter.withdraw(edit self) {
   claim self == (old self).withdrawn()
 
-  if @is_open() { @status = :withdrawn }
+  if @is_unmailed() { @status = :withdrawn }
+  if @status is :mailed(mailing) { @status = :spoiled(mailing.at) }
 }
 
 pub spec fn Letter.with_status(self, status: Status) -> Letter { Letter { ..self, status } }
 
 pub spec fn Letter.withdrawn(self) -> Letter {
-  if @status is :used | :returned { self } else { @with_status(:withdrawn) }
+  match @status {
+    :waiting | :printed(_) => @with_status(:withdrawn)
+    :mailed(mailing) => @with_status(:spoiled(mailing.at))
+    :used | :returned | :withdrawn | :spoiled(_) => self
+  }
 }
 
 pub fn Letter.status_name(self, today: Day) -> Str {
@@ -134,6 +154,6 @@ pub fn Letter.status_name(self, today: Day) -> Str {
     :mailed(mailing) => if today <= mailing.last_day() { "mailed" } else { "expired" }
     :used => "used"
     :returned => "returned"
-    :withdrawn => "withdrawn"
+    :withdrawn | :spoiled(_) => "withdrawn"
   }
 }

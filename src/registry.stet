@@ -58,6 +58,16 @@ pub fn mark_mailed(edit state: State, id: Str, printing: Int, now: Moment) {
     letter.person,
     resident => resident.start_countdown(letter.dwelling, mailing),
   )
+
+  // For `State.rules`: every other doubt still has its letter waiting.
+  prove every person: Text {
+    every dwelling: Text {
+      if (old state).awaits_letter(person, dwelling)
+          and (person != letter.person or dwelling != letter.dwelling) {
+        state.awaits_letter(person, dwelling)
+      }
+    }
+  }
 }
 
 // Takes a prank or a mistake out of the queue.
@@ -182,9 +192,9 @@ pub type ReturnReason = addressee_gone | dwelling_vacant
 
 pub fn mark_returned(edit state: State, edit tx: Tx, id: Str, reason: ReturnReason) {
   var letter = error.found(state.letters.get(id))
-  mailing = letter.mark_returned()
+  mailed_at = letter.mark_returned()
   state.letters.put(id, letter)
-  weigh_return(edit state, edit tx, letter, mailing.at, reason)
+  weigh_return(edit state, edit tx, letter, mailed_at, reason)
 }
 
 fn weigh_return(

@@ -20,7 +20,8 @@ pub fn letter_moves_forward(was: Letter?, letter: Letter) -> Bool {
   is_next_step = match (earlier.status, letter.status) {
     (:waiting | :printed(_), :printed(_) | :withdrawn) => true
     (:printed(code), :mailed(mailing)) => mailing.code == code
-    (:mailed(_), :used | :returned | :withdrawn) => true
+    (:mailed(mailing), :spoiled(mailed_at)) => mailed_at == mailing.at
+    (:mailed(_), :used | :returned) | (:spoiled(_), :returned) => true
     else => earlier.status == letter.status
   }
 
@@ -39,7 +40,7 @@ pub fn Change.is_in_right_hands(self, was: Letter, letter: Letter) -> Bool {
     :used => @user_id == letter.person
       and was.status is :mailed(mailing)
       and days.day_of(@now) <= days.day_of(mailing.at) + 30
-    :waiting | :withdrawn => true
+    :waiting | :withdrawn | :spoiled(_) => true
   }
 }
 
@@ -133,7 +134,7 @@ fn Change.is_fresh_word(self, person: Str, dwelling: Str, doubt: Doubt) -> Bool 
 // A deadline is no chance unless the code works. So nobody else withdraws one that's in the mail,
 // except as a new doubt begins.
 pub fn Change.spares_code(self, was: Letter, letter: Letter) -> Bool {
-  not (was.status is :mailed(_) and letter.status is :withdrawn)
+  not (was.status is :mailed(_) and letter.status is :withdrawn | :spoiled(_))
     or was.person == @user_id
     or (holds(@before, was.person, was.dwelling, held => held.standing is :good)
       and holds(@after, was.person, was.dwelling, held => held.standing is :doubted(_)))
