@@ -167,6 +167,20 @@ test "a house with an annex and a building's only known apartment both need a ch
   })
 }
 
+test "a raised digit or a fraction doesn't send a letter to another house" with scenarios {
+  with_server(() => {
+    (_, _) = (add_dwelling("Canal Road 122"), add_dwelling("2 Ash Street", "121"))
+    ann = sign_up("ann")
+    for typed in ["Canal Road 12²", "12½ Ash St"] {
+      expect claim_address(ann, typed).status() == 422
+    }
+
+    (upstairs, half) = (add_dwelling("Canal Road 12", "2"), add_dwelling("12 1/2 Ash Street"))
+    expect claim_address(ann, "Canal Road 12²", upstairs).status() == 201
+    expect claim_address(ann, "12½ Ash St", half).status() == 201
+  })
+}
+
 test "a resident gets one waiting letter for each dwelling, and ten letters in 30 days"
     with scenarios {
   with_server(() => {
