@@ -5,6 +5,16 @@ expect key("１２ Oak") == "12 oak "
 expect key("किला") != key("कुल")
 expect key(" ,. ") == ""
 
+// A number that gained a digit would be another house's, or another apartment's.
+test "no character but a digit changes the numbers beside it" {
+  for point in 0..=0x10ffff {
+    c = Char.of(u32(point)) else continue
+    if unicode.is_digit(c) { continue }
+    typed_key = key("12{c}34")
+    expect typed_key.starts_with("12 ") and typed_key.ends_with(" 34 ")
+  }
+}
+
 fn oak_street(unit: Line?) -> Address {
   Address { street: "12 Oak Street", unit, town: "Elmford", postcode: "EF1 4AB" }
 }
