@@ -21,7 +21,7 @@ SPEC.md is a brief, so these are decided for now, and the owner may want them ot
 7. A doubt can't hang or vanish. I have a letter waiting or a deadline, and only my code or a housemate's word settles it.
 
 ## Other rules
-- A typed address needs its street line, and may add the apartment, the town and the postcode. Case, accents, punctuation and common English abbreviations don't matter. A misspelled or extra word, such as a state, matches nothing.
+- A typed address needs its street line, and may add the apartment, the town and the postcode. Case, accents, punctuation and common English abbreviations don't matter. A misspelled or extra word, such as a state, matches nothing. A raised digit or a fraction is a number of its own, so "12²" is read as "12 2", and "12½" as "12 1/2".
 - An apartment that wasn't typed has to be chosen, even if it's the building's only one in the register. A house with an annex has to be chosen too.
 - No two dwellings have the same address, and none is ever removed. A new size is first used when the next newcomer arrives.
 - A line of an address or a name has at most 100 characters, and a typed address 500.

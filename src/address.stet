@@ -56,13 +56,11 @@ table short_form(word: Str) -> Str? {
 pub fn key(text: Str) -> Text {
   claim is_word_break(result, result.size)
 
-  var spaced = "", was_digit = false
-  for c in unicode.fold_full(unicode.nfkd(text)).chars {
+  // Folding makes digits of characters such as "²" and "½", so numbers are parted before it too.
+  folded = unicode.fold_full(unicode.nfkd(part_numbers(text)))
+  var spaced = ""
+  for c in part_numbers(folded).chars {
     if c is '\u{300}'..='\u{36f}' | '\'' | '’' { continue }
-    is_digit = unicode.is_digit(c)
-    if is_digit != was_digit { spaced.push(' ') }
-    was_digit = is_digit
-
     if c == '#' {
       spaced.add(" apt ")
     } else if is_word_char(c) or unicode.category(c).label.starts_with("M") {
@@ -75,6 +73,19 @@ pub fn key(text: Str) -> Text {
   var words = ""
   for word in spaced.words() { words.add("{short_form(word) else word} ") }
   words
+}
+
+// Puts a space wherever a run of digits starts or ends.
+fn part_numbers(text: Str) -> Text {
+  var parted = "", was_digit = false
+  for c in text.chars {
+    is_digit = unicode.is_digit(c)
+    if is_digit != was_digit { parted.push(' ') }
+    was_digit = is_digit
+    parted.push_char(c)
+  }
+
+  parted
 }
 
 // Whether this position in a key is at its start, or just after a word's space.
