@@ -75,6 +75,20 @@ def move_in(resident, address):
     return call(resident, "POST /codes", {"code": code, "kind": "main"})
 
 
+def check_costs_little(resident, padded, plain):
+    """Other writes wait for a claim, so its words mustn't multiply the time for each apartment."""
+
+    def seconds(address, status):
+        began = time.monotonic()
+        claim(resident, address, status)
+        return time.monotonic() - began
+
+    # A busy machine only adds time, so this takes turns, and compares the quickest of each.
+    tries = [(seconds(padded, 422), seconds(plain, 409)) for _ in range(9)]
+    for_padded, for_plain = map(min, zip(*tries))
+    assert for_padded < 2 * for_plain, (for_padded, for_plain, padded[:40])
+
+
 def count_doubted(residents):
     homes = in_parallel(lambda one: call(one, "GET /homes")["homes"][0], residents)
     assert all(home["holds_today"] for home in homes)
@@ -89,6 +103,7 @@ try:
     # Each apartment of a tower is offered as a choice.
     in_parallel(lambda n: add_dwelling("1 Tower Square", str(n)), range(APARTMENTS))
     assert len(claim(ann, "1 Tower Sq", 409)["choices"]) == APARTMENTS
+    check_costs_little(ann, "1 Tower Sq " + "\ufdfa" * 489, "1 Tower Sq")
 
     # These are the longest lines, of the most words, and of the character that expands the most.
     for line in ["a1" * 50, "\ufdfa" * 100]:
