@@ -7,6 +7,7 @@ the numbers of houses, of apartments in one tower, and of residents in one hoste
 import http.client
 import json
 import os
+import random
 import subprocess
 import sys
 import threading
@@ -103,7 +104,12 @@ try:
     # Each apartment of a tower is offered as a choice.
     in_parallel(lambda n: add_dwelling("1 Tower Square", str(n)), range(APARTMENTS))
     assert len(claim(ann, "1 Tower Sq", 409)["choices"]) == APARTMENTS
-    check_costs_little(ann, "1 Tower Sq " + "\ufdfa" * 489, "1 Tower Sq")
+
+    # The longest texts that name it repeat one of these pieces, or mix a few.
+    pieces, rng = ["1 Tower Sq ", "1 ", "a1", "#", "Elmford ", "40100 ", "½", "\ufdfa"], random.Random(1)
+    for mix in [[piece] for piece in pieces] + [rng.sample(pieces, 3) for _ in range(8)]:
+        padded = "1 Tower Sq " + "".join(rng.choices(mix, k=500))
+        check_costs_little(ann, padded[:500], "1 Tower Sq")
 
     # These are the longest lines, of the most words, and of the character that expands the most.
     for line in ["a1" * 50, "\ufdfa" * 100]:
