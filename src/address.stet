@@ -167,5 +167,9 @@ fn is_spelled(typed_key: Str, start: Str, endings: [Text]) -> Bool {
   claim if result { typed_key.starts_with(start) }
 
   rest = typed_key.strip_prefix(start) else return false
-  endings.any(ending => ending.replace(" ", "") == rest.replace(" ", ""))
+
+  // This runs for each apartment, so it doesn't read a long text. At most half of a key is spaces.
+  endings.any(
+    ending => rest.size <= 2 * ending.size and ending.replace(" ", "") == rest.replace(" ", "")
+  )
 }

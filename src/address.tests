@@ -50,6 +50,11 @@ test "every address fits its own lines" (address: Address) {
   expect address.fit(key(typed)) == some(:exact)
 }
 
+test "a postcode may be typed with no spaces, or with all of them" {
+  address = Address { ..oak_street(none), postcode: each("EFGH", "E F G H") }
+  expect address.fit(key("12 Oak St {each("EFGH", "E F G H")}")) == some(:exact)
+}
+
 test "a word for an apartment may end one line and begin the next" {
   address = Address { street: "a", unit: none, town: "a#", postcode: "#a" }
   expect address.fit(key("a, a#, #a")) == some(:exact)

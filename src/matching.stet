@@ -63,31 +63,47 @@ fn on_named_streets(state: State, typed_key: Str) -> Set<Text> {
     }
   }
 
-  var ids = Set<Text>()
+  // A street's dwellings are listed once, however often the text names it.
+  var streets = Set<Text>()
   for from in 0..typed_key.size + 1 {
     invariant every id: Text {
       every at in 0..from {
         if state.dwellings.row(id) is some(dwelling)
             and address.is_word_break(typed_key, at)
             and appears_at(typed_key, address.key(dwelling.address.street), at) {
-          ids.has(id)
+          streets.has(address.key(dwelling.address.street))
         }
       }
     }
 
-    if address.is_word_break(typed_key, from) { add_streets_at(state, typed_key[from..], edit ids) }
+    if address.is_word_break(typed_key, from) {
+      add_streets_at(state, typed_key[from..], edit streets)
+    }
+  }
+
+  var ids = Set<Text>()
+  named = streets.keys()
+  for done, street in named {
+    invariant every id: Text {
+      if state.dwellings.row(id) is some(dwelling)
+          and named[..done].has(address.key(dwelling.address.street)) {
+        ids.has(id)
+      }
+    }
+
+    ids.extend(on_street(state, street))
   }
 
   ids
 }
 
-// Adds the dwellings whose street is the first words of the text.
-fn add_streets_at(state: State, text: Str, edit ids: Set<Text>) {
-  claim every id in old ids { ids.has(id) }
+// Adds each run of words that starts the text and may be a street.
+fn add_streets_at(state: State, text: Str, edit streets: Set<Text>) {
+  claim every street in old streets { streets.has(street) }
   claim every id: Text {
     if state.dwellings.row(id) is some(dwelling)
         and text.starts_with(address.key(dwelling.address.street)) {
-      ids.has(id)
+      streets.has(address.key(dwelling.address.street))
     }
   }
 
@@ -95,7 +111,7 @@ fn add_streets_at(state: State, text: Str, edit ids: Set<Text>) {
     if not address.is_word_break(text, end) { continue }
     street = text[..end]
     if not begins_a_street(state, street) { break }
-    ids.extend(on_street(state, street))
+    streets.add(street)
   }
 }
 
