@@ -108,7 +108,7 @@ What's proved *for every change* is in `State.rules`. It covers each route and j
 - Proved: a credential doesn't hold after its deadline, even if the job that saves the ending is late.
 - Only tested: that a new doubt spoils earlier codes, and that the queue shows staff each waiting letter. Nothing can make them mail it.
 
-Of the weighing, it's proved that it spares whoever was seen last, and a household that fits and moved in within 30 days. It's also proved that it picks out anyone who wasn't seen in the year before a newcomer came, or in the 30 days before if the dwelling is for one or two. The rest of it, and what it's fed, is tested against a plain model over generated histories. Crashes, disk faults and simultaneous requests are tested in simulation. The proofs trust the server library's store, its sign-in and the clock. They say nothing of a call that panics, or of how long a reply takes.
+Of the weighing, it's proved that it spares whoever was seen last, and a household that fits and moved in within 30 days. It's also proved, of the saved rows, that weighing a newcomer puts in doubt anyone in good standing who wasn't seen in the year before they came, or in the 30 days before if the dwelling is for one or two. Weighing a returned letter is proved to doubt just those in good standing whom the rule above names. The rest, including when each weighing is run and with what arrival time, is tested against a plain model over generated histories. Crashes, disk faults and simultaneous requests are tested in simulation. The proofs trust the server library's store, its sign-in and the clock. They say nothing of a call that panics, or of how long a reply takes.
 
 ## Where things are
 

@@ -119,6 +119,11 @@ pub fn Letter.redeem(edit self, code: codes.Hash, today: Day) -> Bool {
 // Returns when it was mailed. Its code stops working, since anyone may have seen it on the way
 // back.
 pub fn Letter.mark_returned(edit self) -> Moment {
+  claim succeeds == (old @status is :mailed(_) | :spoiled(_))
+  claim if succeeds { identical(self, (old self).with_status(:returned)) }
+  claim if succeeds and old @status is :mailed(mailing) { result == mailing.at }
+  claim if succeeds and old @status is :spoiled(at) { result == at }
+
   mailed_at = match @status {
     :mailed(mailing) => mailing.at
     :spoiled(at) => at

@@ -140,6 +140,18 @@ fn weigh_newcomer(edit state: State, edit tx: Tx, dwelling: Str) {
   claim raises_doubts(old state, state, dwelling, :newcomer, tx.now)
   claim state.residents.row(tx.user_id) == (old state.residents).row(tx.user_id)
 
+  // Whoever has been away too long is doubted.
+  claim every person: Text {
+    every held in (old state).saved_credentials(person) {
+      if person != tx.user_id
+          and held.dwelling == dwelling
+          and held.standing is :good
+          and is_overtaken(old state, held, tx.user_id) {
+        is_in_doubt(state, person, dwelling)
+      }
+    }
+  }
+
   household = state.household(dwelling, tx.now)
   occupants = household.map(((_, credential)) => {
     Occupant { arrived_at: credential.arrived_at, seen_at: credential.seen_at() }
@@ -151,6 +163,14 @@ fn weigh_newcomer(edit state: State, edit tx: Tx, dwelling: Str) {
     invariant state.residents.row(tx.user_id) == (old state.residents).row(tx.user_id)
     invariant every (later, _) in household[at..] {
       state.residents.row(later) == (old state.residents).row(later)
+    }
+
+    invariant every done in 0..at {
+      if household[done].0 != tx.user_id
+          and household[done].1.standing is :good
+          and is_overtaken(old state, household[done].1, tx.user_id) {
+        is_in_doubt(state, household[done].0, dwelling)
+      }
     }
 
     if person == tx.user_id or credential.standing is not :good { continue }
@@ -207,11 +227,30 @@ fn weigh_return(
   claim tx.user_id == old tx.user_id and tx.now == old tx.now
   claim raises_doubts(old state, state, letter.dwelling, :returned_letter, tx.now)
 
+  // Of those in good standing, it doubts just the ones that the post office's word is about.
+  claim every person: Text {
+    every held in (old state).saved_credentials(person) {
+      if held.dwelling == letter.dwelling and held.standing is :good {
+        is_in_doubt(state, person, letter.dwelling)
+          == ((person == letter.person or reason is :dwelling_vacant)
+            and held.confirmed_at <= mailed_at)
+      }
+    }
+  }
+
   household = state.household(letter.dwelling, tx.now)
   for at, (person, held) in household {
     invariant raises_doubts(old state, state, letter.dwelling, :returned_letter, tx.now)
     invariant every (later, _) in household[at..] {
       state.residents.row(later) == (old state.residents).row(later)
+    }
+
+    invariant every (earlier, was) in household[..at] {
+      if was.standing is :good {
+        is_in_doubt(state, earlier, letter.dwelling)
+          == ((earlier == letter.person or reason is :dwelling_vacant)
+            and was.confirmed_at <= mailed_at)
+      }
     }
 
     is_about_them = person == letter.person or reason is :dwelling_vacant
@@ -225,6 +264,7 @@ fn ask_to_reconfirm(edit state: State, edit tx: Tx, person: Str, held: Credentia
   proved require state.is_held(person, held, tx.now) and may_doubt(held, cause)
   claim tx.user_id == old tx.user_id and tx.now == old tx.now
   claim state.residents.differs_only_at(old state.residents, person)
+  claim is_in_doubt(state, person, held.dwelling)
   claim raises_doubts(old state, state, held.dwelling, cause, tx.now)
 
   _ = state.residents.update(

@@ -108,3 +108,19 @@ spec fn may_doubt(held: Credential, cause: Cause) -> Bool {
   held.standing is :good
     or (held.standing is :doubted(doubt) and doubt.cause is :newcomer and cause is :returned_letter)
 }
+
+spec fn is_in_doubt(state: State, person: Str, dwelling: Str) -> Bool {
+  any held in state.saved_credentials(person) {
+    held.dwelling == dwelling and held.standing is :doubted(_)
+  }
+}
+
+// Whether the newcomer came over a year after this holder was seen, or 30 days in a small home.
+spec fn is_overtaken(state: State, held: Credential, newcomer: Str) -> Bool {
+  state.dwellings.row(held.dwelling) is some(dwelling)
+    and any own in state.saved_credentials(newcomer) {
+      own.dwelling == held.dwelling
+        and own.standing is :good
+        and own.arrived_at > held.seen_at() + if dwelling.size <= 2 { 720h } else { 8_760h }
+    }
+}

@@ -127,6 +127,12 @@ pub spec fn State.is_held(self, person: Str, held: Credential, now: Moment) -> B
 // Returns each person who holds a credential for the dwelling that hasn't ended.
 pub fn State.household(self, dwelling: Str, now: Moment) -> List<(Text, Credential)> {
   claim every (person, held) in result { held.dwelling == dwelling and @is_held(person, held, now) }
+  claim every person: Text {
+    every held in @saved_credentials(person) {
+      if held.dwelling == dwelling and @is_held(person, held, now) { result.has((person, held)) }
+    }
+  }
+
   claim every later in 0..result.size {
     every earlier in 0..later { result[earlier].0 != result[later].0 }
   }
