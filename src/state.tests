@@ -204,6 +204,24 @@ test "nobody else can spoil the code that would meet a deadline" {
   expect broken("sam", 1, state => state.withdraw("mailed")) == rule
 }
 
+test "a spoiled letter keeps the time of its mailing, and can only be returned" {
+  rule = "a letter only moves forward"
+  var spoiled = starting_state(), backdated = starting_state()
+  spoiled.withdraw("mailed")
+  expect spoiled.broken("sam", 1, state => {
+    _ = state.letters.update("mailed", it => { _ = it.mark_returned() })
+  }) == ""
+
+  live = error.found(starting_state().letters.get("mailed"))
+  expect spoiled.broken("sam", 1, state => state.letters.put("mailed", live)) == rule
+
+  backdated.mail_letter(today - 1)
+  backdated.withdraw("printed")
+  letter = error.found(backdated.letters.get("printed"))
+  expect state_with_deadline().broken("ann", 0, state => state.letters.put("printed", letter))
+    == rule
+}
+
 const settling_rule = "only a code or a housemate settles a doubt, and an ending is final"
 
 fn State.settle_doubt(edit self) {
