@@ -57,6 +57,8 @@ Bodies are JSON, and a refusal is `{"error": CODE, "message": …}`. A write may
 | | `POST /services/:id/key`, `DELETE /services/:id` | Replaces its key, or revokes it |
 | Service | `POST /checks` `{pass}`, with `x-api-key` | Returns `{lives_in_district}` |
 
+The register takes two apartments for one if their names differ only by a word for "apartment", or by a short form. So "Suite 1" and "1" are one apartment, as are "E" and "East", and a building that has both can't register them by those names.
+
 ## Who has to confirm again
 
 A resident was last *seen* when they last entered a code. A housemate's confirmation moves that up to the time of the housemate's own last code. When a newcomer enters a code, an earlier resident is put in doubt if any of these is true:
