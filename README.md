@@ -69,7 +69,7 @@ A resident was last *seen* when they last entered a code. A housemate's confirma
 
 A returned letter puts its addressee in doubt, or everyone there if the dwelling is vacant, apart from those who have entered a code since it was mailed.
 
-Someone in doubt is sent a letter, and keeps their credential through the 30th day after it's mailed. Entering its code settles the doubt. A newcomer's doubt is also settled by the word of the newcomer, or of any housemate who has entered a code since. If a returned letter counts against someone in a newcomer's doubt, that becomes a returned letter's doubt, and its deadline waits for another letter to be mailed. Further returns don't move it.
+Someone in doubt is sent a letter that warns them, and keeps their credential through the 30th day after it's mailed. Entering its code settles the doubt. A newcomer's doubt is also settled by the word of the newcomer, or of any housemate who has entered a code since. If a returned letter counts against someone in a newcomer's doubt, that becomes a returned letter's doubt, and its deadline waits for another letter to be mailed. Further returns don't move it.
 
 A credential holds for whole days. So after a move, the old main home counts until midnight, and the new one from then on.
 

@@ -26,6 +26,12 @@ pub type Status =
 // The resident asks for a letter by a claim. The registry sends one when it's in doubt.
 pub type Purpose = requested | reconfirmation
 
+// When a letter says that its addressee's credential will end, unless they enter the code.
+pub type Warning = counted_from_postmark | deadline(Day)
+
+// What a printing says, apart from its code and the words that are always the same.
+pub data Page { envelope: List<Text>, warning: Warning? }
+
 pub type Letter {
   pub readonly person: Text,
   pub readonly dwelling: Text,

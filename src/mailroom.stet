@@ -5,7 +5,8 @@ import server/http { Request, Response, Staff }
 import server/verbs { Verbs }
 import ./address { Address }
 import ./codes
-import ./letter { days_to_answer, Letter }
+import ./days
+import ./letter { days_to_answer, Letter, Warning }
 import ./registry
 import ./state { database, State }
 
@@ -50,26 +51,38 @@ fn print(caller: Staff<Text>, request: Request, id: Str) -> Response {
       fail error.forbidden("someone else has to print your own letter", code: "own_letter")
     }
 
-    code = codes.generate()
+    (code, page) = (codes.generate(), registry.page_for(state, letter, tx.now))
     letter.print(codes.hash(code))
     state.letters.put(id, letter)
     tx.mark_response_secret()
     http.json_of(200, Printed {
       printing: letter.times_printed,
-      envelope: [letter.addressee] + state.dwelling(letter.dwelling).address.lines(),
-      text: wording(id, letter, code),
+      envelope: page.envelope,
+      text: wording(id, letter, page.warning, code),
       code,
     })
   })
 }
 
-// The reference lets staff find a letter that comes back.
-fn wording(id: Str, letter: Letter, code: Str) -> Text {
+// The reference lets staff find a letter that comes back. Others may open it, so a warning gives no
+// cause.
+fn wording(id: Str, letter: Letter, warning: Warning?, code: Str) -> Text {
+  in_time = match warning {
+    some(:deadline(day)) => "by {days.date(day)}"
+    some(:counted_from_postmark) | none => "within {days_to_answer} days of the postmark"
+  }
+
+  warning_paragraph = if warning is none {
+    ""
+  } else {
+    "Your credential for this address will end unless you enter this code {in_time}.\n\n"
+  }
+
   """
     Dear {letter.addressee},
 
-    To confirm that you live at this address, sign in to the address registry and
-    enter this code within {days_to_answer} days of the postmark. It works once, and only for you.
+    {warning_paragraph}To confirm that you live at this address, sign in to the address registry and
+    enter this code {in_time}. It works once, and only for you.
 
         {code}
 

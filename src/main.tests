@@ -41,6 +41,12 @@ fn claim_address(resident: TestClient, typed: Str, chosen: Str? = none) -> Reply
   resident.post("/claims", form.finish())
 }
 
+fn print(id: Str) -> Reply { log_in("chief").post("/letters/{id}/print", "") }
+
+fn mark_mailed(id: Str, printing: Int) -> Reply {
+  log_in("chief").post("/letters/{id}/mailed", json.object().put("printing", printing).finish())
+}
+
 // Has staff print and mail a letter, and returns its code.
 fn mail(id: Str) -> Text {
   staff = log_in("chief")
@@ -488,6 +494,71 @@ test "a newcomer who sends a resident's letter back doesn't shorten their time t
     expect statuses(log_in("ann")) == ["in_doubt"]
     wait(day)
     expect statuses(log_in("ann")) == ["not_reconfirmed"]
+  })
+}
+
+// ## What a letter says
+
+const warning = "Your credential for this address will end unless you enter this code"
+const first_warning = "{warning} within 30 days of the postmark."
+
+// Whether this printing has just the words for someone who isn't in doubt.
+fn has_usual_words(printed: Reply, id: Str) -> Bool {
+  printed.text_at("text") == """
+    Dear {printed.text_at("envelope.0")},
+
+    To confirm that you live at this address, sign in to the address registry and
+    enter this code within 30 days of the postmark. It works once, and only for you.
+
+        {printed.text_at("code")}
+
+    If the person named here doesn't live at this address, please return the letter.
+
+    Reference {id}, printing {printed.int_at("printing")}
+    """
+}
+
+test "a letter warns someone in doubt at that dwelling, and gives their deadline once they have one"
+    with scenarios {
+  with_server(() => {
+    (_, _) = (add_dwelling("12 Oak Street", size: 1), add_dwelling("9 Elm Road"))
+    first = claim_address(sign_up("ann"), "12 Oak St").text_at("id")
+    expect has_usual_words(print(first), first)
+    expect enter(log_in("ann"), mail(first)).status() == 200
+
+    wait(day)
+    move_in(sign_up("bob"), "12 Oak St")
+    warned = last_letter(log_in("ann"))
+    text = print(warned).text_at("text")
+    expect text.contains(first_warning)
+      and not text.contains("bob")
+      and not text.contains("newcomer")
+    wait(day)
+    expect mark_mailed(warned, 1).status() == 204
+    expect log_in("ann").get("/homes").text_at("homes.0.last_day") == "2027-04-02"
+
+    wait(day * 17)
+    again = claim_address(log_in("ann"), "12 Oak St").text_at("id")
+    dated = print(again).text_at("text")
+    expect dated.contains("{warning} by 2027-04-02.") and not dated.contains("30 days")
+    for (name, typed) in [("ann", "9 Elm Rd"), ("bob", "12 Oak St")] {
+      other = claim_address(log_in(name), typed).text_at("id")
+      expect has_usual_words(print(other), other)
+    }
+  })
+}
+
+test "a second try's letter gives 30 days again, and doesn't tell of the return" with scenarios {
+  with_server(() => {
+    (_, ann) = (put_ann_in_doubt(), log_in("ann"))
+    first = last_letter(ann)
+    before = print(first).text_at("text")
+    expect mark_mailed(first, 1).status() == 204 and send_back(first).status() == 204
+
+    // The code and the reference come after this.
+    after = print(last_letter(ann)).text_at("text")
+    expect after.contains(first_warning)
+    expect after.cut_text("only for you").0 == before.cut_text("only for you").0
   })
 }
 

@@ -6,7 +6,7 @@ import server/saved_state { Tx }
 import ./address { Line }
 import ./codes
 import ./days
-import ./letter { Letter }
+import ./letter { Letter, Page, Warning }
 import ./matching { Destination }
 import ./resident { Cause, Credential, Kind }
 import ./state { State }
@@ -48,6 +48,20 @@ fn has_unmailed_letter(state: State, person: Str, dwelling: Str) -> Bool {
 
   state.letters_to(person)
     .any(((_, letter)) => letter.dwelling == dwelling and letter.is_unmailed())
+}
+
+// Returns what the letter would say if it were printed now.
+pub fn page_for(state: State, letter: Letter, now: Moment) -> Page {
+  Page {
+    envelope: [letter.addressee] + state.dwelling(letter.dwelling).address.lines(),
+    warning: warning_for(state.resident(letter.person, now).at(letter.dwelling)),
+  }
+}
+
+// A letter's purpose doesn't matter, since any that's mailed to someone in doubt sets a deadline.
+fn warning_for(held: Credential?) -> Warning? {
+  some(:doubted(doubt)) = held?.standing else return none
+  if doubt.deadline is some(day) { :deadline(day) } else { :counted_from_postmark }
 }
 
 pub fn mark_mailed(edit state: State, id: Str, printing: Int, now: Moment) {
