@@ -562,6 +562,77 @@ test "a second try's letter gives 30 days again, and doesn't tell of the return"
   })
 }
 
+// ## Printings that have gone out of date
+
+test "a printing isn't mailed once its address has been corrected" with scenarios {
+  with_server(() => {
+    (oak, staff, ann) = (add_dwelling("21 Oak Street"), log_in("chief"), sign_up("ann"))
+    id = claim_address(ann, "21 Oak St").text_at("id")
+    first = print(id)
+    expect staff.put("/dwellings/{oak}", dwelling_form("23 Oak Street")).status() == 200
+    expect refusal(mark_mailed(id, 1)) == "409 stale_printing"
+    expect refusal(mark_mailed(id, 2)) == "409 wrong_printing"
+    expect staff.get("/letters").text_at("letters.0.id") == id
+
+    second = print(id)
+    expect second.text_at("envelope.1") == "23 Oak Street"
+    expect refusal(mark_mailed(id, 1)) == "409 wrong_printing"
+    expect mark_mailed(id, 2).status() == 204
+    expect refusal(enter(ann, first.text_at("code"))) == "422 wrong_code"
+    expect enter(ann, second.text_at("code")).status() == 200
+  })
+}
+
+test "a correction stops no letter whose envelope it leaves alone, or that's already mailed"
+    with scenarios {
+  with_server(() => {
+    (oak, staff, ann) = (add_dwelling("21 Oak Street", "2"), log_in("chief"), sign_up("ann"))
+    id = claim_address(ann, "21 Oak St #2").text_at("id")
+    code = print(id).text_at("code")
+    resized = dwelling_form("21 Oak Street", each("2", "Apt 2"), size: 5, district: "south")
+    expect staff.put("/dwellings/{oak}", resized).status() == 200
+    expect mark_mailed(id, 1).status() == 204
+
+    expect staff.put("/dwellings/{oak}", dwelling_form("21 Ash Street", "2")).status() == 200
+    expect refusal(mark_mailed(id, 1)) == "409 not_waiting"
+    expect enter(ann, code).status() == 200
+  })
+}
+
+test "a printing from before a doubt starts no deadline" with scenarios {
+  with_server(() => {
+    (_, ann) = (add_dwelling("12 Oak Street", size: 1), sign_up("ann"))
+    move_in(ann, "12 Oak St")
+    id = claim_address(ann, "12 Oak St").text_at("id")
+    expect has_usual_words(print(id), id)
+    move_in(sign_up("bob"), "12 Oak St")
+    expect refusal(mark_mailed(id, 1)) == "409 stale_printing"
+    expect statuses(ann) == ["in_doubt"] and not ann.get("/homes").contains("last_day")
+    queue = log_in("chief").get("/letters")
+    expect queue.int_at("letters.size") == 1 and queue.text_at("letters.0.id") == id
+
+    expect print(id).text_at("text").contains(first_warning)
+    expect mark_mailed(id, 2).status() == 204
+    expect ann.get("/homes").text_at("homes.0.last_day") == "2027-03-31"
+  })
+}
+
+test "a printing with a deadline isn't mailed once that has passed" with scenarios {
+  with_server(() => {
+    _ = put_ann_in_doubt()
+    wait(day * 2)
+    _ = mail(last_letter(log_in("ann")))
+    wait(day * 17)
+    id = claim_address(log_in("ann"), "12 Oak St").text_at("id")
+    expect print(id).text_at("text").contains("{warning} by 2027-04-02.")
+
+    wait(day * 14)
+    expect refusal(mark_mailed(id, 1)) == "409 stale_printing"
+    expect has_usual_words(print(id), id)
+    expect mark_mailed(id, 2).status() == 204
+  })
+}
+
 // ## Housemates
 
 fn vouch(resident: TestClient, dwelling: Str, name: Str) -> Reply {
