@@ -40,6 +40,7 @@ pub type Letter {
   pub readonly prepared_at: Moment,
   pub readonly status: Status = :waiting,
   pub readonly times_printed: Int = 0,
+  pub readonly page: Page? = none,  // of the latest printing, unless an earlier build made that
 }
   // Once a letter is used, returned or withdrawn, nothing brings its code back.
   claim every method {
@@ -82,9 +83,10 @@ pub fn Letter.check_is_unmailed(self) {
 }
 
 // Each printing has a new code, and spoils the one before.
-pub fn Letter.print(edit self, code: codes.Hash) {
+pub fn Letter.print(edit self, code: codes.Hash, take page: Page) {
   @check_is_unmailed()
   @status = :printed(code)
+  @page = page
   @times_printed += 1
 }
 

@@ -52,7 +52,7 @@ fn print(caller: Staff<Text>, request: Request, id: Str) -> Response {
     }
 
     (code, page) = (codes.generate(), registry.page_for(state, letter, tx.now))
-    letter.print(codes.hash(code))
+    letter.print(codes.hash(code), page)
     state.letters.put(id, letter)
     tx.mark_response_secret()
     http.json_of(200, Printed {

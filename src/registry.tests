@@ -31,6 +31,9 @@ data Stay {
 
 data Sent { id: Text, code: Text, person: Text, place: Text, at: Int, is_live: Bool = true }
 
+// What staff would see on a page. A warning is only given to someone in doubt.
+data Sheet { postcode: Int, warns: Bool, last_day: Int? }
+
 data Model {
   now: Int = 0,
   stays: List<Stay> = [],
@@ -38,6 +41,8 @@ data Model {
   sent: List<Sent> = [],
   in_mail: Set<Text> = Set(),  // Whatever happens to its code, a letter that's out can come back.
   claims: List<(Text, Int)> = [],
+  postcodes: Map<Text, Int> = Map(),            // of the dwellings that have been corrected
+  printings: Map<Text, (Text, Sheet)> = Map(),  // each letter's latest code and page, by its id
 }
 
 fn Model.today(self) -> Int { @now / per_day }
@@ -60,6 +65,15 @@ fn Model.ask(edit self, person: Str, place: Str) -> Bool {
   @claims.push((person, @now))
   @queue[(person, place)] = true
   true
+}
+
+fn Model.sheet(self, person: Str, place: Str) -> Sheet {
+  stay = @find(person, place).map(at => @stays[at])
+  Sheet {
+    postcode: @postcodes.get(place) else 40_100,
+    warns: stay?.doubted_at is not none,
+    last_day: stay?.last_day,
+  }
 }
 
 fn Model.mail(edit self, letter: Sent) {
@@ -235,16 +249,44 @@ fn World.ask(edit self, person: Str, place: Str) {
   expect is_accepted == @model.ask(person, place)
 }
 
-fn World.mail(edit self, person: Str, place: Str) {
-  letters = @state.letters_to(person)
-  (id, _) = letters.first_where(((_, it)) => it.dwelling == place and it.is_unmailed()) else return
-  code = "code {@model.sent.size}"
-  expect @change("staff", (state, _) => {
-    _ = state.letters.update(id, it => it.print(codes.hash(code)))
+fn World.queued(self, person: Str, place: Str) -> (Text, Letter)? {
+  @state.letters_to(person).first_where(((_, it)) => it.dwelling == place and it.is_unmailed())
+}
+
+fn World.print(edit self, person: Str, place: Str) {
+  (id, letter) = @queued(person, place) else return
+  code = "code {@model.now}"
+  expect @change("staff", (state, tx) => {
+    page = page_for(state, letter, tx.now)
+    _ = state.letters.update(id, it => it.print(codes.hash(code), page))
   })
 
-  expect @change("staff", (state, tx) => mark_mailed(edit state, id, 1, tx.now))
-  @model.mail(Sent { id, code, person, place, at: @model.now })
+  @model.printings[id] = (code, @model.sheet(person, place))
+}
+
+// Mails the latest printing, however long ago that was made.
+fn World.mail_printing(edit self, person: Str, place: Str) {
+  (id, letter) = @queued(person, place) else return
+  (code, sheet) = copy @model.printings.get(id) else return
+  is_accepted =
+    @change("staff", (state, tx) => mark_mailed(edit state, id, letter.times_printed, tx.now))
+  expect is_accepted == (sheet == @model.sheet(person, place))
+  if is_accepted {
+    @model.mail(Sent { id, code, person, place, at: @model.now })
+  }
+}
+
+fn World.mail(edit self, person: Str, place: Str) {
+  @print(person, place)
+  @mail_printing(person, place)
+}
+
+fn World.correct(edit self, place: Str, postcode: Int) {
+  expect @change("staff", (state, _) => {
+    _ = state.dwellings.update(place, it => { it.address.postcode = "{postcode}" })
+  })
+
+  @model.postcodes[place] = postcode
 }
 
 fn World.enter(edit self, letter: Sent, kind: Kind) {
@@ -259,7 +301,7 @@ fn World.take_step(edit self, edit rng: random.Rng) {
   (person, other) = (people[rng.below(people.size)], people[rng.below(people.size)])
   (place, kind) = (sizes.keys()[rng.below(sizes.size)], Kind.all[rng.below(2)])
   recent = @model.sent.size - 1 - rng.below(4)
-  match rng.below(16) {
+  match rng.below(21) {
     0..=2 => {
       @ask(person, place)
       @mail(person, place)
@@ -287,6 +329,13 @@ fn World.take_step(edit self, edit rng: random.Rng) {
       @ask(person, place)
       @mail(person, place)
     }
+    15..=16 => {
+      // This leaves pages on the desk, for later steps to overtake.
+      @ask(person, place)
+      for one in people { @print(one, place) }
+    }
+    17..=18 => for one in people { @mail_printing(one, place) }
+    19 => @correct(place, 40_100 + rng.below(2))
     else => expect @change("", (state, tx) => end_overdue(edit state, edit tx, person))
   }
 }
@@ -317,7 +366,7 @@ fn World.compare(self, person: Str, place: Str) {
 test "the registry agrees with the model, and no day has two main homes" (seed: u64) {
   set_time_limit(120s)
   var world = World(), rng = random.new(seed), main_homes = Map<(Text, Int), Text>()
-  for _ in 0..140 {
+  for _ in 0..180 {
     world.take_step(edit rng)
     for person in people {
       for place, _ in sizes {

@@ -44,6 +44,28 @@ pub fn Change.is_in_right_hands(self, was: Letter, letter: Letter) -> Bool {
   }
 }
 
+// A letter is mailed only if its page has the register's address, and warns of just the end that
+// its addressee faces there.
+pub fn Change.mails_true_page(self, was: Letter, letter: Letter) -> Bool {
+  if was.status is :mailed(_) or letter.status is not :mailed(_) { return true }
+  page = was.page else return false
+  dwelling = @after.dwellings.get(letter.dwelling) else return false
+  page.envelope == [letter.addressee] + dwelling.address.lines() and match page.warning {
+    some(:counted_from_postmark) => @faces_end(letter, deadline => deadline is none)
+    some(:deadline(day)) => @faces_end(letter, deadline => deadline == some(day))
+    none => not @faces_end(letter, _ => true)
+  }
+}
+
+// Whether the addressee was in doubt there, with such a deadline, and it hadn't passed.
+fn Change.faces_end(self, letter: Letter, which: fn(Day?) -> Bool) -> Bool {
+  holds(@before, letter.person, letter.dwelling, held => {
+    held.standing is :doubted(doubt)
+      and (doubt.deadline is not some(last) or days.day_of(@now) <= last)
+      and which(doubt.deadline)
+  })
+}
+
 // A new letter is one that the caller asks for, or one to someone who's in doubt at that dwelling.
 pub fn Change.calls_for(self, letter: Letter) -> Bool {
   match letter.purpose {
@@ -62,7 +84,7 @@ pub fn Change.is_backed_by_codes(self, person: Str) -> Bool {
   }
 }
 
-// A credential loses days only to a deadline that leaves 30 of them, as its letter is mailed.
+// A credential loses days only to a deadline that leaves 30 of them, as a warning of it is mailed.
 pub fn Change.leaves_a_chance(self, person: Str) -> Bool {
   (earlier, current) = @credentials(person)
   current.size >= earlier.size and every at, was in earlier {
@@ -71,7 +93,9 @@ pub fn Change.leaves_a_chance(self, person: Str) -> Bool {
       (some(old_last), some(last)) => last >= old_last
       (none, some(last)) => last >= days.day_of(@now) + 30
         and @moves_letter(person, was.dwelling, (unmailed, letter) => {
-          unmailed.status is :printed(_) and letter.status is :mailed(_)
+          unmailed.status is :printed(_)
+            and unmailed.page?.warning is some(:counted_from_postmark)
+            and letter.status is :mailed(_)
         })
     }
   }

@@ -239,6 +239,18 @@ pub State is saved_state.Stored {
       tx.keeps_rule("only staff mail a code, and only its addressee uses it", in_right_hands)
     proved require kept_in_right_hands
 
+    pages_are_true = letters.all_changes(before.letters, (_, was, letter) => {
+      if was is some(earlier) and letter is some(kept) {
+        change.mails_true_page(earlier, kept)
+      } else {
+        true
+      }
+    })
+
+    kept_pages_are_true =
+      tx.keeps_rule("a letter is mailed only with today's address and warning", pages_are_true)
+    proved require kept_pages_are_true
+
     are_called_for = letters.all_changes(before.letters, (_, was, letter) => {
       if was is none and letter is some(added) { change.calls_for(added) } else { true }
     })

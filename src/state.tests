@@ -1,7 +1,7 @@
 // These tests break each rule in `State.rules` on purpose. The routes never do, so nothing else
 // would notice if a rule were weakened or removed.
 import error
-import ./letter { Mailing }
+import ./letter { Mailing, Page, Warning }
 import ./matching
 import ./resident { Cause }
 
@@ -12,6 +12,11 @@ const code: codes.Hash = [7; 32]
 fn oak_street() -> Dwelling {
   address = Address { street: "12 Oak Street", town: "Elmford", postcode: "40100" }
   Dwelling { address, size: 2, districts: [] }
+}
+
+// This is what a letter to Ann at "oak" has to say in `starting_state`.
+fn oak_page() -> Page {
+  Page { envelope: ["Ann", "12 Oak Street", "Elmford 40100"], warning: :counted_from_postmark }
 }
 
 // Ann's main home is "oak", where she's in doubt. Her letter "printed" is for there, and her letter
@@ -25,7 +30,7 @@ fn starting_state() -> State {
 
   for (id, dwelling) in [("printed", "oak"), ("mailed", "elm")] {
     var letter = Letter.reconfirmation("ann", dwelling, "Ann", now)
-    letter.print(code)
+    letter.print(code, oak_page())
     if id == "mailed" { _ = letter.mail(1, now) }
     state.letters.put(id, letter)
   }
@@ -57,7 +62,7 @@ fn State.spend_code(edit self) {
 }
 
 fn State.mail_letter(edit self, day: Int = today) {
-  _ = @letters.update("printed", it => { _ = it.mail(1, days.start(day)) })
+  _ = @letters.update("printed", it => { _ = it.mail(it.times_printed, days.start(day)) })
 }
 
 fn State.set_deadline(edit self, mailed_on: Int) {
@@ -95,8 +100,10 @@ test "a letter can't be taken back a step, or added with a code" {
 test "a code passes from staff to its addressee, and to nobody else" {
   rule = "only staff mail a code, and only its addressee uses it"
   (user_id, role) = each(("ann", 0), ("ann", 1), ("bo", 0), ("sam", 1))
-  printing =
-    broken(user_id, role, state => { _ = state.letters.update("printed", it => it.print([8; 32])) })
+  printing = broken(user_id, role, state => {
+    _ = state.letters.update("printed", it => it.print([8; 32], oak_page()))
+  })
+
   expect printing == if user_id == "sam" { "" } else { rule }
 
   mailing = broken(user_id, role, state => {
@@ -174,6 +181,50 @@ fn state_with_deadline() -> State {
   state.mail_letter()
   state.set_deadline(today)
   state
+}
+
+const page_rule = "a letter is mailed only with today's address and warning"
+
+test "a letter can't be mailed to an address that the register no longer has" {
+  var before = starting_state(), corrected = oak_street()
+  corrected.address.street = "14 Oak Street"
+  before.dwellings.put("oak", corrected)
+  expect before.broken("sam", 1, state => {
+    state.mail_letter()
+    state.set_deadline(today)
+  }) == page_rule
+}
+
+type Plight = in_good_standing | without_deadline | on_last_day | overdue
+
+test "a letter can't be mailed without the warning that's due, or with one that isn't" {
+  var before = starting_state()
+  plight = each(Plight.all)
+  due: Warning? = match plight {
+    :in_good_standing | :overdue => none
+    :without_deadline => :counted_from_postmark
+    :on_last_day => :deadline(today)
+  }
+
+  if plight is :in_good_standing { before.add_resident("ann", "oak", 1) }
+  if plight is :on_last_day { before.set_deadline(today - 30) }
+  if plight is :overdue { before.set_deadline(today - 31) }
+
+  warnings: List<Warning?> = [
+    none,
+    :counted_from_postmark,
+    :deadline(today - 1),
+    :deadline(today),
+    :deadline(today + 1),
+  ]
+  warning = each(warnings)
+  _ = before.letters.update("printed", it => it.print(code, Page { ..oak_page(), warning }))
+  found = before.broken("sam", 1, state => {
+    state.mail_letter()
+    state.set_deadline(today)
+  })
+
+  expect found == if warning == due { "" } else { page_rule }
 }
 
 test "a doubt can't be left with no letter and no deadline" {
