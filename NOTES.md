@@ -18,6 +18,7 @@
 - A line of an address or a name has at most 100 characters, and a typed address 500.
 - A resident may ask for ten letters in any 30 days, and have one waiting for each dwelling. Letters that the registry sends by itself don't count toward the ten.
 - Printing a letter again spoils its earlier code. Staff can't print their own letters, or discard one to someone who's in doubt there.
+- A printing can't be marked as mailed if printing the letter now would give another envelope or other words, as after a correction, or a doubt that began, changed or ended. Staff print it again, as they do one from a build that didn't warn. A letter that's already mailed keeps its code and its deadline.
 - A code ignores case, spaces and hyphens, and works only for the account that it was sent to.
 - Entering a code for a dwelling, moving out of it or replacing it as a main home withdraws that person's other letters there. A new doubt withdraws the ones that are already mailed. A withdrawn letter that comes back counts like any other.
 - Changing a home between main and second takes a new letter, and doesn't make its holder a newcomer. Second homes count toward a dwelling's size.

@@ -49,7 +49,7 @@ Bodies are JSON, and a refusal is `{"error": CODE, "message": …}`. A write may
 | Staff | `POST /dwellings`, `GET`, `PUT /dwellings/:id` `{address, size, districts}` | Keeps the register. `size` is how many people the dwelling is meant for |
 | | `GET /letters?from=&limit=` | Lists the letters to mail, oldest first |
 | | `POST /letters/:id/print` | Returns the envelope, the text, the code and the number of this `printing` |
-| | `POST /letters/:id/mailed` `{printing}` | Records that it's in the mail. Its code works from then through the 30th day after |
+| | `POST /letters/:id/mailed` `{printing}` | Records that it's in the mail. Its code works from then through the 30th day after. If its envelope or words would now differ, it's a 409 `stale_printing`, and has to be printed again |
 | | `POST /letters/:id/returned` `{reason}` | Records that it came back, as `addressee_gone` or `dwelling_vacant`, even if its code has been withdrawn |
 | | `DELETE /letters/:id` | Discards a letter that hasn't been mailed |
 | Admin | `PUT`, `DELETE /staff/:account` | Appoints or dismisses staff |

@@ -17,13 +17,19 @@ fn is_word_char(c: Char) -> Bool { unicode.is_letter(c) or unicode.is_digit(c) }
 pub data Address { street: Line, unit: Line? = none, town: Line, postcode: Line }
 pub Address is Json
 
-pub fn Address.lines(self) -> List<Text> {
+fn Address.lines(self) -> List<Text> {
   var lines: List<Text> = [@street]
   if @unit is some(unit) {
     lines.push(if key(unit).words().has("apt") { unit } else { "Apt {unit}" })
   }
 
   lines + ["{@town} {@postcode}"]
+}
+
+pub fn Address.envelope(self, addressee: Line) -> List<Text> {
+  claim result.size >= 3 and result[0] == addressee and result[1] == @street
+
+  [addressee] + @lines()
 }
 
 // A whole address as a person types it. There's room for four lines of the longest kind.

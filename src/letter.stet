@@ -91,9 +91,13 @@ pub fn Letter.print(edit self, code: codes.Hash, take page: Page) {
 }
 
 // Staff say which printing they mailed. If two of them have printed the letter, that keeps a page
-// with a spoiled code from counting as someone's chance to answer.
-pub fn Letter.mail(edit self, printing: Int, now: Moment) -> Mailing {
-  claim succeeds == (old @status is :printed(_) and printing == old @times_printed)
+// with a spoiled code from counting as someone's chance to answer. `current` is what the letter
+// would say if it were printed now.
+pub fn Letter.mail(edit self, printing: Int, current: Page, now: Moment) -> Mailing {
+  claim succeeds
+    == (old @status is :printed(_)
+      and printing == old @times_printed
+      and old @page == some(current))
   claim if succeeds {
     old @status == :printed(result.code) and @status == :mailed(result)
   }
@@ -102,6 +106,10 @@ pub fn Letter.mail(edit self, printing: Int, now: Moment) -> Mailing {
 
   @check_is_unmailed()
   if @status is :printed(code) and printing == @times_printed {
+    if @page != some(current) {
+      fail error.conflict("that printing is out of date, so print it again", code: "stale_printing")
+    }
+
     mailing = Mailing { code, at: now }
     @status = :mailed(mailing)
     return mailing

@@ -53,7 +53,7 @@ fn has_unmailed_letter(state: State, person: Str, dwelling: Str) -> Bool {
 // Returns what the letter would say if it were printed now.
 pub fn page_for(state: State, letter: Letter, now: Moment) -> Page {
   Page {
-    envelope: [letter.addressee] + state.dwelling(letter.dwelling).address.lines(),
+    envelope: state.dwelling(letter.dwelling).address.envelope(letter.addressee),
     warning: warning_for(state.resident(letter.person, now).at(letter.dwelling)),
   }
 }
@@ -66,7 +66,7 @@ fn warning_for(held: Credential?) -> Warning? {
 
 pub fn mark_mailed(edit state: State, id: Str, printing: Int, now: Moment) {
   var letter = error.found(state.letters.get(id))
-  mailing = letter.mail(printing, now)
+  mailing = letter.mail(printing, page_for(state, letter, now), now)
   state.letters.put(id, letter)
   _ = state.residents.update(
     letter.person,

@@ -278,6 +278,21 @@ pub fn Resident.start_countdown(edit self, dwelling: Str, mailing: Mailing) {
     if day <= days.day_of(mailing.at) + 30 { still_holds(old @credentials, @credentials, day) }
   }
 
+  claim @credentials.size == old @credentials.size
+  claim every at, was in old @credentials {
+    @credentials[at]
+      == if was.dwelling == dwelling
+          and was.standing is :doubted(doubt)
+          and doubt.deadline is none {
+            Credential {
+              ..was,
+              standing: :doubted(Doubt { ..doubt, deadline: days.day_of(mailing.at) + 30 }),
+            }
+          } else {
+            was
+          }
+  }
+
   at = @find_open(dwelling) else return
   if @credentials[at].standing is :doubted(doubt) and doubt.deadline is none {
     @credentials[at].standing = :doubted(Doubt { ..doubt, deadline: mailing.last_day() })

@@ -50,7 +50,7 @@ pub fn Change.mails_true_page(self, was: Letter, letter: Letter) -> Bool {
   if was.status is :mailed(_) or letter.status is not :mailed(_) { return true }
   page = was.page else return false
   dwelling = @after.dwellings.get(letter.dwelling) else return false
-  page.envelope == [letter.addressee] + dwelling.address.lines() and match page.warning {
+  page.envelope == dwelling.address.envelope(letter.addressee) and match page.warning {
     some(:counted_from_postmark) => @faces_end(letter, deadline => deadline is none)
     some(:deadline(day)) => @faces_end(letter, deadline => deadline == some(day))
     none => not @faces_end(letter, _ => true)

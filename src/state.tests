@@ -31,7 +31,7 @@ fn starting_state() -> State {
   for (id, dwelling) in [("printed", "oak"), ("mailed", "elm")] {
     var letter = Letter.reconfirmation("ann", dwelling, "Ann", now)
     letter.print(code, oak_page())
-    if id == "mailed" { _ = letter.mail(1, now) }
+    if id == "mailed" { _ = letter.mail(1, oak_page(), now) }
     state.letters.put(id, letter)
   }
 
@@ -61,8 +61,11 @@ fn State.spend_code(edit self) {
   _ = @letters.update("mailed", it => { _ = it.redeem(code, today) })
 }
 
+// Mails whatever was printed.
 fn State.mail_letter(edit self, day: Int = today) {
-  _ = @letters.update("printed", it => { _ = it.mail(it.times_printed, days.start(day)) })
+  _ = @letters.update("printed", it => {
+    _ = it.mail(it.times_printed, error.found(it.page), days.start(day))
+  })
 }
 
 fn State.set_deadline(edit self, mailed_on: Int) {
