@@ -141,6 +141,32 @@ test "an old session needs the password to delete the account" with scenarios {
   })
 }
 
+// Restarts the server with the settings that add this admin.
+fn add_admin(name: Str) -> TestClient {
+  start(["ADMIN_NAME={name}", "ADMIN_PASSWORD={name} password"])
+  log_in(name)
+}
+
+fn leave(member: TestClient) -> Reply {
+  member.call("DELETE", "/me", json.object().put("password", "{member.name} password").finish())
+}
+
+test "an admin can delete their account only while there's another" with scenarios {
+  with_server(() => {
+    (chief, _) = (log_in("chief"), sign_up("sam"))
+    expect chief.put("/staff/{account_id("sam")}", "").status() == 204
+    wait(1h)
+    expect refusal(chief.call("DELETE", "/me", `{"password":"a guess"}`)) == "403 bad_password"
+    expect refusal(leave(chief)) == "409 last_admin"
+    form = `{"name":"Library","district":"north","counts":"any_home"}`
+    expect chief.post("/services", form).status() == 201
+
+    deputy = add_admin("deputy")
+    expect leave(chief).status() == 204 and chief.get("/homes").status() == 401
+    expect refusal(leave(deputy)) == "409 last_admin"
+  })
+}
+
 // ## Claims
 
 test "an address that could mean several apartments gets no letter until one is chosen"
