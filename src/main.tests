@@ -1,5 +1,6 @@
 // These tests run the real server on a simulated network, disk and clock.
 import json
+import random
 import tasks
 import server/access_test { Customer }
 import server/request_search
@@ -165,6 +166,46 @@ test "an admin can delete their account only while there's another" with scenari
     expect leave(chief).status() == 204 and chief.get("/homes").status() == 401
     expect refusal(leave(deputy)) == "409 last_admin"
   })
+}
+
+// Only an admin is told that there's no such account.
+fn is_admin(member: TestClient) -> Bool { member.put("/staff/nobody", "").status() == 404 }
+
+test "whoever comes, goes or changes roles, an admin remains, and nobody else is kept from leaving" (
+  seed: u64,
+) with scenarios {
+  set_time_limit(120s)
+  with_server(() => {
+    var rng = random.new(seed), present: List<TestClient> = [log_in("chief")]
+    for step in 0..12 {
+      (at, other) = (rng.below(present.size), rng.below(present.size))
+      match rng.below(6) {
+        0 => present.push(add_admin("admin{step}"))
+        1 => present.push(sign_up("resident{step}"))
+        2 => _ = present[at].put("/staff/{account_id(present[other].name)}", "")
+        3 => _ = present[at].delete("/staff/{account_id(present[other].name)}")
+        else => if is_admin(present[at]) and present.count(is_admin) == 1 {
+          expect refusal(leave(present[at])) == "409 last_admin"
+        } else {
+          expect leave(present.remove(at)).status() == 204
+        }
+      }
+
+      expect present.any(is_admin)
+    }
+  })
+}
+
+test "of admins who all leave at the same time, one stays" with scenarios {
+  with_server(() => {
+    admins = [log_in("chief"), add_admin("deputy"), add_admin("third")]
+    results = simulate(only: [], () => tasks.map_index(3, i => leave(admins[i]).status()))
+    expect results.sorted() == [204, 204, 409] and admins.count(is_admin) == 1
+  })
+}
+
+test "a resident can leave a registry that never had an admin" with scenarios {
+  scenarios.run(main, () => { expect leave(sign_up("ann")).status() == 204 })
 }
 
 // ## Claims
