@@ -7,7 +7,11 @@ An HTTP service that grants residents a credential for their address. A resident
     stet build
     ADMIN_NAME=chief ADMIN_PASSWORD='a long password' tmp/main
 
-It listens on `HOST`:`PORT` (127.0.0.1:8080), and saves its data in the folder `DATA` (data). This takes one resident from a claim to a service's answer:
+It listens on `HOST`:`PORT` (127.0.0.1:8080), and saves its data in the folder `DATA` (data).
+
+To add another admin, restart it with a new `ADMIN_NAME` and that admin's `ADMIN_PASSWORD`. The earlier admins stay. The name can't be an account's already, or one that this setting has added before, even if that account is deleted.
+
+This takes one resident from a claim to a service's answer:
 
 ```sh
 post() { curl -s "127.0.0.1:8080$1" -H "$2" --json "$3"; }
@@ -36,7 +40,7 @@ Bodies are JSON, and a refusal is `{"error": CODE, "message": …}`. A write may
 |-|-|-|
 | Anyone | `POST /join`, `POST /login` `{name, password}` | Returns the account's `id` and a bearer `token` |
 | | `GET /healthz` | Says that the server is up |
-| Resident | `POST /logout`, `DELETE /me` `{password}` | Ends the session, or deletes the account and its records |
+| Resident | `POST /logout`, `DELETE /me` `{password}` | Ends the session, or deletes the account and its records. The only admin gets a 409 `last_admin` |
 | | `GET /dwellings?address=` | Lists the dwellings that an address could mean |
 | | `POST /claims` `{name, address, dwelling?}` | Prepares a letter. If the address is unclear, it's a 409 with `choices`, and one's id goes in `dwelling` |
 | | `GET /claims` | Lists the letters to them |

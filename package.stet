@@ -7,3 +7,6 @@ limits src/main.stet
   // `including` lets an operator link a subfolder to another disk, which they name in MORE_DATA.
   may edit ($DATA or data) including $MORE_DATA
   nobody may use saved_state.Tx.skip_proof
+  // Each of these could remove or demote the last admin. src/accounts checks before it removes one.
+  nobody may use members.delete_account, members.disable, members.allowed_by_app
+  only src/accounts may use members.remove_account

@@ -39,7 +39,30 @@ fn log_out(caller: SignedIn<Text>, request: Request) -> Response {
 // Ten minutes after logging in, a member has to send their password to do this.
 fn leave(caller: SignedIn<Text>, request: Request) -> Response {
   password = account.password_if_sent(request)
-  members.delete_account(request, caller, password, database, password_grace: 600s)
+  members.confirm_caller(request, caller, password, database, grace: 600s)
+  database.write(request, caller, (_, tx) => {
+    // This is tested in the change, since two admins may leave at the same time.
+    if tx.role >= access.admin_role and not has_other_admin(tx.members, tx.user_id) {
+      fail error.conflict("add another admin before you leave", code: "last_admin")
+    }
+
+    tx.allow_when_full()
+    members.remove_account(edit tx, copy tx.user_id, members.as_self(), database)
+    http.empty(204)
+  })
+}
+
+// Accounts have no index by role, so this reads them, a page at a time to save memory.
+fn has_other_admin(accounts: members.Members, id: Str) -> Bool {
+  var after = ""
+  loop {
+    page = accounts.list(after, limit: 1_000)
+    if page.items.any(member => member.role >= access.admin_role and member.id != id) {
+      return true
+    }
+
+    after = page.next else return false
+  }
 }
 
 fn appoint(caller: Staff<Text>, request: Request, id: Str) -> Response {
