@@ -254,6 +254,38 @@ test "a raised digit or a fraction doesn't send a letter to another house" with 
   })
 }
 
+test "an apartment with a minus sign is one of its own, and always has to be chosen"
+    with scenarios {
+  with_server(() => {
+    (basement, _) = (add_dwelling("3 High St", "-1"), add_dwelling("3 High St", "2"))
+    (staff, ann) = (log_in("chief"), sign_up("ann"))
+    for typed in ["3 High St, Apt 1", "3 High St, Apt -1"] {
+      alone = claim_address(ann, typed)
+      expect refusal(alone) == "409 choose_dwelling"
+      expect alone.int_at("choices.size") == 1 and alone.text_at("choices.0.id") == basement
+    }
+
+    expect ann.get("/claims").int_at("claims.size") == 0
+
+    first = staff.post("/dwellings", dwelling_form("3 High St", "1"))
+    expect first.status() == 201
+    for unit in ["Apt -1", "Apt-1", "−1", "Suite 1"] {
+      expect refusal(staff.post("/dwellings", dwelling_form("3 High St", unit)))
+        == "409 duplicate_address"
+    }
+
+    typed = each("3 High St, Apt 1", "3 High St -1")
+    both = claim_address(ann, typed)
+    expect refusal(both) == "409 choose_dwelling" and both.int_at("choices.size") == 2
+    for (id, line) in [(basement, "Apt -1"), (first.text_at("id"), "Apt 1")] {
+      expect both.contains(id)
+      expect print(claim_address(ann, typed, id).text_at("id")).text_at("envelope.2") == line
+    }
+
+    expect claim_address(ann, "3 High St, Apt 2").text_at("address.unit") == "2"
+  })
+}
+
 test "a resident gets one waiting letter for each dwelling, and ten letters in 30 days"
     with scenarios {
   with_server(() => {
