@@ -33,3 +33,46 @@ test "the index finds every dwelling that a scan of the register does" {
 
   expect matched > 100
 }
+
+// A number in an apartment's line. `before` is what's written before it, which may give it a sign.
+data Number { before: Text, digits: Text, is_negative: Bool }
+
+fn each_number(digits: Str, is_first: Bool) -> Number {
+  negative: List<Text> = [" -", " −", "\u{a0}-", " - -"]
+  positive: List<Text> = [" ", " - ", " --", ".-", " –", " +"]
+  hyphens: List<Text> = ["-", "−"]
+  (before, is_negative) = each(
+    negative.map(it => (it, true))
+      + positive.map(it => (it, false))
+      + hyphens.map(it => (it, is_first))
+  )
+
+  Number { before, digits, is_negative }
+}
+
+fn at_high_street(unit: Str) -> Dwelling {
+  address = Address { street: "3 High St", unit, town: "Elmford", postcode: "40100" }
+  Dwelling { address, size: 1, districts: [] }
+}
+
+test "apartments differ just when their numbers' signs do, and a sign is never guessed" {
+  word = each("", "Apt", "Flat", "#")
+  (floor, door) = (each_number(each("1", "١"), word == ""), each_number("20", false))
+  dwelling = at_high_street("{word}{floor.before}{floor.digits}{door.before}{door.digits}")
+  var state = State {}
+  state.dwellings.insert("home", dwelling)
+
+  for (floor_sign, door_sign) in [("", ""), ("", "-"), ("-", ""), ("-", "-")] {
+    unit = "{floor_sign}{floor.digits} {door_sign}{door.digits}"
+    is_same = (floor.is_negative, door.is_negative) == (floor_sign == "-", door_sign == "-")
+    expect state.dwellings.has_conflict("other", at_high_street(unit)) == is_same
+
+    typed = "3 High St, Apt {unit}"
+    expect destination(state, typed, "home").dwelling == "home"
+    if floor.is_negative or door.is_negative {
+      expect destination(state, typed, none) fails Unclear { candidates: [_] }
+    } else {
+      expect destination(state, typed, none).dwelling == "home"
+    }
+  }
+}
