@@ -14,6 +14,7 @@
 ## Other rules
 - A typed address needs its street line, and may add the apartment, the town and the postcode. Case, accents, punctuation and common English abbreviations don't matter. A misspelled or extra word, such as a state, matches nothing. A raised digit or a fraction is a number of its own, so "12²" is read as "12 2", and "12½" as "12 1/2".
 - An apartment that wasn't typed has to be chosen, even if it's the building's only one in the register. A house with an annex has to be chosen too.
+- In the register, a `-` or `−` is a minus sign if it begins the apartment's line or follows a space, and a digit comes straight after it. Any space counts, and a digit of any script, but not a raised one or a fraction. Such an apartment differs from the one without the sign. A text that fits one fits both, and the one with the sign always has to be chosen, even if nothing else fits.
 - No two dwellings have the same address, and none is ever removed. A new size is first used when the next newcomer arrives.
 - A line of an address or a name has at most 100 characters, and a typed address 500.
 - A resident may ask for ten letters in any 30 days, and have one waiting for each dwelling. Letters that the registry sends by itself don't count toward the ten.
@@ -33,6 +34,7 @@
 - A credential never runs out by itself. Someone who leaves without saying so keeps it until a newcomer or a returned letter puts it in doubt.
 
 ### Known limits
+- A typed minus sign is dropped like other punctuation. So if "1" is in the register and "-1" isn't, a claim for "Apt -1" goes to "1".
 - One account is one person. A letter shows that someone gets mail at a dwelling, and not who they are, so a person with two accounts can have two main homes.
 - If a letter is never mailed, the doubt waits and the credential holds. A sole staff member can't print their own, so theirs waits until an admin appoints another account.
 - Only staff limit pranks, by discarding letters one at a time. The ten letters are for each account, and one network address may make 600 accounts an hour, so it could bury the letters to people in doubt.

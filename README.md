@@ -61,7 +61,7 @@ Bodies are JSON, and a refusal is `{"error": CODE, "message": …}`. A write may
 | | `POST /services/:id/key`, `DELETE /services/:id` | Replaces its key, or revokes it |
 | Service | `POST /checks` `{pass}`, with `x-api-key` | Returns `{lives_in_district}` |
 
-The register takes two apartments for one if their names differ only by a word for "apartment", or by a short form. So "Suite 1" and "1" are one apartment, as are "E" and "East", and a building that has both can't register them by those names.
+The register takes two apartments for one if their names differ only by a word for "apartment", or by a short form. So "Suite 1" and "1" are one apartment, as are "E" and "East", and a building that has both can't register them by those names. "-1" and "1" are two apartments, and one with a minus sign always has to be chosen.
 
 ## Who has to confirm again
 

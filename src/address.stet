@@ -104,14 +104,32 @@ fn Address.unit_key(self) -> Text {
   claim is_word_break(result, result.size)
   claim if @unit is none { result == "" }
 
-  var unit = key(@unit else return "")
+  without_apt(key(@unit else return ""))
+}
+
+fn without_apt(unit_key: Str) -> Text {
+  var unit: Text = unit_key
   while unit.strip_prefix("apt ") is some(rest) and rest != "" { unit = rest }
   unit
 }
 
+// A typed text's punctuation is dropped, so no text can tell apartment "-1" from "1".
+pub fn Address.has_minus_sign(self) -> Bool { unicode.words(@unit else "").any(is_negative) }
+
+fn is_negative(word: Str) -> Bool {
+  word.char_list() is ['-' | '−', next, ..] and unicode.is_digit(next)
+}
+
+// This is `unit_key` with its minus signs left in.
+fn Address.signed_unit_key(self) -> Text {
+  keys = unicode.words(@unit else "")
+    .map(word => if is_negative(word) { "-{key(word)}" } else { key(word) })
+  without_apt(keys.join(""))
+}
+
 // Two addresses have the same identity if they're only spelled differently.
 pub fn Address.identity(self) -> Text {
-  "{key(@street)}/{@unit_key()}/{key(@town)}/{key(@postcode).replace(" ", "")}"
+  "{key(@street)}/{@signed_unit_key()}/{key(@town)}/{key(@postcode).replace(" ", "")}"
 }
 
 // `building` means that the text leaves out the apartment, and is right otherwise.

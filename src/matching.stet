@@ -149,7 +149,8 @@ pub fn destination(state: State, typed: Str, chosen: Text?) -> Destination {
   claim if succeeds {
     state.dwellings.row(result.dwelling) is some(dwelling)
       and dwelling.address.fit(address.key(typed)) is some(fit)
-      and (chosen == some(result.dwelling) or (chosen is none and fit is :exact))
+      and (chosen == some(result.dwelling)
+        or (chosen is none and fit is :exact and not dwelling.address.has_minus_sign()))
   }
 
   // Without a choice, the text fits no other dwelling in the whole register.
@@ -159,30 +160,36 @@ pub fn destination(state: State, typed: Str, chosen: Text?) -> Destination {
     }
   }
 
-  // A fair choice is never turned away, and nor is an exact address that fits nothing else.
+  // A fair choice is never turned away, and nor is an exact address that fits nothing else, unless
+  // it has a minus sign.
   claim if chosen is some(id) and state.dwellings.row(id) is some(dwelling) {
     if dwelling.address.fit(address.key(typed)) returns some(_) { succeeds }
   }
 
-  claim if chosen is none and candidates(state, typed) is [only] and only.fit is :exact { succeeds }
+  claim if chosen is none and candidates(state, typed) is [only] and only.fit is :exact {
+    succeeds or only.address.has_minus_sign()
+  }
 
   found = candidates(state, typed)
   Destination { dwelling: choose(found, chosen) else fail Unclear { candidates: found } }
 }
 
 // An apartment that wasn't typed has to be chosen even if it's the only one in the register, since
-// its building is likely to have others.
+// its building is likely to have others. So does one with a minus sign, which a text can't show.
 fn choose(candidates: [Candidate], chosen: Text?) -> Text? {
   claim if result is some(to) { candidates.any(found => found.id == to) }
 
   // Nothing is guessed.
   claim if result is some(to) and chosen != some(to) {
-    chosen is none and candidates.size == 1 and candidates[0].fit is :exact
+    chosen is none
+      and candidates.size == 1
+      and candidates[0].fit is :exact
+      and not candidates[0].address.has_minus_sign()
   }
 
   // A clear address or a fair choice is never turned away.
   claim if chosen is none and candidates.size == 1 and candidates[0].fit is :exact {
-    result is not none
+    result is not none or candidates[0].address.has_minus_sign()
   }
 
   claim if candidates.any(found => chosen == some(found.id)) { result is not none }
@@ -192,5 +199,5 @@ fn choose(candidates: [Candidate], chosen: Text?) -> Text? {
   }
 
   [only] = candidates else return none
-  if only.fit is :exact { only.id } else { none }
+  if only.fit is :exact and not only.address.has_minus_sign() { only.id } else { none }
 }
