@@ -490,6 +490,25 @@ test "a code that was put by before the newcomer came doesn't settle the doubt" 
   })
 }
 
+test "changing a home between main and second doesn't make its holder a newcomer" with scenarios {
+  (first_kind, next_kind) = each(("main", "second"), ("second", "main"))
+  with_server(() => {
+    _ = add_dwelling("12 Oak Street", size: 4)
+    move_in(sign_up("ann"), "12 Oak St")
+    wait(day)
+    move_in(sign_up("bob"), "12 Oak St", first_kind)
+    wait(day * 39)
+    move_in(log_in("bob"), "12 Oak St", next_kind)
+    wait(day)
+
+    // If Bob had arrived yesterday, he and Cyd would fill half of the dwelling.
+    move_in(sign_up("cyd"), "12 Oak St")
+    expect statuses(log_in("ann")) == ["good"] and statuses(log_in("cyd")) == ["good"]
+    expect statuses(log_in("bob")) == ["replaced", "good"]
+    expect log_in("chief").get("/letters").int_at("letters.size") == 0
+  })
+}
+
 test "newcomers who arrive at the same time cause one letter to the earlier resident"
     with scenarios {
   with_server(() => {
