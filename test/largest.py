@@ -119,8 +119,13 @@ try:
         claim(ann, line * 5 + "a", 400)
         move_in(ann, " ".join([line] * 4))
 
+    # This apartment has the most minus signs, and the last one alone tells it from its neighbor.
+    signed = add_dwelling("3 High St", "-1 " * 33)
+    assert [one["id"] for one in claim(ann, "3 High St" + " 1" * 33, 409)["choices"]] == [signed]
+    add_dwelling("3 High St", "-1 " * 32 + "1")
+
     # A hostel fills up, and then one returned letter puts all of it in doubt.
-    add_dwelling("2 Hostel Lane", size=RESIDENTS)
+    hostel = add_dwelling("2 Hostel Lane", size=RESIDENTS)
     residents = in_parallel(lambda n: session("POST /join", f"r{n}"), range(RESIDENTS), 2)
     in_parallel(lambda one: move_in(one, "2 Hostel Lane"), residents)
     assert count_doubted(residents) == 0
@@ -132,6 +137,11 @@ try:
     library = call(staff, "POST /services", form, 201)
     question = call(residents[0], "POST /services/:id/pass", status=201, id=library["id"])
 
+    # These printings outlast the kill.
+    desk = [one["id"] for one in call(staff, "GET /letters?limit=2")["letters"]]
+    for letter in desk:
+        call(staff, "POST /letters/:id/print", id=letter)
+
     server.kill()
     server.wait()
     began = time.monotonic()
@@ -141,6 +151,14 @@ try:
     assert len(call(staff, "GET /letters?limit=200")["letters"]) == min(RESIDENTS, 200)
     answer = call({"x-api-key": library["key"]}, "POST /checks", question)
     assert answer == {"lives_in_district": True}
+
+    call(staff, "POST /letters/:id/mailed", {"printing": 1}, 204, desk[0])
+    moved = {**call(staff, "GET /dwellings/:id", id=hostel)["address"], "street": "4 Hostel Lane"}
+    form = {"address": moved, "size": RESIDENTS, "districts": ["north"]}
+    call(staff, "PUT /dwellings/:id", form, id=hostel)
+    refusal = call(staff, "POST /letters/:id/mailed", {"printing": 1}, 409, desk[1])
+    assert refusal["error"] == "stale_printing"
+    assert call(staff, "DELETE /me", {"password": PASSWORD}, 409)["error"] == "last_admin"
 
     server.terminate()
     assert server.wait(30) == 0
