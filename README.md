@@ -82,9 +82,9 @@ A credential holds for whole days. So after a move, the old main home counts unt
 What's proved *for every change* is in `State.rules`. It covers each route and job, including any that's added later, and is also checked as each change is saved.
 
 **1. No guessed apartment**
-- Proved: the search finds just the dwellings in the register that the text fits. A claim's letter goes to the one that the resident chose, or else to the only one, if that fits exactly. A fair choice or a clear address is never called unclear. A text that fits a house, or a building as a whole, fits every dwelling that has the same street, town and postcode lines.
+- Proved: the search finds just the dwellings in the register that the text fits. A claim's letter goes to the one that the resident chose, or else to the only one, if that fits exactly and has no minus sign. A fair choice, or an address that's clear in that way, is never called unclear. A text that fits a house, or a building as a whole, fits every dwelling that has the same street, town and postcode lines.
 - A requested letter can only be made from such a match, which the types enforce. It's proved for every change that any other letter goes where its addressee is in doubt, and that no letter is moved to another dwelling.
-- Only tested: which spellings fit an address, and the printed envelope.
+- Only tested: which spellings fit an address, what counts as a minus sign, which apartments the register tells apart, and the printed envelope.
 
 **2. Codes**
 - Proved for every change: a credential starts or is renewed only as a letter to that person and dwelling is used up. Only staff print, mail or return a letter, and they never print their own. Only its addressee uses it, once, from its mailing through the 30th day after.
@@ -93,6 +93,8 @@ What's proved *for every change* is in `State.rules`. It covers each route and j
 
 **3. A chance to reconfirm**
 - Proved for every change: nobody else costs a credential any day, except by mailing its holder a letter there and leaving them 30 days. Nobody else withdraws a mailed code, except as a new doubt begins. Staff can still record that it came back.
+- Proved for every change: a letter is mailed only if the page that was recorded as it was printed has the envelope for the register's address, and the warning that's due or none if none is. Nobody else starts a deadline, except by mailing a page with the 30-day warning. A deadline that an earlier build started may have had no warning.
+- Only tested: that staff are shown the page that's recorded, the warning's words, an envelope's lines after the name and the street, and that the route accepts a printing that's still right.
 
 **4. One main home**
 - Proved: no two of an account's main homes share a day. Entering a code starts a home today, or a main home on the day after another one's last. Only a new main home ends a home elsewhere, and only the old main one. Moving out leaves their other homes alone.
@@ -114,7 +116,12 @@ What's proved *for every change* is in `State.rules`. It covers each route and j
 - Proved: a credential doesn't hold after its deadline, even if the job that saves the ending is late.
 - Only tested: that a new doubt spoils earlier codes, and that the queue shows staff each waiting letter. Nothing can make them mail it.
 
-Of the weighing, it's proved that it spares whoever was seen last, and a household that fits and moved in within 30 days. It's also proved, of the saved rows, that weighing a newcomer puts in doubt anyone in good standing who wasn't seen in the year before they came, or in the 30 days before if the dwelling is for one or two. Weighing a returned letter is proved to doubt just those in good standing whom the rule above names. The rest, including when each weighing is run and with what arrival time, is tested against a plain model over generated histories. Crashes, disk faults and simultaneous requests are tested in simulation. The proofs trust the server library's store, its sign-in and the clock. They say nothing of a call that panics, or of how long a reply takes.
+Of the weighing, it's proved that it spares whoever was seen last, and a household that fits and moved in within 30 days. It's also proved, of the saved rows, that weighing a newcomer puts in doubt anyone in good standing who wasn't seen in the year before they came, or in the 30 days before if the dwelling is for one or two. Weighing a returned letter is proved to doubt just those in good standing whom the rule above names. The rest, including when each weighing is run and with what arrival time, is tested against a plain model over generated histories.
+
+**8. An admin remains**
+- Only tested: that the last admin can't leave or be dismissed, over generated histories and with admins leaving at once. package.stet keeps other modules from removing an account. An admin's request to leave reads the accounts until it finds another admin, and other writes wait for that.
+
+Crashes, disk faults and simultaneous requests are tested in simulation. The proofs trust the server library's store, its sign-in and the clock. They say nothing of a call that panics, or of how long a reply takes.
 
 ## Where things are
 
