@@ -93,8 +93,6 @@ What's proved *for every change* is in `State.rules`. It covers each route and j
 
 **3. A chance to reconfirm**
 - Proved for every change: nobody else costs a credential any day, except by mailing its holder a letter there and leaving them 30 days. Nobody else withdraws a mailed code, except as a new doubt begins. Staff can still record that it came back.
-- Proved for every change: a letter is mailed only if the page that was recorded as it was printed has the envelope for the register's address, and the warning that's due or none if none is. Nobody else starts a deadline, except by mailing a page with the 30-day warning. A deadline that an earlier build started may have had no warning.
-- Only tested: that staff are shown the page that's recorded, the warning's words, an envelope's lines after the name and the street, and that the route accepts a printing that's still right.
 
 **4. One main home**
 - Proved: no two of an account's main homes share a day. Entering a code starts a home today, or a main home on the day after another one's last. Only a new main home ends a home elsewhere, and only the old main one. Moving out leaves their other homes alone.
@@ -118,7 +116,11 @@ What's proved *for every change* is in `State.rules`. It covers each route and j
 
 Of the weighing, it's proved that it spares whoever was seen last, and a household that fits and moved in within 30 days. It's also proved, of the saved rows, that weighing a newcomer puts in doubt anyone in good standing who wasn't seen in the year before they came, or in the 30 days before if the dwelling is for one or two. Weighing a returned letter is proved to doubt just those in good standing whom the rule above names. The rest, including when each weighing is run and with what arrival time, is tested against a plain model over generated histories.
 
-**8. An admin remains**
+**8. A warning first**
+- Proved for every change: a letter is mailed only if its recorded page has the envelope for the register's address, and the warning that's due or none if none is. Nobody else starts a deadline, except by mailing a page with the 30-day warning. A deadline that an earlier build started may have had no warning.
+- Only tested: that the recorded page is the one that staff were given to print, the warning's words, an envelope's lines after the name and the street, and that the route accepts a printing that's still right.
+
+**9. An admin remains**
 - Only tested: that the last admin can't leave or be dismissed, over generated histories and with admins leaving at once. package.stet keeps other modules from removing an account. An admin's request to leave reads the accounts until it finds another admin, and other writes wait for that.
 
 Crashes, disk faults and simultaneous requests are tested in simulation. The proofs trust the server library's store, its sign-in and the clock. They say nothing of a call that panics, or of how long a reply takes.
