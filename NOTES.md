@@ -6,10 +6,13 @@
 3. Nobody else can end my credential without a chance to reconfirm: a letter is mailed to me, and I have 30 days to answer it.
 4. I never have two main homes on the same day.
 5. A service learns only whether I live in its district, and only if it's approved and I let it ask.
-6. Other residents can't read or change my homes, my letters or my passes, except that someone in good standing at my dwelling can raise and settle my doubts there. Raising one withdraws the codes that were mailed to me there, and prepares a letter if none is waiting. Settling one withdraws that letter if it hasn't been mailed.
+6. Other residents can't read or change my homes, my letters or my passes, except that someone in good standing at my dwelling can raise and settle my doubts there. Raising one withdraws the codes that were mailed to me there and any unmailed renewal letter, and prepares a letter if no other is waiting. Settling one withdraws the registry's letter if it hasn't been mailed. The registry itself may start a renewal that's due, and record that a deadline has passed, and nothing else.
 7. A doubt can't hang or vanish. I have a letter waiting or a deadline, and only my code or a housemate's word settles it.
 8. My time to reconfirm starts only with a letter that warns me, at the address that's on the register when it's mailed.
 9. Deleting an account never leaves the registry without an admin.
+10. If I'm in good standing on my due day, my renewal starts, and it never starts earlier. Only my code or a housemate's word moves that day.
+11. From the 730th day after my own last code there, only a new code of mine puts me back in good standing.
+12. A renewal ends my credential only after a letter has warned me, and I've had 30 days to answer.
 
 ## Other rules
 - A typed address needs its street line, and may add the apartment, the town and the postcode. Case, accents, punctuation and common English abbreviations don't matter. A misspelled or extra word, such as a state, matches nothing. A raised digit or a fraction is a number of its own, so "12²" is read as "12 2", and "12½" as "12 1/2".
@@ -21,22 +24,28 @@
 - Printing a letter again spoils its earlier code. Staff can't print their own letters, or discard one to someone who's in doubt there.
 - A printing can't be marked as mailed if printing the letter now would give another envelope or other words, as after a correction, or a doubt that began, changed or ended. Staff print it again, as they do one from a build that didn't warn. A letter that's already mailed keeps its code and its deadline.
 - A code ignores case, spaces and hyphens, and works only for the account that it was sent to.
-- Entering a code for a dwelling, moving out of it or replacing it as a main home withdraws that person's other letters there. A new doubt withdraws the ones that are already mailed. A withdrawn letter that comes back counts like any other.
+- Entering a code for a dwelling, moving out of it or replacing it as a main home withdraws that person's other letters there. A new doubt withdraws the ones that are already mailed, unless it's a renewal. A withdrawn letter that comes back counts like any other.
 - Changing a home between main and second takes a new letter, and doesn't make its holder a newcomer. Second homes count toward a dwelling's size.
 - Asking for another letter doesn't extend a deadline. After the deadline, its code starts a new credential, as a newcomer's does.
 - Someone in doubt can't confirm a housemate, and a housemate's word doesn't settle a doubt from a returned letter. Trying to confirm a name shows a resident whether that account holds a credential for their own dwelling.
-- Someone in doubt is told whether a newcomer or a returned letter caused it, but not who. Services are still told yes about them.
+- Someone in doubt is told whether a newcomer, a returned letter or a renewal caused it, but not who. Services are still told yes about them.
 - A resident has one pass for each service. It works until they replace it or take it back, or the service is revoked, which is final.
 - A day ends at midnight UTC.
 - Any letter that's printed for someone in doubt at that dwelling warns them, even one that they asked for. It says "Your credential for this address will end unless you enter this code within 30 days of the postmark." Once they have a deadline, it says "by" and their `last_day` instead, and nothing of 30 days. Others may open it, so it names no cause and nobody else.
 - In a returned letter's doubt, the 30 days run even if that letter comes back too. So a resident may get just one letter after a newcomer comes, if another comes back before it's mailed.
 - A second newcomer doesn't add to a doubt. A housemate who has entered a code since the first one can settle it, even if later ones have filled the dwelling.
-- A credential never runs out by itself. Someone who leaves without saying so keeps it until a newcomer or a returned letter puts it in doubt.
+- Each home's renewal is due on the 365th day after its holder was last seen there, or the 730th after their own last code there if that's earlier. It's a doubt like any other, with a renewal letter unless another is waiting. Someone who's already in doubt gets no renewal on top.
+- A housemate's word settles a renewal or a newcomer's doubt only if it leaves the due day after today. Otherwise it still counts toward being seen, and the doubt and its deadline stay.
+- Newcomers and returned letters weigh someone in a renewal as if they were in good standing. If one counts, its doubt replaces the renewal for good, and the deadline waits for a new mailing.
+- Staff's queue has renewal letters after all others.
+- A renewal that fell due while the server was stopped starts once it's running, with one letter however late it is. Until it has started, the home shows as good with its past `renewal_due`, but its holder already can't confirm a housemate.
 
 ### Known limits
 - A typed minus sign is dropped like other punctuation. So if "1" is in the register and "-1" isn't, a claim for "Apt -1" goes to "1".
 - One account is one person. A letter shows that someone gets mail at a dwelling, and not who they are, so a person with two accounts can have two main homes.
 - If a letter is never mailed, the doubt waits and the credential holds. A sole staff member can't print their own, so theirs waits until an admin appoints another account.
+- Someone whose renewal letter is waiting can't ask for another to get ahead in the queue. Their credential holds meanwhile.
+- After a housemate's word, `renewal_due` can show the day of that housemate's last code.
 - Only staff limit pranks, by discarding letters one at a time. The ten letters are for each account, and one network address may make 600 accounts an hour, so it could bury the letters to people in doubt.
 - Staff are trusted. They see the codes that they print, so one of them could give a second account any address. They can also correct a dwelling's address and districts, which changes what services are told about its residents.
 - A deleted account's rows go a moment after the reply, and until then its passes work. A letter to it that comes back later can't be recorded, even as vacant. The server's log keeps the ids of the dwellings that it left or confirmed a housemate at, and of the services that it gave a pass, so the log needs a retention period.
