@@ -29,6 +29,7 @@ pub data HomeView is Json {
   holds_today: Bool,
   first_day: time.Date,
   last_day: time.Date?,
+  renewal_due: time.Date?,
 }
 
 fn view(state: State, credential: Credential, today: Day) -> HomeView {
@@ -45,6 +46,11 @@ fn view(state: State, credential: Credential, today: Day) -> HomeView {
     holds_today: credential.holds_on(today),
     first_day: days.date(credential.first_day),
     last_day: credential.last_day().map(days.date),
+    renewal_due: if credential.standing is :good {
+      days.date(credential.renewal_day())
+    } else {
+      none
+    },
   }
 }
 

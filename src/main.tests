@@ -2,6 +2,7 @@
 import json
 import random
 import tasks
+import time
 import server/access_test { Customer }
 import server/request_search
 import server/scenarios { Reply, TestClient, anonymous, as_user, day, kill, start, wait }
@@ -804,6 +805,52 @@ test "a housemate's word is as fresh as their own code, and no fresher" with sce
     // Di hasn't entered a code since Ed came.
     expect vouch(log_in("di"), house, "cy").status() == 204
     expect statuses(log_in("cy")) == ["in_doubt"]
+  })
+}
+
+// ## Renewals
+
+// Lets time pass until this day has just begun.
+fn wait_until(date: Str) {
+  midnight = time.parse("{date}T00:00:00Z") else panic("it's a date")
+  wait(midnight + 1s - Moment.from_ms(scenarios.checkpoint().at), jumps: 4)
+}
+
+// Describes one of the resident's homes, as in "in_doubt doubted_for=renewal last_day=2028-04-01".
+fn standing(name: Str, at: Int = 0) -> Text {
+  homes = json.parse(log_in(name).get("/homes").body)
+  home = homes.at("homes").item(at)
+  var words = copy home.at("status").text()
+  for field in ["doubted_for", "last_day", "renewal_due"] {
+    if home.at(field).opt_text() is some(value) { words.add(" {field}={value}") }
+  }
+
+  words
+}
+
+// On 2027-03-01, Ann enters a code for a main home in a dwelling for four. Returns its id.
+fn house_ann() -> Text {
+  house = add_dwelling("12 Oak Street", size: 4)
+  move_in(sign_up("ann"), "12 Oak St")
+  house
+}
+
+test "each home in good standing shows its own due day, which an early code moves" with scenarios {
+  with_server(() => {
+    (_, elm) = (house_ann(), add_dwelling("9 Elm Road", size: 1))
+    wait_until("2027-06-01")
+    ann = log_in("ann")
+    expect enter(ann, get_code(ann, "9 Elm Rd"), "second").text_at("renewal_due") == "2028-05-31"
+    expect standing("ann") == "good renewal_due=2028-02-29"
+
+    wait_until("2027-06-03")
+    expect enter(ann, get_code(ann, "12 Oak St"), none).text_at("renewal_due") == "2028-06-02"
+    expect standing("ann", 1) == "good renewal_due=2028-05-31"
+
+    move_in(sign_up("bob"), "9 Elm Rd")
+    expect standing("ann", 1) == "in_doubt doubted_for=newcomer"
+    expect ann.delete("/homes/{elm}").status() == 204
+    expect standing("ann", 1) == "moved_out last_day=2027-06-03"
   })
 }
 

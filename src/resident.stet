@@ -52,6 +52,18 @@ pub fn Credential.is_open(self) -> Bool { @standing is not :ended(_) }
 // The latest time for which there's evidence that they live there.
 pub fn Credential.seen_at(self) -> Moment { max(@confirmed_at, @vouched_at else @confirmed_at) }
 
+// A housemate's word can put a renewal off, but everyone enters a code of their own in two years.
+const renewal_days_after_seen = 365
+const renewal_days_after_code = 730
+
+// The day on which they're asked to renew, if they're in good standing then.
+pub fn Credential.renewal_day(self) -> Day {
+  min(
+    days.day_of(@seen_at()) + renewal_days_after_seen,
+    days.day_of(@confirmed_at) + renewal_days_after_code,
+  )
+}
+
 fn Credential.ended(self, reason: Reason, last_day: Day) -> Credential {
   Credential { ..self, standing: :ended(Ending { reason, last_day }) }
 }

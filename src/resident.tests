@@ -45,3 +45,12 @@ test "a clock that's set back gives no day a second main home" {
   ann.enter("elm", :main, 15)
   expect ann.homes_on(15) == ["oak main"] and ann.homes_on(21) == ["elm main"]
 }
+
+test "a renewal is due a year after they were seen, or two after their own code if that's sooner" {
+  (word_from, due) = each((5, 375), (10, 375), (11, 376), (374, 739), (375, 740), (376, 740))
+  var ann = Resident {}
+  ann.confirm("oak", :main, "Ann", days.start(10) + each(0s, 24h - 1ms))
+  expect ann.credentials[0].renewal_day() == 375
+  _ = ann.accept_housemate("oak", days.start(word_from))
+  expect ann.credentials[0].renewal_day() == due
+}
