@@ -18,6 +18,14 @@ pub fn add_routes(edit router: http.Router<Text>) {
   router.background(() => {
     jobs.when_due(database, state => state.residents.times(it => it.overdue), registry.end_overdue)
   })
+
+  router.background(() => {
+    jobs.when_due(
+      database,
+      state => state.residents.times(it => it.renewal),
+      registry.start_renewals,
+    )
+  })
 }
 
 pub data HomeView is Json {

@@ -23,8 +23,9 @@ pub type Status =
   | withdrawn
   | spoiled(mailed_at: Moment)
 
-// The resident asks for a letter by a claim. The registry sends one when it's in doubt.
-pub type Purpose = requested | reconfirmation
+// The resident asks for a letter by a claim. The registry sends one when it's in doubt, or when a
+// renewal is due.
+pub type Purpose = requested | reconfirmation | renewal
 
 // When a letter says that its addressee's credential will end, unless they enter the code.
 pub type Warning = counted_from_postmark | deadline(Day)
@@ -70,6 +71,11 @@ pub fn Letter.reconfirmation(
   claim result.purpose is :reconfirmation
 
   Letter { person, dwelling, addressee, purpose: :reconfirmation, prepared_at: now }
+}
+
+// `State.rules` only lets this be saved as the person's renewal starts there.
+pub fn Letter.renewal(person: Str, dwelling: Str, take addressee: Line, now: Moment) -> Letter {
+  Letter { person, dwelling, addressee, purpose: :renewal, prepared_at: now }
 }
 
 pub fn Letter.is_unmailed(self) -> Bool { @status is :waiting | :printed(_) }

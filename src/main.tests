@@ -854,6 +854,121 @@ test "each home in good standing shows its own due day, which an early code move
   })
 }
 
+// Returns the addressee and the purpose of each letter that's waiting, in the queue's order.
+fn queue() -> List<Text> {
+  page = log_in("chief").get("/letters")
+  List.filled_by(page.int_at("letters.size"), at => {
+    (id, name) =
+      (page.text_at("letters.{at}.id"), page.text_at("letters.{at}.name").trim_prefix("Resident "))
+    letters = json.parse(log_in(name).get("/claims").body)
+    letter = letters.at("claims").items().first_where(it => it.at("id").text() == id)
+      else panic("it's theirs")
+    "{name} {letter.at("purpose").text()}"
+  })
+}
+
+// Mails Ann's renewal letter on 2028-03-02, and returns its code.
+fn mail_anns_renewal() -> Text {
+  wait_until("2028-03-02")
+  code = mail(last_letter(log_in("ann")))
+  expect standing("ann") == "in_doubt doubted_for=renewal last_day=2028-04-01"
+  code
+}
+
+test "a renewal starts as its day begins, and ends the credential 30 days after a warning"
+    with scenarios {
+  with_server(() => {
+    (_, library) = (house_ann(), approve("north"))
+    wait_until("2028-02-28")
+    wait(day - 1m, jumps: 4)
+    expect standing("ann") == "good renewal_due=2028-02-29" and queue().is_empty()
+
+    wait_until("2028-02-29")
+    expect standing("ann") == "in_doubt doubted_for=renewal" and queue() == ["ann renewal"]
+    id = last_letter(log_in("ann"))
+    expect refusal(log_in("chief").delete("/letters/{id}")) == "409 letter_needed"
+    expect print(id).text_at("text").contains(first_warning)
+
+    _ = mail_anns_renewal()
+    wait_until("2028-04-01")
+    expect library.accepts("ann")
+    wait_until("2028-04-02")
+    expect not library.accepts("ann") and standing("ann") == "not_reconfirmed last_day=2028-04-01"
+  })
+}
+
+test "a renewal's code keeps the first day, and leaves a second home alone" with scenarios {
+  with_server(() => {
+    (_, _) = (house_ann(), add_dwelling("9 Elm Road"))
+    wait_until("2027-06-01")
+    move_in(log_in("ann"), "9 Elm Rd", "second")
+    code = mail_anns_renewal()
+    expect standing("ann", 1) == "good renewal_due=2028-05-31"
+
+    wait_until("2028-03-10")
+    expect enter(log_in("ann"), code, none).text_at("first_day") == "2027-03-01"
+    expect standing("ann") == "good renewal_due=2029-03-10"
+    expect standing("ann", 1) == "good renewal_due=2028-05-31"
+  })
+}
+
+test "a renewal spares a code that was asked for early" with scenarios {
+  with_server(() => {
+    _ = house_ann()
+    wait_until("2028-02-25")
+    code = get_code(log_in("ann"), "12 Oak St")
+    wait_until("2028-02-29")
+    expect standing("ann") == "in_doubt doubted_for=renewal" and queue() == ["ann renewal"]
+
+    wait_until("2028-03-01")
+    expect enter(log_in("ann"), code, none).status() == 200
+    expect standing("ann") == "good renewal_due=2029-03-01" and queue().is_empty()
+  })
+}
+
+test "a letter that's already waiting serves for a renewal, and renewals don't count toward the ten"
+    with scenarios {
+  with_server(() => {
+    _ = house_ann()
+    for number in 0..=9 { _ = add_dwelling("{number} Elm Road") }
+    move_in(log_in("ann"), "0 Elm Road", "second")
+    wait_until("2028-02-28")
+    asked = claim_address(log_in("ann"), "12 Oak St").text_at("id")
+    expect has_usual_words(print(asked), asked)
+
+    wait_until("2028-02-29")
+    expect statuses(log_in("ann")) == ["in_doubt", "in_doubt"]
+    expect queue() == ["ann requested", "ann renewal"]
+    expect refusal(mark_mailed(asked, 1)) == "409 stale_printing"
+    for number in 1..=9 {
+      expect claim_address(log_in("ann"), "{number} Elm Road").status() == 201
+    }
+  })
+}
+
+// Ann still has her home, and Eve moved out of hers on 2027-09-01. The server is stopped.
+fn start_years_later() {
+  wait_until("2030-01-15")
+  for _ in 0..2 {
+    start([])
+    expect scenarios.becomes_true(5s, () => standing("ann") == "in_doubt doubted_for=renewal")
+    expect approve("north").accepts("ann") and queue() == ["ann renewal"]
+    expect standing("eve") == "moved_out last_day=2027-09-01"
+  }
+}
+
+test "a renewal that fell due while the server was stopped starts once, with one letter"
+    with scenarios {
+  with_server(() => {
+    (_, elm) = (house_ann(), add_dwelling("9 Elm Road"))
+    move_in(sign_up("eve"), "9 Elm Rd")
+    wait_until("2027-09-01")
+    expect log_in("eve").delete("/homes/{elm}").status() == 204
+    kill()
+    start_years_later()
+  })
+}
+
 // ## Services
 
 data LocalService { id: Text, client: TestClient }

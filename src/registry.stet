@@ -200,7 +200,9 @@ pub fn confirm_housemate(edit state: State, tx: Tx, dwelling: Str, person: Text?
   claim if succeeds and person is some(housemate) { withdraws_spares(old state, state, housemate) }
 
   own = error.found(state.resident(tx.user_id, tx.now).at(dwelling))
-  if own.standing is not :good {
+
+  // A due day counts even if the job that starts the renewal is late.
+  if own.standing is not :good or own.needs_renewal(days.day_of(tx.now)) {
     fail error.conflict("reconfirm your own address first", code: "in_doubt")
   }
 
@@ -294,6 +296,20 @@ fn ask_to_reconfirm(edit state: State, edit tx: Tx, person: Str, held: Credentia
   if not has_unmailed_letter(state, person, held.dwelling) {
     letter = Letter.reconfirmation(person, held.dwelling, held.name, tx.now)
     state.letters.insert(tx.new_id(), letter)
+  }
+}
+
+// A job calls this as a due day begins, or as soon after as it can. Codes that are in the mail are
+// spared, since the resident may have asked for one to renew early.
+pub fn start_renewals(edit state: State, edit tx: Tx, person: Str) {
+  var resident = state.resident(person, tx.now)
+  due = resident.credentials.filter(held => held.needs_renewal(days.day_of(tx.now)))
+  resident.start_renewals(tx.now)
+  state.residents.put(person, resident)
+  for held in due {
+    if not has_unmailed_letter(state, person, held.dwelling) {
+      state.letters.insert(tx.new_id(), Letter.renewal(person, held.dwelling, held.name, tx.now))
+    }
   }
 }
 

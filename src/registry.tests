@@ -4,6 +4,7 @@ import random
 import ./access
 import ./address { Address }
 import ./answers
+import ./letter { Purpose }
 import ./state { Counts, Dwelling, Pass, Service }
 
 const people: List<Text> = ["ann", "bo", "cy", "di"]
@@ -26,8 +27,10 @@ data Stay {
   last_day: Int? = none,
   is_over: Bool = false,
   doubted_at: Int? = none,
-  was_returned: Bool = false,
+  cause: Cause? = none,
 }
+
+fn Stay.due_day(self) -> Int { min(@seen / per_day + 365, @confirmed / per_day + 730) }
 
 data Sent { id: Text, code: Text, person: Text, place: Text, at: Int, is_live: Bool = true }
 
@@ -37,7 +40,7 @@ data Sheet { postcode: Int, warns: Bool, last_day: Int? }
 data Model {
   now: Int = 0,
   stays: List<Stay> = [],
-  queue: Map<(Text, Text), Bool> = Map(),  // whether the person asked for the letter
+  queue: Map<(Text, Text), Purpose> = Map(),
   sent: List<Sent> = [],
   in_mail: Set<Text> = Set(),  // Whatever happens to its code, a letter that's out can come back.
   claims: List<(Text, Int)> = [],
@@ -63,7 +66,7 @@ fn Model.ask(edit self, person: Str, place: Str) -> Bool {
   recent = @claims.count(((who, at)) => who == person and @now - at < 30 * per_day)
   if recent >= 10 or @queue.has((person, place)) { return false }
   @claims.push((person, @now))
-  @queue[(person, place)] = true
+  @queue[(person, place)] = :requested
   true
 }
 
@@ -104,11 +107,21 @@ fn Model.leave(edit self, person: Str, place: Str) -> Bool {
   true
 }
 
-fn Model.doubt(edit self, at: Int, was_returned: Bool) {
+fn Model.doubt(edit self, at: Int, cause: Cause) {
   stay = copy @stays[at]
   if stay.doubted_at is none { @spoil_codes(stay.person, stay.place) }
-  @stays[at] = Stay { ..stay, doubted_at: @now, was_returned, last_day: none }
-  _ = @queue.get_or_insert((stay.person, stay.place), false)
+  @stays[at] = Stay { ..stay, doubted_at: @now, cause, last_day: none }
+  _ = @queue.get_or_insert((stay.person, stay.place), :reconfirmation)
+}
+
+fn Model.start_renewals(edit self, person: Str) {
+  for at, stay in copy @stays {
+    if stay.person != person or stay.is_over or stay.doubted_at is not none { continue }
+    if stay.due_day() <= @today() {
+      @stays[at] = Stay { ..stay, doubted_at: @now, cause: :renewal }
+      _ = @queue.get_or_insert((person, stay.place), :renewal)
+    }
+  }
 }
 
 fn Model.enter(edit self, letter: Sent, is_main: Bool) -> Bool {
@@ -155,7 +168,7 @@ fn Model.weigh(edit self, place: Str) {
       or 2 * here.count(other => other.arrived - stay.seen > 30 * per_day) >= size
       or @now - stay.seen > 365 * per_day
     if is_due and stay.doubted_at is none and @find(stay.person, place) is some(at) {
-      @doubt(at, false)
+      @doubt(at, :newcomer)
     }
   }
 }
@@ -165,9 +178,14 @@ fn Model.send_back(edit self, index: Int, is_vacant: Bool) -> Bool {
   if not @in_mail.swap_remove(letter.id) { return false }
   @sent[index].is_live = false
   for at, stay in copy @stays {
-    if stay.is_over or stay.place != letter.place or stay.was_returned { continue }
+    if stay.is_over
+        or stay.place != letter.place
+        or stay.cause is some(:returned_letter | :renewal) {
+      continue
+    }
+
     if (is_vacant or stay.person == letter.person) and stay.confirmed < letter.at {
-      @doubt(at, true)
+      @doubt(at, :returned_letter)
     }
   }
 
@@ -177,13 +195,13 @@ fn Model.send_back(edit self, index: Int, is_vacant: Bool) -> Bool {
 fn Model.vouch(edit self, person: Str, other: Str, place: Str) -> Bool {
   own = copy @stays[@find(person, place) else return false]
   at = @find(other, place) else return false
-  if person == other or own.doubted_at is not none { return false }
+  if person == other or own.doubted_at is not none or own.due_day() <= @today() { return false }
   @stays[at].seen = max(@stays[at].seen, own.confirmed)
   if @stays[at].doubted_at is some(since)
       and since <= own.confirmed
-      and not @stays[at].was_returned {
-    @stays[at] = Stay { ..@stays[at], doubted_at: none, last_day: none }
-    if @queue.get((other, place)) == some(false) { _ = @queue.swap_remove((other, place)) }
+      and @stays[at].cause is some(:newcomer) {
+    @stays[at] = Stay { ..@stays[at], doubted_at: none, cause: none, last_day: none }
+    if @queue.get((other, place)) != some(:requested) { _ = @queue.swap_remove((other, place)) }
   }
 
   true
@@ -297,11 +315,19 @@ fn World.enter(edit self, letter: Sent, kind: Kind) {
   expect is_accepted == @model.enter(letter, kind is :main)
 }
 
+// Runs the job for each person whom the index has as due.
+fn World.start_renewals(edit self) {
+  for person in @state.residents.all_by(it => it.renewal.index).through(@now()).keys() {
+    expect @change("", (state, tx) => start_renewals(edit state, edit tx, person))
+    @model.start_renewals(person)
+  }
+}
+
 fn World.take_step(edit self, edit rng: random.Rng) {
   (person, other) = (people[rng.below(people.size)], people[rng.below(people.size)])
   (place, kind) = (sizes.keys()[rng.below(sizes.size)], Kind.all[rng.below(2)])
   recent = @model.sent.size - 1 - rng.below(4)
-  match rng.below(21) {
+  match rng.below(22) {
     0..=2 => {
       @ask(person, place)
       @mail(person, place)
@@ -323,7 +349,10 @@ fn World.take_step(edit self, edit rng: random.Rng) {
       is_accepted = @change(person, (state, tx) => move_out(edit state, tx, place))
       expect is_accepted == @model.leave(person, place)
     }
-    12 => @model.pass_time([1, 1, 29, 30, 31, 365][rng.below(6)] * per_day)
+    12 => {
+      @model.pass_time([1, 1, 29, 30, 31, 335, 364, 365][rng.below(8)] * per_day)
+      if rng.below(4) > 0 { @start_renewals() }  // Otherwise the job is late.
+    }
     13..=14 => {
       // This leaves a letter in the mail, for later steps to overtake.
       @ask(person, place)
@@ -336,6 +365,7 @@ fn World.take_step(edit self, edit rng: random.Rng) {
     }
     17..=18 => for one in people { @mail_printing(one, place) }
     19 => @correct(place, 40_100 + rng.below(2))
+    20 => @start_renewals()
     else => expect @change("", (state, tx) => end_overdue(edit state, edit tx, person))
   }
 }
@@ -355,11 +385,14 @@ fn World.compare(self, person: Str, place: Str) {
   stay = @model.find(person, place).map(at => @model.stays[at])
   is_doubted = held?.standing is some(:doubted(_))
   expect held.map(it => it.last_day()) == stay.map(it => it.last_day)
+  expect held.map(it => it.renewal_day()) == stay.map(it => it.due_day())
   expect is_doubted == (stay?.doubted_at is not none)
+  if held?.standing is some(:doubted(doubt)) { expect stay?.cause == some(doubt.cause) }
 
   // A doubt can't hang for ever. It has a deadline, or else a letter that will set one.
   is_queued = has_unmailed_letter(@state, person, place)
   expect is_queued == @model.queue.has((person, place))
+  expect @queued(person, place).map(((_, it)) => it.purpose) == @model.queue.get((person, place))
   if is_doubted { expect is_queued or held?.last_day() is not none }
 }
 

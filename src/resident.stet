@@ -7,7 +7,7 @@ import ./letter { Mailing }
 
 pub type Kind = main | second
 
-pub type Cause = newcomer | returned_letter
+pub type Cause = newcomer | returned_letter | renewal
 
 // There's no deadline until a letter has been mailed. The credential holds through that day.
 pub data Doubt { cause: Cause, since: Moment, deadline: Day? = none }
@@ -62,6 +62,11 @@ pub fn Credential.renewal_day(self) -> Day {
     days.day_of(@seen_at()) + renewal_days_after_seen,
     days.day_of(@confirmed_at) + renewal_days_after_code,
   )
+}
+
+// Someone who's already in doubt gets no renewal on top.
+pub fn Credential.needs_renewal(self, today: Day) -> Bool {
+  @standing is :good and @renewal_day() <= today
 }
 
 fn Credential.ended(self, reason: Reason, last_day: Day) -> Credential {
@@ -344,6 +349,22 @@ pub fn Resident.accept_housemate(edit self, dwelling: Str, their_code_at: Moment
   }
 
   settles
+}
+
+// The first day on which one of their credentials needs a renewal.
+pub fn Resident.next_renewal_day(self) -> Day? {
+  @credentials.filter(held => held.standing is :good).map(held => held.renewal_day()).min()
+}
+
+// Asks them to reconfirm each credential whose renewal is due. Those hold meanwhile.
+pub fn Resident.start_renewals(edit self, now: Moment) {
+  @credentials = @credentials.map(held => {
+    if held.needs_renewal(days.day_of(now)) {
+      Credential { ..held, standing: :doubted(Doubt { cause: :renewal, since: now }) }
+    } else {
+      held
+    }
+  })
 }
 
 pub spec fn Credential.as_of(self, today: Day) -> Credential {

@@ -72,7 +72,35 @@ pub fn Change.calls_for(self, letter: Letter) -> Bool {
     :requested => letter.person == @user_id
     :reconfirmation =>
       holds(@after, letter.person, letter.dwelling, held => held.standing is :doubted(_))
+    :renewal => @calls_for_renewal(letter)
   }
+}
+
+// Whether this is a renewal letter to someone whose renewal starts now, and who had none waiting.
+pub fn Change.calls_for_renewal(self, letter: Letter) -> Bool {
+  (earlier, current) = @credentials(letter.person)
+  letter.purpose is :renewal
+    and not has_letter_waiting(@before, letter.person, letter.dwelling)
+    and any at, credential in current {
+      credential.dwelling == letter.dwelling
+        and earlier.get(at) is some(was)
+        and @starts_renewal(was, credential)
+    }
+}
+
+// Whether the registry itself starts a renewal that's due, and changes nothing else about the home.
+fn Change.starts_renewal(self, was: Credential, credential: Credential) -> Bool {
+  @user_id == ""
+    and was.standing is :good
+    and is_due(was, days.day_of(@now))
+    and credential
+      == Credential { ..was, standing: :doubted(Doubt { cause: :renewal, since: @now }) }
+}
+
+fn is_due(credential: Credential, today: Day) -> Bool {
+  since_code = today - days.day_of(credential.confirmed_at)
+  has_recent_word = credential.vouched_at is some(at) and today - days.day_of(at) < 365
+  since_code >= if has_recent_word { 730 } else { 365 }
 }
 
 // Each credential that the change adds or renews is backed by a letter that it uses up.
@@ -183,12 +211,14 @@ pub fn Change.has_business_with(self, person: Str, dwelling: Str) -> Bool {
   @user_id == person or @is_staff or holds(@after, @user_id, dwelling, own => own.standing is :good)
 }
 
-// Any change may also record that a deadline has passed, which alters no day.
+// Any change may also record that a deadline has passed, and the registry may start a renewal.
+// Neither alters any day.
 pub fn Change.leaves_other_homes(self, person: Str) -> Bool {
   (earlier, current) = @credentials(person)
   every at, credential in current {
     @has_business_with(person, credential.dwelling)
-      or (earlier.get(at) is some(was) and (credential == was or @is_lapse(was, credential)))
+      or (earlier.get(at) is some(was)
+        and (credential == was or @is_lapse(was, credential) or @starts_renewal(was, credential)))
   }
 }
 

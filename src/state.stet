@@ -41,7 +41,14 @@ pub LetterIndexes is store.Indexes<Text, Letter> {
   }
 }
 
-pub data ResidentIndexes { dwelling: store.Index<Text>, overdue: store.Due }
+// This tells the renewals' job from the deadlines'.
+pub data Renewals {}
+
+pub data ResidentIndexes {
+  dwelling: store.Index<Text>,
+  overdue: store.Due,
+  renewal: store.Due<Renewals>,
+}
 
 pub ResidentIndexes is store.Indexes<Text, Resident> {
   fn add_keys(edit self, _id: Text, resident: Resident) {
@@ -55,6 +62,7 @@ pub ResidentIndexes is store.Indexes<Text, Resident> {
     for credential in open { @dwelling.add(credential.dwelling) }
     deadline = open.filter_map(credential => credential.last_day()).min()
     @overdue.add(deadline.map(day => days.start(day + 1)))
+    @renewal.add(resident.next_renewal_day().map(days.start))
   }
 }
 
@@ -323,8 +331,10 @@ pub State is saved_state.Stored {
       before.residents,
       (person, _, _) => change.leaves_other_homes(person),
     )
-      and letters.all_changes(before.letters, (_, _, letter) => {
-        letter is not some(kept) or change.has_business_with(kept.person, kept.dwelling)
+      and letters.all_changes(before.letters, (_, was, letter) => {
+        letter is not some(kept)
+          or change.has_business_with(kept.person, kept.dwelling)
+          or (was is none and change.calls_for_renewal(kept))
       })
 
     kept_strangers_keep_out =

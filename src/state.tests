@@ -363,6 +363,39 @@ test "only a resident of the same dwelling can change someone's home or their le
   expect before.broken("", 0, state => state.edit_ann(ann => ann.end_overdue(today))) == ""
 }
 
+// Ann is in good standing at "oak", with no letters. She entered her code this many days ago.
+fn state_with_code(days_ago: Int) -> State {
+  var state = State {}
+  state.dwellings.put("oak", oak_street())
+  state.add_resident("ann", "oak", today - days_ago)
+  state
+}
+
+fn State.start_renewal(edit self) {
+  @edit_ann(ann => ann.put_in_doubt("oak", :renewal, now))
+  @letters.put("renewal", Letter.renewal("ann", "oak", "Ann", now))
+}
+
+test "the registry may start a renewal that's due, with one letter, and do nothing else" {
+  rule = "a stranger can't change someone's home or their letters"
+  var before = state_with_code(365)
+  expect before.broken("", 0, state => state.start_renewal()) == ""
+  expect before.broken("", 0, state => {
+    state.edit_ann(ann => ann.put_in_doubt("oak", :newcomer, now))
+    state.letters.put("new", Letter.reconfirmation("ann", "oak", "Ann", now))
+  }) == rule
+
+  before.request_letter("spare", "ann")
+  expect before.broken("", 0, state => state.withdraw("spare")) == rule
+
+  new_rule = "a new letter is for the caller's claim, or for a doubt"
+  expect before.broken("", 0, state => state.start_renewal()) == new_rule
+  expect state_with_code(364).broken("", 0, state => state.start_renewal()) == new_rule
+  expect state_with_code(365).broken("", 0, state => {
+    state.letters.put("new", Letter.renewal("ann", "oak", "Ann", now))
+  }) == new_rule
+}
+
 test "dwellings, services and passes are changed only by those who may" {
   expect broken("sam", 1, state => state.dwellings.put("elm", oak_street())) == ""
   expect broken("ann", 0, state => state.dwellings.put("elm", oak_street())) != ""
