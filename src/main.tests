@@ -946,6 +946,53 @@ test "a letter that's already waiting serves for a renewal, and renewals don't c
   })
 }
 
+test "a newcomer's doubt replaces a renewal, with its deadline and its code" with scenarios {
+  with_server(() => {
+    house = house_ann()
+    code = mail_anns_renewal()
+    wait_until("2028-03-20")
+    move_in(sign_up("cyd"), "12 Oak St")
+    expect standing("ann") == "in_doubt doubted_for=newcomer" and queue() == ["ann reconfirmation"]
+    expect refusal(enter(log_in("ann"), code)) == "422 wrong_code"
+
+    expect vouch(log_in("cyd"), house, "ann").status() == 204
+    expect standing("ann") == "good renewal_due=2029-02-28"
+  })
+}
+
+test "a returned letter's doubt replaces a renewal, and its deadline moves only once"
+    with scenarios {
+  with_server(() => {
+    (_, _) = (house_ann(), mail_anns_renewal())
+    wait_until("2028-03-08")
+    expect send_back(last_letter(log_in("ann"))).status() == 204
+    expect standing("ann") == "in_doubt doubted_for=returned_letter"
+
+    wait_until("2028-03-09")
+    _ = mail(last_letter(log_in("ann")))
+    expect standing("ann") == "in_doubt doubted_for=returned_letter last_day=2028-04-08"
+    wait_until("2028-03-15")
+    expect send_back(last_letter(log_in("ann"))).status() == 204 and queue().is_empty()
+    expect standing("ann") == "in_doubt doubted_for=returned_letter last_day=2028-04-08"
+  })
+}
+
+test "a newcomer or a returned letter that doesn't count leaves a renewal as it was"
+    with scenarios {
+  with_server(() => {
+    _ = house_ann()
+    wait_until("2028-02-29")
+    code = mail(last_letter(log_in("ann")))
+
+    // She was seen at nine in the morning, which is just under 365 days ago.
+    move_in(sign_up("cyd"), "12 Oak St")
+    _ = get_code(sign_up("bob"), "12 Oak St")
+    expect send_back(last_letter(log_in("bob"))).status() == 204
+    expect standing("ann") == "in_doubt doubted_for=renewal last_day=2028-03-30"
+    expect queue().is_empty() and enter(log_in("ann"), code).status() == 200
+  })
+}
+
 // Ann still has her home, and Eve moved out of hers on 2027-09-01. The server is stopped.
 fn start_years_later() {
   wait_until("2030-01-15")

@@ -187,7 +187,7 @@ fn weigh_newcomer(edit state: State, edit tx: Tx, dwelling: Str) {
       }
     }
 
-    if person == tx.user_id or credential.standing is not :good { continue }
+    if person == tx.user_id or not credential.is_unchallenged() { continue }
     if weighing.must_reconfirm(occupants[at], occupants, size) {
       ask_to_reconfirm(edit state, edit tx, person, credential, :newcomer)
     }
@@ -288,9 +288,12 @@ fn ask_to_reconfirm(edit state: State, edit tx: Tx, person: Str, held: Credentia
     resident => resident.put_in_doubt(held.dwelling, cause, tx.now),
   )
 
-  // A code that was mailed before the doubt arose says nothing about where they live now.
-  if held.standing is :good {
-    withdraw_letters(edit state, person, held.dwelling, letter => not letter.is_unmailed())
+  // A code that was mailed before the doubt arose says nothing about where they live now. A
+  // renewal letter would wait at the back of the queue, so it's replaced.
+  if held.is_unchallenged() {
+    withdraw_letters(edit state, person, held.dwelling, letter => {
+      not letter.is_unmailed() or letter.purpose is :renewal
+    })
   }
 
   if not has_unmailed_letter(state, person, held.dwelling) {

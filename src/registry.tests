@@ -109,7 +109,11 @@ fn Model.leave(edit self, person: Str, place: Str) -> Bool {
 
 fn Model.doubt(edit self, at: Int, cause: Cause) {
   stay = copy @stays[at]
-  if stay.doubted_at is none { @spoil_codes(stay.person, stay.place) }
+  if stay.cause is none | some(:renewal) { @spoil_codes(stay.person, stay.place) }
+  if @queue.get((stay.person, stay.place)) == some(:renewal) {
+    _ = @queue.swap_remove((stay.person, stay.place))
+  }
+
   @stays[at] = Stay { ..stay, doubted_at: @now, cause, last_day: none }
   _ = @queue.get_or_insert((stay.person, stay.place), :reconfirmation)
 }
@@ -167,7 +171,7 @@ fn Model.weigh(edit self, place: Str) {
     is_due = here.count(other => other.seen > stay.seen) >= size
       or 2 * here.count(other => other.arrived - stay.seen > 30 * per_day) >= size
       or @now - stay.seen > 365 * per_day
-    if is_due and stay.doubted_at is none and @find(stay.person, place) is some(at) {
+    if is_due and stay.cause is none | some(:renewal) and @find(stay.person, place) is some(at) {
       @doubt(at, :newcomer)
     }
   }
@@ -178,9 +182,7 @@ fn Model.send_back(edit self, index: Int, is_vacant: Bool) -> Bool {
   if not @in_mail.swap_remove(letter.id) { return false }
   @sent[index].is_live = false
   for at, stay in copy @stays {
-    if stay.is_over
-        or stay.place != letter.place
-        or stay.cause is some(:returned_letter | :renewal) {
+    if stay.is_over or stay.place != letter.place or stay.cause is some(:returned_letter) {
       continue
     }
 

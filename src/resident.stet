@@ -49,6 +49,11 @@ pub fn Credential.holds_on(self, day: Day) -> Bool {
 
 pub fn Credential.is_open(self) -> Bool { @standing is not :ended(_) }
 
+// A renewal is no evidence against anyone, so newcomers and returned letters weigh it as no doubt.
+pub fn Credential.is_unchallenged(self) -> Bool {
+  @standing is :good | :doubted(Doubt { cause: :renewal, .. })
+}
+
 // The latest time for which there's evidence that they live there.
 pub fn Credential.seen_at(self) -> Moment { max(@confirmed_at, @vouched_at else @confirmed_at) }
 

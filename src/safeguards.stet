@@ -164,11 +164,15 @@ pub fn Change.settles_doubts_fairly(self, person: Str) -> Bool {
   }
 }
 
-// A doubt gets one deadline, 30 days off. Only a newcomer's doubt can start again, and only once.
+// A doubt gets one deadline, 30 days off. A renewal can give way to another doubt, and a newcomer's
+// doubt to a returned letter's, but none goes back.
 fn Change.may_become(self, doubt: Doubt, next: Doubt) -> Bool {
   next == doubt
     or (doubt.deadline is none and next == Doubt { ..doubt, deadline: days.day_of(@now) + 30 })
     or (doubt.cause is :newcomer and next == Doubt { cause: :returned_letter, since: @now })
+    or (doubt.cause is :renewal
+      and next.cause is not :renewal
+      and next == Doubt { cause: next.cause, since: @now })
 }
 
 // Whether the caller lives there too, is in no doubt, and has entered a code since a newcomer came.
@@ -184,12 +188,16 @@ fn Change.is_fresh_word(self, person: Str, dwelling: Str, doubt: Doubt) -> Bool 
 }
 
 // A deadline is no chance unless the code works. So nobody else withdraws one that's in the mail,
-// except as a new doubt begins.
+// except as a newcomer or a returned letter raises a new doubt.
 pub fn Change.spares_code(self, was: Letter, letter: Letter) -> Bool {
   not (was.status is :mailed(_) and letter.status is :withdrawn | :spoiled(_))
     or was.person == @user_id
-    or (holds(@before, was.person, was.dwelling, held => held.standing is :good)
-      and holds(@after, was.person, was.dwelling, held => held.standing is :doubted(_)))
+    or (holds(@before, was.person, was.dwelling, held => {
+      held.standing is :good | :doubted(Doubt { cause: :renewal, .. })
+    })
+      and holds(@after, was.person, was.dwelling, held => {
+        held.standing is :doubted(Doubt { cause: :newcomer | :returned_letter, .. })
+      }))
 }
 
 // No change alters where someone has lived up to today, apart from adding a home from today on.

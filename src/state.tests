@@ -308,7 +308,7 @@ test "no word settles a returned letter's doubt, or one whose deadline has passe
   expect before.broken("bo", 0, state => state.add_resident("ann", "oak", 1)) == settling_rule
 }
 
-test "a deadline can't be put off, apart from one second try, and an ending can't be undone" {
+test "a deadline is lifted only for a graver doubt, and an ending can't be undone" {
   expect broken("sam", 1, state => {
     state.mail_letter()
     state.set_deadline(today + 1)
@@ -321,11 +321,13 @@ test "a deadline can't be put off, apart from one second try, and an ending can'
   var before = starting_state()
   before.edit_ann(ann => ann.put_in_doubt("oak", first, days.start(2)))
   before.set_deadline(today)
+  is_graver =
+    (first, second) is (:newcomer, :returned_letter) | (:renewal, :newcomer | :returned_letter)
   expect before.broken(
     "sam",
     1,
     state => state.edit_ann(ann => ann.put_in_doubt("oak", second, now)),
-  ) == if first is :newcomer and second is :returned_letter { "" } else { settling_rule }
+  ) == if is_graver { "" } else { settling_rule }
 
   before.edit_ann(ann => { _ = ann.move_out("oak", today) })
   expect before.broken("ann", 0, state => state.add_resident("ann", "oak", 1)) == settling_rule
@@ -394,6 +396,25 @@ test "the registry may start a renewal that's due, with one letter, and do nothi
   expect state_with_code(365).broken("", 0, state => {
     state.letters.put("new", Letter.renewal("ann", "oak", "Ann", now))
   }) == new_rule
+}
+
+test "a renewal spoils no code, but a doubt that replaces it does" {
+  rule = "nobody else withdraws a mailed code, except for a new doubt"
+  var before = state_with_code(365)
+  before.request_letter("printed", "ann")
+  _ = before.letters.update("printed", it => it.print(code, oak_page()))
+  before.mail_letter()
+  expect before.broken("", 0, state => {
+    state.start_renewal()
+    state.withdraw("printed")
+  }) == rule
+
+  before.start_renewal()
+  expect before.broken("sam", 1, state => state.withdraw("printed")) == rule
+  expect before.broken("sam", 1, state => {
+    state.edit_ann(ann => ann.put_in_doubt("oak", :returned_letter, now))
+    state.withdraw("printed")
+  }) == ""
 }
 
 test "dwellings, services and passes are changed only by those who may" {

@@ -1,5 +1,5 @@
 // Decides who has to confirm again.
-import ./resident { Credential }
+import ./resident { Credential, Doubt }
 
 // Someone who holds a credential for the dwelling. `seen_at` is the latest time for which there's
 // evidence that they live there.
@@ -47,7 +47,7 @@ pub fn must_reconfirm(occupant: Occupant, household: [Occupant], size: Int) -> B
 // Whether a letter that came back calls for a new letter to this resident, and a new deadline.
 pub fn return_counts(held: Credential, mailed_at: Moment) -> Bool {
   match held.standing {
-    :good => held.confirmed_at <= mailed_at
+    :good | :doubted(Doubt { cause: :renewal, .. }) => held.confirmed_at <= mailed_at
 
     // The newcomer may be the one who sent it back, so there's a second try, but not a third.
     :doubted(doubt) => doubt.cause is :newcomer and held.confirmed_at <= mailed_at
