@@ -993,6 +993,58 @@ test "a newcomer or a returned letter that doesn't count leaves a renewal as it 
   })
 }
 
+test "a housemate's word settles a renewal, but not from the 730th day after one's own code"
+    with scenarios {
+  with_server(() => {
+    house = house_ann()
+    wait_until("2027-03-10")
+    move_in(sign_up("bob"), "12 Oak St")
+    wait_until("2028-03-01")
+    expect vouch(log_in("bob"), house, "ann").status() == 204
+    expect standing("ann") == "good renewal_due=2028-03-09" and queue().is_empty()
+    expect log_in("ann").get("/claims").text_at("claims.1.status") == "withdrawn"
+
+    wait_until("2028-03-09")
+    expect standing(each("ann", "bob")) == "in_doubt doubted_for=renewal"
+    expect refusal(vouch(log_in("bob"), house, "ann")) == "409 in_doubt"
+
+    wait_until("2028-03-15")
+    bob = log_in("bob")
+    expect enter(bob, mail(last_letter(bob))).status() == 200
+    expect vouch(bob, house, "ann").status() == 204
+    expect standing("ann") == "good renewal_due=2029-02-28"
+
+    wait_until("2029-03-01")
+    move_in(log_in("bob"), "12 Oak St")
+    expect vouch(log_in("bob"), house, "ann").status() == 204
+    expect standing("ann") == "in_doubt doubted_for=renewal" and queue() == ["ann renewal"]
+
+    _ = mail(last_letter(log_in("ann")))
+    expect vouch(log_in("bob"), house, "ann").status() == 204
+    expect standing("ann") == "in_doubt doubted_for=renewal last_day=2029-03-31"
+  })
+}
+
+test "a housemate's word at the moment that a renewal starts leaves no doubt and no letter"
+    with scenarios {
+  with_server(() => {
+    house = house_ann()
+    wait_until("2027-03-10")
+    move_in(sign_up("bob"), "12 Oak St")
+    wait_until("2028-02-28")
+    bob = log_in("bob")
+    scenarios.move_clock(day)
+    delay = each(0s, 1s, 2s)
+    status = simulate(only: [], () => {
+      wait(delay)
+      vouch(bob, house, "ann").status()
+    })
+
+    wait(5s)
+    expect status == 204 and standing("ann") == "good renewal_due=2028-03-09" and queue().is_empty()
+  })
+}
+
 // Ann still has her home, and Eve moved out of hers on 2027-09-01. The server is stopped.
 fn start_years_later() {
   wait_until("2030-01-15")

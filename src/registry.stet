@@ -199,10 +199,11 @@ fn weigh_newcomer(edit state: State, edit tx: Tx, dwelling: Str) {
 pub fn confirm_housemate(edit state: State, tx: Tx, dwelling: Str, person: Text?) {
   claim if succeeds and person is some(housemate) { withdraws_spares(old state, state, housemate) }
 
+  today = days.day_of(tx.now)
   own = error.found(state.resident(tx.user_id, tx.now).at(dwelling))
 
   // A due day counts even if the job that starts the renewal is late.
-  if own.standing is not :good or own.needs_renewal(days.day_of(tx.now)) {
+  if own.standing is not :good or own.needs_renewal(today) {
     fail error.conflict("reconfirm your own address first", code: "in_doubt")
   }
 
@@ -210,9 +211,9 @@ pub fn confirm_housemate(edit state: State, tx: Tx, dwelling: Str, person: Text?
   var resident = state.resident(housemate, tx.now)
   if housemate == tx.user_id or resident.at(dwelling) is none { fail no_such_housemate() }
 
-  if resident.accept_housemate(dwelling, own.confirmed_at) {
+  if resident.accept_housemate(dwelling, own.confirmed_at, today) {
     withdraw_letters(edit state, housemate, dwelling, letter => {
-      letter.purpose is :reconfirmation and letter.is_unmailed()
+      letter.purpose is :reconfirmation | :renewal and letter.is_unmailed()
     })
   }
 

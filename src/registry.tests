@@ -199,9 +199,10 @@ fn Model.vouch(edit self, person: Str, other: Str, place: Str) -> Bool {
   at = @find(other, place) else return false
   if person == other or own.doubted_at is not none or own.due_day() <= @today() { return false }
   @stays[at].seen = max(@stays[at].seen, own.confirmed)
+  if @stays[at].due_day() <= @today() { return true }
   if @stays[at].doubted_at is some(since)
-      and since <= own.confirmed
-      and @stays[at].cause is some(:newcomer) {
+      and (@stays[at].cause is some(:renewal)
+        or (@stays[at].cause is some(:newcomer) and since <= own.confirmed)) {
     @stays[at] = Stay { ..@stays[at], doubted_at: none, cause: none, last_day: none }
     if @queue.get((other, place)) != some(:requested) { _ = @queue.swap_remove((other, place)) }
   }

@@ -12,6 +12,14 @@ pub type Cause = newcomer | returned_letter | renewal
 // There's no deadline until a letter has been mailed. The credential holds through that day.
 pub data Doubt { cause: Cause, since: Moment, deadline: Day? = none }
 
+fn Doubt.yields_to_word(self, their_code_at: Moment) -> Bool {
+  match @cause {
+    :newcomer => @since <= their_code_at
+    :returned_letter => false
+    :renewal => true
+  }
+}
+
 pub type Reason = moved_out | replaced | not_reconfirmed
 pub data Ending { reason: Reason, last_day: Day }
 pub type Standing = good | doubted(Doubt) | ended(Ending)
@@ -323,12 +331,19 @@ pub fn Resident.start_countdown(edit self, dwelling: Str, mailing: Mailing) {
 
 // Records a housemate's word that they live there, and returns whether that settled a doubt. The
 // word is only as fresh as the housemate's own last code, or two people who have both left could
-// keep each other's credentials alive.
-pub fn Resident.accept_housemate(edit self, dwelling: Str, their_code_at: Moment) -> Bool {
+// keep each other's credentials alive. It settles nothing while a renewal would still be due.
+pub fn Resident.accept_housemate(
+  edit self,
+  dwelling: Str,
+  their_code_at: Moment,
+  today: Day,
+) -> Bool {
   claim result
-    == ((old self).at(dwelling)?.standing is some(:doubted(doubt))
-      and doubt.cause is :newcomer
-      and doubt.since <= their_code_at)
+    == ((old self).at(dwelling) is some(was)
+      and was.standing is :doubted(doubt)
+      and (doubt.cause is :renewal or (doubt.cause is :newcomer and doubt.since <= their_code_at))
+      and today < days.day_of(max(was.seen_at(), their_code_at)) + 365
+      and today < days.day_of(was.confirmed_at) + 730)
   claim @credentials.size == old @credentials.size
   claim every at, was in old @credentials {
     @credentials[at]
@@ -344,15 +359,13 @@ pub fn Resident.accept_housemate(edit self, dwelling: Str, their_code_at: Moment
   }
 
   at = @find_open(dwelling) else return false
-  held = @credentials[at]
-  settles =
-    held.standing is :doubted(doubt) and doubt.cause is :newcomer and doubt.since <= their_code_at
-  @credentials[at] = Credential {
-    ..held,
-    vouched_at: max(their_code_at, held.vouched_at else their_code_at),
-    standing: if settles { :good } else { held.standing },
-  }
-
+  var held = @credentials[at]
+  held.vouched_at = max(their_code_at, held.vouched_at else their_code_at)
+  settles = held.standing is :doubted(doubt)
+    and doubt.yields_to_word(their_code_at)
+    and today < held.renewal_day()
+  if settles { held.standing = :good }
+  @credentials[at] = held
   settles
 }
 

@@ -51,6 +51,6 @@ test "a renewal is due a year after they were seen, or two after their own code 
   var ann = Resident {}
   ann.confirm("oak", :main, "Ann", days.start(10) + each(0s, 24h - 1ms))
   expect ann.credentials[0].renewal_day() == 375
-  _ = ann.accept_housemate("oak", days.start(word_from))
+  _ = ann.accept_housemate("oak", days.start(word_from), word_from)
   expect ann.credentials[0].renewal_day() == due
 }

@@ -148,7 +148,8 @@ fn has_letter_waiting(state: State, person: Str, dwelling: Str) -> Bool {
   })
 }
 
-// A doubt is settled only by a code or a housemate's word, and an ending is final.
+// A doubt is settled only by a code or a housemate's word, and never while a renewal would still be
+// due. An ending is final.
 pub fn Change.settles_doubts_fairly(self, person: Str) -> Bool {
   (earlier, current) = @credentials(person)
   every at, credential in current {
@@ -159,6 +160,7 @@ pub fn Change.settles_doubts_fairly(self, person: Str) -> Bool {
       (:good, :doubted(doubt)) => doubt.since == @now and doubt.deadline is none
       (:doubted(doubt), :doubted(next)) => @may_become(doubt, next)
       (:doubted(doubt), :good) => (doubt.deadline is not some(last) or days.day_of(@now) <= last)
+        and not is_due(credential, days.day_of(@now))
         and (@uses_letter(person, was.dwelling) or @is_fresh_word(person, was.dwelling, doubt))
     }
   }
@@ -175,15 +177,16 @@ fn Change.may_become(self, doubt: Doubt, next: Doubt) -> Bool {
       and next == Doubt { cause: next.cause, since: @now })
 }
 
-// Whether the caller lives there too, is in no doubt, and has entered a code since a newcomer came.
+// Whether the caller lives there too, and is in no doubt. After a newcomer, they also have to have
+// entered a code since.
 fn Change.is_fresh_word(self, person: Str, dwelling: Str, doubt: Doubt) -> Bool {
-  doubt.cause is :newcomer
+  doubt.cause is :newcomer | :renewal
     and @user_id != person
     and holds(
       @before,
       @user_id,
       dwelling,
-      own => own.standing is :good and own.confirmed_at >= doubt.since,
+      own => own.standing is :good and (doubt.cause is :renewal or own.confirmed_at >= doubt.since),
     )
 }
 

@@ -279,7 +279,7 @@ test "a spoiled letter keeps the time of its mailing, and can only be returned" 
 const settling_rule = "only a code or a housemate settles a doubt, and an ending is final"
 
 fn State.settle_doubt(edit self) {
-  @edit_ann(ann => { expect ann.accept_housemate("oak", now) })
+  @edit_ann(ann => { expect ann.accept_housemate("oak", now, today) })
 }
 
 test "only the fresh word of a housemate who isn't in doubt settles a newcomer's doubt" {
@@ -358,7 +358,7 @@ test "only a resident of the same dwelling can change someone's home or their le
   before.request_letter("spare", "ann")
   expect before.broken("bo", 0, state => state.withdraw("spare")) == verdict
   expect before.broken("bo", 0, state => {
-    state.edit_ann(ann => { _ = ann.accept_housemate("oak", days.start(1)) })
+    state.edit_ann(ann => { _ = ann.accept_housemate("oak", days.start(1), today) })
   }) == verdict
 
   before.set_deadline(today - 31)
@@ -415,6 +415,24 @@ test "a renewal spoils no code, but a doubt that replaces it does" {
     state.edit_ann(ann => ann.put_in_doubt("oak", :returned_letter, now))
     state.withdraw("printed")
   }) == ""
+}
+
+test "no word settles a doubt while a renewal would still be due" {
+  (own_code, their_code) = (each(400, 729, 730), each(364, 365))
+  var before = state_with_code(own_code)
+  before.add_resident("bo", "oak", today - their_code)
+  before.edit_ann(
+    ann => ann.put_in_doubt("oak", each(Cause.newcomer, :renewal), days.start(today - 365))
+  )
+
+  // An earlier date gets the word past the method's own test.
+  found = before.broken("bo", 0, state => {
+    state.edit_ann(ann => {
+      expect ann.accept_housemate("oak", days.start(today - their_code), today - 1)
+    })
+  })
+
+  expect found == if own_code < 730 and their_code < 365 { "" } else { settling_rule }
 }
 
 test "dwellings, services and passes are changed only by those who may" {
