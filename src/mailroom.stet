@@ -6,7 +6,7 @@ import server/verbs { Verbs }
 import ./address { Address }
 import ./codes
 import ./days
-import ./letter { days_to_answer, Letter, Warning }
+import ./letter { days_to_answer, Letter, Purpose, Warning }
 import ./registry
 import ./state { database, State }
 
@@ -21,10 +21,19 @@ pub fn add_routes(edit router: http.Router<Text>) {
 type PageSize = Int where 1 <= it <= 200
 data Wanted is http.Query { from: Text = "", limit: PageSize = 50 }
 
-data Queued is Json { id: Text, name: Text, address: Address, prepared_at: Moment, printings: Int }
+data Queued is Json {
+  id: Text,
+  name: Text,
+  address: Address,
+  purpose: Purpose,
+  prepared_at: Moment,
+  printings: Int,
+}
+
 data Queue is Json { letters: List<Queued>, next: Text? }
 
-// Lists the letters that haven't been mailed, oldest first.
+// Lists the letters that haven't been mailed. Renewals come after all others, and each group is
+// oldest first.
 fn queue(_: Staff<Text>, request: Request, wanted: Wanted) -> Queue {
   database.read(request, state => {
     page = state.letters.all_by(it => it.unmailed).page(wanted.from, wanted.limit, (id, letter) => {
@@ -32,6 +41,7 @@ fn queue(_: Staff<Text>, request: Request, wanted: Wanted) -> Queue {
         id,
         name: letter.addressee,
         address: state.dwelling(letter.dwelling).address,
+        purpose: letter.purpose,
         prepared_at: letter.prepared_at,
         printings: letter.times_printed,
       }

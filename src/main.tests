@@ -855,16 +855,17 @@ test "each home in good standing shows its own due day, which an early code move
 }
 
 // Returns the addressee and the purpose of each letter that's waiting, in the queue's order.
-fn queue() -> List<Text> {
-  page = log_in("chief").get("/letters")
-  List.filled_by(page.int_at("letters.size"), at => {
-    (id, name) =
-      (page.text_at("letters.{at}.id"), page.text_at("letters.{at}.name").trim_prefix("Resident "))
-    letters = json.parse(log_in(name).get("/claims").body)
-    letter = letters.at("claims").items().first_where(it => it.at("id").text() == id)
-      else panic("it's theirs")
-    "{name} {letter.at("purpose").text()}"
-  })
+fn queue(page_size: Int = 50) -> List<Text> {
+  var letters = List<Text>(), from = ""
+  loop {
+    page = json.parse(log_in("chief").get("/letters?limit={page_size}&from={from}").body)
+    for letter in page.at("letters").items() {
+      name = letter.at("name").text().trim_prefix("Resident ")
+      letters.push("{name} {letter.at("purpose").text()}")
+    }
+
+    from = page.at("next").opt_text() else return letters
+  }
 }
 
 // Mails Ann's renewal letter on 2028-03-02, and returns its code.
@@ -1042,6 +1043,43 @@ test "a housemate's word at the moment that a renewal starts leaves no doubt and
 
     wait(5s)
     expect status == 204 and standing("ann") == "good renewal_due=2028-03-09" and queue().is_empty()
+  })
+}
+
+test "a newcomer's letter goes ahead of an older renewal, and their word is too late to settle it"
+    with scenarios {
+  with_server(() => {
+    house = house_ann()
+    wait_until("2029-03-05")
+    cyd = sign_up("cyd")
+    id = claim_address(cyd, "12 Oak St").text_at("id")
+    for page_size in [1, 50] { expect queue(page_size) == ["cyd requested", "ann renewal"] }
+
+    expect enter(cyd, mail(id)).status() == 200
+    expect log_in("ann").get("/claims").text_at("claims.1.status") == "withdrawn"
+    expect queue() == ["ann reconfirmation"]
+    expect vouch(cyd, house, "ann").status() == 204
+    expect standing("ann") == "in_doubt doubted_for=newcomer" and queue() == ["ann reconfirmation"]
+  })
+}
+
+test "the queue has renewals after all other letters, and each group oldest first" with scenarios {
+  with_server(() => {
+    (_, _, _) = (house_ann(), add_dwelling("9 Elm Road"), add_dwelling("3 Mill Lane", size: 1))
+    wait_until("2027-03-02")
+    move_in(sign_up("bob"), "9 Elm Rd")
+    wait_until("2028-02-20")
+    move_in(sign_up("cyd"), "3 Mill Lane")
+    expect claim_address(log_in("cyd"), "9 Elm Rd").status() == 201
+
+    wait_until("2028-02-29")
+    move_in(sign_up("di"), "3 Mill Lane")
+    wait_until("2028-03-01")
+    expect claim_address(log_in("di"), "9 Elm Rd").status() == 201
+    for page_size in 1..=5 {
+      expect queue(page_size)
+        == ["cyd requested", "cyd reconfirmation", "di requested", "ann renewal", "bob renewal"]
+    }
   })
 }
 

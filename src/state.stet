@@ -32,12 +32,15 @@ pub DwellingIndexes is store.Indexes<Text, Dwelling> {
   }
 }
 
-pub data LetterIndexes { person: store.Index<Text>, unmailed: store.Index<Moment> }
+pub data LetterIndexes { person: store.Index<Text>, unmailed: store.Index<(Int, Moment)> }
 
 pub LetterIndexes is store.Indexes<Text, Letter> {
   fn add_keys(edit self, _id: Text, letter: Letter) {
     @person.add(letter.person)
-    if letter.is_unmailed() { @unmailed.add(letter.prepared_at) }
+
+    // Renewals go last, so as not to hold up people who have no credential yet.
+    group = if letter.purpose is :renewal { 1 } else { 0 }
+    if letter.is_unmailed() { @unmailed.add((group, letter.prepared_at)) }
   }
 }
 
