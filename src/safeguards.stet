@@ -97,6 +97,35 @@ fn Change.starts_renewal(self, was: Credential, credential: Credential) -> Bool 
       == Credential { ..was, standing: :doubted(Doubt { cause: :renewal, since: @now }) }
 }
 
+// A renewal starts no earlier than its due day, which only a code or a housemate's word can move.
+// `is_backed_by_codes` asks for the letter behind each code.
+pub fn Change.keeps_due_days(self, person: Str) -> Bool {
+  (earlier, current) = @credentials(person)
+  every at, credential in current {
+    if earlier.get(at) is some(was) {
+      is_new_renewal =
+        was.standing is :good and credential.standing is :doubted(Doubt { cause: :renewal, .. })
+      (not is_new_renewal or @starts_renewal(was, credential))
+        and (credential.confirmed_at == was.confirmed_at or credential.confirmed_at == @now)
+        and (credential.vouched_at == was.vouched_at or @is_newer_word(person, was, credential))
+    } else {
+      credential.standing is :good
+        and credential.confirmed_at == @now
+        and credential.vouched_at is none
+    }
+  }
+}
+
+// Whether the caller is a housemate in good standing, and lends the time of their own last code.
+fn Change.is_newer_word(self, person: Str, was: Credential, credential: Credential) -> Bool {
+  @user_id != person and holds(@before, @user_id, was.dwelling, own => {
+    own.standing is :good
+      and not is_due(own, days.day_of(@now))
+      and credential.vouched_at == some(own.confirmed_at)
+      and (was.vouched_at is not some(last) or last < own.confirmed_at)
+  })
+}
+
 fn is_due(credential: Credential, today: Day) -> Bool {
   since_code = today - days.day_of(credential.confirmed_at)
   has_recent_word = credential.vouched_at is some(at) and today - days.day_of(at) < 365

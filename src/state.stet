@@ -344,6 +344,14 @@ pub State is saved_state.Stored {
       tx.keeps_rule("a stranger can't change someone's home or their letters", strangers_keep_out)
     proved require kept_strangers_keep_out
 
+    due_days_are_kept =
+      residents.all_changes(before.residents, (person, _, _) => change.keeps_due_days(person))
+    kept_due_days_are_kept = tx.keeps_rule(
+      "a renewal waits for its day, which only a code or a housemate moves",
+      due_days_are_kept,
+    )
+    proved require kept_due_days_are_kept
+
     register_is_kept =
       dwellings.all_changes(before.dwellings, (_, _, dwelling) => is_staff and dwelling is not none)
     kept_register_is_kept =

@@ -279,7 +279,7 @@ test "a spoiled letter keeps the time of its mailing, and can only be returned" 
 const settling_rule = "only a code or a housemate settles a doubt, and an ending is final"
 
 fn State.settle_doubt(edit self) {
-  @edit_ann(ann => { expect ann.accept_housemate("oak", now, today) })
+  @edit_ann(ann => { expect ann.accept_housemate("oak", days.start(2), today) })
 }
 
 test "only the fresh word of a housemate who isn't in doubt settles a newcomer's doubt" {
@@ -354,7 +354,7 @@ test "only a resident of the same dwelling can change someone's home or their le
   }
 
   var before = starting_state()
-  before.add_resident("bo", dwelling, 50)
+  before.add_resident("bo", dwelling, 1)
   before.request_letter("spare", "ann")
   expect before.broken("bo", 0, state => state.withdraw("spare")) == verdict
   expect before.broken("bo", 0, state => {
@@ -433,6 +433,53 @@ test "no word settles a doubt while a renewal would still be due" {
   })
 
   expect found == if own_code < 730 and their_code < 365 { "" } else { settling_rule }
+}
+
+const due_day_rule = "a renewal waits for its day, which only a code or a housemate moves"
+
+test "a renewal can't be started early, or by anyone but the registry" {
+  (own_code, their_code) = (each(364, 365, 729, 730), each(364, 365))
+  var before = state_with_code(own_code)
+  before.edit_ann(ann => {
+    _ = ann.accept_housemate("oak", days.start(today - their_code), today)
+  })
+
+  before.request_letter("spare", "ann")
+  is_due = own_code == 730 or (own_code >= 365 and their_code == 365)
+  found =
+    before.broken("", 1, state => state.edit_ann(ann => ann.put_in_doubt("oak", :renewal, now)))
+  expect found == if is_due { "" } else { due_day_rule }
+  expect before.broken(each("ann", "sam"), 2, state => {
+    state.edit_ann(ann => ann.put_in_doubt("oak", :renewal, now))
+  }) == due_day_rule
+}
+
+test "a due day moves only to the caller's own code, and only if they're a housemate who isn't due" {
+  (caller, their_code, error_in_days) = (each("ann", "bo", "sam"), each(364, 365), each(0, 1))
+  var before = state_with_code(400)
+  before.add_resident("bo", "oak", today - their_code)
+  word = days.start(today - their_code + error_in_days)
+  found = before.broken(caller, 1, state => {
+    state.edit_ann(ann => { _ = ann.accept_housemate("oak", word, today) })
+  })
+
+  expect found
+    == if (caller, their_code, error_in_days) is ("bo", 364, 0) { "" } else { due_day_rule }
+}
+
+test "a due day can't be moved by forgetting a word, or by giving a code another date" {
+  var before = state_with_code(300)
+  before.edit_ann(ann => {
+    _ = ann.accept_housemate("oak", days.start(today - 1), today)
+  })
+
+  expect before.broken("sam", 1, state => state.add_resident("ann", "oak", today - 300))
+    == due_day_rule
+
+  expect broken("ann", 0, state => {
+    state.spend_code()
+    state.edit_ann(ann => ann.confirm("elm", :second, "Ann", now + 24h))
+  }) == due_day_rule
 }
 
 test "dwellings, services and passes are changed only by those who may" {
