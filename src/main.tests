@@ -1083,6 +1083,22 @@ test "the queue has renewals after all other letters, and each group oldest firs
   })
 }
 
+test "whatever fails, a renewal and its one letter are saved together" with scenarios {
+  with_server(() => {
+    _ = house_ann()
+    wait_until("2028-02-28")
+    simulate(() => {
+      scenarios.move_clock(day)
+      wait(3s)
+    })
+
+    expect scenarios.becomes_true(2m, () => standing("ann") == "in_doubt doubted_for=renewal")
+    scenarios.power_loss()
+    start([])
+    expect standing("ann") == "in_doubt doubted_for=renewal" and queue() == ["ann renewal"]
+  })
+}
+
 // Ann still has her home, and Eve moved out of hers on 2027-09-01. The server is stopped.
 fn start_years_later() {
   wait_until("2030-01-15")
@@ -1102,6 +1118,16 @@ test "a renewal that fell due while the server was stopped starts once, with one
     wait_until("2027-09-01")
     expect log_in("eve").delete("/homes/{elm}").status() == 204
     kill()
+    start_years_later()
+  })
+}
+
+// The last build without renewals saved these files, after the same steps as in the test above.
+const old_files: [(Str, [u8])] = embed "data_before_renewals/"
+
+test "a credential that was saved before there were renewals gets one too" with scenarios {
+  scenarios.run(main, autostart: false, () => {
+    for (name, contents) in old_files { scenarios.write_file("data/{name}", contents) }
     start_years_later()
   })
 }
