@@ -124,6 +124,8 @@ fn confirm_home(edit state: State, tx: Tx, letter: Letter, kind: Kind) {
     } else {
       home.dwelling == letter.dwelling
         and home.standing is :good
+        and home.confirmed_at == tx.now
+        and home.vouched_at is none
         and resident.starts_on_time(home, state.saved_credentials(tx.user_id), today)
     }
   }
@@ -159,7 +161,8 @@ fn weigh_newcomer(edit state: State, edit tx: Tx, dwelling: Str) {
     every held in (old state).saved_credentials(person) {
       if person != tx.user_id
           and held.dwelling == dwelling
-          and held.standing is :good
+          and is_good_or_renewing(held)
+          and (old state).is_held(person, held, tx.now)
           and is_overtaken(old state, held, tx.user_id) {
         is_in_doubt(state, person, dwelling)
       }
@@ -181,7 +184,7 @@ fn weigh_newcomer(edit state: State, edit tx: Tx, dwelling: Str) {
 
     invariant every done in 0..at {
       if household[done].0 != tx.user_id
-          and household[done].1.standing is :good
+          and is_good_or_renewing(household[done].1)
           and is_overtaken(old state, household[done].1, tx.user_id) {
         is_in_doubt(state, household[done].0, dwelling)
       }
@@ -244,10 +247,13 @@ fn weigh_return(
   claim tx.user_id == old tx.user_id and tx.now == old tx.now
   claim raises_doubts(old state, state, letter.dwelling, :returned_letter, tx.now)
 
-  // Of those in good standing, it doubts just the ones that the post office's word is about.
+  // Of those in good standing or a renewal, it doubts just the ones that the post office's word is
+  // about.
   claim every person: Text {
     every held in (old state).saved_credentials(person) {
-      if held.dwelling == letter.dwelling and held.standing is :good {
+      if held.dwelling == letter.dwelling
+          and is_good_or_renewing(held)
+          and (old state).is_held(person, held, tx.now) {
         is_in_doubt(state, person, letter.dwelling)
           == ((person == letter.person or reason is :dwelling_vacant)
             and held.confirmed_at <= mailed_at)
@@ -263,7 +269,7 @@ fn weigh_return(
     }
 
     invariant every (earlier, was) in household[..at] {
-      if was.standing is :good {
+      if is_good_or_renewing(was) {
         is_in_doubt(state, earlier, letter.dwelling)
           == ((earlier == letter.person or reason is :dwelling_vacant)
             and was.confirmed_at <= mailed_at)
@@ -306,11 +312,29 @@ fn ask_to_reconfirm(edit state: State, edit tx: Tx, person: Str, held: Credentia
 // A job calls this as a due day begins, or as soon after as it can. Codes that are in the mail are
 // spared, since the resident may have asked for one to renew early.
 pub fn start_renewals(edit state: State, edit tx: Tx, person: Str) {
+  // It starts each of their renewals that's due, and no other.
+  claim state.saved_credentials(person).size == (old state).saved_credentials(person).size
+  claim every at, was in (old state).saved_credentials(person) {
+    state.saved_credentials(person)[at]
+      == was.as_of(days.day_of(tx.now)).with_renewal_if_due(tx.now)
+  }
+
+  // Each of those has a letter waiting, and nothing else changes.
+  claim tx.user_id == old tx.user_id and tx.now == old tx.now
+  claim state.residents.differs_only_at(old state.residents, person)
+  claim adds_renewal_letters(old state, state, person, tx.now)
+  claim every was in (old state).saved_credentials(person) {
+    if was.is_due_on(days.day_of(tx.now)) { state.awaits_letter(person, was.dwelling) }
+  }
+
   var resident = state.resident(person, tx.now)
   due = resident.credentials.filter(held => held.needs_renewal(days.day_of(tx.now)))
   resident.start_renewals(tx.now)
   state.residents.put(person, resident)
-  for held in due {
+  for at, held in due {
+    invariant adds_renewal_letters(old state, state, person, tx.now)
+    invariant every done in due[..at] { state.awaits_letter(person, done.dwelling) }
+
     if not has_unmailed_letter(state, person, held.dwelling) {
       state.letters.insert(tx.new_id(), Letter.renewal(person, held.dwelling, held.name, tx.now))
     }

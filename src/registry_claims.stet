@@ -95,23 +95,45 @@ spec fn raises_doubts(
           and letter.dwelling == dwelling
           and after.residents.row(letter.person) != before.residents.row(letter.person)
           and if before.letters.row(id) is some(was) {
-            was.status is :mailed(_)
+            (was.status is :mailed(_) or was.purpose is :renewal)
               and letter == was.withdrawn()
-              and before.residents.row(letter.person)?.at(dwelling)?.standing is some(:good)
+              and before.residents.row(letter.person)?.at(dwelling) is some(held)
+              and is_good_or_renewing(held)
           } else {
             letter.purpose is :reconfirmation and letter.status is :waiting
           })
     }
 }
 
+// No letter changes, and any new one is for a renewal of this person's that's due and had none.
+spec fn adds_renewal_letters(before: State, after: State, person: Str, now: Moment) -> Bool {
+  every id: Text {
+    after.letters.row(id) == before.letters.row(id)
+      or (before.letters.row(id) is none
+        and after.letters.row(id) is some(letter)
+        and letter.person == person
+        and letter.purpose is :renewal
+        and letter.status is :waiting
+        and not before.awaits_letter(person, letter.dwelling)
+        and any was in before.saved_credentials(person) {
+          was.dwelling == letter.dwelling and was.is_due_on(days.day_of(now))
+        })
+  }
+}
+
 spec fn may_doubt(held: Credential, cause: Cause) -> Bool {
-  held.standing is :good
+  (is_good_or_renewing(held) and cause is not :renewal)
     or (held.standing is :doubted(doubt) and doubt.cause is :newcomer and cause is :returned_letter)
 }
 
+spec fn is_good_or_renewing(held: Credential) -> Bool {
+  held.standing is :good or (held.standing is :doubted(doubt) and doubt.cause is :renewal)
+}
+
+// A renewal doesn't count.
 spec fn is_in_doubt(state: State, person: Str, dwelling: Str) -> Bool {
   any held in state.saved_credentials(person) {
-    held.dwelling == dwelling and held.standing is :doubted(_)
+    held.dwelling == dwelling and held.standing is :doubted(doubt) and doubt.cause is not :renewal
   }
 }
 

@@ -175,6 +175,8 @@ pub fn Resident.confirm(edit self, dwelling: Str, kind: Kind, name: Line, now: M
   claim if @credentials.get(old @credentials.size) is some(added) {
     added.dwelling == dwelling
       and added.standing is :good
+      and added.confirmed_at == now
+      and added.vouched_at is none
       and starts_on_time(added, @credentials, days.day_of(now))
   }
 
@@ -371,11 +373,18 @@ pub fn Resident.accept_housemate(
 
 // The first day on which one of their credentials needs a renewal.
 pub fn Resident.next_renewal_day(self) -> Day? {
+  claim every day: Day {
+    (result is some(next) and next <= day) == any held in @credentials { held.is_due_on(day) }
+  }
+
   @credentials.filter(held => held.standing is :good).map(held => held.renewal_day()).min()
 }
 
 // Asks them to reconfirm each credential whose renewal is due. Those hold meanwhile.
 pub fn Resident.start_renewals(edit self, now: Moment) {
+  claim @credentials.size == old @credentials.size
+  claim every at, was in old @credentials { @credentials[at] == was.with_renewal_if_due(now) }
+
   @credentials = @credentials.map(held => {
     if held.needs_renewal(days.day_of(now)) {
       Credential { ..held, standing: :doubted(Doubt { cause: :renewal, since: now }) }
@@ -383,6 +392,21 @@ pub fn Resident.start_renewals(edit self, now: Moment) {
       held
     }
   })
+}
+
+// They're in good standing, and haven't been seen for 365 days or entered a code for 730.
+pub spec fn Credential.is_due_on(self, day: Day) -> Bool {
+  is_unseen = day >= days.day_of(@confirmed_at) + 365
+    and (@vouched_at is not some(at) or day >= days.day_of(at) + 365)
+  @standing is :good and (is_unseen or day >= days.day_of(@confirmed_at) + 730)
+}
+
+pub spec fn Credential.with_renewal_if_due(self, now: Moment) -> Credential {
+  if @is_due_on(days.day_of(now)) {
+    Credential { ..self, standing: :doubted(Doubt { cause: :renewal, since: now }) }
+  } else {
+    self
+  }
 }
 
 pub spec fn Credential.as_of(self, today: Day) -> Credential {

@@ -61,6 +61,9 @@ pub ResidentIndexes is store.Indexes<Text, Resident> {
           or resident.credentials.any(held => held.dwelling == id and held.is_open()))
     }
 
+    // The job is given each resident as the first of their due days begins.
+    claim if resident.next_renewal_day() is some(day) { @renewal.index.has(days.start(day)) }
+
     open = resident.credentials.filter(credential => credential.is_open())
     for credential in open { @dwelling.add(credential.dwelling) }
     deadline = open.filter_map(credential => credential.last_day()).min()
