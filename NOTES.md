@@ -34,10 +34,9 @@
 - Any letter that's printed for someone in doubt at that dwelling warns them, even one that they asked for. It says "Your credential for this address will end unless you enter this code within 30 days of the postmark." Once they have a deadline, it says "by" and their `last_day` instead, and nothing of 30 days. Others may open it, so it names no cause and nobody else.
 - In a returned letter's doubt, the 30 days run even if that letter comes back too. So a resident may get just one letter after a newcomer comes, if another comes back before it's mailed.
 - A second newcomer doesn't add to a doubt. A housemate who has entered a code since the first one can settle it, even if later ones have filled the dwelling.
-- Each home's renewal is due on the 365th day after its holder was last seen there, or the 730th after their own last code there if that's earlier. It's a doubt like any other, with a renewal letter unless another is waiting. Someone who's already in doubt gets no renewal on top.
-- A housemate's word settles a renewal or a newcomer's doubt only if it leaves the due day after today. Otherwise it still counts toward being seen, and the doubt and its deadline stay.
-- Newcomers and returned letters weigh someone in a renewal as if they were in good standing. If one counts, its doubt replaces the renewal for good, and the deadline waits for a new mailing.
-- Staff's queue has renewal letters after all others.
+- A renewal prepares a letter unless one to them there is already waiting. Someone who's already in doubt gets no renewal on top.
+- A housemate's word that settles nothing still gets 204 and counts toward being seen, and the doubt and its deadline stay.
+- A doubt that replaces a renewal never turns back into one, and its deadline waits for a new mailing.
 - A renewal that fell due while the server was stopped starts once it's running, with one letter however late it is. Until it has started, the home shows as good with its past `renewal_due`, but its holder already can't confirm a housemate.
 
 ### Known limits

@@ -1,6 +1,6 @@
 # Proof of Address Letters
 
-An HTTP service that grants residents a credential for their address. A resident types an address, staff mail a letter with a single-use code, and entering the code starts the credential. Newcomers and returned letters can put a credential in doubt, and then its holder has to confirm again. Approved services learn only whether someone lives in their district.
+An HTTP service that grants residents a credential for their address. A resident types an address, staff mail a letter with a single-use code, and entering the code starts the credential. Newcomers, returned letters and a yearly renewal can put a credential in doubt, and then its holder has to confirm again. Approved services learn only whether someone lives in their district.
 
 ## Running it
 
@@ -45,13 +45,13 @@ Bodies are JSON, and a refusal is `{"error": CODE, "message": …}`. A write may
 | | `POST /claims` `{name, address, dwelling?}` | Prepares a letter. If the address is unclear, it's a 409 with `choices`, and one's id goes in `dwelling` |
 | | `GET /claims` | Lists the letters to them |
 | | `POST /codes` `{code, kind?}` | Starts or renews a credential. `kind` is `main` or `second`, and a renewal needs none |
-| | `GET /homes` | Lists their credentials. For one that's `in_doubt`, `last_day` is the deadline, once its letter is mailed |
+| | `GET /homes` | Lists their credentials. One that's `good` has its `renewal_due`. One that's `in_doubt` has `doubted_for`, and its `last_day` is the deadline, once its letter is mailed |
 | | `DELETE /homes/:dwelling` | Moves out |
 | | `POST /homes/:dwelling/housemates` `{name}` | Confirms that the account of this name lives there too |
 | | `GET /services` | Lists the approved services |
 | | `POST`, `DELETE /services/:id/pass` | Makes a pass to hand to that service, or takes it back |
 | Staff | `POST /dwellings`, `GET`, `PUT /dwellings/:id` `{address, size, districts}` | Keeps the register. `size` is how many people the dwelling is meant for |
-| | `GET /letters?from=&limit=` | Lists the letters to mail, oldest first |
+| | `GET /letters?from=&limit=` | Lists the letters to mail, each with its `purpose`: `requested`, `reconfirmation` or `renewal`. Renewals come after all others, and each group is oldest first |
 | | `POST /letters/:id/print` | Returns the envelope, the text, the code and the number of this `printing` |
 | | `POST /letters/:id/mailed` `{printing}` | Records that it's in the mail. Its code works from then through the 30th day after. If its envelope or words would now differ, it's a 409 `stale_printing`, and has to be printed again |
 | | `POST /letters/:id/returned` `{reason}` | Records that it came back, as `addressee_gone` or `dwelling_vacant`, even if its code has been withdrawn |
@@ -73,7 +73,9 @@ A resident was last *seen* when they last entered a code. A housemate's confirma
 
 A returned letter puts its addressee in doubt, or everyone there if the dwelling is vacant, apart from those who have entered a code since it was mailed.
 
-Someone in doubt is sent a letter that warns them, and keeps their credential through the 30th day after it's mailed. Entering its code settles the doubt. A newcomer's doubt is also settled by the word of the newcomer, or of any housemate who has entered a code since. If a returned letter counts against someone in a newcomer's doubt, that becomes a returned letter's doubt, and its deadline waits for another letter to be mailed. Further returns don't move it.
+The registry also asks by itself. Each home's *renewal* is due on the 365th day after its holder was last seen there, or on the 730th after their own last code if that's earlier. As that day begins, a credential in good standing goes in doubt, though codes that are in the mail still work. A resident can renew early, by asking for a letter and entering its code. Newcomers and returned letters weigh someone in a renewal as if they were in good standing, and if one counts against them, its doubt replaces the renewal.
+
+Someone in doubt is sent a letter that warns them, and keeps their credential through the 30th day after it's mailed. Entering its code settles the doubt. A newcomer's doubt is also settled by the word of the newcomer, or of any housemate who has entered a code since, and a renewal by any housemate's. The housemate has to be in good standing, and no word settles anything while the due day would still be today or earlier. If a returned letter counts against someone in a newcomer's doubt, that becomes a returned letter's doubt, and its deadline waits for another letter to be mailed. Further returns don't move it.
 
 A credential holds for whole days. So after a move, the old main home counts until midnight, and the new one from then on.
 
@@ -92,7 +94,7 @@ What's proved *for every change* is in `State.rules`. It covers each route and j
 - Only tested: making codes, and reading what's typed.
 
 **3. A chance to reconfirm**
-- Proved for every change: nobody else costs a credential any day, except by mailing its holder a letter there and leaving them 30 days. Nobody else withdraws a mailed code, except as a new doubt begins. Staff can still record that it came back.
+- Proved for every change: nobody else costs a credential any day, except by mailing its holder a letter there and leaving them 30 days. Nobody else withdraws a mailed code, except as a newcomer or a returned letter raises a new doubt. Staff can still record that it came back.
 
 **4. One main home**
 - Proved: no two of an account's main homes share a day. Entering a code starts a home today, or a main home on the day after another one's last. Only a new main home ends a home elsewhere, and only the old main one. Moving out leaves their other homes alone.
@@ -106,15 +108,15 @@ What's proved *for every change* is in `State.rules`. It covers each route and j
 
 **6. Other residents**
 - Proved: `GET /homes`, `GET /claims` and `GET /services` don't depend on anyone else's homes, letters or passes.
-- Proved for every change: besides its holder, only staff and those in good standing at the same dwelling can change a credential or a letter there, apart from recording that a deadline has passed. The other rules here limit what they can do.
+- Proved for every change: besides its holder, only staff and those in good standing at the same dwelling can change a credential or a letter there, apart from recording that a deadline has passed. The registry itself can also start a renewal that's due, and prepare its letter if none is waiting. The other rules here limit what they can do.
 - Only tested: the other routes' replies. Each route is tried as another household. Strangers and services also try each one in two worlds that differ in one secret, such as a home, a doubt, a letter or a pass, and so does a housemate for what happens elsewhere.
 
 **7. Doubts**
-- Proved for every change: everyone in doubt has a letter waiting, or a deadline that was 30 days off when it was set. A deadline is lifted for a second try at most once in a doubt. Only the resident's own code settles a doubt, or for a newcomer's, the word of a housemate in good standing who has entered a code since. Neither does after the deadline, and an ended credential never changes.
+- Proved for every change: everyone in doubt has a letter waiting, or a deadline that was 30 days off when it was set. A deadline is lifted only as a renewal gives way to another doubt, or a newcomer's to a returned letter's, and no doubt turns back. Only the resident's own code settles a doubt, or the word of a housemate in good standing: for a renewal, or for a newcomer's doubt if they've entered a code since. Neither does after the deadline, and an ended credential never changes.
 - Proved: a credential doesn't hold after its deadline, even if the job that saves the ending is late.
-- Only tested: that a new doubt spoils earlier codes, and that the queue shows staff each waiting letter. Nothing can make them mail it.
+- Only tested: that a newcomer's or a returned letter's doubt spoils earlier codes and replaces a renewal letter, and that the queue shows staff each waiting letter, in the right order. Nothing can make them mail it.
 
-Of the weighing, it's proved that it spares whoever was seen last, and a household that fits and moved in within 30 days. It's also proved, of the saved rows, that weighing a newcomer puts in doubt anyone in good standing who wasn't seen in the year before they came, or in the 30 days before if the dwelling is for one or two. Weighing a returned letter is proved to doubt just those in good standing whom the rule above names. The rest, including when each weighing is run and with what arrival time, is tested against a plain model over generated histories.
+Of the weighing, it's proved that it spares whoever was seen last, and a household that fits and moved in within 30 days. It's also proved, of the saved rows, that weighing a newcomer puts in doubt anyone in good standing or a renewal who wasn't seen in the year before they came, or in the 30 days before if the dwelling is for one or two. Weighing a returned letter is proved, among those in good standing or a renewal, to doubt just the ones that the rule above names. The rest, including when each weighing is run and with what arrival time, is tested against a plain model over generated histories.
 
 **8. A warning first**
 - Proved for every change: a letter is mailed only if its recorded page has the envelope for the register's address, and the warning that's due or none if none is. Nobody else starts a deadline, except by mailing a page with the 30-day warning. A deadline that an earlier build started may have had no warning.
@@ -123,8 +125,19 @@ Of the weighing, it's proved that it spares whoever was seen last, and a househo
 **9. An admin remains**
 - Only tested: that the last admin can't leave or be dismissed, over generated histories and with admins leaving at once. package.stet keeps other modules from removing an account. An admin's request to leave reads the accounts until it finds another admin, and other writes wait for that.
 
+**10. Renewals start on their day**
+- Proved for every change: only the registry starts a renewal, and never before its due day. That day moves only as the resident enters a code, or as a housemate in good standing lends the time of their own last one.
+- Proved of the job: it's scheduled for the start of each resident's first due day. When it runs, it starts each of their renewals that's due, leaves a letter waiting for each, and withdraws nothing.
+- Only tested: that the job runs then, or after downtime, or on an earlier build's data, and the `renewal_due` that's shown. With 50,000 overdue at once, all had started in about 2 s, and the slowest reply meanwhile took about 20 ms.
+
+**11. A code of one's own every two years**
+- Proved for every change: no doubt is settled while a renewal would still be due. So from the 730th day after someone's last code there, it takes a new one.
+
+**12. A renewal warns first**
+- The proofs under 3 and 8 cover a renewal like any other doubt.
+
 Crashes, disk faults and simultaneous requests are tested in simulation. The proofs trust the server library's store, its sign-in and the clock. They say nothing of a call that panics, or of how long a reply takes.
 
 ## Where things are
 
-In src/, address, matching, letter, resident and weighing have the rules, and registry applies them to the tables in state. safeguards has the checks on every change, and answers has all that a service can learn. privacy and registry_claims are only for proofs. accounts, dwellings, claims, mailroom, homes and services have the routes. test/largest.py runs the built server with large inputs.
+In src/, address, matching, letter, resident and weighing have the rules, and registry applies them to the tables in state. safeguards has the checks on every change, and answers has all that a service can learn. privacy and registry_claims are only for proofs. accounts, dwellings, claims, mailroom, homes and services have the routes. test/largest.py runs the built server with large inputs, and test/backlog.stet with 50,000 overdue renewals. src/data_before_renewals has a store that an earlier build wrote, for a test.
