@@ -1,5 +1,8 @@
 # Notes
 
+## Open question
+- Should someone in doubt be able to cancel the waiting letter that would start their 30 days? The ticket on cancelling lists no refusal for it, but they'd have neither a letter nor a deadline, which breaks rule 7, and could keep their credential for ever. For now it gets a 409 `letter_needed`, so that letter is mailed even if its name is misspelled. The other way is to cancel it and have the registry prepare its own, though they still couldn't ask for another while that one waits.
+
 ## What must always hold
 1. If what I typed could mean several apartments, no letter is sent until I choose one.
 2. I get a credential only by entering a code that was mailed to me at that dwelling, and a code works once.
@@ -13,6 +16,8 @@
 10. If I'm in good standing on my due day, my renewal starts, and it never starts earlier. Only my code or a housemate's word moves that day.
 11. From the 730th day after my own last code there, only a new code of mine puts me back in good standing.
 12. A renewal ends my credential only after a letter has warned me, and I've had 30 days to answer.
+13. Once I've cancelled a letter, no code that was printed on it ever works.
+14. Only I can cancel my letters, and trying tells nobody else whether they exist. Staff may still discard one that hasn't been mailed.
 
 ## Other rules
 - A typed address needs its street line, and may add the apartment, the town and the postcode. Case, accents, punctuation and common English abbreviations don't matter. A misspelled or extra word, such as a state, matches nothing. A raised digit or a fraction is a number of its own, so "12²" is read as "12 2", and "12½" as "12 1/2".
@@ -22,6 +27,7 @@
 - A line of an address or a name has at most 100 characters, and a typed address 500.
 - A resident may ask for ten letters in any 30 days, and have one waiting for each dwelling. Letters that the registry sends by itself don't count toward the ten.
 - Printing a letter again spoils its earlier code. Staff can't print their own letters, or discard one to someone who's in doubt there.
+- Cancelling a letter changes no doubt and no deadline. Someone in doubt who has a deadline may cancel any open letter that they asked for, even the one that set it.
 - A printing can't be marked as mailed if printing the letter now would give another envelope or other words, as after a correction, or a doubt that began, changed or ended. Staff print it again, as they do one from a build that didn't warn. A letter that's already mailed keeps its code and its deadline.
 - A code ignores case, spaces and hyphens, and works only for the account that it was sent to.
 - Entering a code for a dwelling, moving out of it or replacing it as a main home withdraws that person's other letters there. A new doubt withdraws the ones that are already mailed, unless it's a renewal. A withdrawn letter that comes back counts like any other.
