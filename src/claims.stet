@@ -14,6 +14,7 @@ import ./state { database, State }
 pub fn add_routes(edit router: http.Router<Text>) {
   router.write("POST /claims", create)
   router.read("GET /claims", list)
+  router.write("DELETE /claims/:id", cancel)
 }
 
 // `name` goes on the envelope, and `dwelling` is one of the choices that an earlier try was given.
@@ -72,6 +73,13 @@ fn ask_to_choose(candidates: [matching.Candidate]) -> Response {
   }
 
   http.json(409, json.encode(body))
+}
+
+fn cancel(caller: SignedIn<Text>, request: Request, id: Str) -> Response {
+  database.write(request, caller, (state, tx) => {
+    registry.cancel(edit state, tx, id)
+    http.empty(204)
+  })
 }
 
 pub data Claims is Json { claims: List<ClaimView> }

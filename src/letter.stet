@@ -82,6 +82,10 @@ pub fn Letter.is_unmailed(self) -> Bool { @status is :waiting | :printed(_) }
 
 pub fn Letter.is_open(self) -> Bool { @is_unmailed() or @status is :mailed(_) }
 
+pub fn Letter.has_expired(self, today: Day) -> Bool {
+  @status is :mailed(mailing) and today > mailing.last_day()
+}
+
 pub fn Letter.check_is_unmailed(self) {
   if not @is_unmailed() {
     fail error.conflict("that letter is no longer waiting to be mailed", code: "not_waiting")
@@ -178,7 +182,7 @@ pub fn Letter.status_name(self, today: Day) -> Str {
   match @status {
     :waiting => "waiting"
     :printed(_) => "printed"
-    :mailed(mailing) => if today <= mailing.last_day() { "mailed" } else { "expired" }
+    :mailed(_) => if @has_expired(today) { "expired" } else { "mailed" }
     :used => "used"
     :returned => "returned"
     :withdrawn | :spoiled(_) => "withdrawn"

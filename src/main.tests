@@ -1132,6 +1132,169 @@ test "a credential that was saved before there were renewals gets one too" with 
   })
 }
 
+// ## Cancelling a letter
+
+fn cancel(resident: TestClient, id: Str) -> Reply { resident.delete("/claims/{id}") }
+
+// Returns the status of each letter to the resident, oldest first.
+fn letter_statuses(resident: TestClient) -> List<Text> {
+  letters = resident.get("/claims")
+  List.filled_by(letters.int_at("claims.size"), at => letters.text_at("claims.{at}.status"))
+}
+
+test "a cancelled letter leaves the queue, and its resident may ask for another" with scenarios {
+  with_server(() => {
+    (_, ann) = (add_dwelling("12 Oak Street"), sign_up("ann"))
+    first = ann.post("/claims", `{"name":"Ann Lea","address":"12 Oak St"}`).text_at("id")
+    expect cancel(ann, first).status() == 204
+    expect letter_statuses(ann) == ["withdrawn"] and queue().is_empty()
+
+    expect ann.post("/claims", `{"name":"Ann Lee","address":"12 Oak St"}`).status() == 201
+    expect refusal(cancel(ann, first)) == "409 not_open" and queue() == ["Ann Lee requested"]
+  })
+}
+
+test "a letter that's cancelled after its printing can't be mailed, printed or used"
+    with scenarios {
+  with_server(() => {
+    (_, ann) = (add_dwelling("12 Oak Street"), sign_up("ann"))
+    id = claim_address(ann, "12 Oak St").text_at("id")
+    code = print(id).text_at("code")
+    expect cancel(ann, id).status() == 204
+    expect refusal(mark_mailed(id, 1)) == "409 not_waiting"
+    expect refusal(print(id)) == "409 not_waiting"
+    expect refusal(enter(ann, code)) == "422 wrong_code"
+  })
+}
+
+test "cancelling a mailed letter stops its code and no other" with scenarios {
+  with_server(() => {
+    _ = add_dwelling("12 Oak Street")
+    (lost_code, lost) = (get_code(sign_up("ann"), "12 Oak St"), last_letter(log_in("ann")))
+    wait_until("2027-03-05")
+    ann = log_in("ann")
+    (code, second) = (get_code(ann, "12 Oak St"), last_letter(ann))
+    expect cancel(ann, lost).status() == 204
+    expect refusal(enter(ann, lost_code)) == "422 wrong_code"
+    expect enter(ann, code).text_at("kind") == "main"
+    for id in [lost, second] { expect refusal(cancel(ann, id)) == "409 not_open" }
+    expect letter_statuses(ann) == ["withdrawn", "used"]
+  })
+}
+
+test "a cancelled letter leaves a home as it was, unless it comes back" with scenarios {
+  with_server(() => {
+    _ = house_ann()
+    wait_until("2027-06-01")
+    (code, id) = (get_code(log_in("ann"), "12 Oak St"), last_letter(log_in("ann")))
+    expect cancel(log_in("ann"), id).status() == 204
+    expect standing("ann") == "good renewal_due=2028-02-29"
+
+    wait_until("2027-06-10")
+    expect send_back(id).status() == 204
+    expect standing("ann") == "in_doubt doubted_for=returned_letter"
+    expect refusal(cancel(log_in("ann"), id)) == "409 not_open"
+    expect refusal(enter(log_in("ann"), code)) == "422 wrong_code"
+  })
+}
+
+test "cancelling someone else's letter gets the same reply as for one that doesn't exist"
+    with scenarios {
+  with_server(() => {
+    (_, _, sam) = (put_ann_in_doubt(), add_dwelling("9 Elm Road"), sign_up("sam"))
+    (ann, admin) = (log_in("ann"), log_in("chief"))
+    expect admin.put("/staff/{account_id("sam")}", "").status() == 204
+    expect claim_address(ann, "9 Elm Rd").status() == 201
+    for at in 0..3 {
+      id = ann.get("/claims").text_at("claims.{at}.id")
+      expect cancel(anonymous(), id).status() == 401
+      for other in [log_in("bo"), sam, admin] {
+        (hers, unknown) = (cancel(other, id), cancel(other, "nothing"))
+        expect hers.status() == 404 and unknown.status() == 404 and hers.body == unknown.body
+      }
+    }
+
+    expect letter_statuses(ann) == ["used", "waiting", "waiting"]
+  })
+}
+
+test "a mailed letter can be cancelled until it expires" with scenarios {
+  with_server(() => {
+    (_, _, ann) = (add_dwelling("12 Oak Street"), add_dwelling("9 Elm Road"), sign_up("ann"))
+    ids = ["12 Oak St", "9 Elm Rd"].map(typed => claim_address(ann, typed).text_at("id"))
+    for id in ids { _ = mail(id) }
+    wait_until("2027-03-31")
+    expect cancel(log_in("ann"), ids[0]).status() == 204
+    wait_until("2027-04-01")
+    expect refusal(cancel(log_in("ann"), ids[1])) == "409 not_open"
+    expect letter_statuses(log_in("ann")) == ["withdrawn", "expired"]
+  })
+}
+
+test "cancelled letters count toward the ten, and outlast a restart" with scenarios {
+  with_server(() => {
+    (_, ann) = (add_dwelling("12 Oak Street"), sign_up("ann"))
+    for _ in 0..10 {
+      expect cancel(ann, claim_address(ann, "12 Oak St").text_at("id")).status() == 204
+    }
+
+    expect refusal(claim_address(ann, "12 Oak St")) == "429 too_many_letters"
+    kill()
+    start([])
+    expect letter_statuses(ann) == List.filled(10, "withdrawn") and queue().is_empty()
+  })
+}
+
+test "the registry's own letters can't be cancelled, whatever their status" with scenarios {
+  is_renewal = each(false, true)
+  with_server(() => {
+    if is_renewal {
+      _ = house_ann()
+      wait_until("2028-02-29")
+    } else {
+      _ = put_ann_in_doubt()
+    }
+
+    ann = log_in("ann")
+    id = last_letter(ann)
+    expect refusal(cancel(ann, id)) == "409 not_requested"
+    code = mail(id)
+    expect refusal(cancel(ann, id)) == "409 not_requested"
+    expect enter(ann, code).status() == 200
+    expect refusal(cancel(ann, id)) == "409 not_requested"
+  })
+}
+
+test "a letter that a doubt is waiting for can't be cancelled, and cancelling moves no deadline"
+    with scenarios {
+  cause = each("newcomer", "returned_letter", "renewal")
+  with_server(() => {
+    (_, _) = (house_ann(), add_dwelling("9 Elm Road"))
+    wait_until("2028-02-28")
+    (_, in_mail) = (get_code(log_in("ann"), "12 Oak St"), last_letter(log_in("ann")))
+    needed = claim_address(log_in("ann"), "12 Oak St").text_at("id")
+    wait_until("2028-03-02")
+    if cause == "newcomer" { move_in(sign_up("bob"), "12 Oak St") }
+    if cause == "returned_letter" { expect send_back(in_mail).status() == 204 }
+
+    ann = log_in("ann")
+    expect refusal(cancel(ann, needed)) == "409 letter_needed"
+    expect print(needed).status() == 200 and refusal(cancel(ann, needed)) == "409 letter_needed"
+
+    // Only a renewal leaves a code in the mail. No doubt needs that, or a letter elsewhere.
+    if cause == "renewal" { expect cancel(ann, in_mail).status() == 204 }
+    expect cancel(ann, claim_address(ann, "9 Elm Rd").text_at("id")).status() == 204
+    expect standing("ann") == "in_doubt doubted_for={cause}" and queue() == ["ann requested"]
+
+    code = mail(needed)
+    expect cancel(ann, needed).status() == 204 and refusal(enter(ann, code)) == "422 wrong_code"
+    expect cancel(ann, claim_address(ann, "12 Oak St").text_at("id")).status() == 204
+    expect standing("ann") == "in_doubt doubted_for={cause} last_day=2028-04-01"
+    wait_until("2028-04-02")
+    expect standing("ann") == "not_reconfirmed last_day=2028-04-01"
+  })
+}
+
 // ## Services
 
 data LocalService { id: Text, client: TestClient }
@@ -1278,6 +1441,7 @@ fn set_up_customer(name: Str) -> Customer {
   (studio, admin, library) = (add_dwelling(street, size: 1), log_in("chief"), approve("north"))
   (owner, spare, housemate) = (sign_up(name), log_in(name), sign_up("{name}mate"))
   expect admin.delete("/letters/{claim_address(owner, street).text_at("id")}").status() == 204
+  expect cancel(owner, claim_address(owner, street).text_at("id")).status() == 204
   move_in(housemate, street)
   move_in(owner, street)
   expect vouch(owner, studio, "{name}mate").status() == 204

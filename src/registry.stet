@@ -8,7 +8,7 @@ import ./codes
 import ./days
 import ./letter { Letter, Page, Warning }
 import ./matching { Destination }
-import ./resident { Cause, Credential, Kind }
+import ./resident { Cause, Credential, Doubt, Kind }
 import ./state { State }
 import ./weighing { Occupant }
 
@@ -90,6 +90,28 @@ pub fn discard(edit state: State, id: Str, now: Moment) {
   letter.check_is_unmailed()
   if state.resident(letter.person, now).at(letter.dwelling)?.standing is some(:doubted(_)) {
     fail error.conflict("the resident needs that letter to reconfirm", code: "letter_needed")
+  }
+
+  letter.withdraw()
+  state.letters.put(id, letter)
+}
+
+// Takes back a letter that the caller asked for.
+pub fn cancel(edit state: State, tx: Tx, id: Str) {
+  var letter = state.letters.get(id) else fail error.not_found()
+  if letter.person != tx.user_id { fail error.not_found() }
+  if letter.purpose is not :requested {
+    fail error.conflict("you didn't ask for that letter", code: "not_requested")
+  }
+
+  if not letter.is_open() or letter.has_expired(days.day_of(tx.now)) {
+    fail error.conflict("that letter is used, returned, withdrawn or expired", code: "not_open")
+  }
+
+  // A doubt gets no letter of its own if one is waiting, so without this one it would never end.
+  standing = state.resident(tx.user_id, tx.now).at(letter.dwelling)?.standing
+  if letter.is_unmailed() and standing is some(:doubted(Doubt { deadline: none, .. })) {
+    fail error.conflict("you need that letter to reconfirm", code: "letter_needed")
   }
 
   letter.withdraw()
