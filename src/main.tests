@@ -1295,6 +1295,58 @@ test "a letter that a doubt is waiting for can't be cancelled, and cancelling mo
   })
 }
 
+test "a letter that's cancelled just as it's mailed and its code is entered is never used too"
+    with scenarios {
+  with_server(() => {
+    (_, staff, ann) = (add_dwelling("12 Oak Street"), log_in("chief"), sign_up("ann"))
+    id = claim_address(ann, "12 Oak St").text_at("id")
+    code = print(id).text_at("code")
+    results = simulate(only: [], () => tasks.map_index(3, i => match i {
+      0 => staff.post("/letters/{id}/mailed", `{"printing":1}`).status()
+      1 => cancel(ann, id).status()
+      else => enter(ann, code).status()
+    }))
+
+    if statuses(ann).is_empty() {
+      expect results is [204 | 409, 204, 422] and letter_statuses(ann) == ["withdrawn"]
+    } else {
+      expect results == [204, 409, 200] and letter_statuses(ann) == ["used"]
+    }
+
+    expect refusal(enter(ann, code)) == "422 wrong_code"
+  })
+}
+
+test "a letter that's cancelled just as a newcomer arrives still leaves one waiting"
+    with scenarios {
+  with_server(() => {
+    (_, ann, bo) = (add_dwelling("12 Oak Street", size: 1), sign_up("ann"), sign_up("bo"))
+    move_in(ann, "12 Oak St")
+    (code, spare) = (get_code(bo, "12 Oak St"), claim_address(ann, "12 Oak St").text_at("id"))
+    results = simulate(only: [], () => tasks.map_index(2, i => {
+      if i == 0 { cancel(ann, spare).status() } else { enter(bo, code).status() }
+    }))
+
+    expect results is [204 | 409, 200] and statuses(ann) == ["in_doubt"]
+    expect queue() == [if results[0] == 204 { "ann reconfirmation" } else { "ann requested" }]
+  })
+}
+
+test "whatever fails, a code stays dead once its letter's cancelling is answered" with scenarios {
+  with_server(() => {
+    (_, ann) = (add_dwelling("12 Oak Street"), sign_up("ann"))
+    (code, id) = (get_code(ann, "12 Oak St"), last_letter(ann))
+    retrying = ann.with_header("idempotency-key", "k")
+    reply = simulate(() => cancel(retrying, id))
+    if reply.end is :status(204) { expect letter_statuses(ann) == ["withdrawn"] }
+
+    expect cancel(retrying, id).status() == 204
+    scenarios.power_loss()
+    start([])
+    expect refusal(enter(ann, code)) == "422 wrong_code"
+  })
+}
+
 // ## Services
 
 data LocalService { id: Text, client: TestClient }
@@ -1519,6 +1571,7 @@ fn Town.pry(self, outsiders: [TestClient], letter: Str, code: Str) {
   expect @school.ask(@school.pass_from(log_in("chief"))).status() == 200
   for outsider in outsiders {
     _ = enter(outsider, code)
+    _ = cancel(outsider, letter)
     _ = outsider.delete("/letters/{letter}")
     _ = outsider.put("/staff/{@ann_id}", "")
     _ = outsider.delete("/staff/{@ann_id}")
@@ -1596,7 +1649,7 @@ test "neither a service nor a stranger can tell that Ann is in doubt" with scena
   })
 }
 
-type Errand = asks_for_letter | adds_second_home | leaves_second_home | gives_pass
+type Errand = asks_for_letter | cancels_letter | adds_second_home | leaves_second_home | gives_pass
 
 test "not even a housemate can tell what Ann does elsewhere, or who has a pass from her"
     with scenarios {
@@ -1613,6 +1666,7 @@ test "not even a housemate can tell what Ann does elsewhere, or who has a pass f
     if errand is not :gives_pass { outsiders.push(town.school.client) }
     done = worlds.secretly(owner: town.ann, outsiders, () => match errand {
       :asks_for_letter => claim_address(town.ann, "7 Bay Rd")
+      :cancels_letter => cancel(town.ann, letter)
       :adds_second_home => enter(town.ann, code, "second")
       :leaves_second_home => town.ann.delete("/homes/{town.elm}")
       :gives_pass => town.ann.post("/services/{town.school.id}/pass", "")

@@ -32,7 +32,15 @@ data Stay {
 
 fn Stay.due_day(self) -> Int { min(@seen / per_day + 365, @confirmed / per_day + 730) }
 
-data Sent { id: Text, code: Text, person: Text, place: Text, at: Int, is_live: Bool = true }
+data Sent {
+  id: Text,
+  code: Text,
+  person: Text,
+  place: Text,
+  purpose: Purpose,
+  at: Int,
+  is_live: Bool = true,
+}
 
 // What staff would see on a page. A warning is only given to someone in doubt.
 data Sheet { postcode: Int, warns: Bool, last_day: Int? }
@@ -87,6 +95,23 @@ fn Model.mail(edit self, letter: Sent) {
   if @stays[at].doubted_at is not none {
     @stays[at].last_day = @stays[at].last_day else (@today() + 30)
   }
+}
+
+// The letter stays if a doubt would be left with neither a letter nor a deadline.
+fn Model.cancel_queued(edit self, person: Str, place: Str) -> Bool {
+  stay = @find(person, place).map(at => @stays[at])
+  if @queue.get((person, place)) != some(:requested) { return false }
+  if stay?.doubted_at is not none and stay?.last_day is none { return false }
+  _ = @queue.swap_remove((person, place))
+  true
+}
+
+fn Model.cancel_sent(edit self, person: Str, index: Int) -> Bool {
+  letter = copy @sent[index]
+  if letter.person != person or letter.purpose is not :requested { return false }
+  if not letter.is_live or @today() > letter.at / per_day + 30 { return false }
+  @sent[index].is_live = false
+  true
 }
 
 fn Model.spoil_codes(edit self, person: Str, place: Str) {
@@ -293,13 +318,18 @@ fn World.mail_printing(edit self, person: Str, place: Str) {
     @change("staff", (state, tx) => mark_mailed(edit state, id, letter.times_printed, tx.now))
   expect is_accepted == (sheet == @model.sheet(person, place))
   if is_accepted {
-    @model.mail(Sent { id, code, person, place, at: @model.now })
+    purpose = @model.queue.get((person, place)) else panic("the queues have been compared")
+    @model.mail(Sent { id, code, person, place, purpose, at: @model.now })
   }
 }
 
 fn World.mail(edit self, person: Str, place: Str) {
   @print(person, place)
   @mail_printing(person, place)
+}
+
+fn World.cancel(edit self, person: Str, id: Str) -> Bool {
+  @change(person, (state, tx) => cancel(edit state, tx, id))
 }
 
 fn World.correct(edit self, place: Str, postcode: Int) {
@@ -330,7 +360,7 @@ fn World.take_step(edit self, edit rng: random.Rng) {
   (person, other) = (people[rng.below(people.size)], people[rng.below(people.size)])
   (place, kind) = (sizes.keys()[rng.below(sizes.size)], Kind.all[rng.below(2)])
   recent = @model.sent.size - 1 - rng.below(4)
-  match rng.below(22) {
+  match rng.below(24) {
     0..=2 => {
       @ask(person, place)
       @mail(person, place)
@@ -369,6 +399,13 @@ fn World.take_step(edit self, edit rng: random.Rng) {
     17..=18 => for one in people { @mail_printing(one, place) }
     19 => @correct(place, 40_100 + rng.below(2))
     20 => @start_renewals()
+    21 => if @queued(person, place) is some((id, _)) {
+      expect @cancel(person, id) == @model.cancel_queued(person, place)
+    }
+    22 => if recent >= 0 {
+      id = copy @model.sent[recent].id
+      for one in people { expect @cancel(one, id) == @model.cancel_sent(one, recent) }
+    }
     else => expect @change("", (state, tx) => end_overdue(edit state, edit tx, person))
   }
 }
@@ -402,7 +439,7 @@ fn World.compare(self, person: Str, place: Str) {
 test "the registry agrees with the model, and no day has two main homes" (seed: u64) {
   set_time_limit(120s)
   var world = World(), rng = random.new(seed), main_homes = Map<(Text, Int), Text>()
-  for _ in 0..180 {
+  for _ in 0..200 {
     world.take_step(edit rng)
     for person in people {
       for place, _ in sizes {

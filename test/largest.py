@@ -124,13 +124,19 @@ try:
     assert [one["id"] for one in claim(ann, "3 High St" + " 1" * 33, 409)["choices"]] == [signed]
     add_dwelling("3 High St", "-1 " * 32 + "1")
 
-    # A hostel fills up, and then one returned letter puts all of it in doubt.
+    # A hostel fills up, and then one letter, cancelled and returned, puts all of it in doubt.
     hostel = add_dwelling("2 Hostel Lane", size=RESIDENTS)
     residents = in_parallel(lambda n: session("POST /join", f"r{n}"), range(RESIDENTS), 2)
     in_parallel(lambda one: move_in(one, "2 Hostel Lane"), residents)
     assert count_doubted(residents) == 0
     letter = claim(ann, "2 Hostel Lane")["id"]
-    mail(letter)
+    code = mail(letter)
+    longest_id = "x" * (4096 - len("/claims/"))
+    call(ann, "DELETE /claims/:id", status=404, id=longest_id)
+    call(ann, "DELETE /claims/:id", status=414, id=longest_id + "x")
+    call(staff, "DELETE /claims/:id", status=404, id=letter)
+    call(ann, "DELETE /claims/:id", status=204, id=letter)
+    call(ann, "POST /codes", {"code": code, "kind": "main"}, 422)
     call(staff, "POST /letters/:id/returned", {"reason": "dwelling_vacant"}, 204, letter)
 
     form = {"name": "Library", "district": "north", "counts": "main_home"}
