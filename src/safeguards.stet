@@ -232,6 +232,13 @@ pub fn Change.spares_code(self, was: Letter, letter: Letter) -> Bool {
       }))
 }
 
+// A letter that someone asked for leaves the queue unmailed only by their own act, or by staff's.
+pub fn Change.spares_request(self, was: Letter, letter: Letter) -> Bool {
+  not (was.purpose is :requested and was.status is not :withdrawn and letter.status is :withdrawn)
+    or was.person == @user_id
+    or @is_staff
+}
+
 // No change alters where someone has lived up to today, apart from adding a home from today on.
 // Without this, two main homes could each have been the only one, at different hours of one day.
 pub fn Change.keeps_the_past(self, person: Str) -> Bool {

@@ -347,6 +347,20 @@ pub State is saved_state.Stored {
       tx.keeps_rule("a stranger can't change someone's home or their letters", strangers_keep_out)
     proved require kept_strangers_keep_out
 
+    requests_are_spared = letters.all_changes(before.letters, (_, was, letter) => {
+      if was is some(earlier) and letter is some(kept) {
+        change.spares_request(earlier, kept)
+      } else {
+        true
+      }
+    })
+
+    kept_requests_are_spared = tx.keeps_rule(
+      "only its addressee or staff withdraw a requested letter from the queue",
+      requests_are_spared,
+    )
+    proved require kept_requests_are_spared
+
     due_days_are_kept =
       residents.all_changes(before.residents, (person, _, _) => change.keeps_due_days(person))
     kept_due_days_are_kept = tx.keeps_rule(

@@ -355,7 +355,7 @@ test "only a resident of the same dwelling can change someone's home or their le
 
   var before = starting_state()
   before.add_resident("bo", dwelling, 1)
-  before.request_letter("spare", "ann")
+  before.letters.put("spare", Letter.reconfirmation("ann", "oak", "Ann", now))
   expect before.broken("bo", 0, state => state.withdraw("spare")) == verdict
   expect before.broken("bo", 0, state => {
     state.edit_ann(ann => { _ = ann.accept_housemate("oak", days.start(1), today) })
@@ -363,6 +363,21 @@ test "only a resident of the same dwelling can change someone's home or their le
 
   before.set_deadline(today - 31)
   expect before.broken("", 0, state => state.edit_ann(ann => ann.end_overdue(today))) == ""
+}
+
+test "not even a housemate can withdraw a letter that someone asked for" {
+  (user_id, role, verdict) = each(
+    ("ann", 0, ""),
+    ("sam", 1, ""),
+    ("bo", 0, "only its addressee or staff withdraw a requested letter from the queue"),
+    ("cy", 0, "a stranger can't change someone's home or their letters"),
+  )
+
+  var before = starting_state()
+  before.add_resident("bo", "oak", 1)
+  before.add_resident("cy", "elm", 1)
+  before.request_letter("spare", "ann")
+  expect before.broken(user_id, role, state => state.withdraw("spare")) == verdict
 }
 
 // Ann is in good standing at "oak", with no letters. She entered her code this many days ago.
