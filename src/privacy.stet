@@ -1,11 +1,13 @@
 // Proves that what a resident or a service reads doesn't depend on anyone else's rows. Nothing
 // calls this code. Each function makes a reply, changes a secret, and makes the reply again.
 import error
+import server/saved_state { Tx }
 import ./answers
 import ./claims
 import ./days
 import ./homes
 import ./letter { Letter }
+import ./registry
 import ./resident { Resident }
 import ./services
 import ./state { Pass, State }
@@ -69,6 +71,25 @@ pub fn letters_are_private(
   prove every one in letters_after { letters_before.has(one) }
   proof same_members_sorted(letters_before, letters_after, (one, other) => one.0 < other.0)
   after = outcome(() => claims.shown_to(state, viewer, now))
+  proof_only(identical(before, after))
+}
+
+// The secret may be that there's a letter with this very id.
+pub fn cancelling_is_private(
+  edit state: State,
+  tx: Tx,
+  id: Str,
+  owner: Str,
+  secret: Secret,
+) -> ProofOnly<Bool> fails nothing {
+  claim result
+
+  var original = copy state
+
+  // allow(lost-edit): it's a dry run, so that both tries start with the caller's rows as they were.
+  before = outcome(() => registry.cancel(edit original, tx, id))
+  if owner == tx.user_id or not change_secret(edit state, owner, secret) { return proof_only(true) }
+  after = outcome(() => registry.cancel(edit state, tx, id))
   proof_only(identical(before, after))
 }
 

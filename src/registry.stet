@@ -96,7 +96,7 @@ pub fn discard(edit state: State, id: Str, now: Moment) {
   state.letters.put(id, letter)
 }
 
-// Takes back a letter that the caller asked for.
+// Takes back a letter that the caller asked for. Its claims are on `cancel_with_claims`.
 pub fn cancel(edit state: State, tx: Tx, id: Str) {
   var letter = state.letters.get(id) else fail error.not_found()
   if letter.person != tx.user_id { fail error.not_found() }

@@ -1,4 +1,4 @@
-// What's proved of entering a code, and the terms that the registry's claims use.
+// What's proved of entering a code and cancelling a letter, and terms for the registry's claims.
 part of registry
 
 // Nothing calls this. If these claims were on `enter_code`, they'd be all that the proofs of
@@ -36,6 +36,39 @@ pub fn enter_code_with_claims(edit state: State, edit tx: Tx, code: Str, kind: K
   }
 
   enter_code(edit state, edit tx, code, kind)
+}
+
+// Nothing calls this either, so that the proofs of the rules and of privacy see all of `cancel`.
+pub fn cancel_with_claims(edit state: State, tx: Tx, id: Str) {
+  claim succeeds
+    == ((old state.letters).row(id) is some(was) and may_cancel(old state, was, tx.user_id, tx.now))
+
+  // The letter is left with no code, and `State.rules` never lets it have another.
+  claim if succeeds {
+    state.letters.row(id)?.status is some(:withdrawn | :spoiled(_))
+  }
+
+  claim if succeeds and (old state.letters).row(id) is some(was) {
+    state.letters.row(id) == some(was.withdrawn())
+  }
+
+  claim if fails { state.letters.row(id) == (old state.letters).row(id) }
+  claim state.letters.differs_only_at(old state.letters, id)
+  claim every person: Text {
+    state.residents.row(person) == (old state.residents).row(person)
+  }
+
+  cancel(edit state, tx, id)
+}
+
+spec fn may_cancel(state: State, letter: Letter, person: Str, now: Moment) -> Bool {
+  letter.person == person and letter.purpose is :requested and match letter.status {
+    :waiting | :printed(_) => not any held in state.saved_credentials(person) {
+      held.dwelling == letter.dwelling and held.standing is :doubted(Doubt { deadline: none, .. })
+    }
+    :mailed(mailing) => days.day_of(now) <= days.day_of(mailing.at) + 30
+    :used | :returned | :withdrawn | :spoiled(_) => false
+  }
 }
 
 spec fn has_live_code(
