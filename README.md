@@ -44,6 +44,7 @@ Bodies are JSON, and a refusal is `{"error": CODE, "message": …}`. A write may
 | | `GET /dwellings?address=` | Lists the dwellings that an address could mean |
 | | `POST /claims` `{name, address, dwelling?}` | Prepares a letter. If the address is unclear, it's a 409 with `choices`, and one's id goes in `dwelling` |
 | | `GET /claims` | Lists the letters to them |
+| | `DELETE /claims/:id` | Cancels a letter that they asked for |
 | | `POST /codes` `{code, kind?}` | Starts or renews a credential. `kind` is `main` or `second`, and a renewal needs none |
 | | `GET /homes` | Lists their credentials. One that's `good` has its `renewal_due`. One that's `in_doubt` has `doubted_for`, and its `last_day` is the deadline, once its letter is mailed |
 | | `DELETE /homes/:dwelling` | Moves out |
@@ -62,6 +63,15 @@ Bodies are JSON, and a refusal is `{"error": CODE, "message": …}`. A write may
 | Service | `POST /checks` `{pass}`, with `x-api-key` | Returns `{lives_in_district}` |
 
 The register takes two apartments for one if their names differ only by a word for "apartment", or by a short form. So "Suite 1" and "1" are one apartment, as are "E" and "East", and a building that has both can't register them by those names. "-1" and "1" are two apartments, and one with a minus sign always has to be chosen.
+
+## Cancelling a letter
+
+A cancelled letter shows as `withdrawn`. It leaves the queue, so the resident may ask for another, or if it was mailed, its code stops working. It still counts toward their ten letters in 30 days, and as a return if it comes back. These refusals change nothing, and come in this order:
+
+1. 404 for someone else's letter, as for an id that doesn't exist, even to staff and admins.
+2. 409 `not_requested` for a letter that the registry prepared by itself.
+3. 409 `not_open` for one that shows as used, returned, withdrawn or expired.
+4. 409 `letter_needed` for an unmailed one, if they're in doubt at that dwelling and have no deadline yet. That's the letter that will start their 30 days.
 
 ## Who has to confirm again
 
@@ -135,6 +145,16 @@ Of the weighing, it's proved that it spares whoever was seen last, and a househo
 
 **12. A renewal warns first**
 - The proofs under 3 and 8 cover a renewal like any other doubt.
+
+**13. A cancelled letter's code is dead**
+- Proved: cancelling is accepted just when none of the refusals above applies. It withdraws that letter, and changes no other letter and no credential.
+- Proved for every change: a withdrawn letter is never printed, mailed or used again. So by 2, no code is accepted for it.
+- Only tested: which refusal is given, that the route passes on the id that was sent, and that the letter still counts toward the ten.
+
+**14. Only I cancel my letters**
+- Proved: cancelling works only on the caller's own letter. Whether it's refused, and how, doesn't depend on anyone else's homes, letters or passes, or on whether they have a letter with that id.
+- Proved for every change: only its addressee or staff withdraw a requested letter from the queue. 3 covers one that's mailed.
+- Only tested: the HTTP reply that's made from a refusal.
 
 Crashes, disk faults and simultaneous requests are tested in simulation. The proofs trust the server library's store, its sign-in and the clock. They say nothing of a call that panics, or of how long a reply takes.
 
