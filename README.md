@@ -91,53 +91,63 @@ A credential holds for whole days. So after a move, the old main home counts unt
 
 ## What's proved, checked and tested
 
-What's proved *for every change* is in `State.rules`. It covers each route and job, including any that's added later, and is also checked as each change is saved.
+The numbers are those of the rules in NOTES.md. REVIEWS.md lists the bugs that are known in the parts that are only tested.
+
+- *Proved for every change* covers each route and job, including any that's added later. These rules are in `State.rules`, and are also checked as each change is saved.
+- *Proved* alone covers the code behind one route or job. For most routes, it's only tested that they hand that code what was sent, and reply with its answer.
+- A letter counts as *mailed* or *returned* when staff say so. Nothing can make them mail one, and until they do, a credential in doubt still holds.
 
 **1. No guessed apartment**
-- Proved: the search finds just the dwellings in the register that the text fits. A claim's letter goes to the one that the resident chose, or else to the only one, if that fits exactly and has no minus sign. A fair choice, or an address that's clear in that way, is never called unclear. A text that fits a house, or a building as a whole, fits every dwelling that has the same street, town and postcode lines.
+- Proved: the search finds every dwelling that the typed address fits, and no other. A letter goes to the one of those that the resident chose. Without a choice, there has to be just one, which counts as an exact fit and has no minus sign. Neither such an address nor such a choice is turned away as unclear.
+- Proved: an address that fits a house, or a building as a whole, fits every dwelling that has the same street, town and postcode lines.
 - A requested letter can only be made from such a match, which the types enforce. It's proved for every change that any other letter goes where its addressee is in doubt, and that no letter is moved to another dwelling.
-- Only tested: which spellings fit an address, what counts as a minus sign, which apartments the register tells apart, and the printed envelope.
+- Only tested: which spellings fit an address, what counts as a minus sign, and which apartments the register tells apart. So is what counts as an exact fit, so it isn't proved that a building's only registered apartment has to be typed or chosen.
 
 **2. Codes**
 - Proved for every change: a credential starts or is renewed only as a letter to that person and dwelling is used up. Only staff print, mail or return a letter, and they never print their own. Only its addressee uses it, once, from its mailing through the 30th day after.
-- Proved of entering a code: it's accepted only if its hash is that of such a letter, and then it always is if `kind` is given.
+- Proved: a code is accepted only if it's that of such a letter, and then it always is if `kind` is given.
 - Only tested: making codes, and reading what's typed.
 
 **3. A chance to reconfirm**
-- Proved for every change: nobody else costs a credential any day, except by mailing its holder a letter there and leaving them 30 days. Nobody else withdraws a mailed code, except as a newcomer or a returned letter raises a new doubt. Staff can still record that it came back.
+- Proved for every change: nobody else can shorten a credential, except by mailing its holder a letter there and leaving them 30 days. Nobody else withdraws a mailed code, except while putting its addressee in a new doubt that isn't a renewal.
+- That doesn't promise a working code for all 30 days. If staff record that the letter came back, its code is dead, and in a returned letter's doubt the deadline stays.
 
 **4. One main home**
 - Proved: no two of an account's main homes share a day. Entering a code starts a home today, or a main home on the day after another one's last. Only a new main home ends a home elsewhere, and only the old main one. Moving out leaves their other homes alone.
-- Proved for every change: the days up to today aren't altered, except by adding a home from today on, or by deleting the account.
-- Only tested: that these routes pass on the kind and the dwelling that were sent.
+- Proved for every change: nothing alters where someone has lived up to today, except adding a home from today on, or erasing all of one's own homes.
+- Only tested: that homes are erased only when the account is deleted.
 
 **5. Services**
 - Proved: only an approved service gets an answer, and only for a pass that was made for it, which always gets one. It's yes just when whoever made the pass holds a credential today, of a kind that the service counts, for a dwelling in its district. Nothing else about anyone's homes, letters or other passes makes a difference to the answer or the refusal.
-- Proved for every change: only an admin changes a service, and only a resident their passes.
-- Only tested: finding the service from its key, and that the key opens no other route. That no two passes or keys are the same is checked as they're saved.
+- Proved for every change: only an admin changes a service, and only a resident changes their own passes.
+- Only tested: that a pass or a key stops working once it's replaced, taken back or revoked, that a key finds the right service, and that it opens no other route. That no two passes or keys are the same is checked as they're saved.
 
 **6. Other residents**
-- Proved: `GET /homes`, `GET /claims` and `GET /services` don't depend on anyone else's homes, letters or passes.
-- Proved for every change: besides its holder, only staff and those in good standing at the same dwelling can change a credential or a letter there, apart from recording that a deadline has passed. The registry itself can also start a renewal that's due, and prepare its letter if none is waiting. The other rules here limit what they can do.
-- Only tested: the other routes' replies. Each route is tried as another household. Strangers and services also try each one in two worlds that differ in one secret, such as a home, a doubt, a letter or a pass, and so does a housemate for what happens elsewhere.
+- Proved: `GET /homes`, `GET /claims` and `GET /services` show nothing of anyone else's homes, letters or passes. They do show what others have done to the caller's own, such as raising a doubt or moving a due day.
+- Proved for every change: besides its holder, only staff and those in good standing at the same dwelling can change a credential or a letter there, and the other rules here limit how. There are two exceptions. A passed deadline may be recorded, and the registry may start a renewal that's due and prepare its letter.
+- Only tested: that the other routes' replies give nothing away to another household or a service, or tell a housemate what happens elsewhere.
 
 **7. Doubts**
-- Proved for every change: everyone in doubt has a letter waiting, or a deadline that was 30 days off when it was set. A deadline is lifted only as a renewal gives way to another doubt, or a newcomer's to a returned letter's, and no doubt turns back. Only the resident's own code settles a doubt, or the word of a housemate in good standing: for a renewal, or for a newcomer's doubt if they've entered a code since. Neither does after the deadline, and an ended credential never changes.
+- Proved for every change: everyone in doubt has a letter waiting, or a deadline that was 30 days off when it was set. A deadline is lifted only as a renewal gives way to another doubt, or a newcomer's doubt to a returned letter's, and neither turns back.
+- Proved for every change: only the resident's own code settles a returned letter's doubt. A housemate in good standing can also settle a renewal, or a newcomer's doubt if they've entered a code since it began. Nothing settles a doubt after its deadline, and an ended credential never changes.
 - Proved: a credential doesn't hold after its deadline, even if the job that saves the ending is late.
-- Only tested: that a newcomer's or a returned letter's doubt spoils earlier codes and replaces a renewal letter, and that the queue shows staff each waiting letter, in the right order. Nothing can make them mail it.
+- Only tested: that a newcomer's or a returned letter's doubt spoils earlier codes and replaces a renewal letter, and that the queue shows staff each waiting letter, in the right order.
 
-Of the weighing, it's proved that it spares whoever was seen last, and a household that fits and moved in within 30 days. It's also proved, of the saved rows, that weighing a newcomer puts in doubt anyone in good standing or a renewal who wasn't seen in the year before they came, or in the 30 days before if the dwelling is for one or two. Weighing a returned letter is proved, among those in good standing or a renewal, to doubt just the ones that the rule above names. The rest, including when each weighing is run and with what arrival time, is tested against a plain model over generated histories.
+Who is put in doubt, of those in good standing or a renewal:
+- Proved: weighing a returned letter doubts just the ones that "Who has to confirm again" names. Weighing a newcomer doubts anyone who wasn't seen in the year before they came, or in the 30 days before if the dwelling is for one or two.
+- Proved of the formula alone: a newcomer spares whoever was seen last, and a household that fits and moved in within 30 days. It's only tested that the registry then leaves them alone.
+- Only tested: who else a newcomer puts in doubt, the arrival time that's used, and that these doubts are weighed just when someone arrives or a letter comes back.
 
 **8. A warning first**
-- Proved for every change: a letter is mailed only if its recorded page has the envelope for the register's address, and the warning that's due or none if none is. Nobody else starts a deadline, except by mailing a page with the 30-day warning. A deadline that an earlier build started may have had no warning.
-- Only tested: that the recorded page is the one that staff were given to print, the warning's words, an envelope's lines after the name and the street, and that the route accepts a printing that's still right.
+- Proved for every change: a letter is mailed only if the registry's record of its printing has the addressee's name, the street that's now in the register, and just the warning that's due. Nobody else starts a deadline, except by mailing a letter with the 30-day warning. A deadline that an earlier build started may have had no warning.
+- Only tested: that staff were given what that record says, the warning's words, the apartment, town and postcode on the envelope, and that a printing that's still right can be mailed.
 
 **9. An admin remains**
-- Only tested: that the last admin can't leave or be dismissed, over generated histories and with admins leaving at once. package.stet keeps other modules from removing an account. An admin's request to leave reads the accounts until it finds another admin, and other writes wait for that.
+- Only tested: that the last admin can't leave or be dismissed, even when several leave at once. package.stet keeps other modules from removing an account. An admin's request to leave reads the accounts until it finds another admin, and other writes wait for that.
 
 **10. Renewals start on their day**
 - Proved for every change: only the registry starts a renewal, and never before its due day. That day moves only as the resident enters a code, or as a housemate in good standing lends the time of their own last one.
-- Proved of the job: it's scheduled for the start of each resident's first due day. When it runs, it starts each of their renewals that's due, leaves a letter waiting for each, and withdraws nothing.
+- Proved: the job is scheduled for the start of each resident's next due day. When it runs, it starts each of their renewals that's due, leaves a letter waiting for each, and withdraws nothing.
 - Only tested: that the job runs then, or after downtime, or on an earlier build's data, and the `renewal_due` that's shown. With 50,000 overdue at once, all had started in about 2 s, and the slowest reply meanwhile took about 20 ms.
 
 **11. A code of one's own every two years**
@@ -147,16 +157,15 @@ Of the weighing, it's proved that it spares whoever was seen last, and a househo
 - The proofs under 3 and 8 cover a renewal like any other doubt.
 
 **13. A cancelled letter's code is dead**
-- Proved: cancelling is accepted just when none of the refusals above applies. It withdraws that letter, and changes no other letter and no credential.
+- Proved: cancelling is accepted just when none of the refusals in "Cancelling a letter" applies. It withdraws that letter, and changes no other letter and no credential.
 - Proved for every change: a withdrawn letter is never printed, mailed or used again. So by 2, no code is accepted for it.
-- Only tested: which refusal is given, that the route passes on the id that was sent, and that the letter still counts toward the ten.
+- Only tested: which refusal is given, and that the letter still counts toward the ten.
 
 **14. Only I cancel my letters**
 - Proved: cancelling works only on the caller's own letter. Whether it's refused, and how, doesn't depend on anyone else's homes, letters or passes, or on whether they have a letter with that id.
 - Proved for every change: only its addressee or staff withdraw a requested letter from the queue. 3 covers one that's mailed.
-- Only tested: the HTTP reply that's made from a refusal.
 
-Crashes, disk faults and simultaneous requests are tested in simulation. The proofs trust the server library's store, its sign-in and the clock. They say nothing of a call that panics, or of how long a reply takes.
+Whole histories are tested against a plain model of the rules, and crashes, disk faults and simultaneous requests in simulation. The proofs trust the server library's store, its sign-in and the clock. They say nothing of a call that panics, or of how long a reply takes.
 
 ## Where things are
 
