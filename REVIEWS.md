@@ -42,3 +42,37 @@ You've already accepted NOTES.md's known limits. Of those that I tried, these co
 - A stranger's letter comes back as vacant, and then so does the one warning to Ann. Her credential ends 30 days later, though the registry knows that she never got it.
 - A renewal letter that's never mailed leaves services told yes, over five years after the only code.
 - A claim for "Apt -1" goes to "1" if only that is registered, and one person with two accounts has two main homes.
+
+## 2027-01-09, at 64693e9
+
+The code is the same as above, so those four bugs stand, and I looked elsewhere. On the built server I tried apartments with names; numbers and words that can be read in two ways; malformed bodies, queries and cursors; mixed-up keys and tokens; a kill just after an account is deleted; a correction with a letter in the mail; data from the build at 8e00733; data files that were cut short, missing, linked or in use; a flood that filled its memory; and 12,000 residents in one dwelling, where the last code took 71 ms. With a simulated clock I tried old codes, an outage, and two homes due at once. Nothing panicked or was slow. Both bugs are in addresses.
+
+### Bugs, worst first
+
+**1. A word for "apartment" is ignored only at the start of its name, so one home can be registered twice.**
+- Input: at "12 Oak St", register the apartments "Basement" and "Basement Flat", each of size 1. Ann moves in by "Basement, 12 Oak St", and then Bob by "Basement Flat, 12 Oak St".
+- Right answer: 409 `duplicate_address` for the second, and Ann in doubt once Bob comes. README.md says that two apartments are one "if their names differ only by a word for 'apartment'".
+- What it did: 201 for both, and Ann stayed in good standing. "Building A, Apt 2" and "Building A, 2" were both registered too. "Flat Basement" rightly got the 409.
+- Claims miss in the same way. These got 422 `unknown_address`: "Basement Flat" for "Basement", "Ground Floor" for "Ground Floor Flat", and "Building A Apt #2" for "Building A, Apt 2".
+
+**2. Punctuation in a house number matters, and can send a letter to another building.** These are new cases of the rule in the last review's bug 2.
+- Input: register the house "1200 Elm St", and apartment "1" at "200 Elm St". Claim "1,200 Elm St".
+- Right answer: a letter to 1200 Elm St, or a 409 that offers both, since NOTES.md says that punctuation doesn't matter.
+- What it did: 201, with a letter to apartment 1 at 200 Elm St, and no choice.
+- A `#` matters too. With the house "Calle 10 #5-23" registered, claiming "Calle 10 5-23" got 422, and registering it got 201. "#12 Oak St" got 422 for the house "12 Oak St".
+
+### For the owner to decide
+
+I saw each of these, and each could be what you want.
+
+- **An address that isn't in the register can be read as an apartment that is.** "12 Main St, East Orange" gets a letter to apartment E at 12 Main St, Orange, with no choice. Likewise "12 Main Street North" goes to apartment N, "10-12 Oak St" to apartment 10, and "Hauptstraße 12a" to apartment A. With the East Orange house registered too, there's a choice.
+- **A password can't be changed or reset.** A resident can't shut out someone who has learned theirs, and who can move them out. One who forgets it between yearly renewals has to start a new account, and can't end the old one's main home.
+- **A code counts from when it's entered, though it may be 30 days old.** Bob's is mailed on 03-01. Ann moves in on 03-20, in a home for one, and Bob enters his on 03-31. Ann is put in doubt and Bob isn't, even after she reconfirms, so services are told yes about him for a year. A code from before a dwelling was reported vacant also starts a credential in good standing.
+- **Nothing tells the post not to forward a letter,** on the envelope or inside. Someone who has left and has their mail redirected could answer every warning.
+- **A letter to a wrong address counts against the right one.** Staff mistype 21 Oak St as 27, mail a letter there, and correct it. When it comes back as vacant, the resident of 21 is put in doubt. `GET /claims` shows it as sent to 21.
+- **A return's reason can't be corrected.** After `addressee_gone`, `dwelling_vacant` gets 409 `not_in_mail`.
+- **An outage uses up the 30 days.** Ann's warning is mailed on 03-01, and the server is down from 03-04 to 04-01. Her credential has ended, and her code is refused.
+- **The parts of an address have to come in a certain order,** which NOTES.md doesn't say. "12 Oak St, Elmford, Apt 2B" and "Elmford, 12 Oak St, Apt 2B" get 422, as does a Chinese address in its usual order, "上海市中山路12号501室".
+- **More spellings.** "La Grange" and "LaGrange" are one town to a claim, but two to the register, so a house can be in both. These get 422: "Apt. No. 2B" for "2B", "Kapiolani" for "Kapiʻolani", "١٢" for "12", Hebrew or Arabic with vowel marks that the register lacks, and a word with a soft hyphen.
+- **A build that takes more spellings for one address won't start on a register that has both.** The build at 8e00733 accepted "12½ Elm St" and "12 1/2 Elm St", and this one exits with 2 on that data. It names the two dwellings and changes nothing, and the old build still runs. Mending the bugs in these reviews could do the same.
+- **A journal that's cut short after a kill loses its last change with no warning.** I cut 20 bytes from its last record, which was a cancellation, and that code then worked. It looks like a write that the crash interrupted. Cutting off half of the file stopped the server from starting, as did either cut after a clean stop.
