@@ -7,6 +7,7 @@ import server/access_test { Customer }
 import server/request_search
 import server/scenarios { Reply, TestClient, anonymous, as_user, day, kill, start, wait }
 import server/two_worlds
+import ./address { Address }
 
 fn with_server(scene: fn()) {
   scenarios.run(main, settings: ["ADMIN_NAME=chief", "ADMIN_PASSWORD=chief password"], scene)
@@ -302,6 +303,68 @@ test "a resident gets one waiting letter for each dwelling, and ten letters in 3
     expect refusal(claim_address(ann, "10 Elm Road")) == "429 too_many_letters"
     wait(day)
     expect claim_address(log_in("ann"), "10 Elm Road").status() == 201
+  })
+}
+
+// ## Reading an address
+
+// Has staff add a dwelling for one.
+fn register(
+  street: Str,
+  unit: Str? = none,
+  town: Str = "Elmford",
+  postcode: Str = "40100",
+) -> Reply {
+  address = Address { street, unit: unit.map(name => Text(name)), town, postcode }
+  districts: List<Text> = ["north"]
+  form = json.object().put("address", address).put("size", 1).put("districts", districts)
+  log_in("chief").post("/dwellings", form.finish())
+}
+
+// Has a new resident claim an address, and says what came of it, as in "letter to 12 Oak St (2B)",
+// "choose 12 Oak St (1) or 12 Oak St (2)" or "422 unknown_address".
+fn outcome(typed: Str, chosen: Str? = none) -> Text {
+  reply = claim_address(sign_up("r{Clock.now().micros()}"), typed, chosen)
+  if reply.status() == 201 { return "letter to {door(reply.json_at("address"))}" }
+  if refusal(reply) != "409 choose_dwelling" { return refusal(reply) }
+  doors =
+    List.filled_by(reply.int_at("choices.size"), at => door(reply.json_at("choices.{at}.address")))
+  "choose {doors.join(" or ")}"
+}
+
+fn door(address_json: Str) -> Text {
+  address = json.try_decode<Address>(address_json) else panic("it isn't an address")
+  if address.unit is some(unit) { "{address.street} ({unit})" } else { address.street }
+}
+
+test "a postcode isn't taken for the apartment of the same number" with scenarios {
+  with_server(() => {
+    id = register("Laugavegur 12", "101", "Reykjavík", "101").text_at("id")
+    expect outcome("Laugavegur 12, 101 Reykjavík") == "choose Laugavegur 12 (101)"
+    expect queue().is_empty()
+    expect outcome("Laugavegur 12, 101 Reykjavík", id) == "letter to Laugavegur 12 (101)"
+    expect outcome("Laugavegur 12, Apt 101, 101 Reykjavík") == "letter to Laugavegur 12 (101)"
+  })
+}
+
+test "an apartment has to be chosen unless the text marks it, and a house needs no mark"
+    with scenarios {
+  with_server(() => {
+    _ = register("12 Main St", "E", "Orange")
+    for (street, unit) in [("200 Elm St", "1"), ("12 Oak St", "2B"), ("5 Flat Road", "3")] {
+      _ = register(street, unit)
+    }
+
+    _ = register("1200 Elm St")
+    expect outcome("12 Main St, East Orange") == "choose 12 Main St (E)"
+    expect outcome("1,200 Elm St") == "choose 200 Elm St (1)"
+    expect outcome("12 Oak St 2B") == "choose 12 Oak St (2B)"
+    expect outcome("5 Flat Road 3") == "choose 5 Flat Road (3)"
+
+    expect outcome("12 Main St, Apt E, Orange") == "letter to 12 Main St (E)"
+    expect outcome("Flat 1, 200 Elm St") == "letter to 200 Elm St (1)"
+    expect outcome("12 Oak St #2B") == "letter to 12 Oak St (2B)"
+    expect outcome("1200 Elm St") == "letter to 1200 Elm St"
   })
 }
 
