@@ -76,3 +76,52 @@ test "apartments differ just when their numbers' signs do, and a sign is never g
     }
   }
 }
+
+fn register_of(address: Address) -> State {
+  var state = State {}
+  state.dwellings.insert("home", Dwelling { address, size: 1, districts: [] })
+  state
+}
+
+// Returns each way to type an address with these words for its apartment.
+fn in_each_order(address: Address, apartment: Str) -> List<Text> {
+  Address { street, unit: _, town, postcode } = address
+  endings: List<Text> = ["", town, postcode, "{town} {postcode}", "{postcode} {town}"]
+  endings.flat_map(ending => {
+    ["{street}, {apartment}, {ending}", "{apartment}, {street}, {ending}"]
+  })
+}
+
+// The other lines look like marks and like apartments, on every side that an apartment can touch.
+fn each_misleading_address(unit: Str) -> Address {
+  Address {
+    street: each("12 Oak St", "5 Flat Road", "Flat Road 5", "5 Salt Flat", "#12 Oak St"),
+    unit,
+    town: each("Elmford", "East", "Flat Rock", "Flat"),
+    postcode: "101",
+  }
+}
+
+test "an apartment that a text doesn't mark is found, but gets no letter until it's chosen" {
+  name = each("2B", "E", "101", "Rock")
+  address = each_misleading_address("{each("", "Apt ")}{name}")
+  state = register_of(address)
+  for typed in in_each_order(address, each("", name)) {
+    expect destination(state, typed, none) fails Unclear { candidates: [_] }
+    expect destination(state, typed, "home").dwelling == "home"
+  }
+}
+
+test "a marked apartment and a house need no choice" {
+  name = each("2B", "E", "101")
+  address = each_misleading_address(name)
+  state = register_of(address)
+  for typed in in_each_order(address, "{each("Apt ", "Flat ", "#", "# ", "Suite #")}{name}") {
+    expect destination(state, typed, none).dwelling == "home"
+  }
+
+  house = register_of(Address { ..address, unit: none })
+  for typed in in_each_order(address, "") {
+    expect destination(house, typed, none).dwelling == "home"
+  }
+}
