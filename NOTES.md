@@ -18,10 +18,11 @@
 12. A renewal ends my credential only after a letter has warned me, and I've had 30 days to answer.
 13. Once I've cancelled a letter, no code that was printed on it ever works.
 14. Only I can cancel my letters, and trying tells nobody else whether they exist. Staff may still discard one that hasn't been mailed.
+15. No letter that I ask for goes to an apartment unless I marked it as one or chose it.
 
 ## Other rules
 - A typed address needs its street line, and may add the apartment, the town and the postcode. Case, accents, punctuation and common English abbreviations don't matter. A misspelled or extra word, such as a state, matches nothing. A raised digit or a fraction is a number of its own, so "12²" is read as "12 2", and "12½" as "12 1/2".
-- An apartment that wasn't typed has to be chosen, even if it's the building's only one in the register. A house with an annex has to be chosen too.
+- A house with an annex has to be chosen. So does an apartment if the text can also be read without its mark, as "12 Oak St, Flat Rock" can in the town of Flat Rock.
 - In the register, a `-` or `−` is a minus sign if it begins the apartment's line or follows a space, and a digit comes straight after it. Any space counts, and a digit of any script, but not a raised one or a fraction. Such an apartment differs from the one without the sign. A text that fits one fits both, and the one with the sign always has to be chosen, even if nothing else fits.
 - No two dwellings have the same address, and none is ever removed. A new size is first used when the next newcomer arrives.
 - A line of an address or a name has at most 100 characters, and a typed address 500.

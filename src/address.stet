@@ -132,8 +132,9 @@ pub fn Address.identity(self) -> Text {
   "{key(@street)}/{@signed_unit_key()}/{key(@town)}/{key(@postcode).replace(" ", "")}"
 }
 
-// `building` means that the text leaves out the apartment, and is right otherwise.
-pub type Fit = exact | building
+// `unmarked` means that the text has the apartment's name, but doesn't mark it as one, so it may be
+// a postcode, or part of a town or a house number. `building` means that the text leaves it out.
+pub type Fit = exact | unmarked | building
 
 // Returns none if the text can't mean this address. The text has to have the street, and may have
 // the apartment on either side of it, and then the town and the postcode in either order. A word
@@ -150,16 +151,23 @@ pub fn Address.fit(self, typed_key: Str) -> Fit? {
   claim if result is some(fit) and (fit is :building or @unit is none) { is_bare }
 
   (street, unit, endings) = (key(@street), @unit_key(), place_endings(@town, @postcode))
-  if unit != "" {
-    // "Apt #2" says "apt" twice.
-    for named in [unit, "apt {unit}", "apt apt {unit}", key(@unit else "")] {
-      if is_spelled(typed_key, street + named, endings) { return :exact }
-      if is_spelled(typed_key, named + street, endings) { return :exact }
+
+  // This comes first, since "Flat Rock" may be the town even where there's an apartment "Rock".
+  if is_spelled(typed_key, street, endings) {
+    return if unit == "" { :exact } else { :building }
+  }
+
+  if unit == "" { return none }
+
+  // "Apt #2" says "apt" twice.
+  for named in [unit, "apt {unit}", "apt apt {unit}", key(@unit else "")] {
+    if is_spelled(typed_key, street + named, endings)
+        or is_spelled(typed_key, named + street, endings) {
+      return if named.words().has("apt") { :exact } else { :unmarked }
     }
   }
 
-  if not is_spelled(typed_key, street, endings) { return none }
-  if unit == "" { :exact } else { :building }
+  none
 }
 
 // A text that leaves out the apartment could mean any dwelling in the building.

@@ -20,16 +20,16 @@ fn oak_street(unit: Line?) -> Address {
 }
 
 test "an apartment can be written in the usual ways" {
-  typed = each(
-    "12 Oak Street 2B",
-    "12 oak st., apt. 2-b, elmford",
-    "12 Oak St #2B EF14AB",
-    "12 Oak St, Apt. #2-B",
-    "Flat 2B, 12 Oak Street, Elmford, EF1 4AB",
-    "2B/12 Oak St, EF1 4AB Elmford",
+  (typed, fit) = each(
+    ("12 Oak Street 2B", Fit.unmarked),
+    ("12 oak st., apt. 2-b, elmford", Fit.exact),
+    ("12 Oak St #2B EF14AB", Fit.exact),
+    ("12 Oak St, Apt. #2-B", Fit.exact),
+    ("Flat 2B, 12 Oak Street, Elmford, EF1 4AB", Fit.exact),
+    ("2B/12 Oak St, EF1 4AB Elmford", Fit.unmarked),
   )
 
-  expect oak_street(each("2B", "Apt 2B")).fit(key(typed)) == some(:exact)
+  expect oak_street(each("2B", "Apt 2B")).fit(key(typed)) == some(fit)
   expect oak_street("2").fit(key(typed)) is none
   expect oak_street(none).fit(key(typed)) is none
 }
@@ -47,7 +47,8 @@ test "a wrong or missing part rules an address out" {
 
 test "every address fits its own lines" (address: Address) {
   typed = "{address.street}, {address.unit else ""}, {address.town}, {address.postcode}"
-  expect address.fit(key(typed)) == some(:exact)
+  expect address.fit(key(typed)) is not none
+  expect address.fit(key(address.lines().join(", "))) == some(:exact)
 }
 
 test "a postcode may be typed with no spaces, or with all of them" {

@@ -174,8 +174,8 @@ pub fn destination(state: State, typed: Str, chosen: Text?) -> Destination {
   Destination { dwelling: choose(found, chosen) else fail Unclear { candidates: found } }
 }
 
-// An apartment that wasn't typed has to be chosen even if it's the only one in the register, since
-// its building is likely to have others. So does one with a minus sign, which a text can't show.
+// An unmarked apartment has to be chosen even if it's the only one in the register, since another
+// home may be meant. So does one with a minus sign, which a text can't show.
 fn choose(candidates: [Candidate], chosen: Text?) -> Text? {
   claim if result is some(to) { candidates.any(found => found.id == to) }
 

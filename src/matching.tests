@@ -117,7 +117,9 @@ test "a marked apartment and a house need no choice" {
   address = each_misleading_address(name)
   state = register_of(address)
   for typed in in_each_order(address, "{each("Apt ", "Flat ", "#", "# ", "Suite #")}{name}") {
-    expect destination(state, typed, none).dwelling == "home"
+    // "12 Oak St, Flat 101" is also this building's address, with no apartment.
+    may_be_place = address.town == "Flat" and typed.ends_with("101, ") and name == "101"
+    expect destination(state, typed, if may_be_place { "home" } else { none }).dwelling == "home"
   }
 
   house = register_of(Address { ..address, unit: none })

@@ -117,7 +117,7 @@ try:
         add_dwelling(line, line, 2**63 - 1, line, line, districts)
         claim(ann, line * 5, 422)
         claim(ann, line * 5 + "a", 400)
-        move_in(ann, " ".join([line] * 4))
+        move_in(ann, f"{line} #{line} {line} {line}")
 
     # This apartment has the most minus signs, and the last one alone tells it from its neighbor.
     signed = add_dwelling("3 High St", "-1 " * 33)
