@@ -24,7 +24,8 @@
 - A typed address needs its street line, and may add the apartment, the town and the postcode. Case, accents, punctuation and common English abbreviations don't matter. A misspelled or extra word, such as a state, matches nothing. A raised digit or a fraction is a number of its own, so "12²" is read as "12 2", and "12½" as "12 1/2".
 - A house with an annex has to be chosen. So does an apartment if the text can also be read without its mark, as "12 Oak St, Flat Rock" can in the town of Flat Rock.
 - In the register, a `-` or `−` is a minus sign if it begins the apartment's line or follows a space, and a digit comes straight after it. Any space counts, and a digit of any script, but not a raised one or a fraction. Such an apartment differs from the one without the sign. A text that fits one fits both, and the one with the sign always has to be chosen, even if nothing else fits.
-- No two dwellings have the same address, and none is ever removed. A new size is first used when the next newcomer arrives.
+- No dwelling is given another's address, and none is ever removed. A new size is first used when the next newcomer arrives.
+- Staff may respell one of two dwellings that already share an address, but not to the other's very lines, since nobody could then choose between them.
 - A line of an address or a name has at most 100 characters, and a typed address 500.
 - A resident may ask for ten letters in any 30 days, and have one waiting for each dwelling. Letters that the registry sends by itself don't count toward the ten.
 - Printing a letter again spoils its earlier code. Staff can't print their own letters, or discard one to someone who's in doubt there.

@@ -132,6 +132,8 @@ pub fn Address.identity(self) -> Text {
   "{key(@street)}/{@signed_unit_key()}/{key(@town)}/{key(@postcode).replace(" ", "")}"
 }
 
+pub fn Address.is_same_as(self, other: Address) -> Bool { @identity() == other.identity() }
+
 // `unmarked` means that the text has the apartment's name, but doesn't mark it as one, so it may be
 // a postcode, or part of a town or a house number. `building` means that the text leaves it out.
 pub type Fit = exact | unmarked | building

@@ -49,7 +49,7 @@ fn show(_: Staff<Text>, id: Str) -> DwellingView {
 fn add(caller: Staff<Text>, request: Request, form: DwellingForm) -> Response {
   database.write(request, caller, (state, tx) => {
     (id, dwelling) = (tx.new_id(), form.dwelling())
-    check_is_unique(state, id, dwelling)
+    check_address_is_free(state, id, dwelling)
     state.dwellings.insert(id, dwelling)
     Created(view(id, dwelling)).respond()
   })
@@ -60,14 +60,14 @@ fn correct(caller: Staff<Text>, request: Request, id: Str, form: DwellingForm) -
   database.write(request, caller, (state, _) => {
     if not state.dwellings.has(id) { fail error.not_found() }
     dwelling = form.dwelling()
-    check_is_unique(state, id, dwelling)
+    check_address_is_free(state, id, dwelling)
     state.dwellings.put(id, dwelling)
     http.json_of(200, view(id, dwelling))
   })
 }
 
-fn check_is_unique(state: State, id: Str, dwelling: Dwelling) {
-  if state.dwellings.has_conflict(id, dwelling) {
+fn check_address_is_free(state: State, id: Str, dwelling: Dwelling) {
+  if state.is_address_taken(id, state.dwellings.get(id), dwelling.address) {
     fail error.conflict("another dwelling has that address", code: "duplicate_address")
   }
 }

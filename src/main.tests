@@ -122,6 +122,17 @@ test "a dwelling is found by a typed address, is registered once, and can be cor
   })
 }
 
+test "of staff who register one address at the same time, one succeeds" with scenarios {
+  with_server(() => {
+    (staff, streets) = (log_in("chief"), ["12 Oak Street", "12 OAK ST", "12 Oak St."])
+    results = simulate(only: [], () => {
+      tasks.map_index(3, i => staff.post("/dwellings", dwelling_form(streets[i])).status())
+    })
+
+    expect results.sorted() == [201, 409, 409]
+  })
+}
+
 test "only an admin appoints and dismisses staff" with scenarios {
   with_server(() => {
     (admin, sam, _) = (log_in("chief"), sign_up("sam"), sign_up("bo"))

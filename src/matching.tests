@@ -65,7 +65,7 @@ test "apartments differ just when their numbers' signs do, and a sign is never g
   for (floor_sign, door_sign) in [("", ""), ("", "-"), ("-", ""), ("-", "-")] {
     unit = "{floor_sign}{floor.digits} {door_sign}{door.digits}"
     is_same = (floor.is_negative, door.is_negative) == (floor_sign == "-", door_sign == "-")
-    expect state.dwellings.has_conflict("other", at_high_street(unit)) == is_same
+    expect state.is_address_taken("other", none, at_high_street(unit).address) == is_same
 
     typed = "3 High St, Apt {unit}"
     expect destination(state, typed, "home").dwelling == "home"

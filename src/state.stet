@@ -28,7 +28,9 @@ pub data DwellingIndexes { street: store.Index<Text>, identity: store.Index<[u8;
 pub DwellingIndexes is store.Indexes<Text, Dwelling> {
   fn add_keys(edit self, _id: Text, dwelling: Dwelling) {
     @street.add(address.key(dwelling.address.street))
-    @identity.add_unique(sha256.sha256(dwelling.address.identity()))
+
+    // This can't be unique, since earlier builds told more spellings apart.
+    @identity.add(sha256.sha256(dwelling.address.identity()))
   }
 }
 
@@ -115,6 +117,21 @@ pub const database = saved_state.Database<State>.new()
 // Looks up an id that another row holds.
 pub fn State.dwelling(self, id: Str) -> Dwelling {
   @dwellings.get(id) else panic("a dwelling is never removed")
+}
+
+// Whether a dwelling may not go from `was` to this address, because another has it.
+pub fn State.is_address_taken(self, id: Str, was: Dwelling?, address: Address) -> Bool {
+  @dwellings
+    .all_with_key(it => it.identity, sha256.sha256(address.identity()))
+    .to_list()
+    .any(((other_id, other)) => other_id != id and clashes(was, address, other.address))
+}
+
+// Two dwellings that an earlier build let share an address may go on sharing it, so long as a
+// resident can tell them apart when choosing.
+fn clashes(was: Dwelling?, address: Address, other: Address) -> Bool {
+  was_shared = was is some(earlier) and earlier.address.is_same_as(other)
+  address.is_same_as(other) and (not was_shared or address == other)
 }
 
 // Read a resident through this, so that a deadline counts even if the job that saves it is late.
@@ -374,6 +391,13 @@ pub State is saved_state.Stored {
     kept_register_is_kept =
       tx.keeps_rule("only staff change the register, and no dwelling is removed", register_is_kept)
     proved require kept_register_is_kept
+
+    has_own_address = dwellings.all_changes(before.dwellings, (id, was, dwelling) => {
+      dwelling is not some(kept) or not after.is_address_taken(id, was, kept.address)
+    })
+
+    kept_has_own_address = tx.keeps_rule("no dwelling is given another's address", has_own_address)
+    proved require kept_has_own_address
 
     admins_approve =
       services.all_changes(before.services, (_, _, _) => tx.role >= access.admin_role)

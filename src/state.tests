@@ -497,9 +497,47 @@ test "a due day can't be moved by forgetting a word, or by giving a code another
   }) == due_day_rule
 }
 
+fn house_at(street: Str) -> Dwelling {
+  var house = oak_street()
+  house.address.street = street
+  house
+}
+
+const address_rule = "no dwelling is given another's address"
+
+test "no dwelling is added at another's address, or moved to it" {
+  var before = starting_state()
+  before.dwellings.put("elm", house_at("9 Elm Road"))
+  (id, street) = (each("new", "elm"), each("12 Oak Street", "12 OAK ST.", "14 Oak Street"))
+  expect before.broken("sam", 1, state => state.dwellings.put(id, house_at(street)))
+    == if street == "14 Oak Street" { "" } else { address_rule }
+
+  expect before.broken("sam", 1, state => {
+    for new_id in ["one", "two"] { state.dwellings.put(new_id, house_at("1 Ash Lane")) }
+  }) == address_rule
+}
+
+test "dwellings that already share an address can be changed, but no other joins them" {
+  var before = starting_state()
+  before.dwellings.put("twin", house_at("12 Oak St"))
+  before.dwellings.put("elm", house_at("9 Elm Road"))
+  (id, street, rule) = each(
+    ("twin", "12 Oak St", ""),
+    ("twin", "12 Oak St.", ""),
+    ("twin", "14 Oak St", ""),
+    ("twin", "12 Oak Street", address_rule),
+    ("twin", "9 Elm Rd", address_rule),
+    ("elm", "12 Oak St.", address_rule),
+    ("new", "12 Oak St.", address_rule),
+  )
+
+  changed = Dwelling { ..house_at(street), size: 5, districts: ["south"] }
+  expect before.broken("sam", 1, state => state.dwellings.put(id, changed)) == rule
+}
+
 test "dwellings, services and passes are changed only by those who may" {
-  expect broken("sam", 1, state => state.dwellings.put("elm", oak_street())) == ""
-  expect broken("ann", 0, state => state.dwellings.put("elm", oak_street())) != ""
+  expect broken("sam", 1, state => state.dwellings.put("elm", house_at("9 Elm Road"))) == ""
+  expect broken("ann", 0, state => state.dwellings.put("elm", house_at("9 Elm Road"))) != ""
   expect broken("sam", 1, state => state.dwellings.remove("oak")) != ""
 
   library = Service { name: "Library", district: "north", counts: :any_home, key_hash: code }
