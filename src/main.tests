@@ -379,6 +379,75 @@ test "an apartment has to be chosen unless the text marks it, and a house needs 
   })
 }
 
+test "initials, apostrophes and a # in the street don't matter" with scenarios {
+  with_server(() => {
+    for (street, typed) in [
+      ("16 Oak St NW", ["16 Oak St N.W.", "16 Oak St N W"][..]),
+      ("7 J.F.K. Boulevard", ["7 JFK Blvd"][..]),
+      ("5 O'Brien Road", ["5 O‘Brien Rd", "5 O´Brien Rd"][..]),
+      ("Calle 10 #5-23", ["Calle 10 5-23"][..]),
+      ("12 Oak St", ["#12 Oak St"][..]),
+    ] {
+      _ = register(street)
+      for text in typed {
+        expect outcome(text) == "letter to {street}"
+        expect refusal(register(text)) == "409 duplicate_address"
+      }
+    }
+
+    _ = register("9 Elm St", "PH")
+    expect outcome("9 Elm St, Apt P.H.") == "letter to 9 Elm St (PH)"
+  })
+}
+
+test "a street's initial stays apart from an apartment's, and punctuation parts digits"
+    with scenarios {
+  with_server(() => {
+    for (street, unit) in [("20 Oak St N", "A"), ("3 High St", "1/2"), ("3 High St", "12")] {
+      expect register(street, unit).status() == 201
+    }
+
+    expect outcome("20 Oak St N, A") == "choose 20 Oak St N (A)"
+    expect outcome("20 Oak St North, Apt A") == "letter to 20 Oak St N (A)"
+    expect outcome("3 High St, Apt 1/2") == "letter to 3 High St (1/2)"
+  })
+}
+
+// The last build that told these spellings apart saved these files on 2027-03-01. It has the houses
+// "16 Oak St NW" and "16 Oak St N.W.", "Calle 10 #5-23" and "Calle 10 5-23", and "Işık Sokak 3" and
+// "Isik Sokak 3", and the apartments "Basement" and "Basement Flat" at 12 Oak St. All are for one.
+// Ann lives in the first, and a letter is in the mail to Bob at the second. Another is printed for
+// Cy, at "Unıt 3", 5 Ash St.
+const files_with_twins: [(Str, [u8])] = embed "data_with_twins/"
+
+fn with_twins(scene: fn()) {
+  scenarios.run(main, autostart: false, () => {
+    for (name, contents) in files_with_twins { scenarios.write_file("data/{name}", contents) }
+    wait(day)
+    start([])
+    scene()
+  })
+}
+
+test "two dwellings that now have one address both stay, until staff give one its own"
+    with scenarios {
+  with_twins(() => {
+    home = enter(log_in("bob"), "NH4F-BKQY-VR7N-PHMV")
+    expect home.text_at("address.street") == "16 Oak St N.W."
+      and statuses(log_in("ann")) == ["good"]
+    expect outcome("16 Oak St NW") == "choose 16 Oak St NW or 16 Oak St N.W."
+    expect outcome("Calle 10 5-23") == "choose Calle 10 #5-23 or Calle 10 5-23"
+    expect refusal(register("16 Oak St N W")) == "409 duplicate_address"
+
+    (staff, second) = (log_in("chief"), "/dwellings/{home.text_at("dwelling")}")
+    expect staff.put(second, dwelling_form("16 Oak St N.W.", size: 2)).status() == 200
+    expect staff.put(second, dwelling_form("16 Oak St N.W.", district: "south")).status() == 200
+    expect staff.put(second, dwelling_form("18 Oak St NW")).status() == 200
+    expect outcome("16 Oak St NW") == "letter to 16 Oak St NW"
+    expect refusal(staff.put(second, dwelling_form("16 Oak St N.W."))) == "409 duplicate_address"
+  })
+}
+
 // ## The mailroom
 
 test "staff print a letter and mail its latest printing, and its code is never saved"

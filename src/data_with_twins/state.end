@@ -1,0 +1,2 @@
+
+675229648 17724 39 2 4838
