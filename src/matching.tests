@@ -1,3 +1,4 @@
+import random
 import ./state { Dwelling }
 
 // These overlap on purpose. "12 Oak St N" is a street, and an apartment on another.
@@ -125,5 +126,95 @@ test "a marked apartment and a house need no choice" {
   house = register_of(Address { ..address, unit: none })
   for typed in in_each_order(address, "") {
     expect destination(house, typed, none).dwelling == "home"
+  }
+}
+
+// Each row has the ways to spell one word.
+const spellings: List<List<Text>> = [
+  ["12"],
+  ["1/2", "1-2", "1,2"],
+  ["Oak", "OAK"],
+  ["A", "A."],
+  ["N", "N.", "North"],
+  ["St", "St.", "Street"],
+  ["NW", "N.W.", "N W", "N. W."],
+  ["JFK", "J.F.K.", "J F K", "j.f.k"],
+  ["AV", "A.V.", "A V"],
+  ["O'Brien", "O’Brien", "O‘Brien", "O´Brien", "O`Brien", "OʼBrien", "OʻBrien"],
+]
+
+// An address, as the rows of `spellings` that each line has. A house has no `unit`.
+data Home { street: List<Int>, unit: List<Int>, town: List<Int> }
+
+fn draw_home(edit rng: random.Rng) -> Home {
+  (in_street, in_unit, in_town) = (1 + rng.below(4), rng.below(3), 1 + rng.below(2))
+  Home {
+    street: List.filled_by(in_street, _ => rng.below(spellings.size)),
+    unit: List.filled_by(in_unit, _ => rng.below(spellings.size)),
+    town: List.filled_by(in_town, _ => rng.below(spellings.size)),
+  }
+}
+
+// Spells a line, and now and then puts one of `extras` before a word or at the end.
+fn spell(edit rng: random.Rng, rows: [Int], extras: [Text] = []) -> Text {
+  var line = ""
+  for at in 0..=rows.size {
+    if rng.below(4) == 0 and rng.choice(extras) is some(extra) { line.add(extra) }
+    if rows.get(at) is some(row) {
+      line.add("{spellings[row][rng.below(spellings[row].size)]} ")
+    }
+  }
+
+  line.trim()
+}
+
+fn Home.spelled(self, edit rng: random.Rng) -> Address {
+  Address {
+    street: spell(edit rng, @street, ["#", "# "]),
+    unit: if @unit.is_empty() { none } else { spell(edit rng, @unit) },
+    town: spell(edit rng, @town),
+    postcode: "40100",
+  }
+}
+
+test "however an address is spelled, it finds its home and can't be registered again" (seed: u64) {
+  var rng = random.new(seed)
+  for _ in 0..20 {
+    home = draw_home(edit rng)
+    state = register_of(home.spelled(edit rng))
+    respelled = home.spelled(edit rng)
+    expect state.is_address_taken("other", none, respelled)
+    for typed in in_each_order(respelled, respelled.unit.map(name => "Apt {name}") else "") {
+      expect destination(state, typed, none).dwelling == "home"
+    }
+
+    for typed in in_each_order(respelled, spell(edit rng, home.unit)) {
+      if home.unit.is_empty() { break }
+      expect destination(state, typed, none) fails Unclear { candidates: [_] }
+    }
+  }
+}
+
+test "words and numbers that aren't initials stay apart" {
+  (joined, parted) = each(
+    ("1200", "1,200"),
+    ("12", "1/2"),
+    ("12", "1.2"),
+    ("12", "1#2"),
+    ("12", "1´2"),
+    ("Oakhill", "Oak Hill"),
+    ("Ahill", "A Hill"),
+    ("Hilla", "Hill A"),
+  )
+
+  (one, other) = each((joined, parted), (parted, joined))
+  street = Address { street: "{one} Road", town: "Elmford", postcode: "40100" }
+  apartment = at_high_street(one).address
+  for (address, unlike, typed) in [
+    (street, Address { ..street, street: "{other} Road" }, "{other} Road"),
+    (apartment, Address { ..apartment, unit: other }, "3 High St, Apt {other}"),
+  ] {
+    state = register_of(address)
+    expect not state.is_address_taken("other", none, unlike) and candidates(state, typed).is_empty()
   }
 }
