@@ -19,6 +19,8 @@
 13. Once I've cancelled a letter, no code that was printed on it ever works.
 14. Only I can cancel my letters, and trying tells nobody else whether they exist. Staff may still discard one that hasn't been mailed.
 15. No letter that I ask for goes to an apartment unless I marked it as one or chose it.
+16. However I spell my address within README.md's rules, it finds my home, and staff can't register that home again.
+17. Starting on an earlier build's data loses no dwelling, credential or mailed code.
 
 ## Other rules
 - A typed address needs its street line, and may add the apartment, the town and the postcode. Case, accents, punctuation and common English abbreviations don't matter. A misspelled or extra word, such as a state, matches nothing. A raised digit or a fraction is a number of its own, so "12²" is read as "12 2", and "12½" as "12 1/2".

@@ -20,7 +20,8 @@ pub Address is Json
 fn Address.lines(self) -> List<Text> {
   var lines: List<Text> = [@street]
   if @unit is some(unit) {
-    lines.push(if key(unit).words().has("apt") { unit } else { "Apt {unit}" })
+    // This skips `plain_form`, so that a looser match doesn't change a printed envelope.
+    lines.push(if has_mark(split(fold(unit))) { unit } else { "Apt {unit}" })
   }
 
   lines + ["{@town} {@postcode}"]
@@ -35,11 +36,14 @@ pub fn Address.envelope(self, addressee: Line) -> List<Text> {
 // A whole address as a person types it. There's room for four lines of the longest kind.
 pub type Typed = Text where it.char_count() <= 500, "must be at most 500 characters"
 
-// Two words that share a short form can't be told apart, as with "Saint" and "Street".
+// ## Spelling
+
+// Two words that share a short form can't be told apart, as with "Saint" and "Street". "Av" is the
+// one for "Avenue" so that it's the same as the initials "A.V.".
 table short_form(word: Str) -> Str? {
   "street" or "saint" => "st"
   "road"              => "rd"
-  "avenue" or "av"    => "ave"
+  "avenue" or "ave"   => "av"
   "boulevard"         => "blvd"
   "drive"             => "dr"
   "lane"              => "ln"
@@ -56,29 +60,58 @@ table short_form(word: Str) -> Str? {
   else                => none
 }
 
-// Returns the form in which texts are compared. Case, accents and punctuation are dropped, digits
-// are parted from letters, and common words are shortened. Every word is followed by a space, so
-// that "12 " isn't the start of "123 ".
-pub fn key(text: Str) -> Text {
-  claim is_word_break(result, result.size)
+// What a character counts as, once it's folded.
+table plain_form(c: Char) -> Char {
+  '‘' or '`' or 'ʼ' or 'ʻ' => '\''
+  else                     => c
+}
 
-  // Folding makes digits of characters such as "²" and "½", so numbers are parted before it too.
-  folded = unicode.fold_full(unicode.nfkd(part_numbers(text)))
-  var spaced = ""
-  for c in part_numbers(folded).chars {
+// A word in the form in which texts are compared, and whether a "#" goes with it.
+pub data Word { text: Text, has_hash: Bool = false }
+
+fn Word.is_apt(self) -> Bool { @text == "apt" }
+
+fn Word.is_initial(self) -> Bool { @text.char_list() is [c] and not unicode.is_digit(c) }
+
+// Case, accents and punctuation are dropped, digits are parted from letters, and common words are
+// shortened.
+pub fn words(text: Str) -> List<Word> {
+  var plain = ""
+
+  // Folding would make a space and an accent of "´".
+  for c in fold(text.replace("´", "'")).chars { plain.push_char(plain_form(c)) }
+  split(plain)
+}
+
+// Folding makes digits of characters such as "²" and "½", so numbers are parted before it too.
+fn fold(text: Str) -> Text {
+  part_numbers(unicode.fold_full(unicode.nfkd(part_numbers(text))))
+}
+
+// A "#" goes with the word after it, or with the one before if a comma or the end comes first.
+fn split(folded: Str) -> List<Word> {
+  var found = List<Word>(), text = "", has_hash = false
+  for c in "{folded},".chars {
     if c is '\u{300}'..='\u{36f}' | '\'' | '’' { continue }
-    if c == '#' {
-      spaced.add(" apt ")
-    } else if is_word_char(c) or unicode.category(c).label.starts_with("M") {
-      spaced.push_char(c)  // In many scripts, a vowel is a mark.
-    } else {
-      spaced.push(' ')
+    if is_word_char(c) or unicode.category(c).label.starts_with("M") {
+      text.push_char(c)  // In many scripts, a vowel is a mark.
+      continue
+    }
+
+    if text != "" {
+      found.push(Word { text: short_form(text) else text, has_hash })
+      text.clear()
+      has_hash = false
+    }
+
+    if c == '#' { has_hash = true }
+    if c == ',' and has_hash and not found.is_empty() {
+      found[found.size - 1].has_hash = true
+      has_hash = false
     }
   }
 
-  var words = ""
-  for word in spaced.words() { words.add("{short_form(word) else word} ") }
-  words
+  found
 }
 
 // Puts a space wherever a run of digits starts or ends.
@@ -94,24 +127,41 @@ fn part_numbers(text: Str) -> Text {
   parted
 }
 
-// Whether this position in a key is at its start, or just after a word's space.
-pub fn is_word_break(key_text: Str, at: Int) -> Bool {
-  at == 0 or key_text.get(at - 1) == some(' ')
+// Runs the words together. Every spelling of a line has the same letters, so they serve as its key.
+pub fn letters(run: [Word]) -> Text { run.map(word => word.text).join("") }
+
+pub fn key(line: Str) -> Text { letters(words(line)) }
+
+// Whether two runs of words differ only by spaces between initials. No single form could stand for
+// them all, since "K S E" is the same as "K SE" and as "KS E", which differ.
+fn is_same(one: [Word], other: [Word]) -> Bool {
+  letters(one) == letters(other) and has_breaks_of(one, other) and has_breaks_of(other, one)
 }
 
-// This is empty if the dwelling is a whole house.
-fn Address.unit_key(self) -> Text {
-  claim is_word_break(result, result.size)
-  claim if @unit is none { result == "" }
+// Whether `run` starts a word wherever `model` does, except between initials. They have to have the
+// same letters.
+fn has_breaks_of(run: [Word], model: [Word]) -> Bool {
+  var ahead = 0, next = 0  // by how many bytes the first `next` words of `run` are longer
+  for at in 1..model.size {
+    ahead -= model[at - 1].text.size
+    while ahead < 0 {
+      ahead += run[next].text.size
+      next += 1
+    }
 
-  without_apt(key(@unit else return ""))
+    if ahead > 0 and not (model[at - 1].is_initial() and model[at].is_initial()) { return false }
+  }
+
+  true
 }
 
-fn without_apt(unit_key: Str) -> Text {
-  var unit: Text = unit_key
-  while unit.strip_prefix("apt ") is some(rest) and rest != "" { unit = rest }
-  unit
+fn has_mark(run: [Word]) -> Bool { run.any(word => word.is_apt() or word.has_hash) }
+
+fn without_apt(run: [Word]) -> [Word] {
+  run[run.find_where(word => not word.is_apt()) else run.size..]
 }
+
+// ## Which addresses are the same
 
 // A typed text's punctuation is dropped, so no text can tell apartment "-1" from "1".
 pub fn Address.has_minus_sign(self) -> Bool { unicode.words(@unit else "").any(is_negative) }
@@ -120,19 +170,28 @@ fn is_negative(word: Str) -> Bool {
   word.char_list() is ['-' | '−', next, ..] and unicode.is_digit(next)
 }
 
-// This is `unit_key` with its minus signs left in.
-fn Address.signed_unit_key(self) -> Text {
-  keys = unicode.words(@unit else "")
-    .map(word => if is_negative(word) { "-{key(word)}" } else { key(word) })
-  without_apt(keys.join(""))
+// Returns the apartment's name, with each minus sign as a word of its own.
+fn Address.signed_name(self) -> List<Word> {
+  without_apt(unicode.words(@unit else "").flat_map(word => {
+    if is_negative(word) { [Word { text: "-" }] + words(word) } else { words(word) }
+  }))
 }
 
-// Two addresses have the same identity if they're only spelled differently.
-pub fn Address.identity(self) -> Text {
-  "{key(@street)}/{@signed_unit_key()}/{key(@town)}/{key(@postcode).replace(" ", "")}"
+// Every spelling of an address has the same outline, and few other addresses do.
+pub fn Address.outline(self) -> Text {
+  "{key(@street)}/{letters(@signed_name())}/{key(@town)}/{key(@postcode)}"
 }
 
-pub fn Address.is_same_as(self, other: Address) -> Bool { @identity() == other.identity() }
+// Whether two addresses are only spelled differently.
+pub fn Address.is_same_as(self, other: Address) -> Bool {
+  is_same(words(@street), words(other.street))
+    and (@unit is none) == (other.unit is none)
+    and is_same(@signed_name(), other.signed_name())
+    and is_same(words(@town), words(other.town))
+    and key(@postcode) == key(other.postcode)
+}
+
+// ## What a typed address fits
 
 // `unmarked` means that the text has the apartment's name, but doesn't mark it as one, so it may be
 // a postcode, or part of a town or a house number. `building` means that the text leaves it out.
@@ -141,69 +200,104 @@ pub type Fit = exact | unmarked | building
 // Returns none if the text can't mean this address. The text has to have the street, and may have
 // the apartment on either side of it, and then the town and the postcode in either order. A word
 // that's left over rules the address out, since a guess could send a letter to the wrong door.
-pub fn Address.fit(self, typed_key: Str) -> Fit? {
+pub fn Address.fit(self, typed: [Word]) -> Fit? {
   // The search for dwellings relies on this.
-  claim if result is not none {
-    key(@street) returns _ and has_words(typed_key, key(@street))
-  }
+  claim if result is not none { key(@street) returns _ and has_letters(typed, key(@street)) }
 
   // The street without an apartment always fits, and nothing else fits a house or a building.
-  spec is_bare = is_spelled(typed_key, key(@street), place_endings(@town, @postcode))
+  spec is_bare = is_building(typed, words(@street), Place(@town, @postcode))
   claim if is_bare { result is not none }
   claim if result is some(fit) and (fit is :building or @unit is none) { is_bare }
 
-  (street, unit, endings) = (key(@street), @unit_key(), place_endings(@town, @postcode))
+  (street, place) = (words(@street), Place(@town, @postcode))
 
   // This comes first, since "Flat Rock" may be the town even where there's an apartment "Rock".
-  if is_spelled(typed_key, street, endings) {
-    return if unit == "" { :exact } else { :building }
+  if is_building(typed, street, place) {
+    return if @unit is none { :exact } else { :building }
   }
 
-  if unit == "" { return none }
-
-  // "Apt #2" says "apt" twice.
-  for named in [unit, "apt {unit}", "apt apt {unit}", key(@unit else "")] {
-    if is_spelled(typed_key, street + named, endings)
-        or is_spelled(typed_key, named + street, endings) {
-      return if named.words().has("apt") { :exact } else { :unmarked }
+  unit = words(try @unit)
+  name = without_apt(unit)
+  var is_marked = List<Bool>()  // for each way to read the text
+  if spelled_by(typed, street) is some(from) {
+    rest = typed[from..]
+    for count in named_by(rest, name) {
+      if place.is_spelled(rest[count..]) { is_marked.push(has_mark(rest[..count])) }
     }
   }
 
-  none
+  for count in named_by(typed, name) {
+    if is_building(typed[count..], street, place) { is_marked.push(has_mark(typed[..count])) }
+  }
+
+  if is_marked.is_empty() { return none }
+  if is_marked.has(false) { :unmarked } else { :exact }
 }
 
 // A text that leaves out the apartment could mean any dwelling in the building.
-pub proof fn whole_building_fits(one: Address, neighbor: Address, typed_key: Str) {
+pub proof fn whole_building_fits(one: Address, neighbor: Address, typed: [Word]) {
   require one.street == neighbor.street,
     one.town == neighbor.town,
     one.postcode == neighbor.postcode
-  claim if one.fit(typed_key) is some(fit) and (fit is :building or one.unit is none) {
-    neighbor.fit(typed_key) is not none
+  claim if one.fit(typed) is some(fit) and (fit is :building or one.unit is none) {
+    neighbor.fit(typed) is not none
   }
 }
 
-// Whether `part` is a run of whole words in a key.
-pub spec fn has_words(key_text: Str, part: Str) -> Bool {
-  any at in 0..=key_text.size {
-    appears_at(key_text, part, at)
-      and is_word_break(key_text, at)
-      and is_word_break(key_text, at + part.size)
+// Whether some run of whole words has just these letters.
+pub spec fn has_letters(typed: [Word], wanted: Str) -> Bool {
+  any from in 0..=typed.size {
+    any to in from..=typed.size { letters(typed[from..to]) == wanted }
   }
 }
 
-fn place_endings(town: Str, postcode: Str) -> List<Text> {
-  (town_key, code_key) = (key(town), key(postcode))
-  ["", town_key, code_key, town_key + code_key, code_key + town_key]
+// Whether the text is the street, and then at most the town and the postcode.
+fn is_building(typed: [Word], street: [Word], place: Place) -> Bool {
+  spelled_by(typed, street) is some(count) and place.is_spelled(typed[count..])
 }
 
-// Spaces don't count in the ending, since people leave them out of postcodes.
-fn is_spelled(typed_key: Str, start: Str, endings: [Text]) -> Bool {
-  claim if result { typed_key.starts_with(start) }
+// Returns how many words at the start of the text spell this line.
+fn spelled_by(typed: [Word], line: [Word]) -> Size? {
+  count = try count_with_letters(typed, letters(line))
+  if is_same(typed[..count], line) { count } else { none }
+}
 
-  rest = typed_key.strip_prefix(start) else return false
+// Returns each number of words at the start of the text that could name this apartment.
+fn named_by(typed: [Word], name: [Word]) -> List<Size> {
+  var counts = List<Size>()
+  for from in 0..=typed.size - without_apt(typed).size {
+    if spelled_by(typed[from..], name) is some(count) { counts.push(from + count) }
+  }
 
-  // This runs for each apartment, so it doesn't read a long text. At most half of a key is spaces.
-  endings.any(
-    ending => rest.size <= 2 * ending.size and ending.replace(" ", "") == rest.replace(" ", "")
-  )
+  counts
+}
+
+// Returns how many words at the start of the text have just these letters. This runs for each
+// apartment, so it doesn't read on through a long text.
+fn count_with_letters(typed: [Word], wanted: Str) -> Size? {
+  var rest = wanted, count = 0
+  while rest != "" {
+    rest = try rest.strip_prefix((try typed.get(count)).text)
+    count += 1
+  }
+
+  count
+}
+
+// The letters that may end a typed address, and whether its town or postcode has a "#".
+data Place { endings: List<Text>, has_hash: Bool }
+
+fn Place.new(town: Str, postcode: Str) -> Place {
+  (town_words, code_words) = (words(town), words(postcode))
+  (town_key, code_key) = (letters(town_words), letters(code_words))
+  Place {
+    endings: ["", town_key, code_key, town_key + code_key, code_key + town_key],
+    has_hash: town_words.any(word => word.has_hash) or code_words.any(word => word.has_hash),
+  }
+}
+
+// Spaces don't count here, since people leave them out of postcodes. But "#101" isn't postcode 101.
+fn Place.is_spelled(self, typed: [Word]) -> Bool {
+  @endings.any(ending => count_with_letters(typed, ending) == some(typed.size))
+    and (@has_hash or not typed.any(word => word.has_hash))
 }

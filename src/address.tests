@@ -1,17 +1,19 @@
-expect key("12B, Saint Mary’s  AVENUE.") == "12 b st marys ave "
-expect key("Königstraße 7") == key("KONIGSTRASSE 7")
-expect key("#2-B") == key("flat 2b")
-expect key("１２ Oak") == "12 oak "
-expect key("किला") != key("कुल")
-expect key(" ,. ") == ""
+fn spaced(text: Str) -> Text { words(text).map(word => word.text).join(" ") }
+
+expect spaced("12B, Saint Mary’s  AVENUE.") == "12 b st marys av"
+expect words("Königstraße 7") == words("KONIGSTRASSE 7")
+expect spaced("#2-B") == "2 b" and spaced("flat 2b") == "apt 2 b"
+expect spaced("１２ Oak") == "12 oak"
+expect words("किला") != words("कुल")
+expect words(" ,. ").is_empty()
 
 // A number that gained a digit would be another house's, or another apartment's.
 test "no character but a digit changes the numbers beside it" {
   for point in 0..=0x10ffff {
     c = Char.of(u32(point)) else continue
     if unicode.is_digit(c) { continue }
-    typed_key = key("12{c}34")
-    expect typed_key.starts_with("12 ") and typed_key.ends_with(" 34 ")
+    typed = spaced("12{c}34")
+    expect typed.starts_with("12 ") and typed.ends_with(" 34")
   }
 }
 
@@ -29,38 +31,69 @@ test "an apartment can be written in the usual ways" {
     ("2B/12 Oak St, EF1 4AB Elmford", Fit.unmarked),
   )
 
-  expect oak_street(each("2B", "Apt 2B")).fit(key(typed)) == some(fit)
-  expect oak_street("2").fit(key(typed)) is none
-  expect oak_street(none).fit(key(typed)) is none
+  expect oak_street(each("2B", "Apt 2B")).fit(words(typed)) == some(fit)
+  expect oak_street("2").fit(words(typed)) is none
+  expect oak_street(none).fit(words(typed)) is none
 }
 
 test "an address with no apartment fits the house, and the building of each apartment" {
-  expect oak_street(none).fit(key("12 Oak St, Elmford")) == some(:exact)
-  expect oak_street("2B").fit(key("12 Oak St, Elmford")) == some(:building)
+  expect oak_street(none).fit(words("12 Oak St, Elmford")) == some(:exact)
+  expect oak_street("2B").fit(words("12 Oak St, Elmford")) == some(:building)
 }
 
 test "a wrong or missing part rules an address out" {
   typed =
     each("", "Oak St", "1 Oak St", "112 Oak St", "12A Oak St", "12 Oak Rd", "12 Oak St, Ashby")
-  expect oak_street(each(none, "2B")).fit(key(typed)) is none
+  expect oak_street(each(none, "2B")).fit(words(typed)) is none
 }
 
 test "every address fits its own lines" (address: Address) {
   typed = "{address.street}, {address.unit else ""}, {address.town}, {address.postcode}"
-  expect address.fit(key(typed)) is not none
-  expect address.fit(key(address.lines().join(", "))) == some(:exact)
+  expect address.fit(words(typed)) is not none
+
+  marked = address.unit.map(unit => "Apt {unit}") else ""
+  expect address.fit(words("{address.street}, {marked}, {address.town}, {address.postcode}"))
+    == some(:exact)
 }
 
 test "a postcode may be typed with no spaces, or with all of them" {
   address = Address { ..oak_street(none), postcode: each("EFGH", "E F G H") }
-  expect address.fit(key("12 Oak St {each("EFGH", "E F G H")}")) == some(:exact)
+  expect address.fit(words("12 Oak St {each("EFGH", "E F G H")}")) == some(:exact)
 }
 
 test "a word for an apartment may end one line and begin the next" {
   address = Address { street: "a", unit: none, town: "a#", postcode: "#a" }
-  expect address.fit(key("a, a#, #a")) == some(:exact)
+  expect address.fit(words("a, a#, #a")) == some(:exact)
+}
+
+test "a # marks the word after it, or the one before if it ends a part" {
+  (typed, fit) = each(
+    ("12 Oak St# 2B", Fit.exact),
+    ("12 Oak St 2B#", Fit.exact),
+    ("12 Oak St 2#B", Fit.exact),
+    ("2B #, 12 Oak St", Fit.exact),
+    ("2B #12 Oak St", Fit.unmarked),
+    ("2B, # 12 Oak St", Fit.unmarked),
+    ("12 #Oak St 2B", Fit.unmarked),
+    ("12 Oak St #, Elmford", Fit.building),
+  )
+
+  expect oak_street("2B").fit(words(typed)) == some(fit)
+}
+
+test "a number with a # isn't taken for the postcode" {
+  house = Address { ..oak_street(none), postcode: "101" }
+  expect house.fit(words("12 Oak St #101")) is none
+  expect Address { ..house, unit: "101" }.fit(words("12 Oak St #101")) == some(:exact)
+}
+
+test "a line that has only an apostrophe still counts" {
+  expect not oak_street("ʼ").is_same_as(oak_street(none))
+  expect oak_street("ʼ").fit(words("12 Oak St")) == some(:building)
 }
 
 expect oak_street("2B").lines() == ["12 Oak Street", "Apt 2B", "Elmford EF1 4AB"]
 expect oak_street("Garden Flat").lines()[1] == "Garden Flat"
+expect oak_street("#2").lines()[1] == "#2"
+expect oak_street("Flat`s").lines()[1] == "Flat`s" and oak_street("ʻFlat").lines()[1] == "Apt ʻFlat"
 expect oak_street(none).lines().size == 2

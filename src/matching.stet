@@ -1,5 +1,5 @@
 // Finds the dwellings that a typed address could mean.
-import ./address { Address, Fit }
+import ./address { Address, Fit, Word }
 import ./state { State }
 
 pub data Candidate { id: Text, address: Address, fit: Fit }
@@ -8,12 +8,12 @@ pub data Candidate { id: Text, address: Address, fit: Fit }
 pub fn candidates(state: State, typed: Str) -> List<Candidate> {
   claim every found in result {
     state.dwellings.row(found.id)?.address == some(found.address)
-      and found.address.fit(address.key(typed)) == some(found.fit)
+      and found.address.fit(address.words(typed)) == some(found.fit)
   }
 
   claim every id: Text {
     if state.dwellings.row(id) is some(dwelling) {
-      if dwelling.address.fit(address.key(typed)) returns fit {
+      if dwelling.address.fit(address.words(typed)) returns fit {
         fit is none or result.any(found => found.id == id)
       }
     }
@@ -23,11 +23,11 @@ pub fn candidates(state: State, typed: Str) -> List<Candidate> {
     every earlier in 0..later { result[earlier].id != result[later].id }
   }
 
-  typed_key = address.key(typed)
-  ids = on_named_streets(state, typed_key).keys()
+  typed_words = address.words(typed)
+  ids = on_named_streets(state, typed_words).keys()
   prove every id: Text {
     if state.dwellings.row(id) is some(dwelling)
-        and dwelling.address.fit(typed_key) returns some(_) {
+        and dwelling.address.fit(typed_words) returns some(_) {
       ids.has(id)
     }
   }
@@ -41,13 +41,13 @@ pub fn candidates(state: State, typed: Str) -> List<Candidate> {
 
     invariant every at in 0..done {
       if state.dwellings.row(ids[at]) is some(dwelling)
-          and dwelling.address.fit(typed_key) returns some(_) {
+          and dwelling.address.fit(typed_words) returns some(_) {
         found.any(one => one.id == ids[at])
       }
     }
 
     dwelling = state.dwelling(id)
-    fit = dwelling.address.fit(typed_key) else continue
+    fit = dwelling.address.fit(typed_words) else continue
     found.push(Candidate { id, address: dwelling.address, fit })
   }
 
@@ -55,30 +55,27 @@ pub fn candidates(state: State, typed: Str) -> List<Candidate> {
 }
 
 // An apartment may come before the street, so this looks each run of words up as a street.
-fn on_named_streets(state: State, typed_key: Str) -> Set<Text> {
+fn on_named_streets(state: State, typed_words: [Word]) -> Set<Text> {
   claim every id: Text {
     if state.dwellings.row(id) is some(dwelling)
-        and address.has_words(typed_key, address.key(dwelling.address.street)) {
+        and address.has_letters(typed_words, address.key(dwelling.address.street)) {
       result.has(id)
     }
   }
 
   // A street's dwellings are listed once, however often the text names it.
   var streets = Set<Text>()
-  for from in 0..typed_key.size + 1 {
+  for from in 0..typed_words.size + 1 {
     invariant every id: Text {
       every at in 0..from {
         if state.dwellings.row(id) is some(dwelling)
-            and address.is_word_break(typed_key, at)
-            and appears_at(typed_key, address.key(dwelling.address.street), at) {
+            and starts_with_letters(typed_words[at..], address.key(dwelling.address.street)) {
           streets.has(address.key(dwelling.address.street))
         }
       }
     }
 
-    if address.is_word_break(typed_key, from) {
-      add_streets_at(state, typed_key[from..], edit streets)
-    }
+    add_streets_at(state, typed_words[from..], edit streets)
   }
 
   var ids = Set<Text>()
@@ -97,33 +94,38 @@ fn on_named_streets(state: State, typed_key: Str) -> Set<Text> {
   ids
 }
 
-// Adds each run of words that starts the text and may be a street.
-fn add_streets_at(state: State, text: Str, edit streets: Set<Text>) {
+spec fn starts_with_letters(run: [Word], wanted: Str) -> Bool {
+  any count in 0..=run.size { address.letters(run[..count]) == wanted }
+}
+
+// Adds the letters of each run of words that starts the text and may be a street.
+fn add_streets_at(state: State, run: [Word], edit streets: Set<Text>) {
   claim every street in old streets { streets.has(street) }
   claim every id: Text {
     if state.dwellings.row(id) is some(dwelling)
-        and text.starts_with(address.key(dwelling.address.street)) {
+        and starts_with_letters(run, address.key(dwelling.address.street)) {
       streets.has(address.key(dwelling.address.street))
     }
   }
 
-  for end in 0..text.size + 1 {
-    if not address.is_word_break(text, end) { continue }
-    street = text[..end]
+  var street = ""
+  streets.add(street)  // A line may be nothing but apostrophes that Unicode counts as letters.
+  for word in run {
+    street.add(word.text)
     if not begins_a_street(state, street) { break }
     streets.add(street)
   }
 }
 
-fn begins_a_street(state: State, words: Str) -> Bool {
+fn begins_a_street(state: State, letters: Str) -> Bool {
   claim every id: Text {
     if state.dwellings.row(id) is some(dwelling)
-        and address.key(dwelling.address.street).starts_with(words) {
+        and address.key(dwelling.address.street).starts_with(letters) {
       result
     }
   }
 
-  not state.dwellings.all_by(it => it.street).with_prefix(words).limit(1).keys().is_empty()
+  not state.dwellings.all_by(it => it.street).with_prefix(letters).limit(1).keys().is_empty()
 }
 
 fn on_street(state: State, street: Str) -> List<Text> {
@@ -148,7 +150,7 @@ pub fn destination(state: State, typed: Str, chosen: Text?) -> Destination {
   // The letter goes to a dwelling that the text fits, and that's the chosen one if there is one.
   claim if succeeds {
     state.dwellings.row(result.dwelling) is some(dwelling)
-      and dwelling.address.fit(address.key(typed)) is some(fit)
+      and dwelling.address.fit(address.words(typed)) is some(fit)
       and (chosen == some(result.dwelling)
         or (chosen is none and fit is :exact and not dwelling.address.has_minus_sign()))
   }
@@ -156,14 +158,14 @@ pub fn destination(state: State, typed: Str, chosen: Text?) -> Destination {
   // Without a choice, the text fits no other dwelling in the whole register.
   claim every id: Text {
     if succeeds and chosen is none and state.dwellings.row(id) is some(other) {
-      if other.address.fit(address.key(typed)) returns some(_) { id == result.dwelling }
+      if other.address.fit(address.words(typed)) returns some(_) { id == result.dwelling }
     }
   }
 
   // A fair choice is never turned away, and nor is an exact address that fits nothing else, unless
   // it has a minus sign.
   claim if chosen is some(id) and state.dwellings.row(id) is some(dwelling) {
-    if dwelling.address.fit(address.key(typed)) returns some(_) { succeeds }
+    if dwelling.address.fit(address.words(typed)) returns some(_) { succeeds }
   }
 
   claim if chosen is none and candidates(state, typed) is [only] and only.fit is :exact {

@@ -23,14 +23,14 @@ fn is_district(name: Str) -> Bool {
 
 pub data Dwelling { address: Address, size: DwellingSize, districts: List<District> }
 
-pub data DwellingIndexes { street: store.Index<Text>, identity: store.Index<[u8; 32]> }
+pub data DwellingIndexes { street: store.Index<Text>, outline: store.Index<[u8; 32]> }
 
 pub DwellingIndexes is store.Indexes<Text, Dwelling> {
   fn add_keys(edit self, _id: Text, dwelling: Dwelling) {
     @street.add(address.key(dwelling.address.street))
 
-    // This can't be unique, since earlier builds told more spellings apart.
-    @identity.add(sha256.sha256(dwelling.address.identity()))
+    // This can't be unique, since an earlier build may have registered one address twice.
+    @outline.add(sha256.sha256(dwelling.address.outline()))
   }
 }
 
@@ -122,7 +122,7 @@ pub fn State.dwelling(self, id: Str) -> Dwelling {
 // Whether a dwelling may not go from `was` to this address, because another has it.
 pub fn State.is_address_taken(self, id: Str, was: Dwelling?, address: Address) -> Bool {
   @dwellings
-    .all_with_key(it => it.identity, sha256.sha256(address.identity()))
+    .all_with_key(it => it.outline, sha256.sha256(address.outline()))
     .to_list()
     .any(((other_id, other)) => other_id != id and clashes(was, address, other.address))
 }

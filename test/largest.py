@@ -76,7 +76,7 @@ def move_in(resident, address):
     return call(resident, "POST /codes", {"code": code, "kind": "main"})
 
 
-def check_costs_little(resident, padded, plain):
+def check_costs_little(resident, padded, plain, padded_status):
     """Other writes wait for a claim, so its words mustn't multiply the time for each apartment."""
 
     def seconds(address, status):
@@ -85,7 +85,7 @@ def check_costs_little(resident, padded, plain):
         return time.monotonic() - began
 
     # A busy machine only adds time, so this takes turns, and compares the quickest of each.
-    tries = [(seconds(padded, 422), seconds(plain, 409)) for _ in range(9)]
+    tries = [(seconds(padded, padded_status), seconds(plain, 409)) for _ in range(9)]
     for_padded, for_plain = map(min, zip(*tries))
     assert for_padded < 2 * for_plain, (for_padded, for_plain, padded[:40])
 
@@ -109,7 +109,7 @@ try:
     pieces, rng = ["1 Tower Sq ", "1 ", "a1", "#", "Elmford ", "40100 ", "½", "\ufdfa"], random.Random(1)
     for mix in [[piece] for piece in pieces] + [rng.sample(pieces, 3) for _ in range(8)]:
         padded = "1 Tower Sq " + "".join(rng.choices(mix, k=500))
-        check_costs_little(ann, padded[:500], "1 Tower Sq")
+        check_costs_little(ann, padded[:500], "1 Tower Sq", 409 if mix == ["#"] else 422)
 
     # These are the longest lines, of the most words, and of the character that expands the most.
     for line in ["a1" * 50, "\ufdfa" * 100]:
@@ -117,7 +117,7 @@ try:
         add_dwelling(line, line, 2**63 - 1, line, line, districts)
         claim(ann, line * 5, 422)
         claim(ann, line * 5 + "a", 400)
-        move_in(ann, f"{line} #{line} {line} {line}")
+        move_in(ann, f"{line} Apt {line} {line} {line}")
 
     # This apartment has the most minus signs, and the last one alone tells it from its neighbor.
     signed = add_dwelling("3 High St", "-1 " * 33)
