@@ -413,6 +413,37 @@ test "a street's initial stays apart from an apartment's, and punctuation parts 
   })
 }
 
+test "a word for an apartment doesn't tell two names apart" with scenarios {
+  with_server(() => {
+    basement = register("12 Oak St", "Basement").text_at("id")
+    for unit in ["Ground Floor Flat", "Building A, Apt 2"] { _ = register("12 Oak St", unit) }
+    for unit in ["Basement Flat", "Ground Floor", "Building A, 2"] {
+      expect refusal(register("12 Oak St", unit)) == "409 duplicate_address"
+    }
+
+    expect outcome("12 Oak St, Building A Apt #2") == "letter to 12 Oak St (Building A, Apt 2)"
+    expect outcome("Ground Floor, 12 Oak St") == "choose 12 Oak St (Ground Floor Flat)"
+
+    (ann, bob) = (sign_up("ann"), sign_up("bob"))
+    move_in(ann, "Basement Flat, 12 Oak St")
+    expect refusal(claim_address(bob, "Basement, 12 Oak St")) == "409 choose_dwelling"
+    code = mail(claim_address(bob, "Basement, 12 Oak St", basement).text_at("id"))
+    expect enter(bob, code).status() == 200 and standing("ann") == "in_doubt doubted_for=newcomer"
+  })
+}
+
+test "an apartment that's named just Flat differs from the house" with scenarios {
+  with_server(() => {
+    expect register("3 Mill Lane").status() == 201
+    expect register("3 Mill Lane", "Flat").status() == 201
+    expect refusal(register("3 Mill Lane", "Apt")) == "409 duplicate_address"
+    expect outcome("3 Mill Lane") == "choose 3 Mill Lane or 3 Mill Lane (Flat)"
+    for typed in ["Flat, 3 Mill Lane", "3 Mill Lane, Flat, Elmford"] {
+      expect outcome(typed) == "letter to 3 Mill Lane (Flat)"
+    }
+  })
+}
+
 // The last build that told these spellings apart saved these files on 2027-03-01. It has the houses
 // "16 Oak St NW" and "16 Oak St N.W.", "Calle 10 #5-23" and "Calle 10 5-23", and "Işık Sokak 3" and
 // "Isik Sokak 3", and the apartments "Basement" and "Basement Flat" at 12 Oak St. All are for one.
@@ -437,6 +468,8 @@ test "two dwellings that now have one address both stay, until staff give one it
       and statuses(log_in("ann")) == ["good"]
     expect outcome("16 Oak St NW") == "choose 16 Oak St NW or 16 Oak St N.W."
     expect outcome("Calle 10 5-23") == "choose Calle 10 #5-23 or Calle 10 5-23"
+    expect outcome("12 Oak St, Basement Flat")
+      == "choose 12 Oak St (Basement) or 12 Oak St (Basement Flat)"
     expect refusal(register("16 Oak St N W")) == "409 duplicate_address"
 
     (staff, second) = (log_in("chief"), "/dwellings/{home.text_at("dwelling")}")
