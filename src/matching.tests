@@ -168,10 +168,12 @@ fn spell(edit rng: random.Rng, rows: [Int], extras: [Text] = []) -> Text {
   line.trim()
 }
 
+const marks: List<Text> = ["Apt ", "Apartment ", "Flat ", "Unit ", "Suite ", "Ste. ", "#", "Apt #"]
+
 fn Home.spelled(self, edit rng: random.Rng) -> Address {
   Address {
     street: spell(edit rng, @street, ["#", "# "]),
-    unit: if @unit.is_empty() { none } else { spell(edit rng, @unit) },
+    unit: if @unit.is_empty() { none } else { spell(edit rng, @unit, marks) },
     town: spell(edit rng, @town),
     postcode: "40100",
   }
@@ -184,13 +186,14 @@ test "however an address is spelled, it finds its home and can't be registered a
     state = register_of(home.spelled(edit rng))
     respelled = home.spelled(edit rng)
     expect state.is_address_taken("other", none, respelled)
-    for typed in in_each_order(respelled, respelled.unit.map(name => "Apt {name}") else "") {
-      expect destination(state, typed, none).dwelling == "home"
-    }
 
-    for typed in in_each_order(respelled, spell(edit rng, home.unit)) {
-      if home.unit.is_empty() { break }
-      expect destination(state, typed, none) fails Unclear { candidates: [_] }
+    name = respelled.unit else ""
+    for typed in in_each_order(respelled, name) {
+      if home.unit.is_empty() or marks.any(mark => name.contains(mark.trim())) {
+        expect destination(state, typed, none).dwelling == "home"
+      } else {
+        expect destination(state, typed, none) fails Unclear { candidates: [_] }
+      }
     }
   }
 }
