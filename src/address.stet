@@ -157,9 +157,7 @@ fn has_breaks_of(run: [Word], model: [Word]) -> Bool {
 
 fn has_mark(run: [Word]) -> Bool { run.any(word => word.is_apt() or word.has_hash) }
 
-fn without_apt(run: [Word]) -> [Word] {
-  run[run.find_where(word => not word.is_apt()) else run.size..]
-}
+fn without_apt(run: [Word]) -> List<Word> { run.filter(word => not word.is_apt()) }
 
 // ## Which addresses are the same
 
@@ -216,8 +214,7 @@ pub fn Address.fit(self, typed: [Word]) -> Fit? {
     return if @unit is none { :exact } else { :building }
   }
 
-  unit = words(try @unit)
-  name = without_apt(unit)
+  name = without_apt(words(try @unit))
   var is_marked = List<Bool>()  // for each way to read the text
   if spelled_by(typed, street) is some(from) {
     rest = typed[from..]
@@ -262,14 +259,17 @@ fn spelled_by(typed: [Word], line: [Word]) -> Size? {
   if is_same(typed[..count], line) { count } else { none }
 }
 
-// Returns each number of words at the start of the text that could name this apartment.
+// Returns each number of words at the start of the text that could name this apartment. There may
+// be several, since a "Flat" after the name could also begin the street or the town.
 fn named_by(typed: [Word], name: [Word]) -> List<Size> {
-  var counts = List<Size>()
-  for from in 0..=typed.size - without_apt(typed).size {
-    if spelled_by(typed[from..], name) is some(count) { counts.push(from + count) }
+  wanted = letters(name)
+  var rest: Str = wanted, counts = List<Size>()
+  for at, word in typed {
+    if not word.is_apt() { rest = rest.strip_prefix(word.text) else break }
+    if rest == "" { counts.push(at + 1) }
   }
 
-  counts
+  if counts is [fewest, ..] and is_same(without_apt(typed[..fewest]), name) { counts } else { [] }
 }
 
 // Returns how many words at the start of the text have just these letters. This runs for each

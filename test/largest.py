@@ -106,7 +106,8 @@ try:
     assert len(claim(ann, "1 Tower Sq", 409)["choices"]) == APARTMENTS
 
     # The longest texts that name it repeat one of these pieces, or mix a few.
-    pieces, rng = ["1 Tower Sq ", "1 ", "a1", "#", "Elmford ", "40100 ", "½", "\ufdfa"], random.Random(1)
+    pieces = ["1 Tower Sq ", "1 ", "a1", "a ", "#", "Apt ", "Elmford ", "40100 ", "½", "\ufdfa"]
+    rng = random.Random(1)
     for mix in [[piece] for piece in pieces] + [rng.sample(pieces, 3) for _ in range(8)]:
         padded = "1 Tower Sq " + "".join(rng.choices(mix, k=500))
         check_costs_little(ann, padded[:500], "1 Tower Sq", 409 if mix == ["#"] else 422)
