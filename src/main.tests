@@ -444,6 +444,17 @@ test "an apartment that's named just Flat differs from the house" with scenarios
   })
 }
 
+test "a dot on an I and a stroke through a letter don't matter" with scenarios {
+  with_server(() => {
+    for street in ["Işık Sokak 3", "Søndergade 4", "Długa 5"] { _ = register(street) }
+    expect outcome("IŞIK SOKAK 3") == "letter to Işık Sokak 3"
+    expect outcome("Isik Sokak 3") == "letter to Işık Sokak 3"
+    expect outcome("SONDERGADE 4") == "letter to Søndergade 4"
+    expect outcome("Dluga 5") == "letter to Długa 5"
+    expect refusal(register("IŞIK SOKAK 3")) == "409 duplicate_address"
+  })
+}
+
 // The last build that told these spellings apart saved these files on 2027-03-01. It has the houses
 // "16 Oak St NW" and "16 Oak St N.W.", "Calle 10 #5-23" and "Calle 10 5-23", and "Işık Sokak 3" and
 // "Isik Sokak 3", and the apartments "Basement" and "Basement Flat" at 12 Oak St. All are for one.
@@ -470,6 +481,7 @@ test "two dwellings that now have one address both stay, until staff give one it
     expect outcome("Calle 10 5-23") == "choose Calle 10 #5-23 or Calle 10 5-23"
     expect outcome("12 Oak St, Basement Flat")
       == "choose 12 Oak St (Basement) or 12 Oak St (Basement Flat)"
+    expect outcome("IŞIK SOKAK 3") == "choose Işık Sokak 3 or Isik Sokak 3"
     expect refusal(register("16 Oak St N W")) == "409 duplicate_address"
 
     (staff, second) = (log_in("chief"), "/dwellings/{home.text_at("dwelling")}")
@@ -478,6 +490,14 @@ test "two dwellings that now have one address both stay, until staff give one it
     expect staff.put(second, dwelling_form("18 Oak St NW")).status() == 200
     expect outcome("16 Oak St NW") == "letter to 16 Oak St NW"
     expect refusal(staff.put(second, dwelling_form("16 Oak St N.W."))) == "409 duplicate_address"
+  })
+}
+
+test "a letter that the last build printed still has the right envelope" with scenarios {
+  with_twins(() => {
+    cy = log_in("cy")
+    expect mark_mailed(last_letter(cy), 1).status() == 204
+    expect enter(cy, "REMZ-W3AD-E559-YEF6").text_at("address.unit") == "Unıt 3"
   })
 }
 
