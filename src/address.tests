@@ -17,6 +17,15 @@ test "no character but a digit changes the numbers beside it" {
   }
 }
 
+test "case never matters, in any alphabet" {
+  for point in 0..=0x10ffff {
+    c = Char.of(u32(point)) else continue
+    if not unicode.is_upper(c) and not unicode.is_lower(c) { continue }
+    word = "x{c}x"
+    expect spaced(unicode.upper(word)) == spaced(word) and spaced(unicode.lower(word)) == spaced(word)
+  }
+}
+
 fn oak_street(unit: Line?) -> Address {
   Address { street: "12 Oak Street", unit, town: "Elmford", postcode: "EF1 4AB" }
 }

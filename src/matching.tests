@@ -141,6 +141,11 @@ const spellings: List<List<Text>> = [
   ["JFK", "J.F.K.", "J F K", "j.f.k"],
   ["AV", "A.V.", "A V"],
   ["O'Brien", "O’Brien", "O‘Brien", "O´Brien", "O`Brien", "OʼBrien", "OʻBrien"],
+  ["Işık", "IŞIK", "Isik", "İŞİK"],
+  ["Sønder", "SØNDER", "Sonder", "Sǿnder"],
+  ["Łódź", "łodz", "Lodz"],
+  ["Đông", "đong", "DONG"],
+  ["IØ", "ı.o.", "İ Ø"],
 ]
 
 // An address, as the rows of `spellings` that each line has. A house has no `unit`.
