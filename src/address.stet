@@ -60,8 +60,12 @@ table short_form(word: Str) -> Str? {
   else                => none
 }
 
-// What a character counts as, once it's folded.
+// What a character counts as, once it's folded. Unicode has no accent to split off these letters.
 table plain_form(c: Char) -> Char {
+  'ı'                      => 'i'
+  'ø'                      => 'o'
+  'ł'                      => 'l'
+  'đ'                      => 'd'
   '‘' or '`' or 'ʼ' or 'ʻ' => '\''
   else                     => c
 }

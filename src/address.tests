@@ -22,7 +22,8 @@ test "case never matters, in any alphabet" {
     c = Char.of(u32(point)) else continue
     if not unicode.is_upper(c) and not unicode.is_lower(c) { continue }
     word = "x{c}x"
-    expect spaced(unicode.upper(word)) == spaced(word) and spaced(unicode.lower(word)) == spaced(word)
+    expect spaced(unicode.upper(word)) == spaced(word)
+      and spaced(unicode.lower(word)) == spaced(word)
   }
 }
 
