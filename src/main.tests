@@ -577,6 +577,17 @@ test "a mailed code starts a credential, once, and only for the resident that it
   })
 }
 
+test "a code works with another kind of space or dash between its groups" with scenarios {
+  with_server(() => {
+    _ = register("12 Oak Street")
+    for at, joiner in ["\u{a0}", "\u{3000}", "\u{2010}", "\u{2011}", "\u{2013}", "\u{2212}"] {
+      resident = sign_up("r{at}")
+      code = get_code(resident, "12 Oak St")
+      expect enter(resident, code.replace("-", joiner)).status() == 200
+    }
+  })
+}
+
 test "a code works through the 30th day after it's mailed" with scenarios {
   with_server(() => {
     _ = add_dwelling("12 Oak Street")
