@@ -1,5 +1,6 @@
 // The codes that letters carry. Only a code's hash is ever saved.
 import sha256
+import unicode
 
 // This is Crockford's alphabet, which leaves out letters that are easily misread.
 const alphabet = "0123456789ABCDEFGHJKMNPQRSTVWXYZ"
@@ -38,4 +39,20 @@ expect hash("7KQ2-M9XD-04TB-HW1E") != hash("7KQ2-M9XD-04TB-HW1F")
 test "a code is four groups of four, and differs each time" {
   code = generate()
   expect code.split('-').map(group => group.size) == [4, 4, 4, 4] and code != generate()
+}
+
+test "a code ignores all that Unicode calls a space, a hyphen or a dash" {
+  for property in ["White_Space", "Hyphen", "Dash"] {
+    for range in (unicode.property_ranges(property) else panic("it's a property")).chunks(2) {
+      for point in range[0]..=range[1] {
+        c = Char.of(u32(point)) else panic("it's a character")
+        expect hash("{c}7KQ2{c}M9XD{c}{c}") == hash("7KQ2-M9XD")
+      }
+    }
+  }
+
+  // Unicode names these as spaces and hyphens, but gives them none of those properties.
+  for c in "\u{200b}\u{feff}\u{2043}".chars { expect hash("7KQ2{c}M9XD") == hash("7KQ2-M9XD") }
+
+  for c in "0Aé٣._".chars { expect hash("7KQ2{c}M9XD") != hash("7KQ2-M9XD") }
 }
