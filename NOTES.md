@@ -33,7 +33,7 @@
 - Printing a letter again spoils its earlier code. Staff can't print their own letters, or discard one to someone who's in doubt there.
 - Cancelling a letter changes no doubt and no deadline. Someone in doubt who has a deadline may cancel any open letter that they asked for, even the one that set it.
 - A printing can't be marked as mailed if printing the letter now would give another envelope or other words, as after a correction, or a doubt that began, changed or ended. Staff print it again, as they do one from a build that didn't warn. A letter that's already mailed keeps its code and its deadline.
-- A code ignores case, spaces and hyphens, and works only for the account that it was sent to.
+- A code ignores case, every kind of space, hyphen and dash, and the minus sign. So does a pass. A code works only for the account that it was sent to.
 - Entering a code for a dwelling, moving out of it or replacing it as a main home withdraws that person's other letters there. A new doubt withdraws the ones that are already mailed, unless it's a renewal. A withdrawn letter that comes back counts like any other.
 - Changing a home between main and second takes a new letter, and doesn't make its holder a newcomer. Second homes count toward a dwelling's size.
 - Asking for another letter doesn't extend a deadline. After the deadline, its code starts a new credential, as a newcomer's does.

@@ -19,18 +19,27 @@ pub fn generate() -> Text {
   code
 }
 
-// Ignores case, spaces and hyphens, and takes O for 0, and I or L for 1.
+// Ignores case, spaces and dashes, and takes O for 0, and I or L for 1.
 pub fn hash(typed: Str) -> Hash {
-  var plain = List<u8>()
-  for c in typed.upper_ascii().bytes {
+  var plain = ""
+  for c in typed.upper_ascii().chars {
     match c {
       'O' => plain.push('0')
       'I' | 'L' => plain.push('1')
-      else => if c != '-' and not c.is_space() { plain.push(c) }
+      else => if not is_space_or_dash(c) { plain.push_char(c) }
     }
   }
 
   sha256.sha256(plain)
+}
+
+fn is_space_or_dash(c: Char) -> Bool {
+  match c {
+    '\u{200b}' | '\u{feff}' => true            // spaces that have no width
+    '\u{ad}' | '⁃' | '⁓' | '・' | '･' => true  // hyphens and dashes that have another category
+    '−' | '⁻' | '₋' => true                    // minus signs
+    else => c.is_space() or unicode.category(c) is :dash_punctuation
+  }
 }
 
 expect hash("7KQ2-M9XD-04TB-HW1E") == hash(" 7kq2 m9xd o4tb hwle\n")
