@@ -132,7 +132,15 @@ fn part_numbers(text: Str) -> Text {
 }
 
 // Runs the words together. Every spelling of a line has the same letters, so they serve as its key.
-pub fn letters(run: [Word]) -> Text { run.map(word => word.text).join("") }
+pub fn letters(run: [Word]) -> Text {
+  claim result == joined(run)
+
+  var text = ""
+  for word in run { text.add(word.text) }
+  text
+}
+
+pub spec fn joined(run: [Word]) -> [u8] { run.flat_map(word => word.text.bytes) }
 
 pub fn key(line: Str) -> Text { letters(words(line)) }
 
@@ -142,14 +150,14 @@ fn is_same(one: [Word], other: [Word]) -> Bool {
   letters(one) == letters(other) and has_breaks_of(one, other) and has_breaks_of(other, one)
 }
 
-// Whether `run` starts a word wherever `model` does, except between initials. They have to have the
-// same letters.
+// Whether `run` starts a word wherever `model` does, except between initials.
 fn has_breaks_of(run: [Word], model: [Word]) -> Bool {
   var ahead = 0, next = 0  // by how many bytes the first `next` words of `run` are longer
   for at in 1..model.size {
     ahead -= model[at - 1].text.size
     while ahead < 0 {
-      ahead += run[next].text.size
+      word = run.get(next) else return false
+      ahead += word.text.size
       next += 1
     }
 
@@ -241,14 +249,14 @@ pub proof fn whole_building_fits(one: Address, neighbor: Address, typed: [Word])
     one.town == neighbor.town,
     one.postcode == neighbor.postcode
   claim if one.fit(typed) is some(fit) and (fit is :building or one.unit is none) {
-    neighbor.fit(typed) is not none
+    if neighbor.fit(typed) returns found { found is not none }
   }
 }
 
 // Whether some run of whole words has just these letters.
 pub spec fn has_letters(typed: [Word], wanted: Str) -> Bool {
   any from in 0..=typed.size {
-    any to in from..=typed.size { letters(typed[from..to]) == wanted }
+    any to in from..=typed.size { joined(typed[from..to]) == wanted }
   }
 }
 

@@ -95,7 +95,7 @@ fn on_named_streets(state: State, typed_words: [Word]) -> Set<Text> {
 }
 
 spec fn starts_with_letters(run: [Word], wanted: Str) -> Bool {
-  any count in 0..=run.size { address.letters(run[..count]) == wanted }
+  any count in 0..=run.size { address.joined(run[..count]) == wanted }
 }
 
 // Adds the letters of each run of words that starts the text and may be a street.
@@ -110,7 +110,10 @@ fn add_streets_at(state: State, run: [Word], edit streets: Set<Text>) {
 
   var street = ""
   streets.add(street)  // A line may be nothing but apostrophes that Unicode counts as letters.
-  for word in run {
+  for done, word in run {
+    invariant street == address.joined(run[..done])
+    invariant every count in 0..=done { streets.has(address.joined(run[..count])) }
+
     street.add(word.text)
     if not begins_a_street(state, street) { break }
     streets.add(street)

@@ -121,6 +121,12 @@ pub fn State.dwelling(self, id: Str) -> Dwelling {
 
 // Whether a dwelling may not go from `was` to this address, because another has it.
 pub fn State.is_address_taken(self, id: Str, was: Dwelling?, address: Address) -> Bool {
+  claim result == any other_id: Text {
+    other_id != id
+      and @dwellings.row(other_id) is some(other)
+      and clashes(was, address, other.address)
+  }
+
   @dwellings
     .all_with_key(it => it.outline, sha256.sha256(address.outline()))
     .to_list()
