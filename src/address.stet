@@ -219,6 +219,16 @@ pub fn Address.fit(self, typed: [Word]) -> Fit? {
   claim if is_bare { result is not none }
   claim if result is some(fit) and (fit is :building or @unit is none) { is_bare }
 
+  // An apartment fits exactly only if the text has a mark that's no part of its other lines.
+  claim if result == some(:exact) and @unit is not none {
+    not is_bare and any to in 0..=typed.size {
+      any from in 0..=to {
+        is_left_over(typed, from, to, words(@street), Place(@town, @postcode))
+          and typed[from..to].any(word => word.text == "apt" or word.has_hash)
+      }
+    }
+  }
+
   (street, place) = (words(@street), Place(@town, @postcode))
 
   // This comes first, since "Flat Rock" may be the town even where there's an apartment "Rock".
@@ -226,21 +236,9 @@ pub fn Address.fit(self, typed: [Word]) -> Fit? {
     return if @unit is none { :exact } else { :building }
   }
 
-  name = without_apt(words(try @unit))
-  var is_marked = List<Bool>()  // for each way to read the text
-  if spelled_by(typed, street) is some(from) {
-    rest = typed[from..]
-    for count in named_by(rest, name) {
-      if place.is_spelled(rest[count..]) { is_marked.push(has_mark(rest[..count])) }
-    }
-  }
-
-  for count in named_by(typed, name) {
-    if is_building(typed[count..], street, place) { is_marked.push(has_mark(typed[..count])) }
-  }
-
-  if is_marked.is_empty() { return none }
-  if is_marked.has(false) { :unmarked } else { :exact }
+  found = readings(typed, street, without_apt(words(try @unit)), place)
+  if found.is_empty() { return none }
+  if found.all(((from, to)) => has_mark(typed[from..to])) { :exact } else { :unmarked }
 }
 
 // A text that leaves out the apartment could mean any dwelling in the building.
@@ -260,6 +258,31 @@ pub spec fn has_letters(typed: [Word], wanted: Str) -> Bool {
   }
 }
 
+// Whether the words outside this range are the street, and then at most the town and the postcode.
+spec fn is_left_over(typed: [Word], from: Int, to: Int, street: [Word], place: Place) -> Bool {
+  0 <= from <= to <= typed.size
+    and ((spelled_by(typed, street) == some(from) and place.is_spelled(typed[to..]))
+      or (from == 0 and is_building(typed[to..], street, place)))
+}
+
+// Returns each range of words that could be this apartment's name, after the street or before it.
+fn readings(typed: [Word], street: [Word], name: [Word], place: Place) -> List<(Size, Size)> {
+  claim every (from, to) in result { is_left_over(typed, from, to, street, place) }
+
+  var found = List<(Size, Size)>()
+  if spelled_by(typed, street) is some(from) {
+    for count in named_by(typed[from..], name) {
+      if place.is_spelled(typed[from + count..]) { found.push((from, from + count)) }
+    }
+  }
+
+  for count in named_by(typed, name) {
+    if is_building(typed[count..], street, place) { found.push((0, count)) }
+  }
+
+  found
+}
+
 // Whether the text is the street, and then at most the town and the postcode.
 fn is_building(typed: [Word], street: [Word], place: Place) -> Bool {
   spelled_by(typed, street) is some(count) and place.is_spelled(typed[count..])
@@ -267,6 +290,10 @@ fn is_building(typed: [Word], street: [Word], place: Place) -> Bool {
 
 // Returns how many words at the start of the text spell this line.
 fn spelled_by(typed: [Word], line: [Word]) -> Size? {
+  claim if result is some(count) {
+    count <= typed.size and joined(typed[..count]) == joined(line)
+  }
+
   count = try count_with_letters(typed, letters(line))
   if is_same(typed[..count], line) { count } else { none }
 }
