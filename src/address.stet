@@ -81,10 +81,22 @@ fn Word.is_initial(self) -> Bool { @text.char_list() is [c] and not unicode.is_d
 // shortened.
 pub fn words(text: Str) -> List<Word> {
   var plain = ""
-
-  // Folding would make a space and an accent of "´".
-  for c in fold(text.replace("´", "'")).chars { plain.push_char(plain_form(c)) }
+  for c in fold(before_folding(text)).chars { plain.push_char(plain_form(c)) }
   split(plain)
+}
+
+// Keeps two things that folding would lose: that "´" is an apostrophe, and that a "#" ends a word,
+// as in "12# Elmford". A comma after it tells `split` so.
+fn before_folding(text: Str) -> Text {
+  var kept = "", follows_word = false, follows_hash = false
+  for c in text.chars {
+    if follows_hash and c.is_space() { kept.push(',') }
+    kept.push_char(if c == '´' { '\'' } else { c })
+    follows_hash = c == '#' and follows_word
+    follows_word = is_word_char(c)
+  }
+
+  kept
 }
 
 // Folding makes digits of characters such as "²" and "½", so numbers are parted before it too.

@@ -76,16 +76,21 @@ test "a word for an apartment may end one line and begin the next" {
   expect address.fit(words("a, a#, #a")) == some(:exact)
 }
 
-test "a # marks the word after it, or the one before if it ends a part" {
+test "a # marks the word after it, unless it ends a word or a part" {
   (typed, fit) = each(
-    ("12 Oak St# 2B", Fit.exact),
+    ("12 Oak St # 2B", Fit.exact),
+    ("12 Oak St#2B", Fit.exact),
+    ("12 Oak St 2B# Elmford", Fit.exact),
+    ("2B# 12 Oak St", Fit.exact),
     ("12 Oak St 2B#", Fit.exact),
     ("12 Oak St 2#B", Fit.exact),
     ("2B #, 12 Oak St", Fit.exact),
     ("2B #12 Oak St", Fit.unmarked),
     ("2B, # 12 Oak St", Fit.unmarked),
     ("12 #Oak St 2B", Fit.unmarked),
+    ("12 Oak St# 2B", Fit.unmarked),
     ("12 Oak St #, Elmford", Fit.building),
+    ("12 Oak St# Elmford", Fit.building),
   )
 
   expect oak_street("2B").fit(words(typed)) == some(fit)
