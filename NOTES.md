@@ -1,8 +1,5 @@
 # Notes
 
-## Open question
-- Should someone in doubt be able to cancel the waiting letter that would start their 30 days? The ticket on cancelling lists no refusal for it, but they'd have neither a letter nor a deadline, which breaks rule 7, and could keep their credential for ever. For now it gets a 409 `letter_needed`, so that letter is mailed even if its name is misspelled. The other way is to cancel it and have the registry prepare its own, though they still couldn't ask for another while that one waits.
-
 ## What must always hold
 1. If what I typed could mean several apartments, no letter is sent until I choose one.
 2. I get a credential only by entering a code that was mailed to me at that dwelling, and a code works once.
@@ -23,7 +20,7 @@
 17. Starting on an earlier build's data loses no dwelling, credential or mailed code.
 
 ## Other rules
-- A typed address needs its street line, and may add the apartment, the town and the postcode. Case, accents, punctuation and common English abbreviations don't matter. A misspelled or extra word, such as a state, matches nothing. A raised digit or a fraction is a number of its own, so "12²" is read as "12 2", and "12½" as "12 1/2".
+- A raised digit or a fraction is a number of its own, so "12²" is read as "12 2", and "12½" as "12 1/2".
 - A house with an annex has to be chosen. So does an apartment if the text can also be read without its mark, as "12 Oak St, Flat Rock" can in the town of Flat Rock.
 - In the register, a `-` or `−` is a minus sign if it begins the apartment's line or follows a space, and a digit comes straight after it. Any space counts, and a digit of any script, but not a raised one or a fraction. Such an apartment differs from the one without the sign. A text that fits one fits both, and the one with the sign always has to be chosen, even if nothing else fits.
 - No dwelling is given another's address, and none is ever removed. A new size is first used when the next newcomer arrives.
@@ -31,6 +28,7 @@
 - A line of an address or a name has at most 100 characters, and a typed address 500.
 - A resident may ask for ten letters in any 30 days, and have one waiting for each dwelling. Letters that the registry sends by itself don't count toward the ten.
 - Printing a letter again spoils its earlier code. Staff can't print their own letters, or discard one to someone who's in doubt there.
+- Someone in doubt can't cancel the waiting letter that would start their 30 days, so it's mailed even if its name is misspelled.
 - Cancelling a letter changes no doubt and no deadline. Someone in doubt who has a deadline may cancel any open letter that they asked for, even the one that set it.
 - A printing can't be marked as mailed if printing the letter now would give another envelope or other words, as after a correction, or a doubt that began, changed or ended. Staff print it again, as they do one from a build that didn't warn. A letter that's already mailed keeps its code and its deadline.
 - A code ignores case, every kind of space, hyphen and dash, and the minus sign. So does a pass. A code works only for the account that it was sent to.
@@ -59,3 +57,19 @@
 - Staff are trusted. They see the codes that they print, so one of them could give a second account any address. They can also correct a dwelling's address and districts, which changes what services are told about its residents.
 - A deleted account's rows go a moment after the reply, and until then its passes work. A letter to it that comes back later can't be recorded, even as vacant. The server's log keeps the ids of the dwellings that it left or confirmed a housemate at, and of the services that it gave a pass, so the log needs a retention period.
 - A service is told about whoever made a pass, and not their name, so a resident could lend theirs to a friend.
+- A street or a town that isn't registered can pass for a mark, so "12 Main St 3, Flat Rock" goes to apartment 3 in Rock if only that one fits.
+- Apartments "A" and "Ä" can't both be registered, and a claim for one goes to the other.
+- "La Grange" and "LaGrange" are one town to a claim but two to the register, so a house can be registered in both.
+- A right address is refused if it has digits of another script, vowel marks or a soft hyphen that the register's doesn't.
+- Two dwellings that an earlier build registered at one address keep their own residents, so a newcomer to one puts nobody at the other in doubt.
+- If two people enter codes for a home for one at the same moment, neither may be put in doubt.
+- A code counts from when it's entered, so one that's 30 days old can put in doubt someone who has moved in since, or start a credential at a dwelling that's since been reported vacant.
+- An admin can't be dismissed, even by another, so one who leaves on bad terms or whose password is stolen keeps the role.
+- A password can't be changed or reset, so a resident can't shut out someone who has learned theirs, or get back an account whose password they forgot.
+- The name on an envelope is free text, so a "c/o" address in it could lead the post to another door.
+- Nothing tells the post not to forward a letter, so someone who has left and redirected their mail can answer every warning.
+- A letter that's posted, but cancelled before staff mark it as mailed, can't be recorded as returned, even from a vacant dwelling.
+- A letter to a mistyped address that comes back vacant puts the corrected address's residents in doubt.
+- A return's reason can't be corrected, so a vacant dwelling that's recorded as `addressee_gone` leaves its other residents in good standing.
+- An outage uses up a resident's 30 days, so a credential can end while its code couldn't be entered.
+- A journal that's cut short after a kill loses its last change with no warning, so a cancelled code could work again.

@@ -62,7 +62,25 @@ Bodies are JSON, and a refusal is `{"error": CODE, "message": …}`. A write may
 | | `POST /services/:id/key`, `DELETE /services/:id` | Replaces its key, or revokes it |
 | Service | `POST /checks` `{pass}`, with `x-api-key` | Returns `{lives_in_district}` |
 
-The register takes two apartments for one if their names differ only by a word for "apartment", or by a short form. So "Suite 1" and "1" are one apartment, as are "E" and "East", and a building that has both can't register them by those names. "-1" and "1" are two apartments, and one with a minus sign always has to be chosen.
+## Reading an address
+
+**Order.** A typed address needs its street line, with its words in the register's order. The apartment may come just before that or just after it. The town and the postcode may follow, either or both, in either order. So "12 Oak St, Elmford, Apt 2B" and "Elmford, 12 Oak St" match nothing, and nor does a text with a misspelled or extra word, such as a state.
+
+**Marks.** An apartment is taken without a choice only if the text marks it, by a word for "apartment" or a "#" beside or within its name. Part of the street or the town is no mark. So "12 Oak St #2B" and "Basement Flat, 12 Oak St" get a letter, but "12 Oak St 2B" and "5 Flat Road 3" get a 409 `choose_dwelling`, even if there's only one choice. A house needs no mark. A "#" goes with the word that it begins or ends. One that stands alone goes with the next word, unless a comma or the end comes first.
+
+**Spelling.** None of these matters, in a claim or in the register:
+- Case and accents. I, İ, ı and i are one letter, and the stroke in ø, ł and đ is an accent.
+- Dots or spaces in initials, so "N.W.", "N W" and "NW" are one. Other spaces between words matter, except in a postcode or a typed town.
+- An apostrophe, of any of these kinds: `` ' ’ ‘ ´ ` ʼ ʻ ``.
+- A "#" in the street line.
+- A word for "apartment", wherever it stands in an apartment's name. One that's named just "Flat" still differs from the house.
+- Whether a word is in the short form below.
+
+Other punctuation counts as a space. Any punctuation between digits parts them, except in a postcode or a typed town, so "1,200" isn't "1200", and "1/2" isn't "12". "-1" and "1" are two apartments, and one with a minus sign always has to be chosen.
+
+**Short forms.** Only these count: St (Street or Saint), Rd (Road), Av or Ave (Avenue), Blvd (Boulevard), Dr (Drive), Ln (Lane), Ct (Court), Pl (Place), Sq (Square), Ter (Terrace), Hwy (Highway), and N, S, E and W (North, South, East and West). The words for "apartment" are Apartment, Apt, Flat, Unit, Suite and Ste. So "Mt" isn't "Mount", and "Northwest" isn't "NW". Initials can't spell "Ave", "Ste" or a long form, so "S.T.E." isn't "Ste". "Suite 1" and "1" are one apartment, as are "E" and "East", and a building that has both can't register them by those names.
+
+Earlier builds told more spellings apart, so their data may have two dwellings that now count as one address. Both stay, with their residents and letters, and a text that fits both needs a choice. Staff can change either one's size and districts, or give it an address of its own.
 
 ## Cancelling a letter
 
@@ -91,7 +109,7 @@ A credential holds for whole days. So after a move, the old main home counts unt
 
 ## What's proved, checked and tested
 
-The numbers are those of the rules in NOTES.md. REVIEWS.md lists the bugs that are known in the parts that are only tested.
+The numbers are those of the rules in NOTES.md.
 
 - *Proved for every change* covers each route and job, including any that's added later. These rules are in `State.rules`, and are also checked as each change is saved.
 - *Proved* alone covers the code behind one route or job. For most routes, it's only tested that they hand that code what was sent, and reply with its answer.
@@ -101,7 +119,7 @@ The numbers are those of the rules in NOTES.md. REVIEWS.md lists the bugs that a
 - Proved: the search finds every dwelling that the typed address fits, and no other. A letter goes to the one of those that the resident chose. Without a choice, there has to be just one, which counts as an exact fit and has no minus sign. Neither such an address nor such a choice is turned away as unclear.
 - Proved: an address that fits a house, or a building as a whole, fits every dwelling that has the same street, town and postcode lines.
 - A requested letter can only be made from such a match, which the types enforce. It's proved for every change that any other letter goes where its addressee is in doubt, and that no letter is moved to another dwelling.
-- Only tested: which spellings fit an address, what counts as a minus sign, and which apartments the register tells apart. So is what counts as an exact fit, so it isn't proved that a building's only registered apartment has to be typed or chosen.
+- Only tested: what counts as a minus sign. 15 and 16 cover what counts as an exact fit, and which spellings fit.
 
 **2. Codes**
 - Proved for every change: a credential starts or is renewed only as a letter to that person and dwelling is used up. Only staff print, mail or return a letter, and they never print their own. Only its addressee uses it, once, from its mailing through the 30th day after.
@@ -165,8 +183,19 @@ Who is put in doubt, of those in good standing or a renewal:
 - Proved: cancelling works only on the caller's own letter. Whether it's refused, and how, doesn't depend on anyone else's homes, letters or passes, or on whether they have a letter with that id.
 - Proved for every change: only its addressee or staff withdraw a requested letter from the queue. 3 covers one that's mailed.
 
+**15. Only an apartment that I marked or chose**
+- Proved: an apartment is an exact fit only if the text can't be read as its building alone, and has a word for "apartment" or a "#" that's left over once the street, the town and the postcode are read. By 1, any other has to be chosen.
+- Only tested: splitting a text into words, which word a "#" goes with, and that the words that are left over are that apartment's name. So is that a marked apartment needs no choice, and that a text that can also be read without its mark does.
+
+**16. Any spelling finds my home, once**
+- Proved for every change: no dwelling is added at, or moved to, an address that counts as the same as another's, unless those two shared it already. The check misses no dwelling in the register.
+- Only tested: which spellings count as the same, and which fit a typed text. Addresses are drawn and then spelled in two ways, once for the register and once for a claim.
+
+**17. Earlier data opens**
+- Only tested, on stores that two earlier builds wrote. One has dwellings that now share an address, a mailed code and a printed letter.
+
 Whole histories are tested against a plain model of the rules, and crashes, disk faults and simultaneous requests in simulation. The proofs trust the server library's store, its sign-in and the clock. They say nothing of a call that panics, or of how long a reply takes.
 
 ## Where things are
 
-In src/, address, matching, letter, resident and weighing have the rules, and registry applies them to the tables in state. safeguards has the checks on every change, and answers has all that a service can learn. privacy and registry_claims are only for proofs. accounts, dwellings, claims, mailroom, homes and services have the routes. test/largest.py runs the built server with large inputs, and test/backlog.stet with 50,000 overdue renewals. src/data_before_renewals has a store that an earlier build wrote, for a test.
+In src/, address, matching, letter, resident and weighing have the rules, and registry applies them to the tables in state. safeguards has the checks on every change, and answers has all that a service can learn. privacy and registry_claims are only for proofs. accounts, dwellings, claims, mailroom, homes and services have the routes. test/largest.py runs the built server with large inputs, and test/backlog.stet with 50,000 overdue renewals. src/data_before_renewals and src/data_with_twins have stores that earlier builds wrote, for tests. REVIEWS.md is a record of past reviews.
