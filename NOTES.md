@@ -48,28 +48,41 @@
 - A renewal that fell due while the server was stopped starts once it's running, with one letter however late it is. Until it has started, the home shows as good with its past `renewal_due`, but its holder already can't confirm a housemate.
 
 ### Known limits
+
+**Addresses**
 - A typed minus sign is dropped like other punctuation. So if "1" is in the register and "-1" isn't, a claim for "Apt -1" goes to "1".
-- One account is one person. A letter shows that someone gets mail at a dwelling, and not who they are, so a person with two accounts can have two main homes.
-- If a letter is never mailed, the doubt waits and the credential holds. A sole staff member can't print their own, so theirs waits until an admin appoints another account.
-- Someone whose renewal letter is waiting can't ask for another to get ahead in the queue. Their credential holds meanwhile.
-- After a housemate's word, `renewal_due` can show the day of that housemate's last code.
-- Only staff limit pranks, by discarding letters one at a time. The ten letters are for each account, and one network address may make 600 accounts an hour, so it could bury the letters to people in doubt.
-- Staff are trusted. They see the codes that they print, so one of them could give a second account any address. They can also correct a dwelling's address and districts, which changes what services are told about its residents.
-- A deleted account's rows go a moment after the reply, and until then its passes work. A letter to it that comes back later can't be recorded, even as vacant. The server's log keeps the ids of the dwellings that it left or confirmed a housemate at, and of the services that it gave a pass, so the log needs a retention period.
-- A service is told about whoever made a pass, and not their name, so a resident could lend theirs to a friend.
 - A street or a town that isn't registered can pass for a mark, so "12 Main St 3, Flat Rock" goes to apartment 3 in Rock if only that one fits.
+- An apartment that's written into a house's street line, as in "12 Oak St #2", isn't found by "12 Oak St Apt 2". Staff should move the 2 to `unit`.
+- A text matches nothing if a lone "#" comes before its town with no comma, as in "12 Oak St # Elmford".
+- A right address is refused if it has digits of another script, vowel marks or a soft hyphen that the register's doesn't.
 - Apartments "A" and "Ä" can't both be registered, and a claim for one goes to the other.
 - "La Grange" and "LaGrange" are one town to a claim but two to the register, so a house can be registered in both.
-- A right address is refused if it has digits of another script, vowel marks or a soft hyphen that the register's doesn't.
 - Two dwellings that an earlier build registered at one address keep their own residents, so a newcomer to one puts nobody at the other in doubt.
-- If two people enter codes for a home for one at the same moment, neither may be put in doubt.
-- A code counts from when it's entered, so one that's 30 days old can put in doubt someone who has moved in since, or start a credential at a dwelling that's since been reported vacant.
-- An admin can't be dismissed, even by another, so one who leaves on bad terms or whose password is stolen keeps the role.
-- A password can't be changed or reset, so a resident can't shut out someone who has learned theirs, or get back an account whose password they forgot.
+- Nothing lists the old dwellings that share an address, so staff have to come across them.
+
+**Letters and the post**
+- Only staff limit pranks, by discarding letters one at a time. The ten letters are for each account, and one network address may make 600 accounts an hour, so it could bury the letters to people in doubt.
+- Someone whose renewal letter is waiting can't ask for another to get ahead in the queue. Their credential holds meanwhile.
 - The name on an envelope is free text, so a "c/o" address in it could lead the post to another door.
 - Nothing tells the post not to forward a letter, so someone who has left and redirected their mail can answer every warning.
 - A letter that's posted, but cancelled before staff mark it as mailed, can't be recorded as returned, even from a vacant dwelling.
 - A letter to a mistyped address that comes back vacant puts the corrected address's residents in doubt.
 - A return's reason can't be corrected, so a vacant dwelling that's recorded as `addressee_gone` leaves its other residents in good standing.
+
+**Doubts and renewals**
+- If a letter is never mailed, the doubt waits and the credential holds. A sole staff member can't print their own, so theirs waits until an admin appoints another account.
+- If two people enter codes for a home for one at the same moment, neither may be put in doubt.
+- A code counts from when it's entered, so one that's 30 days old can put in doubt someone who has moved in since, or start a credential at a dwelling that's since been reported vacant.
+- After a housemate's word, `renewal_due` can show the day of that housemate's last code.
+
+**Accounts, staff and services**
+- One account is one person. A letter shows that someone gets mail at a dwelling, and not who they are, so a person with two accounts can have two main homes.
+- A password can't be changed or reset, so a resident can't shut out someone who has learned theirs, or get back an account whose password they forgot.
+- A deleted account's rows go a moment after the reply, and until then its passes work. A letter to it that comes back later can't be recorded, even as vacant. The server's log keeps the ids of the dwellings that it left or confirmed a housemate at, and of the services that it gave a pass, so the log needs a retention period.
+- Staff are trusted. They see the codes that they print, so one of them could give a second account any address. They can also correct a dwelling's address and districts, which changes what services are told about its residents.
+- An admin can't be dismissed, even by another, so one who leaves on bad terms or whose password is stolen keeps the role.
+- A service is told about whoever made a pass, and not their name, so a resident could lend theirs to a friend.
+
+**Outages**
 - An outage uses up a resident's 30 days, so a credential can end while its code couldn't be entered.
 - A journal that's cut short after a kill loses its last change with no warning, so a cancelled code could work again.
