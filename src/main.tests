@@ -2,91 +2,16 @@
 import json
 import random
 import tasks
-import time
 import server/access_test { Customer }
 import server/request_search
 import server/scenarios { Reply, TestClient, anonymous, as_user, day, kill, start, wait }
 import server/two_worlds
-import ./address { Address }
-
-fn with_server(scene: fn()) {
-  scenarios.run(main, settings: ["ADMIN_NAME=chief", "ADMIN_PASSWORD=chief password"], scene)
+import ./scenes/helpers {
+  LocalService, account_id, add_dwelling, approve, cancel, claim_address, dwelling_form, enter,
+  first_warning, get_code, has_usual_words, house_ann, last_letter, log_in, mail, mark_mailed,
+  move_in, outcome, print, put_ann_in_doubt, queue, refusal, register, send_back, sign_up, standing,
+  statuses, vouch, wait_until, warning, with_server,
 }
-
-fn sign_up(name: Str) -> TestClient {
-  as_user(name).with_login(anonymous().post("/join", "name={name}&password={name}+password", :form))
-}
-
-fn log_in(name: Str) -> TestClient {
-  as_user(name)
-    .with_login(anonymous().post("/login", "name={name}&password={name}+password", :form))
-}
-
-fn account_id(name: Str) -> Text {
-  anonymous().post("/login", "name={name}&password={name}+password", :form).text_at("id")
-}
-
-fn dwelling_form(street: Str, unit: Str? = none, size: Int = 2, district: Str = "north") -> Text {
-  var address = json.object().put("street", street).put("town", "Elmford").put("postcode", "40100")
-  if unit is some(name) { address = address.put("unit", name) }
-  districts: List<Text> = [district]
-  json.object().object("address", address).put("size", size).put("districts", districts).finish()
-}
-
-// Returns the dwelling's id.
-fn add_dwelling(street: Str, unit: Str? = none, size: Int = 2, district: Str = "north") -> Text {
-  log_in("chief").post("/dwellings", dwelling_form(street, unit, size, district)).text_at("id")
-}
-
-fn claim_address(resident: TestClient, typed: Str, chosen: Str? = none) -> Reply {
-  var form = json.object().put("name", "Resident {resident.name}").put("address", typed)
-  if chosen is some(id) { form = form.put("dwelling", id) }
-  resident.post("/claims", form.finish())
-}
-
-fn print(id: Str) -> Reply { log_in("chief").post("/letters/{id}/print", "") }
-
-fn mark_mailed(id: Str, printing: Int) -> Reply {
-  log_in("chief").post("/letters/{id}/mailed", json.object().put("printing", printing).finish())
-}
-
-// Has staff print and mail a letter, and returns its code.
-fn mail(id: Str) -> Text {
-  staff = log_in("chief")
-  printed = staff.post("/letters/{id}/print", "")
-  form = json.object().put("printing", printed.int_at("printing")).finish()
-  expect staff.post("/letters/{id}/mailed", form).status() == 204
-  printed.text_at("code")
-}
-
-fn get_code(resident: TestClient, typed: Str) -> Text {
-  mail(claim_address(resident, typed).text_at("id"))
-}
-
-fn enter(resident: TestClient, code: Str, kind: Str? = "main") -> Reply {
-  var form = json.object().put("code", code)
-  if kind is some(name) { form = form.put("kind", name) }
-  resident.post("/codes", form.finish())
-}
-
-fn move_in(resident: TestClient, typed: Str, kind: Str = "main") {
-  expect enter(resident, get_code(resident, typed), kind).status() == 200
-}
-
-// Returns the id of the newest letter to this resident.
-fn last_letter(resident: TestClient) -> Text {
-  letters = resident.get("/claims")
-  letters.text_at("claims.{letters.int_at("claims.size") - 1}.id")
-}
-
-// Returns the status of each of the resident's credentials, oldest first.
-fn statuses(resident: TestClient) -> List<Text> {
-  homes = resident.get("/homes")
-  List.filled_by(homes.int_at("homes.size"), at => homes.text_at("homes.{at}.status"))
-}
-
-// Returns a refusal's status and code, as in "409 duplicate_address".
-fn refusal(reply: Reply) -> Text { "{reply.status()} {reply.text_at("error")}" }
 
 // ## Accounts and dwellings
 
@@ -318,35 +243,6 @@ test "a resident gets one waiting letter for each dwelling, and ten letters in 3
 }
 
 // ## Reading an address
-
-// Has staff add a dwelling for one.
-fn register(
-  street: Str,
-  unit: Str? = none,
-  town: Str = "Elmford",
-  postcode: Str = "40100",
-) -> Reply {
-  address = Address { street, unit: unit.map(name => Text(name)), town, postcode }
-  districts: List<Text> = ["north"]
-  form = json.object().put("address", address).put("size", 1).put("districts", districts)
-  log_in("chief").post("/dwellings", form.finish())
-}
-
-// Has a new resident claim an address, and says what came of it, as in "letter to 12 Oak St (2B)",
-// "choose 12 Oak St (1) or 12 Oak St (2)" or "422 unknown_address".
-fn outcome(typed: Str, chosen: Str? = none) -> Text {
-  reply = claim_address(sign_up("r{Clock.now().micros()}"), typed, chosen)
-  if reply.status() == 201 { return "letter to {door(reply.json_at("address"))}" }
-  if refusal(reply) != "409 choose_dwelling" { return refusal(reply) }
-  doors =
-    List.filled_by(reply.int_at("choices.size"), at => door(reply.json_at("choices.{at}.address")))
-  "choose {doors.join(" or ")}"
-}
-
-fn door(address_json: Str) -> Text {
-  address = json.try_decode<Address>(address_json) else panic("it isn't an address")
-  if address.unit is some(unit) { "{address.street} ({unit})" } else { address.street }
-}
 
 test "a postcode isn't taken for the apartment of the same number" with scenarios {
   with_server(() => {
@@ -630,17 +526,6 @@ test "codes that are entered at the same time are each used once, and leave one 
 
 // ## Doubts
 
-// Ann lives in a studio, and then Bo enters a code for it. Returns the studio's id.
-fn put_ann_in_doubt() -> Text {
-  studio = add_dwelling("12 Oak Street", size: 1)
-  move_in(sign_up("ann"), "12 Oak St")
-  code = get_code(sign_up("bo"), "12 Oak St")
-  expect statuses(log_in("ann")) == ["good"]  // A claim counts once its code is entered.
-  expect enter(log_in("bo"), code).text_at("status") == "good"
-  expect log_in("ann").get("/homes").text_at("homes.0.doubted_for") == "newcomer"
-  studio
-}
-
 test "someone in doubt keeps their credential for as long as their letter isn't mailed"
     with scenarios {
   with_server(() => {
@@ -750,10 +635,6 @@ test "a letter that's discarded just as a newcomer arrives still leaves one wait
 
 // ## Returned letters
 
-fn send_back(id: Str, reason: Str = "addressee_gone") -> Reply {
-  log_in("chief").post("/letters/{id}/returned", json.object().put("reason", reason).finish())
-}
-
 test "a returned letter's code is dead, and a stranger's doubts nobody" with scenarios {
   with_server(() => {
     (_, ann, bo) = (add_dwelling("12 Oak Street"), sign_up("ann"), sign_up("bo"))
@@ -824,25 +705,6 @@ test "a newcomer who sends a resident's letter back doesn't shorten their time t
 }
 
 // ## What a letter says
-
-const warning = "Your credential for this address will end unless you enter this code"
-const first_warning = "{warning} within 30 days of the postmark."
-
-// Whether this printing has just the words for someone who isn't in doubt.
-fn has_usual_words(printed: Reply, id: Str) -> Bool {
-  printed.text_at("text") == """
-    Dear {printed.text_at("envelope.0")},
-
-    To confirm that you live at this address, sign in to the address registry and
-    enter this code within 30 days of the postmark. It works once, and only for you.
-
-        {printed.text_at("code")}
-
-    If the person named here doesn't live at this address, please return the letter.
-
-    Reference {id}, printing {printed.int_at("printing")}
-    """
-}
 
 test "a letter warns someone in doubt at that dwelling, and gives their deadline once they have one"
     with scenarios {
@@ -961,10 +823,6 @@ test "a printing with a deadline isn't mailed once that has passed" with scenari
 
 // ## Housemates
 
-fn vouch(resident: TestClient, dwelling: Str, name: Str) -> Reply {
-  resident.post("/homes/{dwelling}/housemates", json.object().put("name", name).finish())
-}
-
 test "a newcomer's word settles the doubt that they caused, and saves the letter" with scenarios {
   with_server(() => {
     studio = put_ann_in_doubt()
@@ -1017,31 +875,6 @@ test "a housemate's word is as fresh as their own code, and no fresher" with sce
 
 // ## Renewals
 
-// Lets time pass until this day has just begun.
-fn wait_until(date: Str) {
-  midnight = time.parse("{date}T00:00:00Z") else panic("it's a date")
-  wait(midnight + 1s - Moment.from_ms(scenarios.checkpoint().at), jumps: 4)
-}
-
-// Describes one of the resident's homes, as in "in_doubt doubted_for=renewal last_day=2028-04-01".
-fn standing(name: Str, at: Int = 0) -> Text {
-  homes = json.parse(log_in(name).get("/homes").body)
-  home = homes.at("homes").item(at)
-  var words = copy home.at("status").text()
-  for field in ["doubted_for", "last_day", "renewal_due"] {
-    if home.at(field).opt_text() is some(value) { words.add(" {field}={value}") }
-  }
-
-  words
-}
-
-// On 2027-03-01, Ann enters a code for a main home in a dwelling for four. Returns its id.
-fn house_ann() -> Text {
-  house = add_dwelling("12 Oak Street", size: 4)
-  move_in(sign_up("ann"), "12 Oak St")
-  house
-}
-
 test "each home in good standing shows its own due day, which an early code moves" with scenarios {
   with_server(() => {
     (_, elm) = (house_ann(), add_dwelling("9 Elm Road", size: 1))
@@ -1059,20 +892,6 @@ test "each home in good standing shows its own due day, which an early code move
     expect ann.delete("/homes/{elm}").status() == 204
     expect standing("ann", 1) == "moved_out last_day=2027-06-03"
   })
-}
-
-// Returns the addressee and the purpose of each letter that's waiting, in the queue's order.
-fn queue(page_size: Int = 50) -> List<Text> {
-  var letters = List<Text>(), from = ""
-  loop {
-    page = json.parse(log_in("chief").get("/letters?limit={page_size}&from={from}").body)
-    for letter in page.at("letters").items() {
-      name = letter.at("name").text().trim_prefix("Resident ")
-      letters.push("{name} {letter.at("purpose").text()}")
-    }
-
-    from = page.at("next").opt_text() else return letters
-  }
 }
 
 // Mails Ann's renewal letter on 2028-03-02, and returns its code.
@@ -1341,8 +1160,6 @@ test "a credential that was saved before there were renewals gets one too" with 
 
 // ## Cancelling a letter
 
-fn cancel(resident: TestClient, id: Str) -> Reply { resident.delete("/claims/{id}") }
-
 // Returns the status of each letter to the resident, oldest first.
 fn letter_statuses(resident: TestClient) -> List<Text> {
   letters = resident.get("/claims")
@@ -1555,30 +1372,6 @@ test "whatever fails, a code stays dead once its letter's cancelling is answered
 }
 
 // ## Services
-
-data LocalService { id: Text, client: TestClient }
-
-fn approve(district: Str, counts: Str = "main_home") -> LocalService {
-  form = json.object().put("name", "Library").put("district", district).put("counts", counts)
-  reply = log_in("chief").post("/services", form.finish())
-  client = as_user("{district} {counts} service").with_header("x-api-key", reply.text_at("key"))
-  LocalService { id: reply.text_at("id"), client }
-}
-
-fn LocalService.pass_from(self, resident: TestClient) -> Text {
-  resident.post("/services/{@id}/pass", "").text_at("pass")
-}
-
-fn LocalService.ask(self, pass: Str) -> Reply {
-  @client.post("/checks", json.object().put("pass", pass).finish())
-}
-
-// This also tests that the reply has nothing else in it.
-fn LocalService.accepts(self, name: Str) -> Bool {
-  body = @ask(@pass_from(log_in(name))).body
-  expect body == `{"lives_in_district":true}` or body == `{"lives_in_district":false}`
-  body.contains("true")
-}
 
 test "a service counts the homes that it was approved for, and a move shows from the next day"
     with scenarios {
