@@ -8,9 +8,9 @@ import server/scenarios { Reply, TestClient, anonymous, as_user, day, kill, star
 import server/two_worlds
 import ./scenes/helpers {
   LocalService, account_id, add_dwelling, approve, cancel, claim_address, dwelling_form, enter,
-  first_warning, get_code, has_usual_words, house_ann, last_letter, log_in, mail, mark_mailed,
-  move_in, outcome, print, put_ann_in_doubt, queue, refusal, register, send_back, sign_up, standing,
-  statuses, vouch, wait_until, warning, with_server,
+  first_warning, get_code, has_usual_words, house_ann, is_taken, last_letter, log_in, mail,
+  mark_mailed, move_in, outcome, print, put_ann_in_doubt, queue, refusal, send_back, sign_up,
+  standing, statuses, vouch, wait_until, warning, with_server,
 }
 
 // ## Accounts and dwellings
@@ -196,7 +196,7 @@ test "an apartment with a minus sign is one of its own, and always has to be cho
     with scenarios {
   with_server(() => {
     (basement, _) = (add_dwelling("3 High St", "-1"), add_dwelling("3 High St", "2"))
-    (staff, ann) = (log_in("chief"), sign_up("ann"))
+    ann = sign_up("ann")
     for typed in ["3 High St, Apt 1", "3 High St, Apt -1"] {
       alone = claim_address(ann, typed)
       expect refusal(alone) == "409 choose_dwelling"
@@ -205,17 +205,13 @@ test "an apartment with a minus sign is one of its own, and always has to be cho
 
     expect ann.get("/claims").int_at("claims.size") == 0
 
-    first = staff.post("/dwellings", dwelling_form("3 High St", "1"))
-    expect first.status() == 201
-    for unit in ["Apt -1", "Apt-1", "−1", "Suite 1"] {
-      expect refusal(staff.post("/dwellings", dwelling_form("3 High St", unit)))
-        == "409 duplicate_address"
-    }
+    first = add_dwelling("3 High St", "1")
+    for unit in ["Apt -1", "Apt-1", "−1", "Suite 1"] { expect is_taken("3 High St", unit) }
 
     typed = each("3 High St, Apt 1", "3 High St -1")
     both = claim_address(ann, typed)
     expect refusal(both) == "409 choose_dwelling" and both.int_at("choices.size") == 2
-    for (id, line) in [(basement, "Apt -1"), (first.text_at("id"), "Apt 1")] {
+    for (id, line) in [(basement, "Apt -1"), (first, "Apt 1")] {
       expect both.contains(id)
       expect print(claim_address(ann, typed, id).text_at("id")).text_at("envelope.2") == line
     }
@@ -246,7 +242,7 @@ test "a resident gets one waiting letter for each dwelling, and ten letters in 3
 
 test "a postcode isn't taken for the apartment of the same number" with scenarios {
   with_server(() => {
-    id = register("Laugavegur 12", "101", "Reykjavík", "101").text_at("id")
+    id = add_dwelling("Laugavegur 12", "101", town: "Reykjavík", postcode: "101")
     expect outcome("Laugavegur 12, 101 Reykjavík") == "choose Laugavegur 12 (101)"
     expect queue().is_empty()
     expect outcome("Laugavegur 12, 101 Reykjavík", id) == "letter to Laugavegur 12 (101)"
@@ -257,12 +253,12 @@ test "a postcode isn't taken for the apartment of the same number" with scenario
 test "an apartment has to be chosen unless the text marks it, and a house needs no mark"
     with scenarios {
   with_server(() => {
-    _ = register("12 Main St", "E", "Orange")
+    _ = add_dwelling("12 Main St", "E", town: "Orange")
     for (street, unit) in [("200 Elm St", "1"), ("12 Oak St", "2B"), ("5 Flat Road", "3")] {
-      _ = register(street, unit)
+      _ = add_dwelling(street, unit)
     }
 
-    _ = register("1200 Elm St")
+    _ = add_dwelling("1200 Elm St")
     expect outcome("12 Main St, East Orange") == "choose 12 Main St (E)"
     expect outcome("1,200 Elm St") == "choose 200 Elm St (1)"
     expect outcome("12 Oak St 2B") == "choose 12 Oak St (2B)"
@@ -284,14 +280,14 @@ test "initials, apostrophes and a # in the street don't matter" with scenarios {
       ("Calle 10 #5-23", ["Calle 10 5-23"][..]),
       ("12 Oak St", ["#12 Oak St"][..]),
     ] {
-      _ = register(street)
+      _ = add_dwelling(street)
       for text in typed {
         expect outcome(text) == "letter to {street}"
-        expect refusal(register(text)) == "409 duplicate_address"
+        expect is_taken(text)
       }
     }
 
-    _ = register("9 Elm St", "PH")
+    _ = add_dwelling("9 Elm St", "PH")
     expect outcome("9 Elm St, Apt P.H.") == "letter to 9 Elm St (PH)"
   })
 }
@@ -300,7 +296,7 @@ test "a street's initial stays apart from an apartment's, and punctuation parts 
     with scenarios {
   with_server(() => {
     for (street, unit) in [("20 Oak St N", "A"), ("3 High St", "1/2"), ("3 High St", "12")] {
-      expect register(street, unit).status() == 201
+      _ = add_dwelling(street, unit)
     }
 
     expect outcome("20 Oak St N, A") == "choose 20 Oak St N (A)"
@@ -311,10 +307,10 @@ test "a street's initial stays apart from an apartment's, and punctuation parts 
 
 test "a word for an apartment doesn't tell two names apart" with scenarios {
   with_server(() => {
-    basement = register("12 Oak St", "Basement").text_at("id")
-    for unit in ["Ground Floor Flat", "Building A, Apt 2"] { _ = register("12 Oak St", unit) }
+    basement = add_dwelling("12 Oak St", "Basement", size: 1)
+    for unit in ["Ground Floor Flat", "Building A, Apt 2"] { _ = add_dwelling("12 Oak St", unit) }
     for unit in ["Basement Flat", "Ground Floor", "Building A, 2"] {
-      expect refusal(register("12 Oak St", unit)) == "409 duplicate_address"
+      expect is_taken("12 Oak St", unit)
     }
 
     expect outcome("12 Oak St, Building A Apt #2") == "letter to 12 Oak St (Building A, Apt 2)"
@@ -330,9 +326,9 @@ test "a word for an apartment doesn't tell two names apart" with scenarios {
 
 test "an apartment that's named just Flat differs from the house" with scenarios {
   with_server(() => {
-    expect register("3 Mill Lane").status() == 201
-    expect register("3 Mill Lane", "Flat").status() == 201
-    expect refusal(register("3 Mill Lane", "Apt")) == "409 duplicate_address"
+    _ = add_dwelling("3 Mill Lane")
+    _ = add_dwelling("3 Mill Lane", "Flat")
+    expect is_taken("3 Mill Lane", "Apt")
     expect outcome("3 Mill Lane") == "choose 3 Mill Lane or 3 Mill Lane (Flat)"
     for typed in ["Flat, 3 Mill Lane", "3 Mill Lane, Flat, Elmford"] {
       expect outcome(typed) == "letter to 3 Mill Lane (Flat)"
@@ -342,12 +338,12 @@ test "an apartment that's named just Flat differs from the house" with scenarios
 
 test "a dot on an I and a stroke through a letter don't matter" with scenarios {
   with_server(() => {
-    for street in ["Işık Sokak 3", "Søndergade 4", "Długa 5"] { _ = register(street) }
+    for street in ["Işık Sokak 3", "Søndergade 4", "Długa 5"] { _ = add_dwelling(street) }
     expect outcome("IŞIK SOKAK 3") == "letter to Işık Sokak 3"
     expect outcome("Isik Sokak 3") == "letter to Işık Sokak 3"
     expect outcome("SONDERGADE 4") == "letter to Søndergade 4"
     expect outcome("Dluga 5") == "letter to Długa 5"
-    expect refusal(register("IŞIK SOKAK 3")) == "409 duplicate_address"
+    expect is_taken("IŞIK SOKAK 3")
   })
 }
 
@@ -378,7 +374,7 @@ test "two dwellings that now have one address both stay, until staff give one it
     expect outcome("12 Oak St, Basement Flat")
       == "choose 12 Oak St (Basement) or 12 Oak St (Basement Flat)"
     expect outcome("IŞIK SOKAK 3") == "choose Işık Sokak 3 or Isik Sokak 3"
-    expect refusal(register("16 Oak St N W")) == "409 duplicate_address"
+    expect is_taken("16 Oak St N W")
 
     (staff, second) = (log_in("chief"), "/dwellings/{home.text_at("dwelling")}")
     expect staff.put(second, dwelling_form("16 Oak St N.W.", size: 2)).status() == 200
@@ -457,7 +453,7 @@ test "a mailed code starts a credential, once, and only for the resident that it
   with_server(() => {
     (oak, ann, bo) = (add_dwelling("12 Oak Street"), sign_up("ann"), sign_up("bo"))
     id = claim_address(ann, "12 Oak St").text_at("id")
-    spoiled = log_in("chief").post("/letters/{id}/print", "").text_at("code")
+    spoiled = print(id).text_at("code")
     expect refusal(enter(ann, spoiled)) == "422 wrong_code"
 
     code = mail(id)
@@ -475,7 +471,7 @@ test "a mailed code starts a credential, once, and only for the resident that it
 
 test "a code works with another kind of space or dash between its groups" with scenarios {
   with_server(() => {
-    _ = register("12 Oak Street")
+    _ = add_dwelling("12 Oak Street", size: 1)
     for at, joiner in ["\u{a0}", "\u{3000}", "\u{2010}", "\u{2011}", "\u{2013}", "\u{2212}"] {
       resident = sign_up("r{at}")
       code = get_code(resident, "12 Oak St")

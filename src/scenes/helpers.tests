@@ -23,54 +23,52 @@ pub fn refusal(reply: Reply) -> Text { "{reply.status()} {reply.text_at("error")
 
 // ## Accounts
 
-pub fn sign_up(name: Str) -> TestClient {
-  as_user(name).with_login(anonymous().post("/join", "name={name}&password={name}+password", :form))
+fn send_password(path: Str, name: Str) -> Reply {
+  anonymous().post(path, "name={name}&password={name}+password", :form)
 }
 
-pub fn log_in(name: Str) -> TestClient {
-  as_user(name)
-    .with_login(anonymous().post("/login", "name={name}&password={name}+password", :form))
-}
-
-pub fn account_id(name: Str) -> Text {
-  anonymous().post("/login", "name={name}&password={name}+password", :form).text_at("id")
-}
+pub fn sign_up(name: Str) -> TestClient { as_user(name).with_login(send_password("/join", name)) }
+pub fn log_in(name: Str) -> TestClient { as_user(name).with_login(send_password("/login", name)) }
+pub fn account_id(name: Str) -> Text { send_password("/login", name).text_at("id") }
 
 // ## Dwellings and claims
+
+const usual_size = 2
 
 pub fn dwelling_form(
   street: Str,
   unit: Str? = none,
-  size: Int = 2,
+  size: Int = usual_size,
   district: Str = "north",
+  town: Str = "Elmford",
+  postcode: Str = "40100",
 ) -> Text {
-  var address = json.object().put("street", street).put("town", "Elmford").put("postcode", "40100")
+  var address = json.object().put("street", street).put("town", town).put("postcode", postcode)
   if unit is some(name) { address = address.put("unit", name) }
   districts: List<Text> = [district]
   json.object().object("address", address).put("size", size).put("districts", districts).finish()
 }
 
-// Returns the dwelling's id.
+// Has staff add a dwelling, and returns its id.
 pub fn add_dwelling(
   street: Str,
   unit: Str? = none,
-  size: Int = 2,
+  size: Int = usual_size,
   district: Str = "north",
-) -> Text {
-  log_in("chief").post("/dwellings", dwelling_form(street, unit, size, district)).text_at("id")
-}
-
-// Has staff add a dwelling for one.
-pub fn register(
-  street: Str,
-  unit: Str? = none,
   town: Str = "Elmford",
   postcode: Str = "40100",
-) -> Reply {
-  address = Address { street, unit: unit.map(name => Text(name)), town, postcode }
-  districts: List<Text> = ["north"]
-  form = json.object().put("address", address).put("size", 1).put("districts", districts)
-  log_in("chief").post("/dwellings", form.finish())
+) -> Text {
+  form = dwelling_form(street, unit, size, district, town, postcode)
+  reply = log_in("chief").post("/dwellings", form)
+  expect reply.status() == 201
+  reply.text_at("id")
+}
+
+// Has staff try to add a dwelling, and returns whether it's refused because another has its
+// address.
+pub fn is_taken(street: Str, unit: Str? = none, town: Str = "Elmford") -> Bool {
+  reply = log_in("chief").post("/dwellings", dwelling_form(street, unit, town: town))
+  refusal(reply) == "409 duplicate_address"
 }
 
 pub fn claim_address(resident: TestClient, typed: Str, chosen: Str? = none) -> Reply {
@@ -127,10 +125,8 @@ pub fn mark_mailed(id: Str, printing: Int) -> Reply {
 
 // Has staff print and mail a letter, and returns its code.
 pub fn mail(id: Str) -> Text {
-  staff = log_in("chief")
-  printed = staff.post("/letters/{id}/print", "")
-  form = json.object().put("printing", printed.int_at("printing")).finish()
-  expect staff.post("/letters/{id}/mailed", form).status() == 204
+  printed = print(id)
+  expect mark_mailed(id, printed.int_at("printing")).status() == 204
   printed.text_at("code")
 }
 
