@@ -9,8 +9,8 @@ import server/two_worlds
 import ./scenes/helpers {
   LocalService, account_id, add_dwelling, approve, cancel, claim_address, dwelling_form, enter,
   first_warning, get_code, has_usual_words, house_ann, is_taken, last_letter, log_in, mail,
-  mark_mailed, move_in, outcome, print, put_ann_in_doubt, queue, refusal, send_back, sign_up,
-  standing, statuses, vouch, wait_until, warning, with_server,
+  mark_mailed, move_in, outcome, print, put_ann_in_doubt, queue, queued_ids, refusal, send_back,
+  sign_up, standing, statuses, vouch, wait_until, warning, with_server,
 }
 
 // ## Accounts and dwellings
@@ -400,7 +400,7 @@ test "staff print a letter and mail its latest printing, and its code is never s
   with_server(() => {
     (_, staff, ann) = (add_dwelling("12 Oak Street", "2"), log_in("chief"), sign_up("ann"))
     id = claim_address(ann, "12 Oak St #2").text_at("id")
-    expect staff.get("/letters").text_at("letters.0.id") == id
+    expect queued_ids() == [id]
     expect ann.post("/letters/{id}/print", "").status() == 403
     expect refusal(staff.post("/letters/{id}/mailed", `{"printing":0}`)) == "409 wrong_printing"
 
@@ -413,7 +413,7 @@ test "staff print a letter and mail its latest printing, and its code is never s
 
     expect refusal(staff.post("/letters/{id}/mailed", `{"printing":1}`)) == "409 wrong_printing"
     expect staff.post("/letters/{id}/mailed", `{"printing":2}`).status() == 204
-    expect staff.get("/letters").int_at("letters.size") == 0
+    expect queue().is_empty()
     expect ann.get("/claims").text_at("claims.0.status") == "mailed"
     expect refusal(staff.post("/letters/{id}/print", "")) == "409 not_waiting"
     expect refusal(staff.delete("/letters/{id}")) == "409 not_waiting"
@@ -434,7 +434,7 @@ test "the queue comes in pages, and loses a letter that's discarded or whose res
     expect staff.delete("/letters/{page.text_at("letters.0.id")}").status() == 204
     expect ann.get("/claims").text_at("claims.0.status") == "withdrawn"
     expect bo.delete("/me").status() == 204
-    expect scenarios.becomes_true(1m, () => staff.get("/letters").int_at("letters.size") == 0)
+    expect scenarios.becomes_true(1m, () => queue().is_empty())
   })
 }
 
@@ -594,7 +594,7 @@ test "changing a home between main and second doesn't make its holder a newcomer
     move_in(sign_up("cyd"), "12 Oak St")
     expect statuses(log_in("ann")) == ["good"] and statuses(log_in("cyd")) == ["good"]
     expect statuses(log_in("bob")) == ["replaced", "good"]
-    expect log_in("chief").get("/letters").int_at("letters.size") == 0
+    expect queue().is_empty()
   })
 }
 
@@ -623,9 +623,8 @@ test "a letter that's discarded just as a newcomer arrives still leaves one wait
       if i == 0 { staff.delete("/letters/{spare}").status() } else { enter(bo, code).status() }
     }))
 
-    queue = staff.get("/letters")
-    expect statuses(ann) == ["in_doubt"] and queue.int_at("letters.size") == 1
-    expect results == [if queue.text_at("letters.0.id") == spare { 409 } else { 204 }, 200]
+    expect statuses(ann) == ["in_doubt"] and queue().size == 1
+    expect results == [if queued_ids() == [spare] { 409 } else { 204 }, 200]
   })
 }
 
@@ -692,7 +691,7 @@ test "a newcomer who sends a resident's letter back doesn't shorten their time t
 
     // There's no third letter, unless she asks for one.
     expect send_back(last_letter(log_in("ann"))).status() == 204
-    expect log_in("chief").get("/letters").int_at("letters.size") == 0
+    expect queue().is_empty()
     wait(day * 30)
     expect statuses(log_in("ann")) == ["in_doubt"]
     wait(day)
@@ -756,7 +755,7 @@ test "a printing isn't mailed once its address has been corrected" with scenario
     expect staff.put("/dwellings/{oak}", dwelling_form("23 Oak Street")).status() == 200
     expect refusal(mark_mailed(id, 1)) == "409 stale_printing"
     expect refusal(mark_mailed(id, 2)) == "409 wrong_printing"
-    expect staff.get("/letters").text_at("letters.0.id") == id
+    expect queued_ids() == [id]
 
     second = print(id)
     expect second.text_at("envelope.1") == "23 Oak Street"
@@ -792,8 +791,7 @@ test "a printing from before a doubt starts no deadline" with scenarios {
     move_in(sign_up("bob"), "12 Oak St")
     expect refusal(mark_mailed(id, 1)) == "409 stale_printing"
     expect statuses(ann) == ["in_doubt"] and not ann.get("/homes").contains("last_day")
-    queue = log_in("chief").get("/letters")
-    expect queue.int_at("letters.size") == 1 and queue.text_at("letters.0.id") == id
+    expect queued_ids() == [id]
 
     expect print(id).text_at("text").contains(first_warning)
     expect mark_mailed(id, 2).status() == 204
@@ -830,7 +828,7 @@ test "a newcomer's word settles the doubt that they caused, and saves the letter
     }
 
     expect vouch(bo, studio, "ann").status() == 204
-    expect statuses(ann) == ["good"] and log_in("chief").get("/letters").int_at("letters.size") == 0
+    expect statuses(ann) == ["good"] and queue().is_empty()
   })
 }
 

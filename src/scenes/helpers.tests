@@ -1,6 +1,6 @@
 // The steps that scenes share. A scene runs the real server on a simulated network, disk and clock,
 // and begins on 2027-03-01 just after 09:00 UTC.
-import json
+import json { Json }
 import time
 import server/scenarios { Reply, TestClient, anonymous, as_user, wait }
 import ../address { Address }
@@ -103,19 +103,25 @@ pub fn last_letter(resident: TestClient) -> Text {
 
 // ## The mailroom
 
-// Returns the addressee and the purpose of each letter that's waiting, in the queue's order.
-pub fn queue(page_size: Int = 50) -> List<Text> {
-  var letters = List<Text>(), from = ""
+const default_page_size = 50
+
+data Queued is Json { id: Text, name: Text, purpose: Text }
+
+fn read_queue(page_size: Int) -> List<Queued> {
+  var letters = List<Queued>(), from = ""
   loop {
     page = json.parse(log_in("chief").get("/letters?limit={page_size}&from={from}").body)
-    for letter in page.at("letters").items() {
-      name = letter.at("name").text().trim_prefix("Resident ")
-      letters.push("{name} {letter.at("purpose").text()}")
-    }
-
+    letters += page.at("letters").decode<List<Queued>>()
     from = page.at("next").opt_text() else return letters
   }
 }
+
+// Describes each letter that's waiting, in the queue's order, as in "ann renewal".
+pub fn queue(page_size: Int = default_page_size) -> List<Text> {
+  read_queue(page_size).map(letter => "{letter.name.trim_prefix("Resident ")} {letter.purpose}")
+}
+
+pub fn queued_ids() -> List<Text> { read_queue(default_page_size).map(letter => letter.id) }
 
 pub fn print(id: Str) -> Reply { log_in("chief").post("/letters/{id}/print", "") }
 
