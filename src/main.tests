@@ -60,12 +60,12 @@ test "of staff who register one address at the same time, one succeeds" with sce
 
 test "only an admin appoints and dismisses staff" with scenarios {
   with_server(() => {
-    (admin, sam, _) = (log_in("chief"), sign_up("sam"), sign_up("bo"))
+    (admin, sam, _) = (log_in("chief"), sign_up("sam"), sign_up("bob"))
     expect sam.put("/staff/{account_id("sam")}", "").status() == 403
     expect admin.put("/staff/nobody", "").status() == 404
     expect admin.put("/staff/{account_id("sam")}", "").status() == 204
     expect sam.get("/letters").status() == 200
-    expect sam.put("/staff/{account_id("bo")}", "").status() == 403
+    expect sam.put("/staff/{account_id("bob")}", "").status() == 403
     expect admin.delete("/staff/{account_id("sam")}").status() == 204
     expect sam.get("/letters").status() == 403
   })
@@ -424,16 +424,16 @@ test "the queue comes in pages, and loses a letter that's discarded or whose res
     with scenarios {
   with_server(() => {
     (_, staff) = (add_dwelling("9 Elm Road"), log_in("chief"))
-    (ann, bo) = (sign_up("ann"), sign_up("bo"))
-    for resident in [ann, bo] { expect claim_address(resident, "9 Elm Road").status() == 201 }
+    (ann, bob) = (sign_up("ann"), sign_up("bob"))
+    for resident in [ann, bob] { expect claim_address(resident, "9 Elm Road").status() == 201 }
     page = staff.get("/letters?limit=1")
     expect page.text_at("letters.0.name") == "Resident ann"
     expect staff.get("/letters?from={page.text_at("next")}").text_at("letters.0.name")
-      == "Resident bo"
+      == "Resident bob"
 
     expect staff.delete("/letters/{page.text_at("letters.0.id")}").status() == 204
     expect ann.get("/claims").text_at("claims.0.status") == "withdrawn"
-    expect bo.delete("/me").status() == 204
+    expect bob.delete("/me").status() == 204
     expect scenarios.becomes_true(1m, () => queue().is_empty())
   })
 }
@@ -451,21 +451,21 @@ test "staff can't print their own letters" with scenarios {
 test "a mailed code starts a credential, once, and only for the resident that it was sent to"
     with scenarios {
   with_server(() => {
-    (oak, ann, bo) = (add_dwelling("12 Oak Street"), sign_up("ann"), sign_up("bo"))
+    (oak, ann, bob) = (add_dwelling("12 Oak Street"), sign_up("ann"), sign_up("bob"))
     id = claim_address(ann, "12 Oak St").text_at("id")
     spoiled = print(id).text_at("code")
     expect refusal(enter(ann, spoiled)) == "422 wrong_code"
 
     code = mail(id)
     expect refusal(enter(ann, spoiled)) == "422 wrong_code"
-    expect refusal(enter(bo, code)) == "422 wrong_code"
+    expect refusal(enter(bob, code)) == "422 wrong_code"
     expect refusal(enter(ann, code, none)) == "400 kind_needed"
     expect statuses(ann).is_empty()
 
     home = enter(ann, code.lower_ascii())
     expect home.text_at("dwelling") == oak and home.text_at("first_day") == "2027-03-01"
     expect refusal(enter(ann, code)) == "422 wrong_code"
-    expect statuses(ann) == ["good"] and statuses(bo).is_empty()
+    expect statuses(ann) == ["good"] and statuses(bob).is_empty()
   })
 }
 
@@ -483,12 +483,12 @@ test "a code works with another kind of space or dash between its groups" with s
 test "a code works through the 30th day after it's mailed" with scenarios {
   with_server(() => {
     _ = add_dwelling("12 Oak Street")
-    (early, late) = (get_code(sign_up("ann"), "12 Oak St"), get_code(sign_up("bo"), "12 Oak St"))
+    (early, late) = (get_code(sign_up("ann"), "12 Oak St"), get_code(sign_up("bob"), "12 Oak St"))
     wait(day * 30 + 14h)
     expect enter(log_in("ann"), early).text_at("first_day") == "2027-03-31"
     wait(1h)
-    expect refusal(enter(log_in("bo"), late)) == "422 wrong_code"
-    expect log_in("bo").get("/claims").text_at("claims.0.status") == "expired"
+    expect refusal(enter(log_in("bob"), late)) == "422 wrong_code"
+    expect log_in("bob").get("/claims").text_at("claims.0.status") == "expired"
   })
 }
 
@@ -543,7 +543,7 @@ test "reconfirming on the last day keeps the credential, and doubts nobody else"
     wait(day * 30 + 14h)
     expect enter(log_in("ann"), code, none).text_at("first_day") == "2027-03-01"
     wait(day * 60)
-    expect statuses(log_in("ann")) == ["good"] and statuses(log_in("bo")) == ["good"]
+    expect statuses(log_in("ann")) == ["good"] and statuses(log_in("bob")) == ["good"]
   })
 }
 
@@ -564,16 +564,16 @@ test "a missed deadline ends a credential for good, and asking for more letters 
 
     // The later code still works, but now she's the newcomer.
     expect enter(log_in("ann"), second).text_at("first_day") == "2027-04-01"
-    expect statuses(log_in("bo")) == ["in_doubt"]
+    expect statuses(log_in("bob")) == ["in_doubt"]
   })
 }
 
 test "a code that was put by before the newcomer came doesn't settle the doubt" with scenarios {
   with_server(() => {
-    (_, ann, bo) = (add_dwelling("12 Oak Street", size: 1), sign_up("ann"), sign_up("bo"))
+    (_, ann, bob) = (add_dwelling("12 Oak Street", size: 1), sign_up("ann"), sign_up("bob"))
     move_in(ann, "12 Oak St")
     spare = get_code(ann, "12 Oak St")
-    move_in(bo, "12 Oak St")
+    move_in(bob, "12 Oak St")
     expect refusal(enter(ann, spare)) == "422 wrong_code"
     expect enter(ann, mail(last_letter(ann))).text_at("status") == "good"
   })
@@ -590,9 +590,9 @@ test "changing a home between main and second doesn't make its holder a newcomer
     move_in(log_in("bob"), "12 Oak St", next_kind)
     wait(day)
 
-    // If Bob had arrived yesterday, he and Cyd would fill half of the dwelling.
-    move_in(sign_up("cyd"), "12 Oak St")
-    expect statuses(log_in("ann")) == ["good"] and statuses(log_in("cyd")) == ["good"]
+    // If Bob had arrived yesterday, he and Cy would fill half of the dwelling.
+    move_in(sign_up("cy"), "12 Oak St")
+    expect statuses(log_in("ann")) == ["good"] and statuses(log_in("cy")) == ["good"]
     expect statuses(log_in("bob")) == ["replaced", "good"]
     expect queue().is_empty()
   })
@@ -603,7 +603,7 @@ test "newcomers who arrive at the same time cause one letter to the earlier resi
   with_server(() => {
     (_, ann) = (add_dwelling("12 Oak Street", size: 1), sign_up("ann"))
     move_in(ann, "12 Oak St")
-    newcomers = [sign_up("bo"), sign_up("cy")]
+    newcomers = [sign_up("bob"), sign_up("cy")]
     mailed = newcomers.map(newcomer => get_code(newcomer, "12 Oak St"))
     results =
       simulate(only: [], () => tasks.map_index(2, i => enter(newcomers[i], mailed[i]).status()))
@@ -615,12 +615,12 @@ test "newcomers who arrive at the same time cause one letter to the earlier resi
 test "a letter that's discarded just as a newcomer arrives still leaves one waiting"
     with scenarios {
   with_server(() => {
-    (_, ann, bo) = (add_dwelling("12 Oak Street", size: 1), sign_up("ann"), sign_up("bo"))
+    (_, ann, bob) = (add_dwelling("12 Oak Street", size: 1), sign_up("ann"), sign_up("bob"))
     move_in(ann, "12 Oak St")
-    (code, staff) = (get_code(bo, "12 Oak St"), log_in("chief"))
+    (code, staff) = (get_code(bob, "12 Oak St"), log_in("chief"))
     spare = claim_address(ann, "12 Oak St").text_at("id")
     results = simulate(only: [], () => tasks.map_index(2, i => {
-      if i == 0 { staff.delete("/letters/{spare}").status() } else { enter(bo, code).status() }
+      if i == 0 { staff.delete("/letters/{spare}").status() } else { enter(bob, code).status() }
     }))
 
     expect statuses(ann) == ["in_doubt"] and queue().size == 1
@@ -632,13 +632,13 @@ test "a letter that's discarded just as a newcomer arrives still leaves one wait
 
 test "a returned letter's code is dead, and a stranger's doubts nobody" with scenarios {
   with_server(() => {
-    (_, ann, bo) = (add_dwelling("12 Oak Street"), sign_up("ann"), sign_up("bo"))
+    (_, ann, bob) = (add_dwelling("12 Oak Street"), sign_up("ann"), sign_up("bob"))
     move_in(ann, "12 Oak St")
     expect refusal(send_back(last_letter(ann))) == "409 not_in_mail"
 
-    code = get_code(bo, "12 Oak St")
-    expect send_back(last_letter(bo)).status() == 204
-    expect refusal(enter(bo, code)) == "422 wrong_code"
+    code = get_code(bob, "12 Oak St")
+    expect send_back(last_letter(bob)).status() == 204
+    expect refusal(enter(bob, code)) == "422 wrong_code"
     expect statuses(ann) == ["good"]
   })
 }
@@ -647,12 +647,12 @@ test "a vacant dwelling doubts those who haven't confirmed since the letter was 
     with scenarios {
   with_server(() => {
     _ = add_dwelling("12 Oak Street", size: 4)
-    (ann, bo, cy) = (sign_up("ann"), sign_up("bo"), sign_up("cy"))
+    (ann, bob, cy) = (sign_up("ann"), sign_up("bob"), sign_up("cy"))
     move_in(ann, "12 Oak St")
-    _ = get_code(bo, "12 Oak St")
+    _ = get_code(bob, "12 Oak St")
     wait(day)
     move_in(cy, "12 Oak St")
-    expect send_back(last_letter(bo), "dwelling_vacant").status() == 204
+    expect send_back(last_letter(bob), "dwelling_vacant").status() == 204
     expect ann.get("/homes").text_at("homes.0.doubted_for") == "returned_letter"
     expect statuses(cy) == ["good"]
   })
@@ -661,8 +661,8 @@ test "a vacant dwelling doubts those who haven't confirmed since the letter was 
 test "a letter that comes back counts once, even if its addressee has moved out since"
     with scenarios {
   with_server(() => {
-    (oak, ann, bo) = (add_dwelling("12 Oak Street"), sign_up("ann"), sign_up("bo"))
-    for resident in [ann, bo] { move_in(resident, "12 Oak St") }
+    (oak, ann, bob) = (add_dwelling("12 Oak Street"), sign_up("ann"), sign_up("bob"))
+    for resident in [ann, bob] { move_in(resident, "12 Oak St") }
     code = get_code(ann, "12 Oak St")
     in_mail = last_letter(ann)
     never_mailed = claim_address(ann, "12 Oak St").text_at("id")
@@ -671,7 +671,7 @@ test "a letter that comes back counts once, even if its addressee has moved out 
     expect refusal(send_back(never_mailed, "dwelling_vacant")) == "409 not_in_mail"
 
     expect send_back(in_mail, "dwelling_vacant").status() == 204
-    expect statuses(bo) == ["in_doubt"] and statuses(ann) == ["moved_out"]
+    expect statuses(bob) == ["in_doubt"] and statuses(ann) == ["moved_out"]
     expect refusal(send_back(in_mail, "dwelling_vacant")) == "409 not_in_mail"
     expect refusal(enter(ann, code)) == "422 wrong_code"
   })
@@ -820,14 +820,14 @@ test "a printing with a deadline isn't mailed once that has passed" with scenari
 test "a newcomer's word settles the doubt that they caused, and saves the letter" with scenarios {
   with_server(() => {
     studio = put_ann_in_doubt()
-    (ann, bo, cy) = (log_in("ann"), log_in("bo"), sign_up("cy"))
-    expect refusal(vouch(ann, studio, "bo")) == "409 in_doubt"
+    (ann, bob, cy) = (log_in("ann"), log_in("bob"), sign_up("cy"))
+    expect refusal(vouch(ann, studio, "bob")) == "409 in_doubt"
     expect vouch(cy, studio, "ann").status() == 404
-    for name in ["bo", "cy", "nobody"] {
-      expect refusal(vouch(bo, studio, name)) == "422 no_such_housemate"
+    for name in ["bob", "cy", "nobody"] {
+      expect refusal(vouch(bob, studio, name)) == "422 no_such_housemate"
     }
 
-    expect vouch(bo, studio, "ann").status() == 204
+    expect vouch(bob, studio, "ann").status() == 204
     expect statuses(ann) == ["good"] and queue().is_empty()
   })
 }
@@ -836,26 +836,26 @@ test "a housemate's word doesn't outweigh a returned letter, or bring back an en
     with scenarios {
   with_server(() => {
     studio = put_ann_in_doubt()
-    (ann, bo) = (log_in("ann"), log_in("bo"))
+    (ann, bob) = (log_in("ann"), log_in("bob"))
     _ = mail(last_letter(ann))
     expect send_back(last_letter(ann)).status() == 204
-    move_in(bo, "12 Oak St")
-    expect vouch(bo, studio, "ann").status() == 204 and statuses(ann) == ["in_doubt"]
+    move_in(bob, "12 Oak St")
+    expect vouch(bob, studio, "ann").status() == 204 and statuses(ann) == ["in_doubt"]
 
     _ = mail(last_letter(ann))
     wait(day * 31)
-    expect refusal(vouch(log_in("bo"), studio, "ann")) == "422 no_such_housemate"
+    expect refusal(vouch(log_in("bob"), studio, "ann")) == "422 no_such_housemate"
   })
 }
 
 test "a housemate's word is as fresh as their own code, and no fresher" with scenarios {
   with_server(() => {
     house = add_dwelling("12 Oak Street", size: 6)
-    for name in ["ann", "bo", "cy"] { move_in(sign_up(name), "12 Oak St") }
+    for name in ["ann", "bob", "cy"] { move_in(sign_up(name), "12 Oak St") }
     wait(day * 300)
     move_in(sign_up("di"), "12 Oak St")
     expect vouch(log_in("di"), house, "ann").status() == 204
-    expect vouch(log_in("bo"), house, "cy").status() == 204
+    expect vouch(log_in("bob"), house, "cy").status() == 204
 
     wait(day * 100)
     move_in(sign_up("ed"), "12 Oak St")
@@ -972,11 +972,11 @@ test "a newcomer's doubt replaces a renewal, with its deadline and its code" wit
     house = house_ann()
     code = mail_anns_renewal()
     wait_until("2028-03-20")
-    move_in(sign_up("cyd"), "12 Oak St")
+    move_in(sign_up("cy"), "12 Oak St")
     expect standing("ann") == "in_doubt doubted_for=newcomer" and queue() == ["ann reconfirmation"]
     expect refusal(enter(log_in("ann"), code)) == "422 wrong_code"
 
-    expect vouch(log_in("cyd"), house, "ann").status() == 204
+    expect vouch(log_in("cy"), house, "ann").status() == 204
     expect standing("ann") == "good renewal_due=2029-02-28"
   })
 }
@@ -1006,7 +1006,7 @@ test "a newcomer or a returned letter that doesn't count leaves a renewal as it 
     code = mail(last_letter(log_in("ann")))
 
     // She was seen at nine in the morning, which is just under 365 days ago.
-    move_in(sign_up("cyd"), "12 Oak St")
+    move_in(sign_up("cy"), "12 Oak St")
     _ = get_code(sign_up("bob"), "12 Oak St")
     expect send_back(last_letter(log_in("bob"))).status() == 204
     expect standing("ann") == "in_doubt doubted_for=renewal last_day=2028-03-30"
@@ -1071,14 +1071,14 @@ test "a newcomer's letter goes ahead of an older renewal, and their word is too 
   with_server(() => {
     house = house_ann()
     wait_until("2029-03-05")
-    cyd = sign_up("cyd")
-    id = claim_address(cyd, "12 Oak St").text_at("id")
-    for page_size in [1, 50] { expect queue(page_size) == ["cyd requested", "ann renewal"] }
+    cy = sign_up("cy")
+    id = claim_address(cy, "12 Oak St").text_at("id")
+    for page_size in [1, 50] { expect queue(page_size) == ["cy requested", "ann renewal"] }
 
-    expect enter(cyd, mail(id)).status() == 200
+    expect enter(cy, mail(id)).status() == 200
     expect log_in("ann").get("/claims").text_at("claims.1.status") == "withdrawn"
     expect queue() == ["ann reconfirmation"]
-    expect vouch(cyd, house, "ann").status() == 204
+    expect vouch(cy, house, "ann").status() == 204
     expect standing("ann") == "in_doubt doubted_for=newcomer" and queue() == ["ann reconfirmation"]
   })
 }
@@ -1089,8 +1089,8 @@ test "the queue has renewals after all other letters, and each group oldest firs
     wait_until("2027-03-02")
     move_in(sign_up("bob"), "9 Elm Rd")
     wait_until("2028-02-20")
-    move_in(sign_up("cyd"), "3 Mill Lane")
-    expect claim_address(log_in("cyd"), "9 Elm Rd").status() == 201
+    move_in(sign_up("cy"), "3 Mill Lane")
+    expect claim_address(log_in("cy"), "9 Elm Rd").status() == 201
 
     wait_until("2028-02-29")
     move_in(sign_up("di"), "3 Mill Lane")
@@ -1098,7 +1098,7 @@ test "the queue has renewals after all other letters, and each group oldest firs
     expect claim_address(log_in("di"), "9 Elm Rd").status() == 201
     for page_size in 1..=5 {
       expect queue(page_size)
-        == ["cyd requested", "cyd reconfirmation", "di requested", "ann renewal", "bob renewal"]
+        == ["cy requested", "cy reconfirmation", "di requested", "ann renewal", "bob renewal"]
     }
   })
 }
@@ -1226,7 +1226,7 @@ test "cancelling someone else's letter gets the same reply as for one that doesn
     for at in 0..3 {
       id = ann.get("/claims").text_at("claims.{at}.id")
       expect cancel(anonymous(), id).status() == 401
-      for other in [log_in("bo"), sam, admin] {
+      for other in [log_in("bob"), sam, admin] {
         (hers, unknown) = (cancel(other, id), cancel(other, "nothing"))
         expect hers.status() == 404 and unknown.status() == 404 and hers.body == unknown.body
       }
@@ -1338,11 +1338,11 @@ test "a letter that's cancelled just as it's mailed and its code is entered is n
 test "a letter that's cancelled just as a newcomer arrives still leaves one waiting"
     with scenarios {
   with_server(() => {
-    (_, ann, bo) = (add_dwelling("12 Oak Street", size: 1), sign_up("ann"), sign_up("bo"))
+    (_, ann, bob) = (add_dwelling("12 Oak Street", size: 1), sign_up("ann"), sign_up("bob"))
     move_in(ann, "12 Oak St")
-    (code, spare) = (get_code(bo, "12 Oak St"), claim_address(ann, "12 Oak St").text_at("id"))
+    (code, spare) = (get_code(bob, "12 Oak St"), claim_address(ann, "12 Oak St").text_at("id"))
     results = simulate(only: [], () => tasks.map_index(2, i => {
-      if i == 0 { cancel(ann, spare).status() } else { enter(bo, code).status() }
+      if i == 0 { cancel(ann, spare).status() } else { enter(bob, code).status() }
     }))
 
     expect results is [204 | 409, 200] and statuses(ann) == ["in_doubt"]
@@ -1396,7 +1396,7 @@ test "a service is told yes about someone in doubt, until their deadline has pas
     wait(day * 30)
     expect library.accepts("ann")
     wait(day)
-    expect not library.accepts("ann") and library.accepts("bo")
+    expect not library.accepts("ann") and library.accepts("bob")
   })
 }
 
@@ -1454,17 +1454,17 @@ test "staff who aren't admins can't approve, rekey or revoke a service" with sce
 test "whatever fails, a newcomer's credential and the other resident's letter are saved together"
     with scenarios {
   with_server(() => {
-    (_, ann, bo) = (add_dwelling("12 Oak Street", size: 1), sign_up("ann"), sign_up("bo"))
+    (_, ann, bob) = (add_dwelling("12 Oak Street", size: 1), sign_up("ann"), sign_up("bob"))
     move_in(ann, "12 Oak St")
-    (code, retrying) = (get_code(bo, "12 Oak St"), bo.with_header("idempotency-key", "k"))
+    (code, retrying) = (get_code(bob, "12 Oak St"), bob.with_header("idempotency-key", "k"))
     reply = simulate(() => enter(retrying, code))
-    if reply.end is :status(200) { expect statuses(bo) == ["good"] }
-    expect statuses(ann) == if statuses(bo).is_empty() { ["good"] } else { ["in_doubt"] }
+    if reply.end is :status(200) { expect statuses(bob) == ["good"] }
+    expect statuses(ann) == if statuses(bob).is_empty() { ["good"] } else { ["in_doubt"] }
 
     expect enter(retrying, code).status() == 200
     scenarios.power_loss()
     start([])
-    expect statuses(bo) == ["good"] and ann.get("/claims").int_at("claims.size") == 2
+    expect statuses(bob) == ["good"] and ann.get("/claims").int_at("claims.size") == 2
   })
 }
 
@@ -1527,11 +1527,11 @@ test "no sequence of requests breaks a rule" (seed: request_search.Seed) with sc
 
 // ## What outsiders can learn
 
-// Ann is the one with secrets, and `pass` is hers for the library. The school has none of hers. Bo
+// Ann is the one with secrets, and `pass` is hers for the library. The school has none of hers. Bob
 // lives on another street, and Cy may move into the studio.
 data Town {
   ann: TestClient,
-  bo: TestClient,
+  bob: TestClient,
   cy: TestClient,
   library: LocalService,
   school: LocalService,
@@ -1544,12 +1544,12 @@ data Town {
 fn Town.new() -> Town {
   (studio, elm) = (add_dwelling("12 Oak Street", size: 1), add_dwelling("9 Elm Road"))
   (_, _) = (add_dwelling("3 Mill Lane"), add_dwelling("7 Bay Road", district: "south"))
-  (ann, bo, cy) = (sign_up("ann"), sign_up("bo"), sign_up("cy"))
+  (ann, bob, cy) = (sign_up("ann"), sign_up("bob"), sign_up("cy"))
   (library, school) = (approve("north"), approve("north", "any_home"))
-  move_in(bo, "3 Mill Lane")
+  move_in(bob, "3 Mill Lane")
   Town {
     ann,
-    bo,
+    bob,
     cy,
     library,
     school,
@@ -1591,7 +1591,7 @@ test "neither a service nor a stranger can tell which dwelling in the district i
     town = Town()
     (oak_code, elm_code) = (get_code(town.ann, "12 Oak St"), get_code(town.ann, "9 Elm Rd"))
     letter = last_letter(town.ann)
-    outsiders = [town.library.client, town.school.client, town.bo, anonymous()]
+    outsiders = [town.library.client, town.school.client, town.bob, anonymous()]
     _ = worlds.secretly_either(
       owner: town.ann,
       outsiders,
@@ -1609,7 +1609,7 @@ test "neither a stranger nor a service that has no pass can tell whether Ann has
   two_worlds.run(with_server, worlds => {
     town = Town()
     (code, letter) = (get_code(town.ann, "12 Oak St"), last_letter(town.ann))
-    outsiders = [town.school.client, town.bo, anonymous()]
+    outsiders = [town.school.client, town.bob, anonymous()]
     _ = worlds.secretly(owner: town.ann, outsiders, () => enter(town.ann, code))
     town.pry(outsiders, letter, code)
   })
@@ -1631,7 +1631,7 @@ test "neither a service nor a stranger can tell that Ann is in doubt" with scena
       expect staff.post("/letters/{letter}/print", "").status() == 200
     }
 
-    outsiders = [town.library.client, town.school.client, town.bo, anonymous()]
+    outsiders = [town.library.client, town.school.client, town.bob, anonymous()]
     _ = worlds.secretly(owner: town.ann, outsiders, () => match trouble {
       :newcomer => enter(town.cy, newcomers_code)
       :returned_letter => staff.post("/letters/{letter}/returned", `{"reason":"addressee_gone"}`)
@@ -1656,7 +1656,7 @@ test "not even a housemate can tell what Ann does elsewhere, or who has a pass f
     if errand is :leaves_second_home { expect enter(town.ann, code, "second").status() == 200 }
 
     // The school is meant to learn of a pass that's made for it.
-    var outsiders: List<TestClient> = [town.library.client, town.bo, town.cy, anonymous()]
+    var outsiders: List<TestClient> = [town.library.client, town.bob, town.cy, anonymous()]
     if errand is not :gives_pass { outsiders.push(town.school.client) }
     done = worlds.secretly(owner: town.ann, outsiders, () => match errand {
       :asks_for_letter => claim_address(town.ann, "7 Bay Rd")

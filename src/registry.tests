@@ -7,7 +7,7 @@ import ./answers
 import ./letter { Purpose }
 import ./state { Counts, Dwelling, Pass, Service }
 
-const people: List<Text> = ["ann", "bo", "cy", "di"]
+const people: List<Text> = ["ann", "bob", "cy", "di"]
 
 // Each dwelling's id is also its street and its district.
 const sizes: Map<Text, Int> = Map.of_pairs([("studio", 1), ("flat", 2), ("house", 4)])

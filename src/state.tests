@@ -102,7 +102,7 @@ test "a letter can't be taken back a step, or added with a code" {
 
 test "a code passes from staff to its addressee, and to nobody else" {
   rule = "only staff mail a code, and only its addressee uses it"
-  (user_id, role) = each(("ann", 0), ("ann", 1), ("bo", 0), ("sam", 1))
+  (user_id, role) = each(("ann", 0), ("ann", 1), ("bob", 0), ("sam", 1))
   printing = broken(user_id, role, state => {
     _ = state.letters.update("printed", it => it.print([8; 32], oak_page()))
   })
@@ -145,9 +145,9 @@ fn State.request_letter(edit self, id: Str, person: Str) {
 test "a new letter is one that the caller asked for, or goes where someone is in doubt" {
   rule = "a new letter is for the caller's claim, or for a doubt"
   expect broken("ann", 0, state => state.request_letter("new", "ann")) == ""
-  expect broken("bo", 2, state => state.request_letter("new", "ann")) == rule
+  expect broken("bob", 2, state => state.request_letter("new", "ann")) == rule
 
-  (person, dwelling) = (each("ann", "bo"), each("oak", "elm"))
+  (person, dwelling) = (each("ann", "bob"), each("oak", "elm"))
   letter = Letter.reconfirmation(person, dwelling, "Ann", now)
   expect broken("sam", 1, state => state.letters.put("new", letter))
     == if person == "ann" and dwelling == "oak" { "" } else { rule }
@@ -155,8 +155,9 @@ test "a new letter is one that the caller asked for, or goes where someone is in
 
 test "only a letter that's mailed, with 30 days to answer, can limit someone else's credential" {
   rule = "nobody loses a credential without a chance to reconfirm"
-  expect broken("bo", 2, state => state.residents.remove("ann")) == rule
-  expect broken("bo", 2, state => state.edit_ann(ann => { _ = ann.move_out("oak", today) })) == rule
+  expect broken("bob", 2, state => state.residents.remove("ann")) == rule
+  expect broken("bob", 2, state => state.edit_ann(ann => { _ = ann.move_out("oak", today) }))
+    == rule
   expect broken("ann", 0, state => state.edit_ann(ann => { _ = ann.move_out("oak", today) })) == ""
   expect broken("sam", 1, state => state.set_deadline(today)) == rule
 
@@ -241,14 +242,14 @@ test "a doubt can't be left with no letter and no deadline" {
   }) == ""
 
   var before = starting_state()
-  before.add_resident("bo", "oak", 2)
-  person = each("bo", "ann")
+  before.add_resident("bob", "oak", 2)
+  person = each("bob", "ann")
   found = before.broken("sam", 1, state => {
-    expect state.residents.update("bo", bo => bo.put_in_doubt("oak", :returned_letter, now))
+    expect state.residents.update("bob", bob => bob.put_in_doubt("oak", :returned_letter, now))
     state.letters.put("new", Letter.reconfirmation(person, "oak", "Resident", now))
   })
 
-  expect found == if person == "bo" { "" } else { rule }
+  expect found == if person == "bob" { "" } else { rule }
 }
 
 test "nobody else can spoil the code that would meet a deadline" {
@@ -285,27 +286,27 @@ fn State.settle_doubt(edit self) {
 test "only the fresh word of a housemate who isn't in doubt settles a newcomer's doubt" {
   (dwelling, day, is_doubted) = (each("oak", "elm"), each(1, 2), each(false, true))
   var before = starting_state()
-  before.add_resident("bo", dwelling, day)
+  before.add_resident("bob", dwelling, day)
   if is_doubted {
-    expect before.residents.update("bo", bo => bo.put_in_doubt(dwelling, :newcomer, now))
+    expect before.residents.update("bob", bob => bob.put_in_doubt(dwelling, :newcomer, now))
   }
 
   is_fair = dwelling == "oak" and day == 2 and not is_doubted
-  expect (before.broken("bo", 1, state => state.settle_doubt()))
+  expect (before.broken("bob", 1, state => state.settle_doubt()))
     == if is_fair { "" } else { settling_rule }
   expect before.broken(each("ann", "sam"), 2, state => state.settle_doubt()) == settling_rule
 }
 
 test "no word settles a returned letter's doubt, or one whose deadline has passed" {
   var before = starting_state()
-  before.add_resident("bo", "oak", 50)
+  before.add_resident("bob", "oak", 50)
   if each(true, false) {
     before.edit_ann(ann => ann.put_in_doubt("oak", :returned_letter, days.start(2)))
   } else {
     before.set_deadline(today - 31)
   }
 
-  expect before.broken("bo", 0, state => state.add_resident("ann", "oak", 1)) == settling_rule
+  expect before.broken("bob", 0, state => state.add_resident("ann", "oak", 1)) == settling_rule
 }
 
 test "a deadline is lifted only for a graver doubt, and an ending can't be undone" {
@@ -354,10 +355,10 @@ test "only a resident of the same dwelling can change someone's home or their le
   }
 
   var before = starting_state()
-  before.add_resident("bo", dwelling, 1)
+  before.add_resident("bob", dwelling, 1)
   before.letters.put("spare", Letter.reconfirmation("ann", "oak", "Ann", now))
-  expect before.broken("bo", 0, state => state.withdraw("spare")) == verdict
-  expect before.broken("bo", 0, state => {
+  expect before.broken("bob", 0, state => state.withdraw("spare")) == verdict
+  expect before.broken("bob", 0, state => {
     state.edit_ann(ann => { _ = ann.accept_housemate("oak", days.start(1), today) })
   }) == verdict
 
@@ -369,12 +370,12 @@ test "not even a housemate can withdraw a letter that someone asked for" {
   (user_id, role, verdict) = each(
     ("ann", 0, ""),
     ("sam", 1, ""),
-    ("bo", 0, "only its addressee or staff withdraw a requested letter from the queue"),
+    ("bob", 0, "only its addressee or staff withdraw a requested letter from the queue"),
     ("cy", 0, "a stranger can't change someone's home or their letters"),
   )
 
   var before = starting_state()
-  before.add_resident("bo", "oak", 1)
+  before.add_resident("bob", "oak", 1)
   before.add_resident("cy", "elm", 1)
   before.request_letter("spare", "ann")
   expect before.broken(user_id, role, state => state.withdraw("spare")) == verdict
@@ -435,13 +436,13 @@ test "a renewal spoils no code, but a doubt that replaces it does" {
 test "no word settles a doubt while a renewal would still be due" {
   (own_code, their_code) = (each(400, 729, 730), each(364, 365))
   var before = state_with_code(own_code)
-  before.add_resident("bo", "oak", today - their_code)
+  before.add_resident("bob", "oak", today - their_code)
   before.edit_ann(
     ann => ann.put_in_doubt("oak", each(Cause.newcomer, :renewal), days.start(today - 365))
   )
 
   // An earlier date gets the word past the method's own test.
-  found = before.broken("bo", 0, state => {
+  found = before.broken("bob", 0, state => {
     state.edit_ann(ann => {
       expect ann.accept_housemate("oak", days.start(today - their_code), today - 1)
     })
@@ -470,16 +471,16 @@ test "a renewal can't be started early, or by anyone but the registry" {
 }
 
 test "a due day moves only to the caller's own code, and only if they're a housemate who isn't due" {
-  (caller, their_code, error_in_days) = (each("ann", "bo", "sam"), each(364, 365), each(0, 1))
+  (caller, their_code, error_in_days) = (each("ann", "bob", "sam"), each(364, 365), each(0, 1))
   var before = state_with_code(400)
-  before.add_resident("bo", "oak", today - their_code)
+  before.add_resident("bob", "oak", today - their_code)
   word = days.start(today - their_code + error_in_days)
   found = before.broken(caller, 1, state => {
     state.edit_ann(ann => { _ = ann.accept_housemate("oak", word, today) })
   })
 
   expect found
-    == if (caller, their_code, error_in_days) is ("bo", 364, 0) { "" } else { due_day_rule }
+    == if (caller, their_code, error_in_days) is ("bob", 364, 0) { "" } else { due_day_rule }
 }
 
 test "a due day can't be moved by forgetting a word, or by giving a code another date" {
@@ -545,11 +546,11 @@ test "dwellings, services and passes are changed only by those who may" {
   expect broken("sam", 1, state => state.services.put("s", library)) != ""
 
   expect broken("ann", 0, state => state.passes.put(("ann", "s"), Pass { hash: code })) == ""
-  expect broken("bo", 2, state => state.passes.put(("ann", "s"), Pass { hash: code })) != ""
+  expect broken("bob", 2, state => state.passes.put(("ann", "s"), Pass { hash: code })) != ""
 }
 
 test "a removed member's rows are deleted, and nobody else's are" {
-  member = each("ann", "bo")
+  member = each("ann", "bob")
   var state = starting_state(), tx = saved_state.fake_tx(member, now)
   state.passes.put(("ann", "s"), Pass { hash: code })
   state.remove_member(edit tx, member)

@@ -29,7 +29,7 @@ expect doubted(Int.max_value(), [0, 3_000_000]) == [0]
 
 test "someone who has reconfirmed isn't asked about those who came before that" {
   ann = Occupant { arrived_at: days.start(0), seen_at: days.start(200) }
-  bo = Occupant { arrived_at: days.start(190), seen_at: days.start(190) }
+  bob = Occupant { arrived_at: days.start(190), seen_at: days.start(190) }
   cy = Occupant { arrived_at: days.start(300), seen_at: days.start(300) }
-  expect not must_reconfirm(ann, [ann, bo, cy], 4)
+  expect not must_reconfirm(ann, [ann, bob, cy], 4)
 }

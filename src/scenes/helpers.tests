@@ -206,13 +206,13 @@ pub fn house_ann() -> Text {
   house
 }
 
-// Ann lives in a studio, and then Bo enters a code for it. Returns the studio's id.
+// Ann lives in a studio, and then Bob enters a code for it. Returns the studio's id.
 pub fn put_ann_in_doubt() -> Text {
   studio = add_dwelling("12 Oak Street", size: 1)
   move_in(sign_up("ann"), "12 Oak St")
-  code = get_code(sign_up("bo"), "12 Oak St")
+  code = get_code(sign_up("bob"), "12 Oak St")
   expect statuses(log_in("ann")) == ["good"]  // A claim counts once its code is entered.
-  expect enter(log_in("bo"), code).text_at("status") == "good"
+  expect enter(log_in("bob"), code).text_at("status") == "good"
   expect log_in("ann").get("/homes").text_at("homes.0.doubted_for") == "newcomer"
   studio
 }
