@@ -198,4 +198,4 @@ Whole histories are tested against a plain model of the rules, and crashes, disk
 
 ## Where things are
 
-In src/, address, matching, letter, resident and weighing have the rules, and registry applies them to the tables in state. safeguards has the checks on every change, and answers has all that a service can learn. privacy and registry_claims are only for proofs. accounts, dwellings, claims, mailroom, homes and services have the routes. test/largest.py runs the built server with large inputs, and test/backlog.stet with 50,000 overdue renewals. src/data_before_renewals and src/data_with_twins have stores that earlier builds wrote, for tests.
+In src/, address, matching, letter, resident and weighing have the rules, and registry applies them to the tables in state. safeguards has the checks on every change, and answers has all that a service can learn. privacy and registry_claims are only for proofs. accounts, dwellings, claims, mailroom, homes and services have the routes. test/largest.py runs the built server with large inputs, and test/backlog.stet with 50,000 overdue renewals. src/scenes/data_before_renewals and src/scenes/data_with_twins have stores that earlier builds wrote, for tests.

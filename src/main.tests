@@ -4,7 +4,7 @@ import random
 import tasks
 import server/access_test { Customer }
 import server/request_search
-import server/scenarios { Reply, TestClient, anonymous, as_user, day, kill, start, wait }
+import server/scenarios { Reply, TestClient, anonymous, day, kill, start, wait }
 import server/two_worlds
 import ./scenes/helpers {
   LocalService, account_id, add_dwelling, approve, cancel, claim_address, dwelling_form, enter,
@@ -344,52 +344,6 @@ test "a dot on an I and a stroke through a letter don't matter" with scenarios {
     expect outcome("SONDERGADE 4") == "letter to Søndergade 4"
     expect outcome("Dluga 5") == "letter to Długa 5"
     expect is_taken("IŞIK SOKAK 3")
-  })
-}
-
-// The last build that told these spellings apart saved these files on 2027-03-01. It has the houses
-// "16 Oak St NW" and "16 Oak St N.W.", "Calle 10 #5-23" and "Calle 10 5-23", and "Işık Sokak 3" and
-// "Isik Sokak 3", and the apartments "Basement" and "Basement Flat" at 12 Oak St. All are for one.
-// Ann lives in the first, and a letter is in the mail to Bob at the second. Another is printed for
-// Cy, at "Unıt 3", 5 Ash St.
-const files_with_twins: [(Str, [u8])] = embed "data_with_twins/"
-
-fn with_twins(scene: fn()) {
-  scenarios.run(main, autostart: false, () => {
-    for (name, contents) in files_with_twins { scenarios.write_file("data/{name}", contents) }
-    wait(day)
-    start([])
-    scene()
-  })
-}
-
-test "two dwellings that now have one address both stay, until staff give one its own"
-    with scenarios {
-  with_twins(() => {
-    home = enter(log_in("bob"), "NH4F-BKQY-VR7N-PHMV")
-    expect home.text_at("address.street") == "16 Oak St N.W."
-      and statuses(log_in("ann")) == ["good"]
-    expect outcome("16 Oak St NW") == "choose 16 Oak St NW or 16 Oak St N.W."
-    expect outcome("Calle 10 5-23") == "choose Calle 10 #5-23 or Calle 10 5-23"
-    expect outcome("12 Oak St, Basement Flat")
-      == "choose 12 Oak St (Basement) or 12 Oak St (Basement Flat)"
-    expect outcome("IŞIK SOKAK 3") == "choose Işık Sokak 3 or Isik Sokak 3"
-    expect is_taken("16 Oak St N W")
-
-    (staff, second) = (log_in("chief"), "/dwellings/{home.text_at("dwelling")}")
-    expect staff.put(second, dwelling_form("16 Oak St N.W.", size: 2)).status() == 200
-    expect staff.put(second, dwelling_form("16 Oak St N.W.", district: "south")).status() == 200
-    expect staff.put(second, dwelling_form("18 Oak St NW")).status() == 200
-    expect outcome("16 Oak St NW") == "letter to 16 Oak St NW"
-    expect refusal(staff.put(second, dwelling_form("16 Oak St N.W."))) == "409 duplicate_address"
-  })
-}
-
-test "a letter that the last build printed still has the right envelope" with scenarios {
-  with_twins(() => {
-    cy = log_in("cy")
-    expect mark_mailed(last_letter(cy), 1).status() == 204
-    expect enter(cy, "REMZ-W3AD-E559-YEF6").text_at("address.unit") == "Unıt 3"
   })
 }
 
@@ -1116,39 +1070,6 @@ test "whatever fails, a renewal and its one letter are saved together" with scen
     scenarios.power_loss()
     start([])
     expect standing("ann") == "in_doubt doubted_for=renewal" and queue() == ["ann renewal"]
-  })
-}
-
-// Ann still has her home, and Eve moved out of hers on 2027-09-01. The server is stopped.
-fn start_years_later() {
-  wait_until("2030-01-15")
-  for _ in 0..2 {
-    start([])
-    expect scenarios.becomes_true(5s, () => standing("ann") == "in_doubt doubted_for=renewal")
-    expect approve("north").accepts("ann") and queue() == ["ann renewal"]
-    expect standing("eve") == "moved_out last_day=2027-09-01"
-  }
-}
-
-test "a renewal that fell due while the server was stopped starts once, with one letter"
-    with scenarios {
-  with_server(() => {
-    (_, elm) = (house_ann(), add_dwelling("9 Elm Road"))
-    move_in(sign_up("eve"), "9 Elm Rd")
-    wait_until("2027-09-01")
-    expect log_in("eve").delete("/homes/{elm}").status() == 204
-    kill()
-    start_years_later()
-  })
-}
-
-// The last build without renewals saved these files, after the same steps as in the test above.
-const old_files: [(Str, [u8])] = embed "data_before_renewals/"
-
-test "a credential that was saved before there were renewals gets one too" with scenarios {
-  scenarios.run(main, autostart: false, () => {
-    for (name, contents) in old_files { scenarios.write_file("data/{name}", contents) }
-    start_years_later()
   })
 }
 
