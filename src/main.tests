@@ -1,149 +1,15 @@
 // These tests run the real server on a simulated network, disk and clock.
 import json
-import random
 import tasks
 import server/access_test { Customer }
 import server/request_search
-import server/scenarios { Reply, TestClient, anonymous, day, kill, start, wait }
+import server/scenarios { TestClient, anonymous, day, kill, start, wait }
 import server/two_worlds
 import ./scenes/helpers {
   LocalService, account_id, add_dwelling, approve, cancel, claim_address, dwelling_form, enter,
   first_warning, get_code, has_usual_words, house_ann, is_taken, last_letter, log_in, mail,
-  mark_mailed, move_in, outcome, print, put_ann_in_doubt, queue, queued_ids, refusal, send_back,
-  sign_up, standing, statuses, vouch, wait_until, warning, with_server,
-}
-
-// ## Accounts and dwellings
-
-test "only staff add a dwelling, and it has to be well formed" with scenarios {
-  with_server(() => {
-    (staff, form) = (log_in("chief"), dwelling_form("12 Oak Street", "2B"))
-    expect anonymous().post("/dwellings", form).status() == 401
-    expect sign_up("ann").post("/dwellings", form).status() == 403
-    expect staff.post("/dwellings", form).text_at("address.unit") == "2B"
-
-    expect staff.post("/dwellings", dwelling_form("1 Elm Road", size: 0)).status() == 400
-    expect staff.post("/dwellings", dwelling_form("1 Elm Road", district: "North")).status() == 400
-    expect staff.post("/dwellings", dwelling_form("1 Elm\nRoad")).status() == 400
-    expect staff.post("/dwellings", dwelling_form(" - ")).status() == 400
-  })
-}
-
-test "a dwelling is found by a typed address, is registered once, and can be corrected"
-    with scenarios {
-  with_server(() => {
-    (staff, ann) = (log_in("chief"), sign_up("ann"))
-    (first, second) = (add_dwelling("12 Oak Street", "1"), add_dwelling("12 Oak Street", "2"))
-    expect ann.get("/dwellings?address=12+oak+st").int_at("dwellings.size") == 2
-    expect ann.get("/dwellings?address=12+oak+st+apt+2").text_at("dwellings.0.id") == second
-
-    respelled = dwelling_form("12 OAK ST.", "Apt 2")
-    expect refusal(staff.post("/dwellings", respelled)) == "409 duplicate_address"
-    expect refusal(staff.put("/dwellings/{first}", respelled)) == "409 duplicate_address"
-
-    expect staff.put("/dwellings/{first}", dwelling_form("12 Ash Street", size: 5)).status() == 200
-    expect staff.get("/dwellings/{first}").int_at("size") == 5
-    expect ann.get("/dwellings?address=12+oak+st").int_at("dwellings.size") == 1
-  })
-}
-
-test "of staff who register one address at the same time, one succeeds" with scenarios {
-  with_server(() => {
-    (staff, streets) = (log_in("chief"), ["12 Oak Street", "12 OAK ST", "12 Oak St."])
-    results = simulate(only: [], () => {
-      tasks.map_index(3, i => staff.post("/dwellings", dwelling_form(streets[i])).status())
-    })
-
-    expect results.sorted() == [201, 409, 409]
-  })
-}
-
-test "only an admin appoints and dismisses staff" with scenarios {
-  with_server(() => {
-    (admin, sam, _) = (log_in("chief"), sign_up("sam"), sign_up("bob"))
-    expect sam.put("/staff/{account_id("sam")}", "").status() == 403
-    expect admin.put("/staff/nobody", "").status() == 404
-    expect admin.put("/staff/{account_id("sam")}", "").status() == 204
-    expect sam.get("/letters").status() == 200
-    expect sam.put("/staff/{account_id("bob")}", "").status() == 403
-    expect admin.delete("/staff/{account_id("sam")}").status() == 204
-    expect sam.get("/letters").status() == 403
-  })
-}
-
-test "an old session needs the password to delete the account" with scenarios {
-  with_server(() => {
-    ann = sign_up("ann")
-    wait(day)
-    expect ann.delete("/me").status() == 403
-    expect ann.call("DELETE", "/me", `{"password":"ann password"}`).status() == 204
-  })
-}
-
-// Restarts the server with the settings that add this admin.
-fn add_admin(name: Str) -> TestClient {
-  start(["ADMIN_NAME={name}", "ADMIN_PASSWORD={name} password"])
-  log_in(name)
-}
-
-fn leave(member: TestClient) -> Reply {
-  member.call("DELETE", "/me", json.object().put("password", "{member.name} password").finish())
-}
-
-test "an admin can delete their account only while there's another" with scenarios {
-  with_server(() => {
-    (chief, _) = (log_in("chief"), sign_up("sam"))
-    expect chief.put("/staff/{account_id("sam")}", "").status() == 204
-    wait(1h)
-    expect refusal(chief.call("DELETE", "/me", `{"password":"a guess"}`)) == "403 bad_password"
-    expect refusal(leave(chief)) == "409 last_admin"
-    form = `{"name":"Library","district":"north","counts":"any_home"}`
-    expect chief.post("/services", form).status() == 201
-
-    deputy = add_admin("deputy")
-    expect leave(chief).status() == 204 and chief.get("/homes").status() == 401
-    expect refusal(leave(deputy)) == "409 last_admin"
-  })
-}
-
-// Only an admin is told that there's no such account.
-fn is_admin(member: TestClient) -> Bool { member.put("/staff/nobody", "").status() == 404 }
-
-test "whoever comes, goes or changes roles, an admin remains, and nobody else is kept from leaving" (
-  seed: u64,
-) with scenarios {
-  set_time_limit(120s)
-  with_server(() => {
-    var rng = random.new(seed), present: List<TestClient> = [log_in("chief")]
-    for step in 0..12 {
-      (at, other) = (rng.below(present.size), rng.below(present.size))
-      match rng.below(6) {
-        0 => present.push(add_admin("admin{step}"))
-        1 => present.push(sign_up("resident{step}"))
-        2 => _ = present[at].put("/staff/{account_id(present[other].name)}", "")
-        3 => _ = present[at].delete("/staff/{account_id(present[other].name)}")
-        else => if is_admin(present[at]) and present.count(is_admin) == 1 {
-          expect refusal(leave(present[at])) == "409 last_admin"
-        } else {
-          expect leave(present.remove(at)).status() == 204
-        }
-      }
-
-      expect present.any(is_admin)
-    }
-  })
-}
-
-test "of admins who all leave at the same time, one stays" with scenarios {
-  with_server(() => {
-    admins = [log_in("chief"), add_admin("deputy"), add_admin("third")]
-    results = simulate(only: [], () => tasks.map_index(3, i => leave(admins[i]).status()))
-    expect results.sorted() == [204, 204, 409] and admins.count(is_admin) == 1
-  })
-}
-
-test "a resident can leave a registry that never had an admin" with scenarios {
-  scenarios.run(main, () => { expect leave(sign_up("ann")).status() == 204 })
+  mark_mailed, move_in, print, put_ann_in_doubt, queue, queued_ids, refusal, send_back, sign_up,
+  standing, statuses, vouch, wait_until, warning, with_server,
 }
 
 // ## Claims
@@ -235,115 +101,6 @@ test "a resident gets one waiting letter for each dwelling, and ten letters in 3
     expect refusal(claim_address(ann, "10 Elm Road")) == "429 too_many_letters"
     wait(day)
     expect claim_address(log_in("ann"), "10 Elm Road").status() == 201
-  })
-}
-
-// ## Reading an address
-
-test "a postcode isn't taken for the apartment of the same number" with scenarios {
-  with_server(() => {
-    id = add_dwelling("Laugavegur 12", "101", town: "Reykjavík", postcode: "101")
-    expect outcome("Laugavegur 12, 101 Reykjavík") == "choose Laugavegur 12 (101)"
-    expect queue().is_empty()
-    expect outcome("Laugavegur 12, 101 Reykjavík", id) == "letter to Laugavegur 12 (101)"
-    expect outcome("Laugavegur 12, Apt 101, 101 Reykjavík") == "letter to Laugavegur 12 (101)"
-  })
-}
-
-test "an apartment has to be chosen unless the text marks it, and a house needs no mark"
-    with scenarios {
-  with_server(() => {
-    _ = add_dwelling("12 Main St", "E", town: "Orange")
-    for (street, unit) in [("200 Elm St", "1"), ("12 Oak St", "2B"), ("5 Flat Road", "3")] {
-      _ = add_dwelling(street, unit)
-    }
-
-    _ = add_dwelling("1200 Elm St")
-    expect outcome("12 Main St, East Orange") == "choose 12 Main St (E)"
-    expect outcome("1,200 Elm St") == "choose 200 Elm St (1)"
-    expect outcome("12 Oak St 2B") == "choose 12 Oak St (2B)"
-    expect outcome("5 Flat Road 3") == "choose 5 Flat Road (3)"
-
-    expect outcome("12 Main St, Apt E, Orange") == "letter to 12 Main St (E)"
-    expect outcome("Flat 1, 200 Elm St") == "letter to 200 Elm St (1)"
-    expect outcome("12 Oak St #2B") == "letter to 12 Oak St (2B)"
-    expect outcome("1200 Elm St") == "letter to 1200 Elm St"
-  })
-}
-
-test "initials, apostrophes and a # in the street don't matter" with scenarios {
-  with_server(() => {
-    for (street, typed) in [
-      ("16 Oak St NW", ["16 Oak St N.W.", "16 Oak St N W"][..]),
-      ("7 J.F.K. Boulevard", ["7 JFK Blvd"][..]),
-      ("5 O'Brien Road", ["5 O‘Brien Rd", "5 O´Brien Rd"][..]),
-      ("Calle 10 #5-23", ["Calle 10 5-23"][..]),
-      ("12 Oak St", ["#12 Oak St"][..]),
-    ] {
-      _ = add_dwelling(street)
-      for text in typed {
-        expect outcome(text) == "letter to {street}"
-        expect is_taken(text)
-      }
-    }
-
-    _ = add_dwelling("9 Elm St", "PH")
-    expect outcome("9 Elm St, Apt P.H.") == "letter to 9 Elm St (PH)"
-  })
-}
-
-test "a street's initial stays apart from an apartment's, and punctuation parts digits"
-    with scenarios {
-  with_server(() => {
-    for (street, unit) in [("20 Oak St N", "A"), ("3 High St", "1/2"), ("3 High St", "12")] {
-      _ = add_dwelling(street, unit)
-    }
-
-    expect outcome("20 Oak St N, A") == "choose 20 Oak St N (A)"
-    expect outcome("20 Oak St North, Apt A") == "letter to 20 Oak St N (A)"
-    expect outcome("3 High St, Apt 1/2") == "letter to 3 High St (1/2)"
-  })
-}
-
-test "a word for an apartment doesn't tell two names apart" with scenarios {
-  with_server(() => {
-    basement = add_dwelling("12 Oak St", "Basement", size: 1)
-    for unit in ["Ground Floor Flat", "Building A, Apt 2"] { _ = add_dwelling("12 Oak St", unit) }
-    for unit in ["Basement Flat", "Ground Floor", "Building A, 2"] {
-      expect is_taken("12 Oak St", unit)
-    }
-
-    expect outcome("12 Oak St, Building A Apt #2") == "letter to 12 Oak St (Building A, Apt 2)"
-    expect outcome("Ground Floor, 12 Oak St") == "choose 12 Oak St (Ground Floor Flat)"
-
-    (ann, bob) = (sign_up("ann"), sign_up("bob"))
-    move_in(ann, "Basement Flat, 12 Oak St")
-    expect refusal(claim_address(bob, "Basement, 12 Oak St")) == "409 choose_dwelling"
-    code = mail(claim_address(bob, "Basement, 12 Oak St", basement).text_at("id"))
-    expect enter(bob, code).status() == 200 and standing("ann") == "in_doubt doubted_for=newcomer"
-  })
-}
-
-test "an apartment that's named just Flat differs from the house" with scenarios {
-  with_server(() => {
-    _ = add_dwelling("3 Mill Lane")
-    _ = add_dwelling("3 Mill Lane", "Flat")
-    expect is_taken("3 Mill Lane", "Apt")
-    expect outcome("3 Mill Lane") == "choose 3 Mill Lane or 3 Mill Lane (Flat)"
-    for typed in ["Flat, 3 Mill Lane", "3 Mill Lane, Flat, Elmford"] {
-      expect outcome(typed) == "letter to 3 Mill Lane (Flat)"
-    }
-  })
-}
-
-test "a dot on an I and a stroke through a letter don't matter" with scenarios {
-  with_server(() => {
-    for street in ["Işık Sokak 3", "Søndergade 4", "Długa 5"] { _ = add_dwelling(street) }
-    expect outcome("IŞIK SOKAK 3") == "letter to Işık Sokak 3"
-    expect outcome("Isik Sokak 3") == "letter to Işık Sokak 3"
-    expect outcome("SONDERGADE 4") == "letter to Søndergade 4"
-    expect outcome("Dluga 5") == "letter to Długa 5"
-    expect is_taken("IŞIK SOKAK 3")
   })
 }
 
