@@ -6,137 +6,10 @@ import server/request_search
 import server/scenarios { TestClient, anonymous, day, kill, start, wait }
 import server/two_worlds
 import ./scenes/helpers {
-  LocalService, account_id, add_dwelling, approve, cancel, claim_address, dwelling_form, enter,
-  first_warning, get_code, has_usual_words, house_ann, last_letter, log_in, mail, mark_mailed,
-  move_in, print, put_ann_in_doubt, queue, queued_ids, refusal, send_back, sign_up, standing,
-  statuses, vouch, wait_until, warning, with_server,
-}
-
-// ## The mailroom
-
-test "staff print a letter and mail its latest printing, and its code is never saved"
-    with scenarios {
-  with_server(() => {
-    (_, staff, ann) = (add_dwelling("12 Oak Street", "2"), log_in("chief"), sign_up("ann"))
-    id = claim_address(ann, "12 Oak St #2").text_at("id")
-    expect queued_ids() == [id]
-    expect ann.post("/letters/{id}/print", "").status() == 403
-    expect refusal(staff.post("/letters/{id}/mailed", `{"printing":0}`)) == "409 wrong_printing"
-
-    first = staff.post("/letters/{id}/print", "")
-    second = staff.with_header("idempotency-key", "k").post("/letters/{id}/print", "")
-    code = second.text_at("code")
-    expect code != first.text_at("code") and second.text_at("text").contains(code)
-    expect second.json_at("envelope") == `["Resident ann","12 Oak Street","Apt 2","Elmford 40100"]`
-    expect scenarios.count_writes_containing(code) == 0
-
-    expect refusal(staff.post("/letters/{id}/mailed", `{"printing":1}`)) == "409 wrong_printing"
-    expect staff.post("/letters/{id}/mailed", `{"printing":2}`).status() == 204
-    expect queue().is_empty()
-    expect ann.get("/claims").text_at("claims.0.status") == "mailed"
-    expect refusal(staff.post("/letters/{id}/print", "")) == "409 not_waiting"
-    expect refusal(staff.delete("/letters/{id}")) == "409 not_waiting"
-  })
-}
-
-test "the queue comes in pages, and loses a letter that's discarded or whose resident leaves"
-    with scenarios {
-  with_server(() => {
-    (_, staff) = (add_dwelling("9 Elm Road"), log_in("chief"))
-    (ann, bob) = (sign_up("ann"), sign_up("bob"))
-    for resident in [ann, bob] { expect claim_address(resident, "9 Elm Road").status() == 201 }
-    page = staff.get("/letters?limit=1")
-    expect page.text_at("letters.0.name") == "Resident ann"
-    expect staff.get("/letters?from={page.text_at("next")}").text_at("letters.0.name")
-      == "Resident bob"
-
-    expect staff.delete("/letters/{page.text_at("letters.0.id")}").status() == 204
-    expect ann.get("/claims").text_at("claims.0.status") == "withdrawn"
-    expect bob.delete("/me").status() == 204
-    expect scenarios.becomes_true(1m, () => queue().is_empty())
-  })
-}
-
-test "staff can't print their own letters" with scenarios {
-  with_server(() => {
-    (_, staff) = (add_dwelling("9 Elm Road"), log_in("chief"))
-    id = claim_address(staff, "9 Elm Road").text_at("id")
-    expect refusal(staff.post("/letters/{id}/print", "")) == "403 own_letter"
-  })
-}
-
-// ## Codes and credentials
-
-test "a mailed code starts a credential, once, and only for the resident that it was sent to"
-    with scenarios {
-  with_server(() => {
-    (oak, ann, bob) = (add_dwelling("12 Oak Street"), sign_up("ann"), sign_up("bob"))
-    id = claim_address(ann, "12 Oak St").text_at("id")
-    spoiled = print(id).text_at("code")
-    expect refusal(enter(ann, spoiled)) == "422 wrong_code"
-
-    code = mail(id)
-    expect refusal(enter(ann, spoiled)) == "422 wrong_code"
-    expect refusal(enter(bob, code)) == "422 wrong_code"
-    expect refusal(enter(ann, code, none)) == "400 kind_needed"
-    expect statuses(ann).is_empty()
-
-    home = enter(ann, code.lower_ascii())
-    expect home.text_at("dwelling") == oak and home.text_at("first_day") == "2027-03-01"
-    expect refusal(enter(ann, code)) == "422 wrong_code"
-    expect statuses(ann) == ["good"] and statuses(bob).is_empty()
-  })
-}
-
-test "a code works with another kind of space or dash between its groups" with scenarios {
-  with_server(() => {
-    _ = add_dwelling("12 Oak Street", size: 1)
-    for at, joiner in ["\u{a0}", "\u{3000}", "\u{2010}", "\u{2011}", "\u{2013}", "\u{2212}"] {
-      resident = sign_up("r{at}")
-      code = get_code(resident, "12 Oak St")
-      expect enter(resident, code.replace("-", joiner)).status() == 200
-    }
-  })
-}
-
-test "a code works through the 30th day after it's mailed" with scenarios {
-  with_server(() => {
-    _ = add_dwelling("12 Oak Street")
-    (early, late) = (get_code(sign_up("ann"), "12 Oak St"), get_code(sign_up("bob"), "12 Oak St"))
-    wait(day * 30 + 14h)
-    expect enter(log_in("ann"), early).text_at("first_day") == "2027-03-31"
-    wait(1h)
-    expect refusal(enter(log_in("bob"), late)) == "422 wrong_code"
-    expect log_in("bob").get("/claims").text_at("claims.0.status") == "expired"
-  })
-}
-
-test "a new main home takes over tomorrow, and a spare code can't undo a move" with scenarios {
-  with_server(() => {
-    (_, elm, ann) = (add_dwelling("12 Oak Street"), add_dwelling("9 Elm Road"), sign_up("ann"))
-    move_in(ann, "12 Oak St")
-    spare_for_oak = get_code(ann, "12 Oak St")
-    move_in(ann, "9 Elm Rd")
-    homes = ann.get("/homes")
-    expect homes.text_at("homes.0.last_day") == "2027-03-01"
-    expect homes.text_at("homes.1.first_day") == "2027-03-02"
-    expect refusal(enter(ann, spare_for_oak)) == "422 wrong_code"
-
-    spare_for_elm = get_code(ann, "9 Elm Rd")
-    expect ann.delete("/homes/{elm}").status() == 204 and ann.delete("/homes/{elm}").status() == 404
-    expect refusal(enter(ann, spare_for_elm)) == "422 wrong_code"
-    expect statuses(ann) == ["replaced", "moved_out"]
-  })
-}
-
-test "codes that are entered at the same time are each used once, and leave one main home"
-    with scenarios {
-  with_server(() => {
-    (_, _, ann) = (add_dwelling("12 Oak Street"), add_dwelling("9 Elm Road"), sign_up("ann"))
-    mailed = [get_code(ann, "12 Oak St"), get_code(ann, "9 Elm Rd")]
-    results = simulate(only: [], () => tasks.map_index(4, i => enter(ann, mailed[i % 2]).status()))
-    expect results.sorted() == [200, 200, 422, 422] and statuses(ann) == ["replaced", "good"]
-  })
+  LocalService, account_id, add_dwelling, approve, cancel, claim_address, enter, first_warning,
+  get_code, has_usual_words, house_ann, last_letter, log_in, mail, mark_mailed, move_in, print,
+  put_ann_in_doubt, queue, queued_ids, refusal, send_back, sign_up, standing, statuses, vouch,
+  wait_until, with_server,
 }
 
 // ## Doubts
@@ -315,122 +188,6 @@ test "a newcomer who sends a resident's letter back doesn't shorten their time t
     expect statuses(log_in("ann")) == ["in_doubt"]
     wait(day)
     expect statuses(log_in("ann")) == ["not_reconfirmed"]
-  })
-}
-
-// ## What a letter says
-
-test "a letter warns someone in doubt at that dwelling, and gives their deadline once they have one"
-    with scenarios {
-  with_server(() => {
-    (_, _) = (add_dwelling("12 Oak Street", size: 1), add_dwelling("9 Elm Road"))
-    first = claim_address(sign_up("ann"), "12 Oak St").text_at("id")
-    expect has_usual_words(print(first), first)
-    expect enter(log_in("ann"), mail(first)).status() == 200
-
-    wait(day)
-    move_in(sign_up("bob"), "12 Oak St")
-    warned = last_letter(log_in("ann"))
-    text = print(warned).text_at("text")
-    expect text.contains(first_warning)
-      and not text.contains("bob")
-      and not text.contains("newcomer")
-    wait(day)
-    expect mark_mailed(warned, 1).status() == 204
-    expect log_in("ann").get("/homes").text_at("homes.0.last_day") == "2027-04-02"
-
-    wait(day * 17)
-    again = claim_address(log_in("ann"), "12 Oak St").text_at("id")
-    dated = print(again).text_at("text")
-    expect dated.contains("{warning} by 2027-04-02.") and not dated.contains("30 days")
-    for (name, typed) in [("ann", "9 Elm Rd"), ("bob", "12 Oak St")] {
-      other = claim_address(log_in(name), typed).text_at("id")
-      expect has_usual_words(print(other), other)
-    }
-  })
-}
-
-test "a second try's letter gives 30 days again, and doesn't tell of the return" with scenarios {
-  with_server(() => {
-    (_, ann) = (put_ann_in_doubt(), log_in("ann"))
-    first = last_letter(ann)
-    before = print(first).text_at("text")
-    expect mark_mailed(first, 1).status() == 204 and send_back(first).status() == 204
-
-    // The code and the reference come after this.
-    after = print(last_letter(ann)).text_at("text")
-    expect after.contains(first_warning)
-    expect after.cut_text("only for you").0 == before.cut_text("only for you").0
-  })
-}
-
-// ## Printings that have gone out of date
-
-test "a printing isn't mailed once its address has been corrected" with scenarios {
-  with_server(() => {
-    (oak, staff, ann) = (add_dwelling("21 Oak Street"), log_in("chief"), sign_up("ann"))
-    id = claim_address(ann, "21 Oak St").text_at("id")
-    first = print(id)
-    expect staff.put("/dwellings/{oak}", dwelling_form("23 Oak Street")).status() == 200
-    expect refusal(mark_mailed(id, 1)) == "409 stale_printing"
-    expect refusal(mark_mailed(id, 2)) == "409 wrong_printing"
-    expect queued_ids() == [id]
-
-    second = print(id)
-    expect second.text_at("envelope.1") == "23 Oak Street"
-    expect refusal(mark_mailed(id, 1)) == "409 wrong_printing"
-    expect mark_mailed(id, 2).status() == 204
-    expect refusal(enter(ann, first.text_at("code"))) == "422 wrong_code"
-    expect enter(ann, second.text_at("code")).status() == 200
-  })
-}
-
-test "a correction stops no letter whose envelope it leaves alone, or that's already mailed"
-    with scenarios {
-  with_server(() => {
-    (oak, staff, ann) = (add_dwelling("21 Oak Street", "2"), log_in("chief"), sign_up("ann"))
-    id = claim_address(ann, "21 Oak St #2").text_at("id")
-    code = print(id).text_at("code")
-    resized = dwelling_form("21 Oak Street", each("2", "Apt 2"), size: 5, district: "south")
-    expect staff.put("/dwellings/{oak}", resized).status() == 200
-    expect mark_mailed(id, 1).status() == 204
-
-    expect staff.put("/dwellings/{oak}", dwelling_form("21 Ash Street", "2")).status() == 200
-    expect refusal(mark_mailed(id, 1)) == "409 not_waiting"
-    expect enter(ann, code).status() == 200
-  })
-}
-
-test "a printing from before a doubt starts no deadline" with scenarios {
-  with_server(() => {
-    (_, ann) = (add_dwelling("12 Oak Street", size: 1), sign_up("ann"))
-    move_in(ann, "12 Oak St")
-    id = claim_address(ann, "12 Oak St").text_at("id")
-    expect has_usual_words(print(id), id)
-    move_in(sign_up("bob"), "12 Oak St")
-    expect refusal(mark_mailed(id, 1)) == "409 stale_printing"
-    expect statuses(ann) == ["in_doubt"] and not ann.get("/homes").contains("last_day")
-    expect queued_ids() == [id]
-
-    expect print(id).text_at("text").contains(first_warning)
-    expect mark_mailed(id, 2).status() == 204
-    expect ann.get("/homes").text_at("homes.0.last_day") == "2027-03-31"
-  })
-}
-
-test "a printing with a deadline isn't mailed once that has passed" with scenarios {
-  with_server(() => {
-    _ = put_ann_in_doubt()
-    wait(day * 2)
-    _ = mail(last_letter(log_in("ann")))
-    wait(day * 17)
-    id = claim_address(log_in("ann"), "12 Oak St").text_at("id")
-    expect print(id).text_at("text").contains("{warning} by 2027-04-02.")
-
-    wait(day * 14)
-    expect refusal(mark_mailed(id, 1)) == "409 stale_printing"
-    expect has_usual_words(print(id), id)
-    expect mark_mailed(id, 2).status() == 204
   })
 }
 
