@@ -1,4 +1,4 @@
-// Appointing staff, and deleting an account.
+// Appointing staff, logging out, and deleting an account.
 import json
 import random
 import tasks
@@ -29,6 +29,14 @@ test "only an admin appoints and dismisses staff" with scenarios {
     expect sam.put("/staff/{account_id("bob")}", "").status() == 403
     expect admin.delete("/staff/{account_id("sam")}").status() == 204
     expect sam.get("/letters").status() == 403
+  })
+}
+
+test "logging out ends that session and no other" with scenarios {
+  with_server(() => {
+    (first, second) = (sign_up("ann"), log_in("ann"))
+    expect first.post("/logout", "").status() == 204
+    expect first.get("/homes").status() == 401 and second.get("/homes").status() == 200
   })
 }
 

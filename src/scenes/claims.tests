@@ -260,6 +260,20 @@ test "a letter that a doubt is waiting for can't be cancelled, and cancelling mo
   })
 }
 
+test "once a doubt has its deadline, staff can't discard a spare letter but its resident may cancel"
+    with scenarios {
+  with_server(() => {
+    (_, ann) = (put_ann_in_doubt(), log_in("ann"))
+    _ = mail(last_letter(ann))
+    expect standing("ann") == "in_doubt doubted_for=newcomer last_day=2027-03-31"
+
+    spare = claim_address(ann, "12 Oak St").text_at("id")
+    expect refusal(log_in("chief").delete("/letters/{spare}")) == "409 letter_needed"
+    expect cancel(ann, spare).status() == 204
+    expect standing("ann") == "in_doubt doubted_for=newcomer last_day=2027-03-31"
+  })
+}
+
 test "a letter that's cancelled just as it's mailed and its code is entered is never used too"
     with scenarios {
   with_server(() => {

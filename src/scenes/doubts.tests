@@ -1,9 +1,11 @@
 // What puts a credential in doubt, and what settles the doubt.
+import json
 import tasks
 import server/scenarios { day, kill, start, wait }
 import ./helpers {
-  add_dwelling, claim_address, enter, get_code, last_letter, log_in, mail, move_in,
-  put_ann_in_doubt, queue, queued_ids, refusal, send_back, sign_up, statuses, vouch, with_server,
+  add_dwelling, claim_address, dwelling_form, enter, get_code, last_letter, log_in, mail, move_in,
+  put_ann_in_doubt, queue, queued_ids, refusal, send_back, sign_up, standing, statuses, vouch,
+  with_server,
 }
 
 // ## Newcomers
@@ -81,6 +83,35 @@ test "changing a home between main and second doesn't make its holder a newcomer
     expect statuses(log_in("ann")) == ["good"] and statuses(log_in("cy")) == ["good"]
     expect statuses(log_in("bob")) == ["replaced", "good"]
     expect queue().is_empty()
+  })
+}
+
+test "a reconfirmation goes to the name on the last letter that the resident answered"
+    with scenarios {
+  with_server(() => {
+    (_, ann) = (add_dwelling("12 Oak St", size: 1), sign_up("ann"))
+    for name in ["Ann Lea", "Ann Lee"] {
+      form = json.object().put("name", name).put("address", "12 Oak St")
+      expect enter(ann, mail(ann.post("/claims", form.finish()).text_at("id"))).status() == 200
+    }
+
+    move_in(sign_up("bob"), "12 Oak St")
+    expect queue() == ["Ann Lee reconfirmation"]
+  })
+}
+
+test "a dwelling's new size is first used when the next newcomer arrives" with scenarios {
+  with_server(() => {
+    house = add_dwelling("12 Oak St", size: 4)
+    (ann, bob, cy) = (sign_up("ann"), sign_up("bob"), sign_up("cy"))
+    for resident in [ann, bob] { move_in(resident, "12 Oak St") }
+    smaller = dwelling_form("12 Oak St", size: 1)
+    expect log_in("chief").put("/dwellings/{house}", smaller).status() == 200
+    expect statuses(ann) == ["good"] and statuses(bob) == ["good"] and queue().is_empty()
+
+    move_in(cy, "12 Oak St")
+    for name in ["ann", "bob"] { expect standing(name) == "in_doubt doubted_for=newcomer" }
+    expect statuses(cy) == ["good"]
   })
 }
 

@@ -40,6 +40,14 @@ test "a dwelling is found by a typed address, is registered once, and can be cor
   })
 }
 
+test "correcting a dwelling that doesn't exist adds none" with scenarios {
+  with_server(() => {
+    form = dwelling_form("12 Oak St", size: 1)
+    expect log_in("chief").put("/dwellings/nothing", form).status() == 404
+    expect outcome("12 Oak St") == "422 unknown_address"
+  })
+}
+
 test "of staff who register one address at the same time, one succeeds" with scenarios {
   with_server(() => {
     (staff, streets) = (log_in("chief"), ["12 Oak Street", "12 OAK ST", "12 Oak St."])
@@ -102,6 +110,22 @@ test "initials, apostrophes and a # in the street don't matter" with scenarios {
 
     _ = add_dwelling("9 Elm St", "PH")
     expect outcome("9 Elm St, Apt P.H.") == "letter to 9 Elm St (PH)"
+  })
+}
+
+test "a # in a street or a town marks no apartment, but a town's name can" with scenarios {
+  with_server(() => {
+    for street in ["12 Oak St #2", "9 Elm St"] { _ = add_dwelling(street, size: 1) }
+    _ = add_dwelling("12 Main St", "3", size: 1, town: "Rock")
+    expect outcome("12 Oak St #2") == "letter to 12 Oak St #2"
+    expect outcome("12 Oak St 2") == "letter to 12 Oak St #2"
+    expect outcome("9 Elm St #, Elmford") == "letter to 9 Elm St"
+    expect is_taken("9 Elm St", town: "#Elmford")
+
+    // These three are known limits.
+    expect outcome("12 Main St 3, Flat Rock") == "letter to 12 Main St (3)"
+    expect outcome("12 Oak St Apt 2") == "422 unknown_address"
+    expect outcome("9 Elm St # Elmford") == "422 unknown_address"
   })
 }
 

@@ -51,6 +51,14 @@ test "the queue comes in pages, and loses a letter that's discarded or whose res
   })
 }
 
+test "a page of the queue has from 1 to 200 letters" with scenarios {
+  with_server(() => {
+    for (limit, status) in [(0, 400), (1, 200), (200, 200), (201, 400)] {
+      expect log_in("chief").get("/letters?limit={limit}").status() == status
+    }
+  })
+}
+
 test "staff can't print their own letters" with scenarios {
   with_server(() => {
     (_, staff) = (add_dwelling("9 Elm Road"), log_in("chief"))
@@ -60,6 +68,26 @@ test "staff can't print their own letters" with scenarios {
 }
 
 // ## What a letter says
+
+test "an envelope adds Apt to an apartment's line, unless that plainly says so already"
+    with scenarios {
+  with_server(() => {
+    ann = sign_up("ann")
+    for (unit, line) in [
+      ("Basement", "Apt Basement"),
+      ("Ste. 4", "Ste. 4"),
+      ("5#", "5#"),
+      ("UNIT 6", "UNIT 6"),
+      ("Unıt 7", "Apt Unıt 7"),
+      ("Flat´s", "Flat´s"),
+      ("Flat’s 8", "Apt Flat’s 8"),
+    ] {
+      chosen = add_dwelling("12 Oak St", unit, size: 1)
+      id = claim_address(ann, "12 Oak St", chosen).text_at("id")
+      expect print(id).text_at("envelope.2") == line
+    }
+  })
+}
 
 test "a letter warns someone in doubt at that dwelling, and gives their deadline once they have one"
     with scenarios {

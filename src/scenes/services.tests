@@ -1,8 +1,8 @@
 // Approving a service, giving it a pass, and what it's told.
 import server/scenarios { anonymous, day, wait }
 import ./helpers {
-  LocalService, account_id, add_dwelling, approve, enter, get_code, last_letter, log_in, mail,
-  move_in, put_ann_in_doubt, refusal, sign_up, with_server,
+  LocalService, account_id, add_dwelling, approve, dwelling_form, enter, get_code, last_letter,
+  log_in, mail, move_in, put_ann_in_doubt, refusal, sign_up, statuses, with_server,
 }
 
 test "a service counts the homes that it was approved for, and a move shows from the next day"
@@ -53,6 +53,21 @@ test "a pass works for one service, until it's replaced or taken back, or its re
     third = library.pass_from(ann)
     expect ann.delete("/me").status() == 204
     expect scenarios.becomes_true(1m, () => library.ask(third).status() == 422)
+  })
+}
+
+test "a pass is read as a code is, and its answer follows the dwelling's districts" with scenarios {
+  with_server(() => {
+    (oak, library, ann) = (add_dwelling("12 Oak St", size: 1), approve("north"), sign_up("ann"))
+    move_in(ann, "12 Oak St")
+    expect ann.delete("/services/{library.id}/pass").status() == 404
+
+    typed = library.pass_from(ann).lower_ascii().replace("-", "\u{a0}")
+    expect library.ask(typed).body == `{"lives_in_district":true}`
+
+    southern = dwelling_form("12 Oak St", size: 1, district: "south")
+    expect log_in("chief").put("/dwellings/{oak}", southern).status() == 200
+    expect library.ask(typed).body == `{"lives_in_district":false}` and statuses(ann) == ["good"]
   })
 }
 
