@@ -20,11 +20,27 @@ pub Address is Json
 fn Address.lines(self) -> List<Text> {
   var lines: List<Text> = [@street]
   if @unit is some(unit) {
-    // This skips `plain_form`, so that a looser match doesn't change a printed envelope.
-    lines.push(if has_mark(split(fold(unit))) { unit } else { "Apt {unit}" })
+    lines.push(if says_apartment(unit) { unit } else { "Apt {unit}" })
   }
 
   lines + ["{@town} {@postcode}"]
+}
+
+const apartment_words: List<Text> = ["apartment", "apt", "flat", "unit", "suite", "ste"]
+
+// Whether the line has a "#" or a word for "apartment", in any case and with any accents. This
+// shares nothing with how addresses are matched, which may become looser. If an envelope changed
+// with it, the letters that are already printed couldn't be mailed.
+fn says_apartment(unit: Str) -> Bool {
+  var spaced = ""
+  for c in unicode.fold_full(unicode.nfkd(unit)).chars {
+    if c == '#' { return true }
+    if c is '\u{300}'..='\u{36f}' | '\'' | '’' { continue }
+    is_in_word = unicode.is_letter(c) or unicode.category(c).label.starts_with("M")
+    spaced.push_char(if is_in_word { c } else { ' ' })
+  }
+
+  spaced.words().any(word => apartment_words.has(word))
 }
 
 pub fn Address.envelope(self, addressee: Line) -> List<Text> {
