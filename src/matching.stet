@@ -1,5 +1,6 @@
 // Finds the dwellings that a typed address could mean.
-import ./address { Address, Fit, Word }
+import ./address { Address, Fit }
+import ./spelling { Word }
 import ./state { State }
 
 pub data Candidate { id: Text, address: Address, fit: Fit }
@@ -8,12 +9,12 @@ pub data Candidate { id: Text, address: Address, fit: Fit }
 pub fn candidates(state: State, typed: Str) -> List<Candidate> {
   claim every found in result {
     state.dwellings.row(found.id)?.address == some(found.address)
-      and found.address.fit(address.words(typed)) == some(found.fit)
+      and found.address.fit(spelling.words(typed)) == some(found.fit)
   }
 
   claim every id: Text {
     if state.dwellings.row(id) is some(dwelling) {
-      if dwelling.address.fit(address.words(typed)) returns fit {
+      if dwelling.address.fit(spelling.words(typed)) returns fit {
         fit is none or result.any(found => found.id == id)
       }
     }
@@ -23,7 +24,7 @@ pub fn candidates(state: State, typed: Str) -> List<Candidate> {
     every earlier in 0..later { result[earlier].id != result[later].id }
   }
 
-  typed_words = address.words(typed)
+  typed_words = spelling.words(typed)
   ids = on_named_streets(state, typed_words).keys()
   prove every id: Text {
     if state.dwellings.row(id) is some(dwelling)
@@ -58,7 +59,7 @@ pub fn candidates(state: State, typed: Str) -> List<Candidate> {
 fn on_named_streets(state: State, typed_words: [Word]) -> Set<Text> {
   claim every id: Text {
     if state.dwellings.row(id) is some(dwelling)
-        and address.has_letters(typed_words, address.key(dwelling.address.street)) {
+        and address.has_letters(typed_words, spelling.key(dwelling.address.street)) {
       result.has(id)
     }
   }
@@ -69,8 +70,8 @@ fn on_named_streets(state: State, typed_words: [Word]) -> Set<Text> {
     invariant every id: Text {
       every at in 0..from {
         if state.dwellings.row(id) is some(dwelling)
-            and starts_with_letters(typed_words[at..], address.key(dwelling.address.street)) {
-          streets.has(address.key(dwelling.address.street))
+            and starts_with_letters(typed_words[at..], spelling.key(dwelling.address.street)) {
+          streets.has(spelling.key(dwelling.address.street))
         }
       }
     }
@@ -83,7 +84,7 @@ fn on_named_streets(state: State, typed_words: [Word]) -> Set<Text> {
   for done, street in named {
     invariant every id: Text {
       if state.dwellings.row(id) is some(dwelling)
-          and named[..done].has(address.key(dwelling.address.street)) {
+          and named[..done].has(spelling.key(dwelling.address.street)) {
         ids.has(id)
       }
     }
@@ -95,7 +96,7 @@ fn on_named_streets(state: State, typed_words: [Word]) -> Set<Text> {
 }
 
 spec fn starts_with_letters(run: [Word], wanted: Str) -> Bool {
-  any count in 0..=run.size { address.joined(run[..count]) == wanted }
+  any count in 0..=run.size { spelling.joined(run[..count]) == wanted }
 }
 
 // Adds the letters of each run of words that starts the text and may be a street.
@@ -103,16 +104,16 @@ fn add_streets_at(state: State, run: [Word], edit streets: Set<Text>) {
   claim every street in old streets { streets.has(street) }
   claim every id: Text {
     if state.dwellings.row(id) is some(dwelling)
-        and starts_with_letters(run, address.key(dwelling.address.street)) {
-      streets.has(address.key(dwelling.address.street))
+        and starts_with_letters(run, spelling.key(dwelling.address.street)) {
+      streets.has(spelling.key(dwelling.address.street))
     }
   }
 
   var street = ""
   streets.add(street)  // A line may be nothing but apostrophes that Unicode counts as letters.
   for done, word in run {
-    invariant street == address.joined(run[..done])
-    invariant every count in 0..=done { streets.has(address.joined(run[..count])) }
+    invariant street == spelling.joined(run[..done])
+    invariant every count in 0..=done { streets.has(spelling.joined(run[..count])) }
 
     street.add(word.text)
     if not begins_a_street(state, street) { break }
@@ -123,7 +124,7 @@ fn add_streets_at(state: State, run: [Word], edit streets: Set<Text>) {
 fn begins_a_street(state: State, letters: Str) -> Bool {
   claim every id: Text {
     if state.dwellings.row(id) is some(dwelling)
-        and address.key(dwelling.address.street).starts_with(letters) {
+        and spelling.key(dwelling.address.street).starts_with(letters) {
       result
     }
   }
@@ -134,7 +135,7 @@ fn begins_a_street(state: State, letters: Str) -> Bool {
 fn on_street(state: State, street: Str) -> List<Text> {
   claim every id: Text {
     if state.dwellings.row(id) is some(dwelling)
-        and address.key(dwelling.address.street) == street {
+        and spelling.key(dwelling.address.street) == street {
       result.has(id)
     }
   }
@@ -153,7 +154,7 @@ pub fn destination(state: State, typed: Str, chosen: Text?) -> Destination {
   // The letter goes to a dwelling that the text fits, and that's the chosen one if there is one.
   claim if succeeds {
     state.dwellings.row(result.dwelling) is some(dwelling)
-      and dwelling.address.fit(address.words(typed)) is some(fit)
+      and dwelling.address.fit(spelling.words(typed)) is some(fit)
       and (chosen == some(result.dwelling)
         or (chosen is none and fit is :exact and not dwelling.address.has_minus_sign()))
   }
@@ -161,14 +162,14 @@ pub fn destination(state: State, typed: Str, chosen: Text?) -> Destination {
   // Without a choice, the text fits no other dwelling in the whole register.
   claim every id: Text {
     if succeeds and chosen is none and state.dwellings.row(id) is some(other) {
-      if other.address.fit(address.words(typed)) returns some(_) { id == result.dwelling }
+      if other.address.fit(spelling.words(typed)) returns some(_) { id == result.dwelling }
     }
   }
 
   // A fair choice is never turned away, and nor is an exact address that fits nothing else, unless
   // it has a minus sign.
   claim if chosen is some(id) and state.dwellings.row(id) is some(dwelling) {
-    if dwelling.address.fit(address.words(typed)) returns some(_) { succeeds }
+    if dwelling.address.fit(spelling.words(typed)) returns some(_) { succeeds }
   }
 
   claim if chosen is none and candidates(state, typed) is [only] and only.fit is :exact {

@@ -22,7 +22,7 @@ test "the index finds every dwelling that a scan of the register does" {
       for third in pieces {
         typed = "{first} {second} {third}"
         scanned = state.dwellings.all().to_list().filter_map(((id, dwelling)) => {
-          _ = try dwelling.address.fit(address.words(typed))
+          _ = try dwelling.address.fit(spelling.words(typed))
           id
         })
 

@@ -9,6 +9,7 @@ import ./days
 import ./letter { Letter }
 import ./resident { Credential, Resident }
 import ./safeguards
+import ./spelling
 
 // How many people a dwelling is meant to house.
 pub type DwellingSize = Int where it >= 1
@@ -27,7 +28,7 @@ pub data DwellingIndexes { street: store.Index<Text>, outline: store.Index<[u8; 
 
 pub DwellingIndexes is store.Indexes<Text, Dwelling> {
   fn add_keys(edit self, _id: Text, dwelling: Dwelling) {
-    @street.add(address.key(dwelling.address.street))
+    @street.add(spelling.key(dwelling.address.street))
 
     // This can't be unique, since an earlier build may have registered one address twice.
     @outline.add(sha256.sha256(dwelling.address.outline()))
