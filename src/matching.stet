@@ -1,5 +1,7 @@
 // Finds the dwellings that a typed address could mean.
-import ./address { Address, Fit }
+import ./address { Address }
+import ./fitting { Fit }
+import ./sameness { has_minus_sign }
 import ./spelling { Word }
 import ./state { State }
 
@@ -9,12 +11,12 @@ pub data Candidate { id: Text, address: Address, fit: Fit }
 pub fn candidates(state: State, typed: Str) -> List<Candidate> {
   claim every found in result {
     state.dwellings.row(found.id)?.address == some(found.address)
-      and found.address.fit(spelling.words(typed)) == some(found.fit)
+      and fitting.fit(found.address, spelling.words(typed)) == some(found.fit)
   }
 
   claim every id: Text {
     if state.dwellings.row(id) is some(dwelling) {
-      if dwelling.address.fit(spelling.words(typed)) returns fit {
+      if fitting.fit(dwelling.address, spelling.words(typed)) returns fit {
         fit is none or result.any(found => found.id == id)
       }
     }
@@ -28,7 +30,7 @@ pub fn candidates(state: State, typed: Str) -> List<Candidate> {
   ids = on_named_streets(state, typed_words).keys()
   prove every id: Text {
     if state.dwellings.row(id) is some(dwelling)
-        and dwelling.address.fit(typed_words) returns some(_) {
+        and fitting.fit(dwelling.address, typed_words) returns some(_) {
       ids.has(id)
     }
   }
@@ -42,13 +44,13 @@ pub fn candidates(state: State, typed: Str) -> List<Candidate> {
 
     invariant every at in 0..done {
       if state.dwellings.row(ids[at]) is some(dwelling)
-          and dwelling.address.fit(typed_words) returns some(_) {
+          and fitting.fit(dwelling.address, typed_words) returns some(_) {
         found.any(one => one.id == ids[at])
       }
     }
 
     dwelling = state.dwelling(id)
-    fit = dwelling.address.fit(typed_words) else continue
+    fit = fitting.fit(dwelling.address, typed_words) else continue
     found.push(Candidate { id, address: dwelling.address, fit })
   }
 
@@ -59,7 +61,7 @@ pub fn candidates(state: State, typed: Str) -> List<Candidate> {
 fn on_named_streets(state: State, typed_words: [Word]) -> Set<Text> {
   claim every id: Text {
     if state.dwellings.row(id) is some(dwelling)
-        and address.has_letters(typed_words, spelling.key(dwelling.address.street)) {
+        and fitting.has_letters(typed_words, spelling.key(dwelling.address.street)) {
       result.has(id)
     }
   }
@@ -154,26 +156,26 @@ pub fn destination(state: State, typed: Str, chosen: Text?) -> Destination {
   // The letter goes to a dwelling that the text fits, and that's the chosen one if there is one.
   claim if succeeds {
     state.dwellings.row(result.dwelling) is some(dwelling)
-      and dwelling.address.fit(spelling.words(typed)) is some(fit)
+      and fitting.fit(dwelling.address, spelling.words(typed)) is some(fit)
       and (chosen == some(result.dwelling)
-        or (chosen is none and fit is :exact and not dwelling.address.has_minus_sign()))
+        or (chosen is none and fit is :exact and not has_minus_sign(dwelling.address)))
   }
 
   // Without a choice, the text fits no other dwelling in the whole register.
   claim every id: Text {
     if succeeds and chosen is none and state.dwellings.row(id) is some(other) {
-      if other.address.fit(spelling.words(typed)) returns some(_) { id == result.dwelling }
+      if fitting.fit(other.address, spelling.words(typed)) returns some(_) { id == result.dwelling }
     }
   }
 
   // A fair choice is never turned away, and nor is an exact address that fits nothing else, unless
   // it has a minus sign.
   claim if chosen is some(id) and state.dwellings.row(id) is some(dwelling) {
-    if dwelling.address.fit(spelling.words(typed)) returns some(_) { succeeds }
+    if fitting.fit(dwelling.address, spelling.words(typed)) returns some(_) { succeeds }
   }
 
   claim if chosen is none and candidates(state, typed) is [only] and only.fit is :exact {
-    succeeds or only.address.has_minus_sign()
+    succeeds or has_minus_sign(only.address)
   }
 
   found = candidates(state, typed)
@@ -190,12 +192,12 @@ fn choose(candidates: [Candidate], chosen: Text?) -> Text? {
     chosen is none
       and candidates.size == 1
       and candidates[0].fit is :exact
-      and not candidates[0].address.has_minus_sign()
+      and not has_minus_sign(candidates[0].address)
   }
 
   // A clear address or a fair choice is never turned away.
   claim if chosen is none and candidates.size == 1 and candidates[0].fit is :exact {
-    result is not none or candidates[0].address.has_minus_sign()
+    result is not none or has_minus_sign(candidates[0].address)
   }
 
   claim if candidates.any(found => chosen == some(found.id)) { result is not none }
@@ -205,5 +207,5 @@ fn choose(candidates: [Candidate], chosen: Text?) -> Text? {
   }
 
   [only] = candidates else return none
-  if only.fit is :exact and not only.address.has_minus_sign() { only.id } else { none }
+  if only.fit is :exact and not has_minus_sign(only.address) { only.id } else { none }
 }

@@ -11,7 +11,11 @@ test "the index finds every dwelling that a scan of the register does" {
     for unit in [none, some("2"), some("N")] {
       for town in ["Elmford", "Ashby"] {
         address = Address { street, unit, town, postcode: "40100" }
-        state.dwellings.insert(address.outline(), Dwelling { address, size: 1, districts: [] })
+        state.dwellings.insert(sameness.outline(address), Dwelling {
+          address,
+          size: 1,
+          districts: [],
+        })
       }
     }
   }
@@ -22,7 +26,7 @@ test "the index finds every dwelling that a scan of the register does" {
       for third in pieces {
         typed = "{first} {second} {third}"
         scanned = state.dwellings.all().to_list().filter_map(((id, dwelling)) => {
-          _ = try dwelling.address.fit(spelling.words(typed))
+          _ = try fitting.fit(dwelling.address, spelling.words(typed))
           id
         })
 

@@ -9,6 +9,7 @@ import ./days
 import ./letter { Letter }
 import ./resident { Credential, Resident }
 import ./safeguards
+import ./sameness
 import ./spelling
 
 // How many people a dwelling is meant to house.
@@ -31,7 +32,7 @@ pub DwellingIndexes is store.Indexes<Text, Dwelling> {
     @street.add(spelling.key(dwelling.address.street))
 
     // This can't be unique, since an earlier build may have registered one address twice.
-    @outline.add(sha256.sha256(dwelling.address.outline()))
+    @outline.add(sha256.sha256(sameness.outline(dwelling.address)))
   }
 }
 
@@ -129,7 +130,7 @@ pub fn State.is_address_taken(self, id: Str, was: Dwelling?, address: Address) -
   }
 
   @dwellings
-    .all_with_key(it => it.outline, sha256.sha256(address.outline()))
+    .all_with_key(it => it.outline, sha256.sha256(sameness.outline(address)))
     .to_list()
     .any(((other_id, other)) => other_id != id and clashes(was, address, other.address))
 }
@@ -137,8 +138,8 @@ pub fn State.is_address_taken(self, id: Str, was: Dwelling?, address: Address) -
 // Two dwellings that an earlier build let share an address may go on sharing it, so long as a
 // resident can tell them apart when choosing.
 fn clashes(was: Dwelling?, address: Address, other: Address) -> Bool {
-  was_shared = was is some(earlier) and earlier.address.is_same_as(other)
-  address.is_same_as(other) and (not was_shared or address == other)
+  was_shared = was is some(earlier) and sameness.is_same_address(earlier.address, other)
+  sameness.is_same_address(address, other) and (not was_shared or address == other)
 }
 
 // Read a resident through this, so that a deadline counts even if the job that saves it is late.
