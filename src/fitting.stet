@@ -1,6 +1,6 @@
 // Whether what someone typed could mean an address, and how exactly.
 import ./address { Address }
-import ./spelling { Word, is_same, joined, key, letters, without_apt, words }
+import ./spelling { Word, characters, is_same, joined, key, without_apt, words }
 
 // `unmarked` means that the text has the apartment's name, but doesn't mark it as one, so it may be
 // a postcode, or part of a town or a house number. `building` means that the text leaves it out.
@@ -12,7 +12,7 @@ pub type Fit = exact | unmarked | building
 pub fn fit(address: Address, typed: [Word]) -> Fit? {
   // The search for dwellings relies on this.
   claim if result is not none {
-    key(address.street) returns _ and has_letters(typed, key(address.street))
+    key(address.street) returns _ and has_characters(typed, key(address.street))
   }
 
   // The street without an apartment always fits, and nothing else fits a house or a building.
@@ -54,8 +54,8 @@ pub proof fn whole_building_fits(one: Address, neighbor: Address, typed: [Word])
   }
 }
 
-// Whether some run of whole words has just these letters.
-pub spec fn has_letters(typed: [Word], wanted: Str) -> Bool {
+// Whether some run of whole words has just these characters.
+pub spec fn has_characters(typed: [Word], wanted: Str) -> Bool {
   any from in 0..=typed.size {
     any to in from..=typed.size { joined(typed[from..to]) == wanted }
   }
@@ -97,14 +97,14 @@ fn spelled_by(typed: [Word], line: [Word]) -> Size? {
     count <= typed.size and joined(typed[..count]) == joined(line)
   }
 
-  count = try count_with_letters(typed, letters(line))
+  count = try count_with_characters(typed, characters(line))
   if is_same(typed[..count], line) { count } else { none }
 }
 
 // Returns each number of words at the start of the text that could name this apartment. There may
 // be several, since a "Flat" after the name could also begin the street or the town.
 fn named_by(typed: [Word], name: [Word]) -> List<Size> {
-  wanted = letters(name)
+  wanted = characters(name)
   var rest: Str = wanted, counts = List<Size>()
   for at, word in typed {
     if not word.is_apt() { rest = rest.strip_prefix(word.text) else break }
@@ -114,9 +114,9 @@ fn named_by(typed: [Word], name: [Word]) -> List<Size> {
   if counts is [fewest, ..] and is_same(without_apt(typed[..fewest]), name) { counts } else { [] }
 }
 
-// Returns how many words at the start of the text have just these letters. This runs for each
+// Returns how many words at the start of the text have just these characters. This runs for each
 // apartment, so it doesn't read on through a long text.
-fn count_with_letters(typed: [Word], wanted: Str) -> Size? {
+fn count_with_characters(typed: [Word], wanted: Str) -> Size? {
   var rest = wanted, count = 0
   while rest != "" {
     rest = try rest.strip_prefix((try typed.get(count)).text)
@@ -126,12 +126,12 @@ fn count_with_letters(typed: [Word], wanted: Str) -> Size? {
   count
 }
 
-// The letters that may end a typed address, and whether its town or postcode has a "#".
+// The characters that may end a typed address, and whether its town or postcode has a "#".
 data Place { endings: List<Text>, has_hash: Bool }
 
 fn Place.new(town: Str, postcode: Str) -> Place {
   (town_words, code_words) = (words(town), words(postcode))
-  (town_key, code_key) = (letters(town_words), letters(code_words))
+  (town_key, code_key) = (characters(town_words), characters(code_words))
   Place {
     endings: ["", town_key, code_key, town_key + code_key, code_key + town_key],
     has_hash: town_words.any(word => word.has_hash) or code_words.any(word => word.has_hash),
@@ -140,6 +140,6 @@ fn Place.new(town: Str, postcode: Str) -> Place {
 
 // Spaces don't count here, since people leave them out of postcodes. But "#101" isn't postcode 101.
 fn Place.is_spelled(self, typed: [Word]) -> Bool {
-  @endings.any(ending => count_with_letters(typed, ending) == some(typed.size))
+  @endings.any(ending => count_with_characters(typed, ending) == some(typed.size))
     and (@has_hash or not typed.any(word => word.has_hash))
 }

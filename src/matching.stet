@@ -61,7 +61,7 @@ pub fn candidates(state: State, typed: Str) -> List<Candidate> {
 fn on_named_streets(state: State, typed_words: [Word]) -> Set<Text> {
   claim every id: Text {
     if state.dwellings.row(id) is some(dwelling)
-        and fitting.has_letters(typed_words, spelling.key(dwelling.address.street)) {
+        and fitting.has_characters(typed_words, spelling.key(dwelling.address.street)) {
       result.has(id)
     }
   }
@@ -72,7 +72,7 @@ fn on_named_streets(state: State, typed_words: [Word]) -> Set<Text> {
     invariant every id: Text {
       every at in 0..from {
         if state.dwellings.row(id) is some(dwelling)
-            and starts_with_letters(typed_words[at..], spelling.key(dwelling.address.street)) {
+            and starts_with_characters(typed_words[at..], spelling.key(dwelling.address.street)) {
           streets.has(spelling.key(dwelling.address.street))
         }
       }
@@ -97,16 +97,16 @@ fn on_named_streets(state: State, typed_words: [Word]) -> Set<Text> {
   ids
 }
 
-spec fn starts_with_letters(run: [Word], wanted: Str) -> Bool {
+spec fn starts_with_characters(run: [Word], wanted: Str) -> Bool {
   any count in 0..=run.size { spelling.joined(run[..count]) == wanted }
 }
 
-// Adds the letters of each run of words that starts the text and may be a street.
+// Adds the characters of each run of words that starts the text and may be a street.
 fn add_streets_at(state: State, run: [Word], edit streets: Set<Text>) {
   claim every street in old streets { streets.has(street) }
   claim every id: Text {
     if state.dwellings.row(id) is some(dwelling)
-        and starts_with_letters(run, spelling.key(dwelling.address.street)) {
+        and starts_with_characters(run, spelling.key(dwelling.address.street)) {
       streets.has(spelling.key(dwelling.address.street))
     }
   }
@@ -123,15 +123,15 @@ fn add_streets_at(state: State, run: [Word], edit streets: Set<Text>) {
   }
 }
 
-fn begins_a_street(state: State, letters: Str) -> Bool {
+fn begins_a_street(state: State, characters: Str) -> Bool {
   claim every id: Text {
     if state.dwellings.row(id) is some(dwelling)
-        and spelling.key(dwelling.address.street).starts_with(letters) {
+        and spelling.key(dwelling.address.street).starts_with(characters) {
       result
     }
   }
 
-  not state.dwellings.all_by(it => it.street).with_prefix(letters).limit(1).keys().is_empty()
+  not state.dwellings.all_by(it => it.street).with_prefix(characters).limit(1).keys().is_empty()
 }
 
 fn on_street(state: State, street: Str) -> List<Text> {

@@ -1,7 +1,7 @@
 // Which addresses in the register are the same, however they're spelled.
 import unicode
 import ./address { Address }
-import ./spelling { Word, is_same, key, letters, without_apt, words }
+import ./spelling { Word, characters, is_same, key, without_apt, words }
 
 // A typed text's punctuation is dropped, so no text can tell apartment "-1" from "1".
 pub fn has_minus_sign(address: Address) -> Bool {
@@ -21,7 +21,7 @@ fn signed_name(address: Address) -> List<Word> {
 
 // Every spelling of an address has the same outline, and few other addresses do.
 pub fn outline(address: Address) -> Text {
-  name = letters(signed_name(address))
+  name = characters(signed_name(address))
   "{key(address.street)}/{name}/{key(address.town)}/{key(address.postcode)}"
 }
 

@@ -107,8 +107,9 @@ fn part_numbers(text: Str) -> Text {
   parted
 }
 
-// Runs the words together. Every spelling of a line has the same letters, so they serve as its key.
-pub fn letters(run: [Word]) -> Text {
+// Runs the words together. Every spelling of a line has the same characters, so they serve as its
+// key.
+pub fn characters(run: [Word]) -> Text {
   claim result == joined(run)
 
   var text = ""
@@ -118,12 +119,12 @@ pub fn letters(run: [Word]) -> Text {
 
 pub spec fn joined(run: [Word]) -> [u8] { run.flat_map(word => word.text.bytes) }
 
-pub fn key(line: Str) -> Text { letters(words(line)) }
+pub fn key(line: Str) -> Text { characters(words(line)) }
 
 // Whether two runs of words differ only by spaces between initials. No single form could stand for
 // them all, since "K S E" is the same as "K SE" and as "KS E", which differ.
 pub fn is_same(one: [Word], other: [Word]) -> Bool {
-  letters(one) == letters(other) and has_breaks_of(one, other) and has_breaks_of(other, one)
+  characters(one) == characters(other) and has_breaks_of(one, other) and has_breaks_of(other, one)
 }
 
 // Whether `run` starts a word wherever `model` does, except between initials.
