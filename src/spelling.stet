@@ -2,6 +2,72 @@
 import unicode
 import ./address { is_word_char }
 
+// A word in the form in which texts are compared, and whether a "#" goes with it.
+pub data Word { text: Text, has_hash: Bool = false }
+
+pub fn Word.is_apt(self) -> Bool { @text == "apt" }
+
+fn Word.is_initial(self) -> Bool { @text.char_list() is [c] and not unicode.is_digit(c) }
+
+// ## Reading words
+
+// Case, accents and punctuation are dropped, digits are parted from letters, and common words are
+// shortened.
+pub fn words(text: Str) -> List<Word> {
+  var reader = Reader {}, rest = text
+  while rest != "" {
+    end = after_closing_hash(rest) else rest.size
+    for c in fold(rest[..end]).chars { reader.read(plain_form(c) else continue) }
+    reader.end_phrase()
+    rest = rest[end..]
+  }
+
+  reader.words
+}
+
+// Returns the offset just after the first "#" that closes a word, as in "12# Elmford". It takes
+// text that isn't folded, since folding adds spaces, and the one in "St#2" would then close "St".
+fn after_closing_hash(text: Str) -> Size? {
+  var follows_word = false, follows_word_and_hash = false
+  for (at, c) in unicode.char_indices(text) {
+    if follows_word_and_hash and c.is_space() { return at }
+    follows_word_and_hash = follows_word and c == '#'
+    follows_word = is_word_char(c)
+  }
+
+  none
+}
+
+// Splits folded text into words. A "#" goes with the next word of its phrase, or if there's none,
+// with the word before it. A phrase ends at a comma, after a closing "#", and with the text.
+data Reader { words: List<Word> = [], unfinished: Text = "", has_loose_hash: Bool = false }
+
+fn Reader.read(edit self, c: Char) {
+  if is_word_char(c) or unicode.category(c).label.starts_with("M") {
+    @unfinished.push_char(c)  // In many scripts, a vowel is a mark.
+    return
+  }
+
+  @end_word()
+  if c == '#' { @has_loose_hash = true }
+  if c == ',' { @end_phrase() }
+}
+
+fn Reader.end_word(edit self) {
+  if @unfinished == "" { return }
+  @words.push(Word { text: short_form(@unfinished) else @unfinished, has_hash: @has_loose_hash })
+  @unfinished.clear()
+  @has_loose_hash = false
+}
+
+fn Reader.end_phrase(edit self) {
+  @end_word()
+  if not @has_loose_hash { return }
+  edit last = @words.last() else return
+  last.has_hash = true
+  @has_loose_hash = false
+}
+
 // Two words that share a short form can't be told apart, as with "Saint" and "Street". "Av" is the
 // one for "Avenue" so that it's the same as the initials "A.V.".
 table short_form(word: Str) -> Str? {
@@ -24,74 +90,25 @@ table short_form(word: Str) -> Str? {
   else                => none
 }
 
-// What a character counts as, once it's folded. Unicode has no accent to split off these letters.
-table plain_form(c: Char) -> Char {
-  'ı'                      => 'i'
-  'ø'                      => 'o'
-  'ł'                      => 'l'
-  'đ'                      => 'd'
-  '‘' or '`' or 'ʼ' or 'ʻ' => '\''
-  else                     => c
-}
+// ## Folding characters
 
-// A word in the form in which texts are compared, and whether a "#" goes with it.
-pub data Word { text: Text, has_hash: Bool = false }
-
-pub fn Word.is_apt(self) -> Bool { @text == "apt" }
-
-fn Word.is_initial(self) -> Bool { @text.char_list() is [c] and not unicode.is_digit(c) }
-
-// Case, accents and punctuation are dropped, digits are parted from letters, and common words are
-// shortened.
-pub fn words(text: Str) -> List<Word> {
-  var plain = ""
-  for c in fold(before_folding(text)).chars { plain.push_char(plain_form(c)) }
-  split(plain)
-}
-
-// Keeps two things that folding would lose: that "´" is an apostrophe, and that a "#" ends a word,
-// as in "12# Elmford". A comma after it tells `split` so.
-fn before_folding(text: Str) -> Text {
-  var kept = "", follows_word = false, follows_hash = false
-  for c in text.chars {
-    if follows_hash and c.is_space() { kept.push(',') }
-    kept.push_char(if c == '´' { '\'' } else { c })
-    follows_hash = c == '#' and follows_word
-    follows_word = is_word_char(c)
-  }
-
-  kept
-}
-
-// Folding makes digits of characters such as "²" and "½", so numbers are parted before it too.
+// Drops case, splits accents off their letters, and puts spaces around each number. That makes
+// digits of characters such as "²" and "½", so numbers are parted before it too.
 fn fold(text: Str) -> Text {
-  part_numbers(unicode.fold_full(unicode.nfkd(part_numbers(text))))
+  kept = text.replace("´", "'")  // This apostrophe would be split into a space and an accent.
+  part_numbers(unicode.fold_full(unicode.nfkd(part_numbers(kept))))
 }
 
-// A "#" goes with the word after it, or with the one before if a comma or the end comes first.
-fn split(folded: Str) -> List<Word> {
-  var found = List<Word>(), text = "", has_hash = false
-  for c in "{folded},".chars {
-    if c is '\u{300}'..='\u{36f}' | '\'' | '’' { continue }
-    if is_word_char(c) or unicode.category(c).label.starts_with("M") {
-      text.push_char(c)  // In many scripts, a vowel is a mark.
-      continue
-    }
-
-    if text != "" {
-      found.push(Word { text: short_form(text) else text, has_hash })
-      text.clear()
-      has_hash = false
-    }
-
-    if c == '#' { has_hash = true }
-    if c == ',' and has_hash and not found.is_empty() {
-      found[found.size - 1].has_hash = true
-      has_hash = false
-    }
-  }
-
-  found
+// What a character counts as, once it's folded. Apostrophes and accents count as nothing. Unicode
+// has no accent to split off the four letters.
+table plain_form(c: Char) -> Char? {
+  '\'' or '’' or '‘' or '`' or 'ʼ' or 'ʻ' => none
+  '\u{300}'..='\u{36f}'                   => none
+  'ı'                                     => 'i'
+  'ø'                                     => 'o'
+  'ł'                                     => 'l'
+  'đ'                                     => 'd'
+  else                                    => c
 }
 
 // Puts a space wherever a run of digits starts or ends.
@@ -106,6 +123,8 @@ fn part_numbers(text: Str) -> Text {
 
   parted
 }
+
+// ## Comparing words
 
 // Runs the words together. Every spelling of a line has the same characters, so they serve as its
 // key.

@@ -26,3 +26,10 @@ test "case never matters, in any alphabet" {
       and spaced(unicode.lower(word)) == spaced(word)
   }
 }
+
+fn hashed(text: Str) -> List<Text> {
+  words(text).filter_map(word => if word.has_hash { word.text } else { none })
+}
+
+expect hashed("a# b# c #d") == ["a", "b", "d"] and hashed("St#2") == ["2"]
+expect hashed("a #, b") == ["a"] and hashed("#, a b") == ["a"] and hashed("#").is_empty()
