@@ -7,7 +7,9 @@ pub data Word { text: Text, has_hash: Bool = false }
 
 pub fn Word.is_apt(self) -> Bool { @text == "apt" }
 
-fn Word.is_initial(self) -> Bool { @text.char_list() is [c] and not unicode.is_digit(c) }
+fn Word.is_initial(self) -> Bool {
+  @text.char_count() == 1 and not @text.chars.any(unicode.is_digit)
+}
 
 // ## Reading words
 
@@ -143,24 +145,37 @@ pub fn key(line: Str) -> Text { characters(words(line)) }
 // Whether two runs of words differ only by spaces between initials. No single form could stand for
 // them all, since "K S E" is the same as "K SE" and as "KS E", which differ.
 pub fn is_same(one: [Word], other: [Word]) -> Bool {
-  characters(one) == characters(other) and has_breaks_of(one, other) and has_breaks_of(other, one)
+  characters(one) == characters(other) and pair_off(one, other)
 }
 
-// Whether `run` starts a word wherever `model` does, except between initials.
-fn has_breaks_of(run: [Word], model: [Word]) -> Bool {
-  var ahead = 0, next = 0  // by how many bytes the first `next` words of `run` are longer
-  for at in 1..model.size {
-    ahead -= model[at - 1].text.size
-    while ahead < 0 {
-      word = run.get(next) else return false
-      ahead += word.text.size
-      next += 1
+// Whether each word of either run comes at the same point in the other, whole or as initials.
+fn pair_off(one: [Word], other: [Word]) -> Bool {
+  var left = one, right = other
+  while not left.is_empty() and not right.is_empty() {
+    if left[0].text == right[0].text {
+      (left, right) = (left[1..], right[1..])
+    } else if initials_for(left[0], right) is some(count) {
+      (left, right) = (left[1..], right[count..])
+    } else if initials_for(right[0], left) is some(count) {
+      (left, right) = (left[count..], right[1..])
+    } else {
+      return false
     }
-
-    if ahead > 0 and not (model[at - 1].is_initial() and model[at].is_initial()) { return false }
   }
 
-  true
+  left.is_empty() and right.is_empty()
+}
+
+// Returns how many initials at the start of the run spell this word, as "N W" spells "NW".
+fn initials_for(word: Word, run: [Word]) -> Size? {
+  var count = 0
+  for c in word.text.chars {
+    initial = try run.get(count)
+    if not initial.is_initial() or initial.text.chars.first() != some(c) { return none }
+    count += 1
+  }
+
+  count
 }
 
 pub fn without_apt(run: [Word]) -> List<Word> { run.filter(word => not word.is_apt()) }

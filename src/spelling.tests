@@ -33,3 +33,19 @@ fn hashed(text: Str) -> List<Text> {
 
 expect hashed("a# b# c #d") == ["a", "b", "d"] and hashed("St#2") == ["2"]
 expect hashed("a #, b") == ["a"] and hashed("#, a b") == ["a"] and hashed("#").is_empty()
+
+test "only spaces between initials are ignored" {
+  (one, other, expected) = each(
+    ("K S E", "KSE", true),
+    ("K S E", "K SE", true),
+    ("AB C D", "A B CD", true),
+    ("Ж Я", "ЖЯ", true),
+    ("K SE", "KS E", false),
+    ("K SE", "KSE", false),
+    ("1 2", "12", false),
+    ("K S", "KSE", false),
+  )
+
+  expect is_same(words(one), words(other)) == expected
+  expect is_same(words(other), words(one)) == expected
+}
