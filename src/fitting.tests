@@ -42,6 +42,15 @@ test "a postcode may be typed with no spaces, or with all of them" {
 }
 
 test "a word for an apartment may end one line and begin the next" {
+  house = Address { street: "5 Salt Flat", town: "Flat Rock Flat", postcode: "Unit 1" }
+  expect fit(house, words("5 Salt Flat, Flat Rock Flat, Unit 1")) == some(:exact)
+
+  apartment = Address { ..oak_street("Garden Flat"), street: "Flat Road 5", town: "Flat Rock" }
+  typed = each("Garden Flat, Flat Road 5", "Flat Road 5, Garden Flat, Flat Rock")
+  expect fit(apartment, words(typed)) == some(:exact)
+}
+
+test "a # may end one line and begin the next" {
   address = Address { street: "a", unit: none, town: "a#", postcode: "#a" }
   expect fit(address, words("a, a#, #a")) == some(:exact)
 }
