@@ -1,5 +1,4 @@
 // The routes by which staff print and mail letters.
-import error
 import json { Json }
 import server/http { Request, Response, Staff }
 import server/verbs { Verbs }
@@ -8,7 +7,7 @@ import ./codes
 import ./days
 import ./letter { days_to_answer, Letter, Purpose, Warning }
 import ./registry
-import ./state { database, State }
+import ./state { database }
 
 pub fn add_routes(edit router: http.Router<Text>) {
   router.read("GET /letters", queue)
@@ -56,14 +55,8 @@ data Printed is Json { printing: Int, envelope: List<Text>, text: Text, code: Te
 // This is the only time that the code is shown.
 fn print(caller: Staff<Text>, request: Request, id: Str) -> Response {
   database.write(request, caller, (state, tx) => {
-    var letter = error.found(state.letters.get(id))
-    if letter.person == tx.user_id {
-      fail error.forbidden("someone else has to print your own letter", code: "own_letter")
-    }
-
-    (code, page) = (codes.generate(), registry.page_for(state, letter, tx.now))
-    letter.print(codes.hash(code), page)
-    state.letters.put(id, letter)
+    code = codes.generate()
+    (letter, page) = registry.print(edit state, tx, id, codes.hash(code))
     tx.mark_response_secret()
     http.json_of(200, Printed {
       printing: letter.times_printed,

@@ -50,8 +50,21 @@ fn has_unmailed_letter(state: State, person: Str, dwelling: Str) -> Bool {
     .any(((_, letter)) => letter.dwelling == dwelling and letter.is_unmailed())
 }
 
+// Gives the letter this code in place of any earlier one, and returns it with what it has to say.
+pub fn print(edit state: State, tx: Tx, id: Str, code: codes.Hash) -> (Letter, Page) {
+  var letter = error.found(state.letters.get(id))
+  if letter.person == tx.user_id {
+    fail error.forbidden("someone else has to print your own letter", code: "own_letter")
+  }
+
+  page = page_for(state, letter, tx.now)
+  letter.print(code, page)
+  state.letters.put(id, letter)
+  (letter, page)
+}
+
 // Returns what the letter would say if it were printed now.
-pub fn page_for(state: State, letter: Letter, now: Moment) -> Page {
+fn page_for(state: State, letter: Letter, now: Moment) -> Page {
   Page {
     envelope: state.dwelling(letter.dwelling).address.envelope(letter.addressee),
     warning: warning_for(state.resident(letter.person, now).at(letter.dwelling)),

@@ -300,13 +300,9 @@ fn World.queued(self, person: Str, place: Str) -> (Text, Letter)? {
 }
 
 fn World.print(edit self, person: Str, place: Str) {
-  (id, letter) = @queued(person, place) else return
+  (id, _) = @queued(person, place) else return
   code = "code {@model.now}"
-  expect @change("staff", (state, tx) => {
-    page = page_for(state, letter, tx.now)
-    _ = state.letters.update(id, it => it.print(codes.hash(code), page))
-  })
-
+  expect @change("staff", (state, tx) => { _ = print(edit state, tx, id, codes.hash(code)) })
   @model.printings[id] = (code, @model.sheet(person, place))
 }
 
