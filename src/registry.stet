@@ -1,4 +1,8 @@
 // What the registry does to its data. Nothing here knows about routes or reads the clock.
+//
+// The sections follow a letter's life. It's prepared, printed and mailed, and then it's withdrawn,
+// its code is entered, or it comes back. The last two can put residents in doubt, which prepares
+// more letters.
 part registry_claims
 
 import error
@@ -11,6 +15,8 @@ import ./matching { Destination }
 import ./resident { Cause, Credential, Doubt, Kind }
 import ./state { State }
 import ./weighing { Occupant }
+
+// ## Asking for a letter
 
 // Postage costs money, and a letter can be a nuisance to whoever gets it.
 const max_claims_per_period = 10
@@ -49,6 +55,8 @@ fn has_unmailed_letter(state: State, person: Str, dwelling: Str) -> Bool {
   state.letters_to(person)
     .any(((_, letter)) => letter.dwelling == dwelling and letter.is_unmailed())
 }
+
+// ## Printing and mailing it
 
 // Gives the letter this code in place of any earlier one, and returns it with what it has to say.
 pub fn print(edit state: State, tx: Tx, id: Str, code: codes.Hash) -> (Letter, Page) {
@@ -97,6 +105,8 @@ pub fn mark_mailed(edit state: State, id: Str, printing: Int, now: Moment) {
   }
 }
 
+// ## Withdrawing it
+
 // Takes a prank or a mistake out of the queue.
 pub fn discard(edit state: State, id: Str, now: Moment) {
   var letter = error.found(state.letters.get(id))
@@ -131,6 +141,33 @@ pub fn cancel(edit state: State, tx: Tx, id: Str) {
   state.letters.put(id, letter)
 }
 
+fn withdraw_letters(edit state: State, person: Str, dwelling: Str, which: fn(Letter) -> Bool) {
+  claim every id: Text {
+    state.letters.row(id) == match (old state.letters).row(id) {
+      some(was) if was.person == person and was.dwelling == dwelling and which(was) =>
+        some(was.withdrawn())
+      other => other
+    }
+  }
+
+  letters = state.letters_to(person)
+  for done, (id, letter) in letters {
+    invariant every key: Text {
+      state.letters.row(key) == match (old state.letters).row(key) {
+        some(was) if letters[..done].has((key, was)) and was.dwelling == dwelling and which(was) =>
+          some(was.withdrawn())
+        other => other
+      }
+    }
+
+    if letter.dwelling == dwelling and letter.is_open() and which(letter) {
+      _ = state.letters.update(id, stored => stored.withdraw())
+    }
+  }
+}
+
+// ## Entering its code
+
 // Starts or renews the caller's credential, and returns its dwelling. `kind` may be left out to
 // renew one. Its claims are on `enter_code_with_claims`.
 pub fn enter_code(edit state: State, edit tx: Tx, code: Str, kind: Kind?) -> Text {
@@ -146,6 +183,35 @@ pub fn enter_code(edit state: State, edit tx: Tx, code: Str, kind: Kind?) -> Tex
   confirm_home(edit state, tx, letter, wanted)
   if held is none { weigh_newcomer(edit state, edit tx, letter.dwelling) }
   letter.dwelling
+}
+
+// Only the caller's own letters are tried, so a code is of no use to someone who finds it.
+fn redeem(edit state: State, tx: Tx, code: codes.Hash) -> Letter {
+  claim if succeeds {
+    any id: Text {
+      state.letters.differs_only_at(old state.letters, id)
+        and state.letters.row(id) == some(result)
+        and (old state.letters).row(id) is some(was)
+        and is_live_code(was, tx.user_id, code, tx.now)
+        and result == was.with_status(:used)
+    }
+  }
+
+  claim every id: Text {
+    if (old state.letters).row(id) is some(was) and is_live_code(was, tx.user_id, code, tx.now) {
+      succeeds
+    }
+  }
+
+  for (id, stored) in state.letters_to(tx.user_id) {
+    var letter = stored
+    if letter.redeem(code, days.day_of(tx.now)) {
+      state.letters.put(id, letter)
+      return letter
+    }
+  }
+
+  fail error.new(422, "that code is wrong, or no longer works", code: "wrong_code")
 }
 
 fn confirm_home(edit state: State, tx: Tx, letter: Letter, kind: Kind) {
@@ -232,35 +298,7 @@ fn weigh_newcomer(edit state: State, edit tx: Tx, dwelling: Str) {
   }
 }
 
-// The caller says that `person` lives with them. `person` is none for a name that nobody has, which
-// gets the same answer as one that lives elsewhere.
-pub fn confirm_housemate(edit state: State, tx: Tx, dwelling: Str, person: Text?) {
-  claim if succeeds and person is some(housemate) { withdraws_spares(old state, state, housemate) }
-
-  today = days.day_of(tx.now)
-  own = error.found(state.resident(tx.user_id, tx.now).at(dwelling))
-
-  // A due day counts even if the job that starts the renewal is late.
-  if own.standing is not :good or own.needs_renewal(today) {
-    fail error.conflict("reconfirm your own address first", code: "in_doubt")
-  }
-
-  housemate = person else fail no_such_housemate()
-  var resident = state.resident(housemate, tx.now)
-  if housemate == tx.user_id or resident.at(dwelling) is none { fail no_such_housemate() }
-
-  if resident.accept_housemate(dwelling, own.confirmed_at, today) {
-    withdraw_letters(edit state, housemate, dwelling, letter => {
-      letter.purpose is :reconfirmation | :renewal and letter.is_unmailed()
-    })
-  }
-
-  state.residents.put(housemate, resident)
-}
-
-fn no_such_housemate() -> error.Error {
-  error.new(422, "nobody else of that name holds a credential there", code: "no_such_housemate")
-}
+// ## When it comes back
 
 // What the post office wrote on the envelope.
 pub type ReturnReason = addressee_gone | dwelling_vacant
@@ -317,6 +355,8 @@ fn weigh_return(
     }
   }
 }
+
+// ## Letters that the registry prepares by itself
 
 fn ask_to_reconfirm(edit state: State, edit tx: Tx, person: Str, held: Credential, cause: Cause) {
   proved require state.is_held(person, held, tx.now) and may_doubt(held, cause)
@@ -376,38 +416,36 @@ pub fn start_renewals(edit state: State, edit tx: Tx, person: Str) {
   }
 }
 
-// The job that calls this makes an ending final, even if the clock is later set back.
-pub fn end_overdue(edit state: State, edit tx: Tx, person: Str) {
-  state.residents.put(person, state.resident(person, tx.now))
+// ## Changes to a home that take no code
+
+// The caller says that `person` lives with them. `person` is none for a name that nobody has, which
+// gets the same answer as one that lives elsewhere.
+pub fn confirm_housemate(edit state: State, tx: Tx, dwelling: Str, person: Text?) {
+  claim if succeeds and person is some(housemate) { withdraws_spares(old state, state, housemate) }
+
+  today = days.day_of(tx.now)
+  own = error.found(state.resident(tx.user_id, tx.now).at(dwelling))
+
+  // A due day counts even if the job that starts the renewal is late.
+  if own.standing is not :good or own.needs_renewal(today) {
+    fail error.conflict("reconfirm your own address first", code: "in_doubt")
+  }
+
+  housemate = person else fail no_such_housemate()
+  var resident = state.resident(housemate, tx.now)
+  if housemate == tx.user_id or resident.at(dwelling) is none { fail no_such_housemate() }
+
+  if resident.accept_housemate(dwelling, own.confirmed_at, today) {
+    withdraw_letters(edit state, housemate, dwelling, letter => {
+      letter.purpose is :reconfirmation | :renewal and letter.is_unmailed()
+    })
+  }
+
+  state.residents.put(housemate, resident)
 }
 
-// Only the caller's own letters are tried, so a code is of no use to someone who finds it.
-fn redeem(edit state: State, tx: Tx, code: codes.Hash) -> Letter {
-  claim if succeeds {
-    any id: Text {
-      state.letters.differs_only_at(old state.letters, id)
-        and state.letters.row(id) == some(result)
-        and (old state.letters).row(id) is some(was)
-        and is_live_code(was, tx.user_id, code, tx.now)
-        and result == was.with_status(:used)
-    }
-  }
-
-  claim every id: Text {
-    if (old state.letters).row(id) is some(was) and is_live_code(was, tx.user_id, code, tx.now) {
-      succeeds
-    }
-  }
-
-  for (id, stored) in state.letters_to(tx.user_id) {
-    var letter = stored
-    if letter.redeem(code, days.day_of(tx.now)) {
-      state.letters.put(id, letter)
-      return letter
-    }
-  }
-
-  fail error.new(422, "that code is wrong, or no longer works", code: "wrong_code")
+fn no_such_housemate() -> error.Error {
+  error.new(422, "nobody else of that name holds a credential there", code: "no_such_housemate")
 }
 
 pub fn move_out(edit state: State, tx: Tx, dwelling: Str) {
@@ -429,27 +467,7 @@ pub fn move_out(edit state: State, tx: Tx, dwelling: Str) {
   withdraw_letters(edit state, tx.user_id, dwelling, _ => true)
 }
 
-fn withdraw_letters(edit state: State, person: Str, dwelling: Str, which: fn(Letter) -> Bool) {
-  claim every id: Text {
-    state.letters.row(id) == match (old state.letters).row(id) {
-      some(was) if was.person == person and was.dwelling == dwelling and which(was) =>
-        some(was.withdrawn())
-      other => other
-    }
-  }
-
-  letters = state.letters_to(person)
-  for done, (id, letter) in letters {
-    invariant every key: Text {
-      state.letters.row(key) == match (old state.letters).row(key) {
-        some(was) if letters[..done].has((key, was)) and was.dwelling == dwelling and which(was) =>
-          some(was.withdrawn())
-        other => other
-      }
-    }
-
-    if letter.dwelling == dwelling and letter.is_open() and which(letter) {
-      _ = state.letters.update(id, stored => stored.withdraw())
-    }
-  }
+// The job that calls this makes an ending final, even if the clock is later set back.
+pub fn end_overdue(edit state: State, edit tx: Tx, person: Str) {
+  state.residents.put(person, state.resident(person, tx.now))
 }
