@@ -137,7 +137,7 @@ pub fn Letter.redeem(edit self, code: codes.Hash, today: Day) -> Bool {
   claim if result { @status is :used } else { identical(self, old self) }
 
   :mailed(mailing) = @status else return false
-  if mailing.code != code or today > mailing.last_day() { return false }
+  if mailing.code != code or @has_expired(today) { return false }
   @status = :used
   true
 }

@@ -46,11 +46,7 @@ pub fn must_reconfirm(occupant: Occupant, household: [Occupant], size: Int) -> B
 
 // Whether a letter that came back calls for a new letter to this resident, and a new deadline.
 pub fn return_counts(held: Credential, mailed_at: Moment) -> Bool {
-  match held.standing {
-    :good | :doubted(Doubt { cause: :renewal, .. }) => held.confirmed_at <= mailed_at
-
-    // The newcomer may be the one who sent it back, so there's a second try, but not a third.
-    :doubted(doubt) => doubt.cause is :newcomer and held.confirmed_at <= mailed_at
-    :ended(_) => false
-  }
+  // The newcomer may be the one who sent it back, so there's a second try, but not a third.
+  gets_second_try = held.standing is :doubted(Doubt { cause: :newcomer, .. })
+  (held.is_unchallenged() or gets_second_try) and held.confirmed_at <= mailed_at
 }
