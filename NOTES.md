@@ -27,7 +27,7 @@
 - Staff may respell one of two dwellings that already share an address, but not to the other's very lines, since nobody could then choose between them.
 - A line of an address or a name has at most 100 characters, and a typed address 500.
 - A resident may ask for ten letters in any 30 days, and have one waiting for each dwelling. Letters that the registry sends by itself don't count toward the ten.
-- Printing a letter again spoils its earlier code. Staff can't print their own letters, or discard one to someone who's in doubt there.
+- Printing a letter again supersedes its earlier code. Staff can't print their own letters, or discard one to someone who's in doubt there.
 - Someone in doubt can't cancel the waiting letter that would start their 30 days, so it's mailed even if its name is misspelled.
 - Cancelling a letter changes no doubt and no deadline. Someone in doubt who has a deadline may cancel any open letter that they asked for, even the one that set it.
 - A printing can't be marked as mailed if printing the letter now would give another envelope or other words, as after a correction, or a doubt that began, changed or ended. Staff print it again, as they do one from a build that didn't warn. A letter that's already mailed keeps its code and its deadline.

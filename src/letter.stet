@@ -92,7 +92,7 @@ pub fn Letter.check_is_unmailed(self) {
   }
 }
 
-// Each printing has a new code, and spoils the one before.
+// Each printing has a new code, which supersedes the one before.
 pub fn Letter.print(edit self, code: codes.Hash, take page: Page) {
   @check_is_unmailed()
   @status = :printed(code)
@@ -101,7 +101,7 @@ pub fn Letter.print(edit self, code: codes.Hash, take page: Page) {
 }
 
 // Staff say which printing they mailed. If two of them have printed the letter, that keeps a page
-// with a spoiled code from counting as someone's chance to answer. `current` is what the letter
+// with a superseded code from counting as someone's chance to answer. `current` is what the letter
 // would say if it were printed now.
 pub fn Letter.mail(edit self, printing: Int, current: Page, now: Moment) -> Mailing {
   claim succeeds

@@ -107,7 +107,11 @@ pub fn mark_mailed(edit state: State, id: Str, printing: Int, now: Moment) {
 
 // ## Withdrawing it
 
-// Takes a prank or a mistake out of the queue.
+// `discard` and `cancel` give `letter_needed` on different conditions, and that's meant. Staff may
+// never take a letter from someone in doubt, since it may be their only way to a code that works.
+// The resident may give that chance up, but not the letter that will set their deadline.
+
+// Staff take a prank or a mistake out of the queue.
 pub fn discard(edit state: State, id: Str, now: Moment) {
   var letter = error.found(state.letters.get(id))
   letter.check_is_unmailed()
@@ -265,7 +269,7 @@ fn weigh_newcomer(edit state: State, edit tx: Tx, dwelling: Str) {
           and is_good_or_renewing(held)
           and (old state).is_held(person, held, tx.now)
           and is_overtaken(old state, held, tx.user_id) {
-        is_in_doubt(state, person, dwelling)
+        is_challenged(state, person, dwelling)
       }
     }
   }
@@ -287,7 +291,7 @@ fn weigh_newcomer(edit state: State, edit tx: Tx, dwelling: Str) {
       if household[done].0 != tx.user_id
           and is_good_or_renewing(household[done].1)
           and is_overtaken(old state, household[done].1, tx.user_id) {
-        is_in_doubt(state, household[done].0, dwelling)
+        is_challenged(state, household[done].0, dwelling)
       }
     }
 
@@ -327,7 +331,7 @@ fn weigh_return(
       if held.dwelling == letter.dwelling
           and is_good_or_renewing(held)
           and (old state).is_held(person, held, tx.now) {
-        is_in_doubt(state, person, letter.dwelling)
+        is_challenged(state, person, letter.dwelling)
           == ((person == letter.person or reason is :dwelling_vacant)
             and held.confirmed_at <= mailed_at)
       }
@@ -343,7 +347,7 @@ fn weigh_return(
 
     invariant every (earlier, was) in household[..at] {
       if is_good_or_renewing(was) {
-        is_in_doubt(state, earlier, letter.dwelling)
+        is_challenged(state, earlier, letter.dwelling)
           == ((earlier == letter.person or reason is :dwelling_vacant)
             and was.confirmed_at <= mailed_at)
       }
@@ -362,7 +366,7 @@ fn ask_to_reconfirm(edit state: State, edit tx: Tx, person: Str, held: Credentia
   proved require state.is_held(person, held, tx.now) and may_doubt(held, cause)
   claim tx.user_id == old tx.user_id and tx.now == old tx.now
   claim state.residents.differs_only_at(old state.residents, person)
-  claim is_in_doubt(state, person, held.dwelling)
+  claim is_challenged(state, person, held.dwelling)
   claim raises_doubts(old state, state, held.dwelling, cause, tx.now)
 
   _ = state.residents.update(

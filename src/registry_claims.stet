@@ -163,8 +163,8 @@ spec fn is_good_or_renewing(held: Credential) -> Bool {
   held.standing is :good or (held.standing is :doubted(doubt) and doubt.cause is :renewal)
 }
 
-// A renewal doesn't count.
-spec fn is_in_doubt(state: State, person: Str, dwelling: Str) -> Bool {
+// Whether a newcomer or a returned letter has put them in doubt there. A renewal is no challenge.
+spec fn is_challenged(state: State, person: Str, dwelling: Str) -> Bool {
   any held in state.saved_credentials(person) {
     held.dwelling == dwelling and held.standing is :doubted(doubt) and doubt.cause is not :renewal
   }

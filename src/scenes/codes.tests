@@ -11,11 +11,11 @@ test "a mailed code starts a credential, once, and only for the resident that it
   with_server(() => {
     (oak, ann, bob) = (add_dwelling("12 Oak Street"), sign_up("ann"), sign_up("bob"))
     id = claim_address(ann, "12 Oak St").text_at("id")
-    spoiled = print(id).text_at("code")
-    expect refusal(enter(ann, spoiled)) == "422 wrong_code"
+    superseded = print(id).text_at("code")
+    expect refusal(enter(ann, superseded)) == "422 wrong_code"
 
     code = mail(id)
-    expect refusal(enter(ann, spoiled)) == "422 wrong_code"
+    expect refusal(enter(ann, superseded)) == "422 wrong_code"
     expect refusal(enter(bob, code)) == "422 wrong_code"
     expect refusal(enter(ann, code, none)) == "400 kind_needed"
     expect statuses(ann).is_empty()
