@@ -18,6 +18,8 @@ fn Word.is_initial(self) -> Bool {
 pub fn words(text: Str) -> List<Word> {
   var reader = Reader {}, rest = text
   while rest != "" {
+    decreases rest.size
+
     end = after_closing_hash(rest) else rest.size
     for c in fold(rest[..end]).chars { reader.read(plain_form(c) else continue) }
     reader.end_phrase()
@@ -30,6 +32,8 @@ pub fn words(text: Str) -> List<Word> {
 // Returns the offset just after the first "#" that closes a word, as in "12# Elmford". It takes
 // text that isn't folded, since folding adds spaces, and the one in "St#2" would then close "St".
 fn after_closing_hash(text: Str) -> Size? {
+  claim result != some(0)
+
   var follows_word = false, follows_word_and_hash = false
   for (at, c) in unicode.char_indices(text) {
     if follows_word_and_hash and c.is_space() { return at }
@@ -152,6 +156,8 @@ pub fn is_same(one: [Word], other: [Word]) -> Bool {
 fn pair_off(one: [Word], other: [Word]) -> Bool {
   var left = one, right = other
   while not left.is_empty() and not right.is_empty() {
+    decreases left.size + right.size
+
     if left[0].text == right[0].text {
       (left, right) = (left[1..], right[1..])
     } else if initials_for(left[0], right) is some(count) {
