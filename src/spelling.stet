@@ -120,6 +120,7 @@ table plain_form(c: Char) -> Char? {
 // Puts a space wherever a run of digits starts or ends.
 fn part_numbers(text: Str) -> Text {
   var parted = "", was_digit = false
+  parted.reserve(2 * text.size)
   for c in text.chars {
     is_digit = unicode.is_digit(c)
     if is_digit != was_digit { parted.push(' ') }
