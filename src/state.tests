@@ -1,9 +1,29 @@
 // These tests break each rule in `State.rules` on purpose. The routes never do, so nothing else
 // would notice if a rule were weakened or removed.
 import error
+import ./access { admin_role, resident_role, staff_role }
 import ./letter { Mailing, Page, Warning }
 import ./matching
 import ./resident { Cause }
+
+// The name of each rule, as the log gives it.
+const forward_rule = "a letter only moves forward"
+const hands_rule = "only staff mail a code, and only its addressee uses it"
+const page_rule = "a letter is mailed only with today's address and warning"
+const new_letter_rule = "a new letter is for the caller's claim, or for a doubt"
+const mailed_code_rule = "nobody else withdraws a mailed code, except for a new doubt"
+const request_rule = "only its addressee or staff withdraw a requested letter from the queue"
+const own_code_rule = "a credential is started or renewed only by its own code"
+const chance_rule = "nobody loses a credential without a chance to reconfirm"
+const stuck_doubt_rule = "every doubt has a deadline, or a letter waiting"
+const settling_rule = "only a code or a housemate settles a doubt, and an ending is final"
+const past_rule = "past days never change"
+const stranger_rule = "a stranger can't change someone's home or their letters"
+const due_day_rule = "a renewal waits for its day, which only a code or a housemate moves"
+const register_rule = "only staff change the register, and no dwelling is removed"
+const address_rule = "no dwelling is given another's address"
+const service_rule = "only an admin approves a service"
+const pass_rule = "only a resident can give or take back their pass"
 
 const today = 100
 const now = days.start(today)
@@ -73,41 +93,42 @@ fn State.set_deadline(edit self, mailed_on: Int) {
 }
 
 test "a credential takes a code for that dwelling" {
-  rule = "a credential is started or renewed only by its own code"
-  expect broken("ann", 0, state => state.edit_ann(ann => ann.confirm("elm", :main, "Ann", now)))
-    == rule
+  expect broken(
+    "ann",
+    resident_role,
+    state => state.edit_ann(ann => ann.confirm("elm", :main, "Ann", now)),
+  ) == own_code_rule
 
   dwelling = each("elm", "ash", "oak")
-  found = broken("ann", 0, state => {
+  found = broken("ann", resident_role, state => {
     state.spend_code()
     state.edit_ann(ann => ann.confirm(dwelling, :main, "Ann", now))
   })
 
-  expect found == if dwelling == "elm" { "" } else { rule }
+  expect found == if dwelling == "elm" { "" } else { own_code_rule }
 }
 
 test "a letter can't be taken back a step, or added with a code" {
-  rule = "a letter only moves forward"
   expect broken(
     "ann",
-    0,
+    resident_role,
     state => state.letters.put("mailed", Letter.reconfirmation("ann", "elm", "Ann", now)),
-  ) == rule
+  ) == forward_rule
   expect broken(
     "ann",
-    0,
+    resident_role,
     state => state.letters.put("new", error.found(state.letters.get("mailed"))),
-  ) == rule
+  ) == forward_rule
 }
 
 test "a code passes from staff to its addressee, and to nobody else" {
-  rule = "only staff mail a code, and only its addressee uses it"
-  (user_id, role) = each(("ann", 0), ("ann", 1), ("bob", 0), ("sam", 1))
+  (user_id, role) =
+    each(("ann", resident_role), ("ann", staff_role), ("bob", resident_role), ("sam", staff_role))
   printing = broken(user_id, role, state => {
     _ = state.letters.update("printed", it => it.print([8; 32], oak_page()))
   })
 
-  expect printing == if user_id == "sam" { "" } else { rule }
+  expect printing == if user_id == "sam" { "" } else { hands_rule }
 
   mailing = broken(user_id, role, state => {
     state.mail_letter()
@@ -118,23 +139,22 @@ test "a code passes from staff to its addressee, and to nobody else" {
     _ = state.letters.update("mailed", it => { _ = it.mark_returned() })
   })
 
-  expect mailing == returning and mailing == if role == 1 { "" } else { rule }
+  expect mailing == returning and mailing == if role == staff_role { "" } else { hands_rule }
   expect broken(user_id, role, state => state.spend_code())
-    == if user_id == "ann" { "" } else { rule }
+    == if user_id == "ann" { "" } else { hands_rule }
 }
 
 test "a mailing can't be given another date, and a code can't be used late" {
-  rule = "only staff mail a code, and only its addressee uses it"
   mailed_on = each(today - 31, today - 30)
   var state = starting_state()
-  expect state.broken("sam", 1, after => after.mail_letter(mailed_on)) == rule
+  expect state.broken("sam", staff_role, after => after.mail_letter(mailed_on)) == hands_rule
 
   state.mail_letter(mailed_on)
-  found = state.broken("ann", 0, after => {
+  found = state.broken("ann", resident_role, after => {
     _ = after.letters.update("printed", it => { expect it.redeem(code, mailed_on) })
   })
 
-  expect found == if mailed_on == today - 30 { "" } else { rule }
+  expect found == if mailed_on == today - 30 { "" } else { hands_rule }
 }
 
 fn State.request_letter(edit self, id: Str, person: Str) {
@@ -143,31 +163,34 @@ fn State.request_letter(edit self, id: Str, person: Str) {
 }
 
 test "a new letter is one that the caller asked for, or goes where someone is in doubt" {
-  rule = "a new letter is for the caller's claim, or for a doubt"
-  expect broken("ann", 0, state => state.request_letter("new", "ann")) == ""
-  expect broken("bob", 2, state => state.request_letter("new", "ann")) == rule
+  expect broken("ann", resident_role, state => state.request_letter("new", "ann")) == ""
+  expect broken("bob", admin_role, state => state.request_letter("new", "ann")) == new_letter_rule
 
   (person, dwelling) = (each("ann", "bob"), each("oak", "elm"))
   letter = Letter.reconfirmation(person, dwelling, "Ann", now)
-  expect broken("sam", 1, state => state.letters.put("new", letter))
-    == if person == "ann" and dwelling == "oak" { "" } else { rule }
+  expect broken("sam", staff_role, state => state.letters.put("new", letter))
+    == if person == "ann" and dwelling == "oak" { "" } else { new_letter_rule }
 }
 
 test "only a letter that's mailed, with 30 days to answer, can limit someone else's credential" {
-  rule = "nobody loses a credential without a chance to reconfirm"
-  expect broken("bob", 2, state => state.residents.remove("ann")) == rule
-  expect broken("bob", 2, state => state.edit_ann(ann => { _ = ann.move_out("oak", today) }))
-    == rule
-  expect broken("ann", 0, state => state.edit_ann(ann => { _ = ann.move_out("oak", today) })) == ""
-  expect broken("sam", 1, state => state.set_deadline(today)) == rule
+  expect broken("bob", admin_role, state => state.residents.remove("ann")) == chance_rule
+  expect broken("bob", admin_role, state => state.edit_ann(ann => {
+    _ = ann.move_out("oak", today)
+  })) == chance_rule
+
+  expect broken("ann", resident_role, state => state.edit_ann(ann => {
+    _ = ann.move_out("oak", today)
+  })) == ""
+
+  expect broken("sam", staff_role, state => state.set_deadline(today)) == chance_rule
 
   mailed_on = each(today - 1, today)
-  found = broken("sam", 1, state => {
+  found = broken("sam", staff_role, state => {
     state.mail_letter()
     state.set_deadline(mailed_on)
   })
 
-  expect found == if mailed_on == today { "" } else { rule }
+  expect found == if mailed_on == today { "" } else { chance_rule }
 }
 
 fn State.withdraw(edit self, id: Str) { expect @letters.update(id, it => it.withdraw()) }
@@ -187,13 +210,11 @@ fn state_with_deadline() -> State {
   state
 }
 
-const page_rule = "a letter is mailed only with today's address and warning"
-
 test "a letter can't be mailed to an address that the register no longer has" {
   var before = starting_state(), corrected = oak_street()
   corrected.address.street = "14 Oak Street"
   before.dwellings.put("oak", corrected)
-  expect before.broken("sam", 1, state => {
+  expect before.broken("sam", staff_role, state => {
     state.mail_letter()
     state.set_deadline(today)
   }) == page_rule
@@ -223,7 +244,7 @@ test "a letter can't be mailed without the warning that's due, or with one that 
   ]
   warning = each(warnings)
   _ = before.letters.update("printed", it => it.print(code, Page { ..oak_page(), warning }))
-  found = before.broken("sam", 1, state => {
+  found = before.broken("sam", staff_role, state => {
     state.mail_letter()
     state.set_deadline(today)
   })
@@ -232,11 +253,10 @@ test "a letter can't be mailed without the warning that's due, or with one that 
 }
 
 test "a doubt can't be left with no letter and no deadline" {
-  rule = "every doubt has a deadline, or a letter waiting"
-  expect broken("sam", 1, state => state.withdraw("printed")) == rule
-  expect broken("sam", 1, state => state.mail_letter()) == rule
-  expect broken("ann", 0, state => state.letters.remove("printed")) == rule
-  expect broken("ann", 0, state => {
+  expect broken("sam", staff_role, state => state.withdraw("printed")) == stuck_doubt_rule
+  expect broken("sam", staff_role, state => state.mail_letter()) == stuck_doubt_rule
+  expect broken("ann", resident_role, state => state.letters.remove("printed")) == stuck_doubt_rule
+  expect broken("ann", resident_role, state => {
     state.withdraw("printed")
     state.request_letter("new", "ann")
   }) == ""
@@ -244,40 +264,40 @@ test "a doubt can't be left with no letter and no deadline" {
   var before = starting_state()
   before.add_resident("bob", "oak", 2)
   person = each("bob", "ann")
-  found = before.broken("sam", 1, state => {
+  found = before.broken("sam", staff_role, state => {
     expect state.residents.update("bob", bob => bob.put_in_doubt("oak", :returned_letter, now))
     state.letters.put("new", Letter.reconfirmation(person, "oak", "Resident", now))
   })
 
-  expect found == if person == "bob" { "" } else { rule }
+  expect found == if person == "bob" { "" } else { stuck_doubt_rule }
 }
 
 test "nobody else can spoil the code that would meet a deadline" {
-  rule = "nobody else withdraws a mailed code, except for a new doubt"
-  expect state_with_deadline().broken("sam", 1, state => state.withdraw("printed")) == rule
-  expect state_with_deadline().broken("ann", 0, state => state.withdraw("printed")) == ""
-  expect broken("sam", 1, state => state.withdraw("mailed")) == rule
+  expect state_with_deadline().broken("sam", staff_role, state => state.withdraw("printed"))
+    == mailed_code_rule
+  expect state_with_deadline().broken("ann", resident_role, state => state.withdraw("printed"))
+    == ""
+  expect broken("sam", staff_role, state => state.withdraw("mailed")) == mailed_code_rule
 }
 
 test "a spoiled letter keeps the time of its mailing, and can only be returned" {
-  rule = "a letter only moves forward"
   var spoiled = starting_state(), backdated = starting_state()
   spoiled.withdraw("mailed")
-  expect spoiled.broken("sam", 1, state => {
+  expect spoiled.broken("sam", staff_role, state => {
     _ = state.letters.update("mailed", it => { _ = it.mark_returned() })
   }) == ""
 
   live = error.found(starting_state().letters.get("mailed"))
-  expect spoiled.broken("sam", 1, state => state.letters.put("mailed", live)) == rule
+  expect spoiled.broken("sam", staff_role, state => state.letters.put("mailed", live))
+    == forward_rule
 
   backdated.mail_letter(today - 1)
   backdated.withdraw("printed")
   letter = error.found(backdated.letters.get("printed"))
-  expect state_with_deadline().broken("ann", 0, state => state.letters.put("printed", letter))
-    == rule
+  expect state_with_deadline()
+      .broken("ann", resident_role, state => state.letters.put("printed", letter))
+    == forward_rule
 }
-
-const settling_rule = "only a code or a housemate settles a doubt, and an ending is final"
 
 fn State.settle_doubt(edit self) {
   @edit_ann(ann => { expect ann.accept_housemate("oak", days.start(2), today) })
@@ -292,9 +312,10 @@ test "only the fresh word of a housemate who isn't in doubt settles a newcomer's
   }
 
   is_fair = dwelling == "oak" and day == 2 and not is_doubted
-  expect (before.broken("bob", 1, state => state.settle_doubt()))
+  expect (before.broken("bob", staff_role, state => state.settle_doubt()))
     == if is_fair { "" } else { settling_rule }
-  expect before.broken(each("ann", "sam"), 2, state => state.settle_doubt()) == settling_rule
+  expect before.broken(each("ann", "sam"), admin_role, state => state.settle_doubt())
+    == settling_rule
 }
 
 test "no word settles a returned letter's doubt, or one whose deadline has passed" {
@@ -306,17 +327,19 @@ test "no word settles a returned letter's doubt, or one whose deadline has passe
     before.set_deadline(today - 31)
   }
 
-  expect before.broken("bob", 0, state => state.add_resident("ann", "oak", 1)) == settling_rule
+  expect before.broken("bob", resident_role, state => state.add_resident("ann", "oak", 1))
+    == settling_rule
 }
 
 test "a deadline is lifted only for a graver doubt, and an ending can't be undone" {
-  expect broken("sam", 1, state => {
+  expect broken("sam", staff_role, state => {
     state.mail_letter()
     state.set_deadline(today + 1)
   }) == settling_rule
 
-  expect broken("ann", 0, state => state.edit_ann(ann => { _ = ann.move_out("oak", today + 1) }))
-    == settling_rule
+  expect broken("ann", resident_role, state => state.edit_ann(ann => {
+    _ = ann.move_out("oak", today + 1)
+  })) == settling_rule
 
   (first, second) = (each(Cause.all), each(Cause.all))
   var before = starting_state()
@@ -326,52 +349,50 @@ test "a deadline is lifted only for a graver doubt, and an ending can't be undon
     (first, second) is (:newcomer, :returned_letter) | (:renewal, :newcomer | :returned_letter)
   expect before.broken(
     "sam",
-    1,
+    staff_role,
     state => state.edit_ann(ann => ann.put_in_doubt("oak", second, now)),
   ) == if is_graver { "" } else { settling_rule }
 
   before.edit_ann(ann => { _ = ann.move_out("oak", today) })
-  expect before.broken("ann", 0, state => state.add_resident("ann", "oak", 1)) == settling_rule
+  expect before.broken("ann", resident_role, state => state.add_resident("ann", "oak", 1))
+    == settling_rule
 }
 
 test "a credential can't be ended or started in the past" {
-  rule = "past days never change"
-  expect broken("ann", 0, state => state.edit_ann(ann => { _ = ann.move_out("oak", today - 1) }))
-    == rule
-  found = broken("ann", 0, state => {
+  expect broken("ann", resident_role, state => state.edit_ann(ann => {
+    _ = ann.move_out("oak", today - 1)
+  })) == past_rule
+
+  found = broken("ann", resident_role, state => {
     state.spend_code()
     state.edit_ann(ann => ann.confirm("elm", :second, "Ann", days.start(today - 1)))
   })
 
-  expect found == rule
+  expect found == past_rule
 }
 
 test "only a resident of the same dwelling can change someone's home or their letters" {
   dwelling = each("oak", "elm")
-  verdict = if dwelling == "oak" {
-    ""
-  } else {
-    "a stranger can't change someone's home or their letters"
-  }
-
+  verdict = if dwelling == "oak" { "" } else { stranger_rule }
   var before = starting_state()
   before.add_resident("bob", dwelling, 1)
   before.letters.put("spare", Letter.reconfirmation("ann", "oak", "Ann", now))
-  expect before.broken("bob", 0, state => state.withdraw("spare")) == verdict
-  expect before.broken("bob", 0, state => {
+  expect before.broken("bob", resident_role, state => state.withdraw("spare")) == verdict
+  expect before.broken("bob", resident_role, state => {
     state.edit_ann(ann => { _ = ann.accept_housemate("oak", days.start(1), today) })
   }) == verdict
 
   before.set_deadline(today - 31)
-  expect before.broken("", 0, state => state.edit_ann(ann => ann.end_overdue(today))) == ""
+  expect before.broken("", resident_role, state => state.edit_ann(ann => ann.end_overdue(today)))
+    == ""
 }
 
 test "not even a housemate can withdraw a letter that someone asked for" {
   (user_id, role, verdict) = each(
-    ("ann", 0, ""),
-    ("sam", 1, ""),
-    ("bob", 0, "only its addressee or staff withdraw a requested letter from the queue"),
-    ("cy", 0, "a stranger can't change someone's home or their letters"),
+    ("ann", resident_role, ""),
+    ("sam", staff_role, ""),
+    ("bob", resident_role, request_rule),
+    ("cy", resident_role, stranger_rule),
   )
 
   var before = starting_state()
@@ -395,39 +416,37 @@ fn State.start_renewal(edit self) {
 }
 
 test "the registry may start a renewal that's due, with one letter, and do nothing else" {
-  rule = "a stranger can't change someone's home or their letters"
   var before = state_with_code(365)
-  expect before.broken("", 0, state => state.start_renewal()) == ""
-  expect before.broken("", 0, state => {
+  expect before.broken("", resident_role, state => state.start_renewal()) == ""
+  expect before.broken("", resident_role, state => {
     state.edit_ann(ann => ann.put_in_doubt("oak", :newcomer, now))
     state.letters.put("new", Letter.reconfirmation("ann", "oak", "Ann", now))
-  }) == rule
+  }) == stranger_rule
 
   before.request_letter("spare", "ann")
-  expect before.broken("", 0, state => state.withdraw("spare")) == rule
+  expect before.broken("", resident_role, state => state.withdraw("spare")) == stranger_rule
 
-  new_rule = "a new letter is for the caller's claim, or for a doubt"
-  expect before.broken("", 0, state => state.start_renewal()) == new_rule
-  expect state_with_code(364).broken("", 0, state => state.start_renewal()) == new_rule
-  expect state_with_code(365).broken("", 0, state => {
+  expect before.broken("", resident_role, state => state.start_renewal()) == new_letter_rule
+  expect state_with_code(364).broken("", resident_role, state => state.start_renewal())
+    == new_letter_rule
+  expect state_with_code(365).broken("", resident_role, state => {
     state.letters.put("new", Letter.renewal("ann", "oak", "Ann", now))
-  }) == new_rule
+  }) == new_letter_rule
 }
 
 test "a renewal spoils no code, but a doubt that replaces it does" {
-  rule = "nobody else withdraws a mailed code, except for a new doubt"
   var before = state_with_code(365)
   before.request_letter("printed", "ann")
   _ = before.letters.update("printed", it => it.print(code, oak_page()))
   before.mail_letter()
-  expect before.broken("", 0, state => {
+  expect before.broken("", resident_role, state => {
     state.start_renewal()
     state.withdraw("printed")
-  }) == rule
+  }) == mailed_code_rule
 
   before.start_renewal()
-  expect before.broken("sam", 1, state => state.withdraw("printed")) == rule
-  expect before.broken("sam", 1, state => {
+  expect before.broken("sam", staff_role, state => state.withdraw("printed")) == mailed_code_rule
+  expect before.broken("sam", staff_role, state => {
     state.edit_ann(ann => ann.put_in_doubt("oak", :returned_letter, now))
     state.withdraw("printed")
   }) == ""
@@ -442,7 +461,7 @@ test "no word settles a doubt while a renewal would still be due" {
   )
 
   // An earlier date gets the word past the method's own test.
-  found = before.broken("bob", 0, state => {
+  found = before.broken("bob", resident_role, state => {
     state.edit_ann(ann => {
       expect ann.accept_housemate("oak", days.start(today - their_code), today - 1)
     })
@@ -450,8 +469,6 @@ test "no word settles a doubt while a renewal would still be due" {
 
   expect found == if own_code < 730 and their_code < 365 { "" } else { settling_rule }
 }
-
-const due_day_rule = "a renewal waits for its day, which only a code or a housemate moves"
 
 test "a renewal can't be started early, or by anyone but the registry" {
   (own_code, their_code) = (each(364, 365, 729, 730), each(364, 365))
@@ -462,10 +479,13 @@ test "a renewal can't be started early, or by anyone but the registry" {
 
   before.request_letter("spare", "ann")
   is_due = own_code == 730 or (own_code >= 365 and their_code == 365)
-  found =
-    before.broken("", 1, state => state.edit_ann(ann => ann.put_in_doubt("oak", :renewal, now)))
+  found = before.broken(
+    "",
+    staff_role,
+    state => state.edit_ann(ann => ann.put_in_doubt("oak", :renewal, now)),
+  )
   expect found == if is_due { "" } else { due_day_rule }
-  expect before.broken(each("ann", "sam"), 2, state => {
+  expect before.broken(each("ann", "sam"), admin_role, state => {
     state.edit_ann(ann => ann.put_in_doubt("oak", :renewal, now))
   }) == due_day_rule
 }
@@ -475,7 +495,7 @@ test "a due day moves only to the caller's own code, and only if they're a house
   var before = state_with_code(400)
   before.add_resident("bob", "oak", today - their_code)
   word = days.start(today - their_code + error_in_days)
-  found = before.broken(caller, 1, state => {
+  found = before.broken(caller, staff_role, state => {
     state.edit_ann(ann => { _ = ann.accept_housemate("oak", word, today) })
   })
 
@@ -489,10 +509,10 @@ test "a due day can't be moved by forgetting a word, or by giving a code another
     _ = ann.accept_housemate("oak", days.start(today - 1), today)
   })
 
-  expect before.broken("sam", 1, state => state.add_resident("ann", "oak", today - 300))
+  expect before.broken("sam", staff_role, state => state.add_resident("ann", "oak", today - 300))
     == due_day_rule
 
-  expect broken("ann", 0, state => {
+  expect broken("ann", resident_role, state => {
     state.spend_code()
     state.edit_ann(ann => ann.confirm("elm", :second, "Ann", now + 24h))
   }) == due_day_rule
@@ -504,16 +524,14 @@ fn house_at(street: Str) -> Dwelling {
   house
 }
 
-const address_rule = "no dwelling is given another's address"
-
 test "no dwelling is added at another's address, or moved to it" {
   var before = starting_state()
   before.dwellings.put("elm", house_at("9 Elm Road"))
   (id, street) = (each("new", "elm"), each("12 Oak Street", "12 OAK ST.", "14 Oak Street"))
-  expect before.broken("sam", 1, state => state.dwellings.put(id, house_at(street)))
+  expect before.broken("sam", staff_role, state => state.dwellings.put(id, house_at(street)))
     == if street == "14 Oak Street" { "" } else { address_rule }
 
-  expect before.broken("sam", 1, state => {
+  expect before.broken("sam", staff_role, state => {
     for new_id in ["one", "two"] { state.dwellings.put(new_id, house_at("1 Ash Lane")) }
   }) == address_rule
 }
@@ -533,20 +551,24 @@ test "dwellings that already share an address can be changed, but no other joins
   )
 
   changed = Dwelling { ..house_at(street), size: 5, districts: ["south"] }
-  expect before.broken("sam", 1, state => state.dwellings.put(id, changed)) == rule
+  expect before.broken("sam", staff_role, state => state.dwellings.put(id, changed)) == rule
 }
 
 test "dwellings, services and passes are changed only by those who may" {
-  expect broken("sam", 1, state => state.dwellings.put("elm", house_at("9 Elm Road"))) == ""
-  expect broken("ann", 0, state => state.dwellings.put("elm", house_at("9 Elm Road"))) != ""
-  expect broken("sam", 1, state => state.dwellings.remove("oak")) != ""
+  expect broken("sam", staff_role, state => state.dwellings.put("elm", house_at("9 Elm Road")))
+    == ""
+  expect broken("ann", resident_role, state => state.dwellings.put("elm", house_at("9 Elm Road")))
+    == register_rule
+  expect broken("sam", staff_role, state => state.dwellings.remove("oak")) == register_rule
 
   library = Service { name: "Library", district: "north", counts: :any_home, key_hash: code }
-  expect broken("chief", 2, state => state.services.put("s", library)) == ""
-  expect broken("sam", 1, state => state.services.put("s", library)) != ""
+  expect broken("chief", admin_role, state => state.services.put("s", library)) == ""
+  expect broken("sam", staff_role, state => state.services.put("s", library)) == service_rule
 
-  expect broken("ann", 0, state => state.passes.put(("ann", "s"), Pass { hash: code })) == ""
-  expect broken("bob", 2, state => state.passes.put(("ann", "s"), Pass { hash: code })) != ""
+  expect broken("ann", resident_role, state => state.passes.put(("ann", "s"), Pass { hash: code }))
+    == ""
+  expect broken("bob", admin_role, state => state.passes.put(("ann", "s"), Pass { hash: code }))
+    == pass_rule
 }
 
 test "a removed member's rows are deleted, and nobody else's are" {
