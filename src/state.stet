@@ -1,4 +1,6 @@
-// The stored data, and the rules that every change to it has to follow.
+// The stored data. The rules that every change to it has to follow are in state_rules.stet.
+part state_rules
+
 import sha256
 import server/saved_state { Tx }
 import server/store
@@ -8,7 +10,7 @@ import ./codes
 import ./days
 import ./letter { Letter }
 import ./resident { Credential, Resident }
-import ./safeguards
+import ./safeguards { Change }
 import ./sameness
 import ./spelling
 
@@ -205,19 +207,6 @@ pub spec fn State.awaits_letter(self, person: Str, dwelling: Str) -> Bool {
   }
 }
 
-// Everyone who's in doubt has a deadline, or a letter waiting to be mailed.
-spec fn State.has_no_stuck_doubt(self) -> Bool {
-  every person: Text {
-    every held in @saved_credentials(person) {
-      if held.standing is :doubted(doubt) and doubt.deadline is none {
-        @awaits_letter(person, held.dwelling)
-      }
-    }
-  }
-}
-
-pub proof fn new_state_has_no_stuck_doubt() { claim State {}.has_no_stuck_doubt() }
-
 // Deletes a removed member's rows. The library calls it as that member.
 pub fn State.remove_member(edit self, edit tx: Tx, _member_id: Str) {
   claim @residents.row(tx.user_id) is none
@@ -244,176 +233,4 @@ pub fn State.remove_member(edit self, edit tx: Tx, _member_id: Str) {
 
   @residents.remove(tx.user_id)
   _ = @passes.remove_range(:under(tx.user_id))
-}
-
-pub State is saved_state.Stored {
-  keeps_members = true
-
-  fn rules(before: State, after: State, edit tx: Tx) {
-    // A new table won't compile until it's listed here.
-    State { dwellings, letters, residents, services, passes } = after
-    is_staff = tx.role >= access.staff_role
-    change = safeguards.Change { before, after, user_id: tx.user_id, is_staff, now: tx.now }
-
-    letters_move_forward = letters.all_changes(before.letters, (_, was, letter) => {
-      if letter is some(kept) {
-        safeguards.letter_moves_forward(was, kept)
-      } else {
-        was?.person == some(tx.user_id)
-      }
-    })
-
-    kept_letters_move_forward = tx.keeps_rule("a letter only moves forward", letters_move_forward)
-    proved require kept_letters_move_forward
-
-    in_right_hands = letters.all_changes(before.letters, (_, was, letter) => {
-      if was is some(earlier) and letter is some(kept) {
-        change.is_in_right_hands(earlier, kept)
-      } else {
-        true
-      }
-    })
-
-    kept_in_right_hands =
-      tx.keeps_rule("only staff mail a code, and only its addressee uses it", in_right_hands)
-    proved require kept_in_right_hands
-
-    pages_are_true = letters.all_changes(before.letters, (_, was, letter) => {
-      if was is some(earlier) and letter is some(kept) {
-        change.mails_true_page(earlier, kept)
-      } else {
-        true
-      }
-    })
-
-    kept_pages_are_true =
-      tx.keeps_rule("a letter is mailed only with today's address and warning", pages_are_true)
-    proved require kept_pages_are_true
-
-    are_called_for = letters.all_changes(before.letters, (_, was, letter) => {
-      if was is none and letter is some(added) { change.calls_for(added) } else { true }
-    })
-
-    kept_are_called_for =
-      tx.keeps_rule("a new letter is for the caller's claim, or for a doubt", are_called_for)
-    proved require kept_are_called_for
-
-    has_codes =
-      residents.all_changes(before.residents, (person, _, _) => change.is_backed_by_codes(person))
-    kept_has_codes =
-      tx.keeps_rule("a credential is started or renewed only by its own code", has_codes)
-    proved require kept_has_codes
-
-    has_chance = residents.all_changes(before.residents, (person, _, _) => {
-      person == tx.user_id or change.leaves_a_chance(person)
-    })
-
-    kept_has_chance =
-      tx.keeps_rule("nobody loses a credential without a chance to reconfirm", has_chance)
-    proved require kept_has_chance
-
-    codes_are_spared = letters.all_changes(before.letters, (_, was, letter) => {
-      if was is some(earlier) and letter is some(kept) {
-        change.spares_code(earlier, kept)
-      } else {
-        true
-      }
-    })
-
-    kept_codes_are_spared =
-      tx.keeps_rule("nobody else withdraws a mailed code, except for a new doubt", codes_are_spared)
-    proved require kept_codes_are_spared
-
-    // This can be broken by starting a doubt, or by taking its letter out of the queue.
-    doubts_move = residents.all_changes(before.residents, (person, _, resident) => {
-      resident is not some(kept)
-        or kept.credentials.all(held => change.keeps_doubt_moving(person, held.dwelling))
-    })
-      and letters.all_old_rows(
-        before.letters,
-        was => change.keeps_doubt_moving(was.person, was.dwelling),
-      )
-
-    kept_doubts_move = tx.keeps_rule("every doubt has a deadline, or a letter waiting", doubts_move)
-    proved require kept_doubts_move
-    if not tx.skips_proof {
-      proved require if before.has_no_stuck_doubt() { after.has_no_stuck_doubt() }
-    }
-
-    doubts_are_settled = residents.all_changes(
-      before.residents,
-      (person, _, _) => change.settles_doubts_fairly(person),
-    )
-    kept_doubts_are_settled = tx.keeps_rule(
-      "only a code or a housemate settles a doubt, and an ending is final",
-      doubts_are_settled,
-    )
-    proved require kept_doubts_are_settled
-
-    // A resident who closes their account takes their history with them.
-    past_is_kept = residents.all_changes(before.residents, (person, _, resident) => {
-      resident is none or change.keeps_the_past(person)
-    })
-
-    kept_past_is_kept = tx.keeps_rule("past days never change", past_is_kept)
-    proved require kept_past_is_kept
-
-    strangers_keep_out = residents.all_changes(
-      before.residents,
-      (person, _, _) => change.leaves_other_homes(person),
-    )
-      and letters.all_changes(before.letters, (_, was, letter) => {
-        letter is not some(kept)
-          or change.has_business_with(kept.person, kept.dwelling)
-          or (was is none and change.calls_for_renewal(kept))
-      })
-
-    kept_strangers_keep_out =
-      tx.keeps_rule("a stranger can't change someone's home or their letters", strangers_keep_out)
-    proved require kept_strangers_keep_out
-
-    requests_are_spared = letters.all_changes(before.letters, (_, was, letter) => {
-      if was is some(earlier) and letter is some(kept) {
-        change.spares_request(earlier, kept)
-      } else {
-        true
-      }
-    })
-
-    kept_requests_are_spared = tx.keeps_rule(
-      "only its addressee or staff withdraw a requested letter from the queue",
-      requests_are_spared,
-    )
-    proved require kept_requests_are_spared
-
-    due_days_are_kept =
-      residents.all_changes(before.residents, (person, _, _) => change.keeps_due_days(person))
-    kept_due_days_are_kept = tx.keeps_rule(
-      "a renewal waits for its day, which only a code or a housemate moves",
-      due_days_are_kept,
-    )
-    proved require kept_due_days_are_kept
-
-    register_is_kept =
-      dwellings.all_changes(before.dwellings, (_, _, dwelling) => is_staff and dwelling is not none)
-    kept_register_is_kept =
-      tx.keeps_rule("only staff change the register, and no dwelling is removed", register_is_kept)
-    proved require kept_register_is_kept
-
-    has_own_address = dwellings.all_changes(before.dwellings, (id, was, dwelling) => {
-      dwelling is not some(kept) or not after.is_address_taken(id, was, kept.address)
-    })
-
-    kept_has_own_address = tx.keeps_rule("no dwelling is given another's address", has_own_address)
-    proved require kept_has_own_address
-
-    admins_approve =
-      services.all_changes(before.services, (_, _, _) => tx.role >= access.admin_role)
-    kept_admins_approve = tx.keeps_rule("only an admin approves a service", admins_approve)
-    proved require kept_admins_approve
-
-    own_passes = passes.all_changes(before.passes, ((person, _), _, _) => person == tx.user_id)
-    kept_own_passes = tx.keeps_rule("only a resident can give or take back their pass", own_passes)
-    proved require kept_own_passes
-  }
 }

@@ -6,7 +6,7 @@ import ./letter { Mailing, Page, Warning }
 import ./matching
 import ./resident { Cause }
 
-// The name of each rule, as the log gives it.
+// The name of each rule, in the order in which they're tried.
 const forward_rule = "a letter only moves forward"
 const hands_rule = "only staff mail a code, and only its addressee uses it"
 const page_rule = "a letter is mailed only with today's address and warning"
@@ -392,7 +392,7 @@ test "not even a housemate can withdraw a letter that someone asked for" {
     ("ann", resident_role, ""),
     ("sam", staff_role, ""),
     ("bob", resident_role, request_rule),
-    ("cy", resident_role, stranger_rule),
+    ("cy", resident_role, request_rule),
   )
 
   var before = starting_state()
@@ -423,8 +423,10 @@ test "the registry may start a renewal that's due, with one letter, and do nothi
     state.letters.put("new", Letter.reconfirmation("ann", "oak", "Ann", now))
   }) == stranger_rule
 
-  before.request_letter("spare", "ann")
+  before.letters.put("spare", Letter.reconfirmation("ann", "oak", "Ann", now))
   expect before.broken("", resident_role, state => state.withdraw("spare")) == stranger_rule
+  before.request_letter("spare", "ann")
+  expect before.broken("", resident_role, state => state.withdraw("spare")) == request_rule
 
   expect before.broken("", resident_role, state => state.start_renewal()) == new_letter_rule
   expect state_with_code(364).broken("", resident_role, state => state.start_renewal())
