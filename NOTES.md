@@ -25,7 +25,6 @@
 - In the register, a `-` or `−` is a minus sign if it begins the apartment's line or follows a space, and a digit comes straight after it. Any space counts, and a digit of any script, but not a raised one or a fraction. Such an apartment differs from the one without the sign. A text that fits one fits both, and the one with the sign always has to be chosen, even if nothing else fits.
 - No dwelling is given another's address, and none is ever removed. A new size is first used when the next newcomer arrives.
 - Staff may respell one of two dwellings that already share an address, but not to the other's very lines, since nobody could then choose between them.
-- A line of an address or a name has at most 100 characters, and a typed address 500.
 - A resident may ask for ten letters in any 30 days, and have one waiting for each dwelling. Letters that the registry sends by itself don't count toward the ten.
 - Printing a letter again supersedes its earlier code. Staff can't print their own letters, or discard one to someone who's in doubt there.
 - Someone in doubt can't cancel the waiting letter that would start their 30 days, so it's mailed even if its name is misspelled.
@@ -46,6 +45,14 @@
 - A housemate's word that settles nothing still gets 204 and counts toward being seen, and the doubt and its deadline stay.
 - A doubt that replaces a renewal never turns back into one, and its deadline waits for a new mailing.
 - A renewal that fell due while the server was stopped starts once it's running, with one letter however late it is. Until it has started, the home shows as good with its past `renewal_due`, but its holder already can't confirm a housemate.
+- A cancelled letter leaves the queue, so its resident may ask for another, or if it was mailed, its code stops working. It counts toward their ten, and as a return if it comes back.
+- Cancelling has four refusals, which change nothing and come in this order: 404 for someone else's letter, as for an id that doesn't exist, even to staff and admins; 409 `not_requested` for one that the registry prepared by itself; 409 `not_open` for one that shows as used, returned, withdrawn or expired; and 409 `letter_needed` for an unmailed one, if they're in doubt at that dwelling and have no deadline yet.
+- A renewal starts as its day begins, and codes that are in the mail still work. A resident can renew early, by asking for a letter and entering its code.
+- Newcomers and returned letters weigh someone in a renewal as if they were in good standing, and if one counts against them, its doubt replaces the renewal.
+- If a returned letter counts against someone in a newcomer's doubt, that becomes a returned letter's doubt, and its deadline waits for another letter to be mailed. Further returns don't move it.
+- No word settles anything while the due day would still be today or earlier.
+- A credential holds for whole days. So after a move, the old main home counts until midnight, and the new one from then on.
+- Adding an admin by `ADMIN_NAME` keeps the earlier ones. The name can't be an account's already, or one that this setting has added before, even if that account is deleted.
 
 ### Known limits
 
