@@ -157,7 +157,7 @@ The proofs trust the server library's store, its sign-in and the clock, and say 
 | src/answers | All that a service can learn |
 | src/access, codes, days | Roles, codes and whole days |
 | src/state | The tables |
-| src/state_rules, safeguards | The rules on every change, and the checks that they call |
+| src/state_rules, safeguards | The rules on every change and their checks, with a list of where each rule in NOTES.md is checked |
 | src/privacy, registry_claims | Code that's only for proofs |
 | src/*.tests | Each module's tests. registry.tests has the model, and main.tests calls every route |
 | src/scenes/ | Tests of the whole server by feature, their helpers, and stores that earlier builds wrote |

@@ -1,5 +1,5 @@
 // A registry that grants residents a credential for their address through mailed codes. NOTES.md
-// lists what must always hold, and README.md says what makes sure of each of those rules.
+// lists what must always hold, and README.md says what's proved and what's only tested.
 
 import cores
 import settings

@@ -1,5 +1,5 @@
-// Runs generated histories through the registry and through a plain model of README.md's rules, and
-// compares the two after every step. Each change also has to pass `State.rules`.
+// Runs generated histories through the registry and through a plain model of the rules in README.md
+// and NOTES.md, and compares the two after every step. Each change also has to pass `State.rules`.
 import random
 import ./access
 import ./address { Address }

@@ -1,6 +1,25 @@
 // The rules that every change to the stored data has to follow. `keeps_rule` checks one as each
 // change is saved, and the `proved require` after it has it proved for every route and job. A rule
 // that calls a check in safeguards.stet goes by that check's name.
+//
+// This is where each rule in NOTES.md is checked. A name with no module is a rule in this file.
+//
+//  1. No guessed apartment   `calls_for`, and the claims on `matching.destination` and
+//                            `fitting.fit`
+//  2. Any spelling           `has_own_address`, and matching.tests
+//  3. A mailed code          `is_backed_by_codes`, `is_in_right_hands`, `letter_moves_forward`, and
+//                            the claims in registry_claims.stet
+//  4. A chance to reconfirm  `leaves_a_chance`, `mails_true_page`, `spares_code`
+//  5. No stuck doubt         `keeps_doubt_moving`, `settles_doubts_fairly`
+//  6. Renewal on time        `keeps_due_days`, `settles_doubts_fairly`, and the claims on
+//                            `registry.start_renewals`
+//  7. One main home          the claims on `resident.Resident`, and `keeps_the_past`
+//  8. Other residents        `leaves_other_homes`, `spares_request`, `keeps_own_passes`, and
+//                            privacy.stet
+//  9. Services               `admins_approve`, `keeps_own_passes`, the claims on `answers.ask`, and
+//                            privacy.stet
+// 10. An admin remains       the check in `accounts.leave`, and scenes/accounts.tests
+// 11. Earlier data           `staff_keep_register`, and scenes/old_data.tests
 part of state
 
 pub State is saved_state.Stored {
@@ -195,11 +214,11 @@ fn service_rules(change: Change, edit tx: Tx) {
   )
   proved require admins_approve
 
-  passes_are_own = tx.keeps_rule(
+  keeps_own_passes = tx.keeps_rule(
     "only a resident can give or take back their pass",
     change.after.passes.all_changes(change.before.passes, ((person, _), _, _) => {
       person == change.user_id
     }),
   )
-  proved require passes_are_own
+  proved require keeps_own_passes
 }
