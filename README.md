@@ -90,59 +90,68 @@ A resident was last *seen* when they last entered a code. A housemate's confirma
 - **A letter comes back.** That puts its addressee in doubt, or everyone there if the dwelling is vacant, apart from those who have entered a code since it was mailed.
 - **A renewal falls due.** That happens on the 365th day after the resident was last seen there, or on the 730th after their own last code if that's earlier.
 
-Someone in doubt is sent a letter that warns them, and keeps their credential through the 30th day after it's mailed. Entering its code settles the doubt. The word of a housemate in good standing also settles a renewal, or a newcomer's doubt if that housemate is the newcomer or has entered a code since. NOTES.md has the finer rules.
+Someone in doubt is sent a letter that warns them, and keeps their credential through the 30th day after it's mailed. Entering its code settles the doubt. The word of a housemate in good standing also settles a renewal, or a newcomer's doubt if that housemate is the newcomer or has entered a code since. No word settles anything while a renewal would still be due. NOTES.md has the finer rules.
 
 ## What's proved and what's only tested
 
 `stet prove --thorough` checks the proofs, and `stet test --thorough --scripts` runs the tests.
 
-What's proved *for every change* covers each route and job, including any that's added later, and is also checked as each change is saved. Any other proof covers the code behind one route or job. For most routes, it's only tested that they hand that code what was sent, and reply with its answer.
+Each item in the lists below is proved. One with a † is proved for every route and job, including any that's added later, and is also checked as each change is saved. The others are proved of the code behind one route or job. For most routes, it's only tested that they hand that code what was sent, and reply with its answer.
 
-The proofs trust the server library's store, its sign-in and the clock, and say nothing of a call that panics or of how long a reply takes. A letter counts as mailed or returned when staff say so. Whole histories are tested against a plain model of the rules, and crashes, disk faults and simultaneous requests are tested in simulation.
+The proofs trust the server library's store, its sign-in and the clock, and say nothing of a call that panics or of how long a reply takes. A letter counts as mailed or returned when staff say so. Whole histories are tested against a plain model, and crashes, disk faults and simultaneous requests are tested in simulation.
 
 ### Addresses
 
-- It's proved that the search finds every dwelling that a typed address fits, and no other. An address that fits a house, or a building as a whole, fits every dwelling with the same street, town and postcode lines.
-- It's proved that a requested letter goes to the one of those dwellings that the resident chose. Without a choice, there has to be just one, which fits exactly and has no minus sign. Neither such an address nor such a choice is refused as unclear.
-- It's proved that an apartment fits exactly only if the text can't be read as its building alone, and has a mark that's left over once the street, the town and the postcode are read.
-- It's proved for every change that no dwelling is given an address that counts as the same as another's, unless those two shared it already.
-- How a text is read is only tested. That covers its words, "#" and minus signs, which spellings count as the same or fit, and that the leftover words name the apartment. It's also only tested that a marked apartment needs no choice, and that a text that can be read without its mark does.
+- The search finds every dwelling that a typed address fits, and no other. A text that fits a house, or a building as a whole, fits every dwelling with the same street, town and postcode lines.
+- A requested letter goes to the one of those that the resident chose. Without a choice, there has to be just one, which fits exactly and has no minus sign. Neither such an address nor such a choice is refused as unclear.
+- An apartment fits exactly only if the text has a mark that's left over once the street, the town and the postcode are read.
+- No dwelling is given an address that counts as the same as another's, unless those two shared it already. †
+
+How a text is read is only tested. That covers its words, "#" and minus signs, which spellings count as the same or fit an address, and just when a marked apartment needs no choice.
 
 ### Letters and codes
 
-- It's proved for every change that a credential starts or is renewed only as a letter to that person and dwelling is used up. Only its addressee uses it, once, from its mailing through the 30th day after. Only staff print, mail or return a letter, and they never print their own.
-- It's proved that a code is accepted only if it's that of such a letter, and then always if `kind` is given.
-- It's proved for every change that a letter that nobody asked for goes only where its addressee is in doubt, that no letter moves to another dwelling, and that a withdrawn one is never printed, mailed or used.
-- It's proved for every change that a letter is mailed only if the record of its printing has the addressee's name, the street that's now in the register, and just the warning that's due.
-- It's proved that a resident can cancel just the open letters that they asked for, except an unmailed one that their doubt needs for its deadline. Cancelling withdraws that letter, and changes no other letter and no credential.
-- Making and reading codes is only tested, as are the queue and its order, a letter's words, and the rest of its envelope. So is that staff are given what the record says, that a printing that's still right can be mailed, which refusal cancelling gives, and that a cancelled letter counts toward the limit of ten in 30 days.
+- A credential starts or is renewed only as a letter to that person and dwelling is used up. Only its addressee uses it, once, from its mailing through the 30th day after. †
+- A code is accepted only if it's that of such a letter, and then it always is if `kind` is given.
+- Only staff print, mail or return a letter, and they never print their own. A withdrawn letter is never printed, mailed or used. †
+- A letter that nobody asked for goes only where its addressee is in doubt, and no letter moves to another dwelling. †
+- A letter is mailed only if the record of its printing has the addressee's name, the street that's now in the register, and just the warning that's due. †
+- A resident can cancel just the open letters that they asked for, except an unmailed one that their doubt needs for its deadline. That withdraws the letter, and changes no other letter and no credential.
+
+Making and reading codes is only tested. So are the queue, a letter's words, the rest of its envelope, that staff are given what the record says, that a printing that's still right can be mailed, which refusal cancelling gives, and the limit of ten letters in 30 days.
 
 ### Doubts and renewals
 
-- It's proved for every change that nobody else, not even the registry, can shorten a credential, except by mailing its holder a warning there and leaving them 30 days. Nobody else withdraws a mailed code, except while raising a new doubt that isn't a renewal. A warning that comes back has a dead code, though, and a deadline that an earlier build started may have had no warning.
-- It's proved for every change that everyone in doubt has a letter waiting, or a deadline that was 30 days off when it was set. A deadline is lifted only as a renewal gives way to another doubt, or a newcomer's doubt to a returned letter's, and neither turns back.
-- It's proved for every change that a doubt is settled only by a code or a word as described above, and never after its deadline or while a renewal would still be due. So from the 730th day after someone's last code there, it takes a new one.
-- It's proved for every change that only the registry starts a renewal, never before its due day, and that only a code or a housemate's word moves that day. It's proved that the job is scheduled for that day, and that when it runs, it starts each renewal that's due, leaves a letter waiting and withdraws nothing.
-- Of those in good standing or a renewal, it's proved that a returned letter doubts just the ones described above. It's proved that a newcomer doubts any who weren't seen in the year before, or in the 30 days before if the dwelling is for one or two. That a newcomer spares whoever was seen last, and a household that fits and moved in within 30 days, is proved of the formula alone.
-- It's only tested who else a newcomer doubts or spares, which arrival time is used, and that doubts are weighed just when someone arrives or a letter comes back. So is that such a doubt withdraws earlier codes and replaces a renewal letter, that the renewal job runs on time or after an outage, and the `renewal_due` that's shown.
+- Nobody else can shorten a credential, except by mailing its holder a warning there and leaving them 30 days. Nobody else withdraws a mailed code, except while raising a new doubt that isn't a renewal. †
+- Everyone in doubt has a letter waiting, or a deadline that was 30 days off when it was set. A deadline is lifted only as a renewal gives way to another doubt, or a newcomer's doubt to a returned letter's, and neither turns back. †
+- Only a code or a word settles a doubt, as described above, and never after its deadline. †
+- Only the registry starts a renewal, and never before its due day, which only a code or a word moves. †
+- The renewal job is scheduled for each due day. When it runs, it starts each renewal that's due, leaves a letter waiting and withdraws nothing.
+- Of those in good standing or a renewal, a returned letter doubts just the ones described above. A newcomer doubts any who weren't seen in the year before, or in the 30 days before if the dwelling is for one or two.
+
+It's only tested whom else a newcomer doubts or spares, which arrival time is used, and that doubts are weighed just when someone arrives or a letter comes back. It's also only tested that such a doubt withdraws earlier letters, that the job runs on time or after an outage, and that `renewal_due` is right. Nothing promises a working code for all 30 days, since a letter that comes back has a dead one. A deadline that an earlier build started may have had no warning.
 
 ### Homes
 
-- It's proved that no two of an account's main homes share a day. A code starts a home today, or a main home on the day after another one's last. Only a new main home ends a home elsewhere, and only the old main one. Moving out leaves other homes alone.
-- It's proved that a credential doesn't hold after its deadline, even if the job that saves the ending is late.
-- It's proved for every change that an ended credential never changes, and that nothing alters where someone has lived up to today, except adding a home from today on or erasing all of one's own homes. It's only tested that they're erased only when the account is deleted.
+- No two of an account's main homes share a day. A code starts a home today, or a main home on the day after another one's last.
+- Only a new main home ends a home elsewhere, and only the old main one. Moving out leaves other homes alone.
+- A credential doesn't hold after its deadline, even if the job that saves the ending is late.
+- An ended credential never changes. Nothing alters where someone has lived up to today, except adding a home from today on, or erasing all of one's own homes. †
 
-### Privacy
+It's only tested that homes are erased only when the account is deleted.
 
-- It's proved that a service gets an answer just when it's approved and the pass was made for it. The answer is yes just when whoever made the pass holds a credential today, of a kind that the service counts, for a dwelling in its district. Nothing else about anyone's homes, letters or other passes affects the reply.
-- It's proved that `GET /homes`, `GET /claims`, `GET /services` and a refusal to cancel show nothing of anyone else's homes, letters or passes. They do show what others have done to the caller's own, such as raising a doubt.
-- It's proved for every change that only its holder, staff and those in good standing at the same dwelling can change a credential or a letter, except that a passed deadline may be recorded and the registry may start a renewal. Only its addressee or staff withdraw a requested letter from the queue. Only an admin changes a service, and only a resident changes their own passes.
-- It's only tested that the other routes give nothing away to a service or another household, or tell a housemate what happens elsewhere. So is that a key finds the right service and opens no other route, and that a pass or a key stops working once it's replaced, taken back or revoked. That no two are the same is checked as they're saved.
+### Privacy and services
 
-### Admins and old data
+- A service gets an answer just when it's approved and the pass was made for it. The answer is yes just when whoever made the pass holds a credential today, of a kind that the service counts, in its district. Nothing else about anyone's homes, letters or other passes affects the reply.
+- `GET /homes`, `GET /claims`, `GET /services` and a refusal to cancel show nothing of anyone else's homes, letters or passes. They do show what others have done to the caller's own.
+- Only its holder, staff and those in good standing at the same dwelling can change a credential or a letter, except that a passed deadline may be recorded and the registry may start a renewal. Only its addressee or staff withdraw a requested letter from the queue. †
+- Only an admin changes a service, and only a resident changes their own passes. †
 
-- It's only tested that the last admin can't leave or be dismissed, even when several leave at once.
-- It's only tested that earlier data opens, on stores that two earlier builds wrote.
+It's only tested that the other routes give nothing away to a service or another household, or tell a housemate what happens elsewhere. It's also only tested that a key finds the right service and opens no other route, and that a pass or a key stops working once it's replaced, taken back or revoked. That no two are the same is checked as they're saved.
+
+### Admins and earlier data
+
+Nothing here is proved. It's tested that the last admin can't leave or be dismissed, even when several leave at once, and that the stores of two earlier builds open.
 
 ## Where things are
 
