@@ -126,15 +126,15 @@ Making and reading codes is only tested. So are the queue, a letter's words, the
 - Everyone in doubt has a letter waiting, or a deadline that was 30 days off when it was set. A deadline is lifted only as a renewal gives way to another doubt, or a newcomer's doubt to a returned letter's, and neither turns back. †
 - Only a code or a word settles a doubt, as described above, and never after its deadline. †
 - Only the registry starts a renewal, and never before its due day, which only a code or a word moves. †
-- The renewal job is scheduled for each due day. When it runs, it starts each renewal that's due, leaves a letter waiting and withdraws nothing.
+- The renewal job is scheduled for each resident's next due day. When it runs, it starts each renewal that's due, leaves a letter waiting and withdraws nothing.
 - Of those in good standing or a renewal, a returned letter doubts just the ones described above. A newcomer doubts any who weren't seen in the year before, or in the 30 days before if the dwelling is for one or two.
 
-It's only tested whom else a newcomer doubts or spares, which arrival time is used, and that doubts are weighed just when someone arrives or a letter comes back. It's also only tested that such a doubt withdraws earlier letters, that the job runs on time or after an outage, and that `renewal_due` is right. Nothing promises a working code for all 30 days, since a letter that comes back has a dead one. A deadline that an earlier build started may have had no warning.
+It's only tested whom else a newcomer doubts or spares, which arrival time is used, and that doubts are weighed just when someone arrives or a letter comes back. It's also only tested that such a doubt withdraws earlier codes and replaces a renewal letter, that the job runs on time or after an outage, and that `renewal_due` is right. Nothing promises a working code for all 30 days, since a letter that comes back has a dead one. A deadline that an earlier build started may have had no warning.
 
 ### Homes
 
 - No two of an account's main homes share a day. A code starts a home today, or a main home on the day after another one's last.
-- Only a new main home ends a home elsewhere, and only the old main one. Moving out leaves other homes alone.
+- A code ends a home elsewhere only if it's for a new main home, and then only the old main one. Moving out leaves other homes alone.
 - A credential doesn't hold after its deadline, even if the job that saves the ending is late.
 - An ended credential never changes. Nothing alters where someone has lived up to today, except adding a home from today on, or erasing all of one's own homes. †
 
