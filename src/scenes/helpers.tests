@@ -123,16 +123,21 @@ pub fn queue(page_size: Int = default_page_size) -> List<Text> {
 
 pub fn queued_ids() -> List<Text> { read_queue(default_page_size).map(letter => letter.id) }
 
-pub fn print(id: Str) -> Reply { log_in("chief").post("/letters/{id}/print", "") }
-
-pub fn mark_mailed(id: Str, printing: Int) -> Reply {
-  log_in("chief").post("/letters/{id}/mailed", json.object().put("printing", printing).finish())
+pub fn print(id: Str, staff: TestClient? = none) -> Reply {
+  (staff else log_in("chief")).post("/letters/{id}/print", "")
 }
 
-// Has staff print and mail a letter, and returns its code.
+pub fn mark_mailed(id: Str, printing: Int, staff: TestClient? = none) -> Reply {
+  form = json.object().put("printing", printing).finish()
+  (staff else log_in("chief")).post("/letters/{id}/mailed", form)
+}
+
+// Has staff print and mail a letter, and returns its code. They log in once, since a simulation
+// tries fewer orders of a longer scene.
 pub fn mail(id: Str) -> Text {
-  printed = print(id)
-  expect mark_mailed(id, printed.int_at("printing")).status() == 204
+  staff = log_in("chief")
+  printed = print(id, staff)
+  expect mark_mailed(id, printed.int_at("printing"), staff).status() == 204
   printed.text_at("code")
 }
 
