@@ -140,8 +140,9 @@ test "a letter that's discarded just as a newcomer arrives still leaves one wait
       if i == 0 { staff.delete("/letters/{spare}").status() } else { enter(bob, code).status() }
     }))
 
-    expect statuses(ann) == ["in_doubt"] and queue().size == 1
-    expect results == [if queued_ids() == [spare] { 409 } else { 204 }, 200]
+    waiting = queued_ids()
+    expect statuses(ann) == ["in_doubt"] and waiting.size == 1
+    expect results == [if waiting == [spare] { 409 } else { 204 }, 200]
   })
 }
 
